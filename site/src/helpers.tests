@@ -1,0 +1,15 @@
+import ./dining_table { Leaves, Table }
+import ./geometry { Capsule, Segment, Vector }
+
+pub const east = 0
+pub const south = 8
+pub const west = 16
+pub const north = 24
+
+pub fn wall(from_x: F64, from_y: F64, to_x: F64, to_y: F64) -> Capsule {
+  Capsule { spine: Segment(Vector(from_x, from_y), Vector(to_x, to_y)), radius: 5.0 }
+}
+
+pub fn facing_east(x: F64, y: F64, leaves: Leaves = 0) -> Table {
+  Table { front: Vector(x, y), facing: Vector(1.0, 0.0), leaves }
+}

@@ -1,0 +1,61 @@
+// Everything in a house that the table can hit.
+import ./dining_table { Table }
+import ./geometry { Capsule, Segment, Vector }
+
+// An upright box round a shape. Comparing boxes rules out most of the house at little cost.
+data Bounds { left: F64, top: F64, right: F64, bottom: F64 }
+
+fn bounds_of(shape: Capsule) -> Bounds {
+  from = shape.spine.from
+  to = shape.spine.to
+  Bounds {
+    left: min(from.x, to.x) - shape.radius,
+    top: min(from.y, to.y) - shape.radius,
+    right: max(from.x, to.x) + shape.radius,
+    bottom: max(from.y, to.y) + shape.radius,
+  }
+}
+
+fn Bounds.meets(self, other: Bounds) -> Bool {
+  @left <= other.right and other.left <= @right and @top <= other.bottom and other.top <= @bottom
+}
+
+data Obstacle { shape: Capsule, bounds: Bounds }
+
+pub type Obstacles { all: List<Obstacle> }
+
+pub fn Obstacles.new(shapes: [Capsule]) -> Obstacles {
+  Obstacles { all: shapes.map(shape => Obstacle { shape, bounds: bounds_of(shape) }) }
+}
+
+fn Obstacles.hit_by(self, shape: Capsule) -> read Obstacle? {
+  bounds = bounds_of(shape)
+  @all.first_where(obstacle => obstacle.bounds.meets(bounds) and obstacle.shape.gap_to(shape) < 0.0)
+}
+
+pub fn Obstacles.leave_room_for(self, shape: Capsule) -> Bool { @hit_by(shape) is none }
+
+// Whether the table and both of its carriers are clear of everything.
+pub fn Obstacles.allow(self, table: Table) -> Bool {
+  table.parts().all(part => @leave_room_for(part))
+}
+
+// A mark on the face of a wall or of some furniture. `outward` points away from that face.
+pub data Scuff { at: Vector, outward: Vector }
+
+// The mark that the table or a carrier would leave by trying to be there.
+pub fn Obstacles.scuff_from(self, table: Table) -> Scuff? {
+  for part in table.parts() {
+    if @hit_by(part) is some(obstacle) { return scuff_on(obstacle.shape, part.spine) }
+  }
+
+  none
+}
+
+fn scuff_on(obstacle: Capsule, intruder: Segment) -> Scuff {
+  spine = obstacle.spine
+  places = [spine.from, spine.to, spine.nearest_to(intruder.from), spine.nearest_to(intruder.to)]
+  nearest = places.min_by(place => intruder.distance_to(place)) else panic("there are four places")
+  outward = (intruder.nearest_to(nearest) - nearest).unit()
+  Scuff { at: nearest + outward * obstacle.radius, outward }
+}

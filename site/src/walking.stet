@@ -1,0 +1,54 @@
+// The player's steps. The page looks for routes with these same steps, so any that it finds can be
+// walked.
+import math { tau }
+import ./dining_table { Table }
+import ./geometry { Vector }
+import ./obstacles { Obstacles, Scuff }
+import ./uncle
+
+pub const step_length = 5.0
+
+// A step goes in one of 32 directions, which are counted clockwise from east.
+const direction_count = 32
+pub type Direction = Int where 0 <= it < direction_count
+
+const step_vectors: List<Vector> = List.filled_by(direction_count, direction => {
+  angle = tau * F64(direction) / F64(direction_count)
+  Vector(angle.cos(), angle.sin()) * step_length
+})
+
+pub fn direction_of(vector: Vector) -> Direction {
+  notches = (vector.degrees() / 360.0 * F64(direction_count)).round()
+  notches.to_int_clamped(-direction_count, direction_count).floor_mod(direction_count)
+}
+
+// The table after one step, or none if there's no room to take it.
+pub fn step(obstacles: Obstacles, table: Table, direction: Direction) -> Table? {
+  claim if result is some(moved) { obstacles.allow(moved) and moved.leaves == table.leaves }
+
+  uncle.follow(obstacles, table, table.front + step_vectors[direction])
+}
+
+// A player who can't go straight on veers by this many directions, and so slides along the wall.
+// Each is less than a quarter turn, so that pushing into a corner comes to a stop.
+const veers = [0, 1, -1, 2, -2, 3, -3, 4, -4, 5, -5, 6, -6]
+
+pub fn step_or_slide(obstacles: Obstacles, table: Table, direction: Direction) -> Table? {
+  claim if result is some(moved) { obstacles.allow(moved) and moved.leaves == table.leaves }
+  claim if step(obstacles, table, direction) is not none {
+    identical(result, step(obstacles, table, direction))
+  }
+
+  for veer in veers {
+    moved = step(obstacles, table, (direction + veer).floor_mod(direction_count))
+    if moved is not none { return moved }
+  }
+
+  none
+}
+
+// A step leaves a scuff on whatever makes either carrier stop or step aside.
+pub fn scuff_from_step(obstacles: Obstacles, table: Table, direction: Direction) -> Scuff? {
+  front = table.front + step_vectors[direction]
+  obstacles.scuff_from(Table { front, facing: (front - table.back()).unit(), leaves: table.leaves })
+}

@@ -1,0 +1,54 @@
+// A house as it stands, in centimeters.
+import ./dining_table { Table }
+import ./furniture { Item, Piece }
+import ./geometry { Capsule, Segment, Vector, encloses }
+import ./obstacles { Obstacles }
+
+pub const wall_radius = 7.0
+
+pub table Kind | title: Str     | items: [Item] {
+  hall         | "hall"         | []
+  closet       | "closet"       | []
+  dining_room  | "dining room"  | [:sideboard, :plant]
+  kitchen      | "kitchen"      | [:stove, :sink]
+  parlor       | "parlor"       | [:sofa, :armchair]
+  library      | "library"      | [:bookcase, :bookcase, :bookcase]
+  conservatory | "conservatory" | [:plant, :plant, :plant]
+  music_room   | "music room"   | [:piano, :armchair]
+  bathroom     | "bathroom"     | [:bathtub, :sink]
+}
+
+// A room, a closet or the hall. Its floor is made of four-cornered patches, and its edges go
+// clockwise and run straight across its doorways.
+pub data Space { kind: Kind, patches: List<List<Vector>>, edges: List<Segment>, center: Vector }
+
+pub fn Space.contains(self, point: Vector) -> Bool { encloses(@edges, point) }
+
+pub data House {
+  number: Int,
+  spaces: List<Space>,
+  walls: List<Segment>,
+  doorways: List<Segment>,
+  windows: List<Segment>,
+  front_door: Segment,
+  furniture: List<Piece>,
+  obstacles: Obstacles,
+  first_table: Table,
+}
+
+pub fn House.rooms(self) -> List<Space> {
+  @spaces.filter(space => space.kind != :hall and space.kind != :closet)
+}
+
+pub fn House.kind_at(self, point: Vector) -> Kind? {
+  @spaces.first_where(space => space.contains(point))?.kind
+}
+
+// The table has got to a room once it's in there with its elbow room, and `spare` more all round.
+pub fn House.can_set_down(self, table: Table, room: Space, spare: F64 = 0.0) -> Bool {
+  if not room.contains(table.middle()) { return false }
+  var needed = table.elbow_room()
+  needed.radius += spare
+  room.edges.all(edge => needed.gap_to(Capsule { spine: edge, radius: wall_radius }) >= 0.0)
+    and @obstacles.leave_room_for(needed)
+}

@@ -5,7 +5,7 @@ pub const columns = 10
 pub const rows = 7
 
 const most_rooms = 7
-const most_closets = 5
+const most_closets = 4
 const drafts_to_compare = 60
 
 // Each is a width and a depth, in squares.
@@ -58,6 +58,10 @@ pub fn Blueprint.has_door_between(self, a: Cell, b: Cell) -> Bool {
 
 pub fn Blueprint.entrance(self) -> Cell { @plots[0].cells[0] }
 
+pub fn Blueprint.is_closet(self, cell: Cell) -> Bool {
+  @plot_at(cell) is some(number) and @plots[number].purpose == :closet
+}
+
 fn Blueprint.is_free(self, cell: Cell) -> Bool { cell.is_on_paper() and @plot_at(cell) is none }
 fn Blueprint.is_hall(self, cell: Cell) -> Bool { @plot_at(cell) == 0 }
 
@@ -65,7 +69,7 @@ fn Blueprint.merit(self) -> Int {
   @plots.sum(plot => match plot.purpose {
     :hall => plot.cells.size
     :room => 6 + plot.cells.size
-    :closet => 3
+    :closet => 9
   })
 }
 
@@ -122,18 +126,21 @@ fn Blueprint.possible_doors(self, from_plot: Int, cells: [Cell]) -> List<Door> {
   })
 }
 
-// A long table goes through a door at a slant. So the closet that helps isn't the one straight
-// across the hall, but the next one along.
+// A long table goes through a door at a slant. So the closet that helps isn't straight across the
+// hall, but takes up the next two squares along.
 fn Blueprint.add_closet_facing(edit self, door: Door, edit rng: Rng) {
   if @plots.count(plot => plot.purpose == :closet) == most_closets { return }
   across = door.outside.column - door.inside.column
   down = door.outside.row - door.inside.row
-  for along in rng.sample([-1, 1], 2) {
-    outside = door.outside.moved(down * along, across * along)
-    inside = outside.moved(across, down)
-    if @is_hall(outside) and @is_free(inside) {
-      @add(:closet, [inside])
-      @doors.push(Door { outside, inside })
+  for way in rng.sample([-1, 1], 2) {
+    doors = [way, 2 * way].map(along => {
+      outside = door.outside.moved(down * along, across * along)
+      Door { outside, inside: outside.moved(across, down) }
+    })
+
+    if doors.all(each => @is_hall(each.outside) and @is_free(each.inside)) {
+      @add(:closet, doors.map(each => each.inside))
+      @doors.append(doors)
       return
     }
   }

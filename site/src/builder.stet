@@ -7,8 +7,10 @@ import ./geometry { Capsule, Segment, Vector }
 import ./house { House, Kind, Space, wall_radius }
 import ./obstacles { Obstacles }
 
-const cell_size = 170.0
-const door_width = 136.0
+const cell_size = 172.0
+
+// A room's door leaves this much wall on each side, so its width is as uneven as the house.
+const jamb_width = 13.0
 
 const room_kinds: List<Kind> = [
   :dining_room, :kitchen, :parlor, :library, :conservatory, :bathroom, :music_room,
@@ -35,7 +37,7 @@ pub fn build(number: Int) -> House {
     number,
     spaces,
     walls,
-    doorways: sides.filter(side => side.opening == :door).map(side => side.middle_part(door_width)),
+    doorways: sides.filter_map(side => side.doorway()),
     windows: sides.filter(side => side.opening == :window).map(side => side.middle_part(84.0)),
     front_door: front.middle_part(104.0),
     furniture,
@@ -74,7 +76,7 @@ fn average(points: [Vector]) -> Vector {
   total / F64(points.size)
 }
 
-type Opening = blank | door | window | front_door
+type Opening = blank | door | closet_front | window | front_door
 
 // One square's length of a plot's boundary. Of two plots that share a side, the first builds it.
 data Side { edge: Segment, opening: Opening, is_built_by_neighbor: Bool }
@@ -85,9 +87,17 @@ fn Side.middle_part(self, width: F64) -> Segment {
 }
 
 // The front door stays shut, so it counts as a wall.
+fn Side.doorway(self) -> Segment? {
+  match @opening {
+    :door => @middle_part(@edge.length() - 2.0 * jamb_width)
+    :closet_front => @edge
+    else => none
+  }
+}
+
 fn Side.walls(self) -> List<Segment> {
-  if @opening != :door { return [@edge] }
-  doorway = @middle_part(door_width)
+  if @opening == :closet_front { return [] }
+  doorway = @doorway() else return [@edge]
   [Segment(@edge.from, doorway.from), Segment(doorway.to, @edge.to)]
 }
 
@@ -111,7 +121,10 @@ fn sides_of(plot: Plot, plan: Blueprint, frame: Frame) -> List<Side> {
 }
 
 fn opening_between(cell: Cell, neighbor: Cell, plot: Plot, plan: Blueprint) -> Opening {
-  if plan.has_door_between(cell, neighbor) { return :door }
+  if plan.has_door_between(cell, neighbor) {
+    return if plan.is_closet(cell) or plan.is_closet(neighbor) { :closet_front } else { :door }
+  }
+
   if neighbor == plan.entrance().moved(-1, 0) { return :front_door }
   faces_garden = plot.purpose == :room and plan.plot_at(neighbor) is none
   if faces_garden and (cell.column + cell.row) % 2 == 0 { :window } else { :blank }

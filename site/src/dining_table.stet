@@ -2,8 +2,8 @@
 import ./geometry { Capsule, Segment, Vector, circle }
 
 // The top has two half-round ends, one fixed board between them, and then its leaves.
-pub const half_width = 40.0
-pub const leaf_width = 42.0
+pub const half_width = 37.0
+pub const leaf_width = 40.0
 
 // A carrier stands this far from the table's end, and takes up a circle of the floor.
 const forearm = 16.0

@@ -22,15 +22,26 @@ fn Bounds.meets(self, other: Bounds) -> Bool {
 
 data Obstacle { shape: Capsule, bounds: Bounds }
 
+fn Obstacle.overlaps(self, other: Capsule, its_bounds: Bounds) -> Bool {
+  @bounds.meets(its_bounds) and @shape.gap_to(other) < 0.0
+}
+
 pub type Obstacles { all: List<Obstacle> }
 
 pub fn Obstacles.new(shapes: [Capsule]) -> Obstacles {
   Obstacles { all: shapes.map(shape => Obstacle { shape, bounds: bounds_of(shape) }) }
 }
 
+// Just the ones that are within `reach` of the line between the carriers.
+pub fn Obstacles.near(self, table: Table, reach: F64) -> Obstacles {
+  area = Capsule { spine: Segment(table.uncle(), table.player()), radius: reach }
+  bounds = bounds_of(area)
+  Obstacles { all: @all.filter(obstacle => obstacle.overlaps(area, bounds)) }
+}
+
 fn Obstacles.hit_by(self, shape: Capsule) -> read Obstacle? {
   bounds = bounds_of(shape)
-  @all.first_where(obstacle => obstacle.bounds.meets(bounds) and obstacle.shape.gap_to(shape) < 0.0)
+  @all.first_where(obstacle => obstacle.overlaps(shape, bounds))
 }
 
 pub fn Obstacles.leave_room_for(self, shape: Capsule) -> Bool { @hit_by(shape) is none }

@@ -14,13 +14,13 @@ test "the boxes hide nothing that the table touches" (
 test "each carrier needs room, as well as the top" {
   obstacles = Obstacles([wall(0.0, -100.0, 0.0, 100.0)])
   expect obstacles.allow(facing_east(-42.0, 0.0)) and not obstacles.allow(facing_east(-40.0, 0.0))
-  expect obstacles.allow(facing_east(164.0, 0.0)) and not obstacles.allow(facing_east(162.0, 0.0))
+  expect obstacles.allow(facing_east(156.0, 0.0)) and not obstacles.allow(facing_east(154.0, 0.0))
   expect not obstacles.allow(facing_east(60.0, 0.0))
 }
 
 test "a door frame is scuffed on the side that faces the table" {
-  obstacles = Obstacles([wall(-60.0, 44.0, -60.0, 200.0)])
+  obstacles = Obstacles([wall(-60.0, 41.0, -60.0, 200.0)])
   expect obstacles.scuff_from(facing_east(0.0, 0.0))
-    == Scuff { at: Vector(-60.0, 39.0), outward: Vector(0.0, -1.0) }
+    == Scuff { at: Vector(-60.0, 36.0), outward: Vector(0.0, -1.0) }
   expect obstacles.scuff_from(facing_east(0.0, -2.0)) is none
 }

@@ -1,0 +1,144 @@
+// The course of one evening, from the first request to the meal. Only this file can change an
+// Evening, so its claims hold whatever the page does.
+import random
+import ./dining_table { Seat, Table, seat_numbered, seats }
+import ./family { Party, Relative }
+import ./house { House, Kind, Space }
+import ./route
+import ./trip { Trip }
+import ./walking { Direction }
+
+pub type Stage = carrying | set_down | dining
+pub data Guest { key relative: Relative, seat: Seat }
+
+// A room that the family has asked for, and a way to get there from where the table then was.
+pub data Request { room: Space, start: Table, way: List<Direction> }
+
+pub type Evening {
+  pub readonly home: House,
+  pub readonly table: Table,
+  pub readonly stage: Stage = :carrying,
+  pub readonly request: Request,
+  pub readonly guests: List<Guest>,
+  pub readonly newcomers: Party? = none,
+  pub readonly trip: Trip,
+  pub readonly earlier_trips: List<Trip> = [],
+}
+  // There's a way to the room that's requested, for a table of just this length.
+  claim route.leads_to(@home, @request.start, @request.room, @request.way)
+  claim @request.start.leaves == @table.leaves
+  // Neither the table nor a carrier is ever in a wall.
+  claim @home.obstacles.allow(@table) and @home.obstacles.allow(@request.start)
+  // The table's seats are given out in order, one each, until there are none left.
+  claim @guests.size == 4 + 2 * @table.leaves
+  claim every i, guest in @guests { guest.seat == seat_numbered(i) }
+  // Nobody is asked to eat in the hall, or with their chair in a wall.
+  claim @stage == :carrying or @home.can_set_down(@table, @request.room)
+
+pub proof fn nobody_stands_or_shares(evening: Evening) {
+  claim evening.guests.size == seats(evening.table.leaves).size
+  claim every guest in evening.guests { seats(evening.table.leaves).has(guest.seat) }
+  claim every i, a in evening.guests {
+    every j, b in evening.guests { i == j or a.seat != b.seat }
+  }
+}
+
+// This is none if the table can't be got to any room of the house.
+pub fn Evening.begin(take home: House) -> Evening? {
+  claim if result is some(evening) { identical(evening.request.start, evening.table) }
+
+  table = Table { ..home.first_table, leaves: 0 }
+  request = try next_request(home, table, [])
+  guests = List.filled_by(4, i => Guest { relative: family.hosts[i], seat: seat_numbered(i) })
+  trip = Trip { to: request.room.kind, start: table }
+  Evening { home, table, request, guests, trip }
+}
+
+pub fn Evening.trips(self) -> List<Trip> { @earlier_trips + [@trip] }
+
+pub fn Evening.scuff_count(self) -> Int {
+  @earlier_trips.sum(trip => trip.scuffs.size) + @trip.scuffs.size
+}
+
+// The player takes a step, and the table is set down if that has brought it to its room.
+pub fn Evening.step(edit self, direction: Direction) {
+  claim @table.leaves == old @table.leaves and @guests == old @guests
+  claim if old @stage != :carrying { identical(self, old self) }
+
+  if @stage != :carrying { return }
+  if walking.scuff_from_step(@home.obstacles, @table, direction) is some(scuff) {
+    @trip.mark(scuff)
+  }
+
+  @table = walking.step_or_slide(@home.obstacles, @table, direction) else return
+  @trip.path.push(@table)
+  if @home.can_set_down(@table, @request.room) { @stage = :set_down }
+}
+
+// Puts the table back where the way that was found begins, so nobody can be stuck for good.
+pub fn Evening.restart_trip(edit self) {
+  claim if @stage == :carrying { route.leads_to(@home, @table, @request.room, @request.way) }
+
+  if @stage != :carrying { return }
+  @table = @request.start
+  @trip = Trip { to: @request.room.kind, start: @request.start }
+}
+
+// Once the table is down, either the doorbell rings or the meal begins. It only rings if there's
+// another leaf, and another room that the longer table can be got to.
+pub fn Evening.wait_for_doorbell(edit self) {
+  claim if old @stage == :set_down and @stage == :carrying {
+    @table.leaves == old @table.leaves + 1
+      and identical(@request.start, @table)
+      and @request.room.kind != old @request.room.kind
+      and @guests.size == old @guests.size + 2
+      and @newcomers is some(party)
+      and @guests[old @guests.size].relative == party.first
+      and @guests[old @guests.size + 1].relative == party.second
+  } else {
+    identical(@table, old @table) and @guests == old @guests
+  }
+
+  // Nobody loses their seat to a newcomer.
+  claim every i, guest in old @guests { @guests[i] == guest }
+
+  if @stage != :set_down { return }
+  tried = @earlier_trips.map(trip => trip.to) + [@request.room.kind]
+  if @table.with_leaf() is some(longer) and next_request(@home, longer, tried) is some(request) {
+    party = family.arrivals(@home.number)[@table.leaves]
+    @guests.push(Guest { relative: party.first, seat: :left(longer.leaves) })
+    @guests.push(Guest { relative: party.second, seat: :right(longer.leaves) })
+    @newcomers = party
+    @earlier_trips.push(replace(edit @trip, Trip { to: request.room.kind, start: longer }))
+    @table = longer
+    @request = request
+    @stage = :carrying
+  } else {
+    @stage = :dining
+  }
+}
+
+// The family would rather have a room that they haven't tried, and never name the last one again.
+fn next_request(home: House, table: Table, tried: [Kind]) -> Request? {
+  claim if result is some(request) {
+    identical(request.start, table)
+      and home.obstacles.allow(table)
+      and route.leads_to(home, table, request.room, request.way)
+      and tried.last() != request.room.kind
+  }
+
+  if not home.obstacles.allow(table) { return none }
+  for room in wishes(home, tried) {
+    if tried.last() == room.kind { continue }
+    if route.find(home, table, room) is some(way) { return Request { room, start: table, way } }
+  }
+
+  none
+}
+
+// The evening starts sensibly, with the dining room.
+fn wishes(home: House, tried: [Kind]) -> List<Space> {
+  var rooms = home.rooms(), rng = random.stream(home.number, 2 + tried.size)
+  rng.shuffle(edit rooms)
+  rooms.sorted_by(room => (tried.has(room.kind), room.kind != :dining_room))
+}

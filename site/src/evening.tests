@@ -1,0 +1,89 @@
+import ./builder
+import ./geometry { Segment }
+import ./helpers { east, west }
+
+fn evening_at(number: Int) -> Evening {
+  Evening.begin(builder.build(number)) else panic("no room can be reached")
+}
+
+fn Evening.follow_the_way(edit self) {
+  for direction in copy @request.way { @step(direction) }
+}
+
+test "every request can be met, and every doorbell brings a leaf and two new relatives" {
+  set_time_limit(120s)
+  var evening = evening_at(each(1, 4, 6))
+  expect evening.request.room.kind == :dining_room
+  for doorbells in 0..=6 {
+    expect evening.stage == :carrying and evening.table.leaves == doorbells
+    expect Set.of(evening.guests.map(guest => guest.relative)).size == 4 + 2 * doorbells
+    evening.follow_the_way()
+    expect evening.stage == :set_down
+    expect evening.home.kind_at(evening.table.uncle()) == evening.request.room.kind
+    expect evening.home.kind_at(evening.table.player()) == evening.request.room.kind
+    evening.wait_for_doorbell()
+  }
+
+  expect evening.stage == :dining and evening.trips().size == 7
+}
+
+test "the meal begins early if there's no other room to go to" {
+  var home = builder.build(1)
+  home.spaces.retain(space => space.kind == :dining_room)
+  var evening = Evening.begin(home) else panic("the dining room can be reached")
+  evening.follow_the_way()
+  evening.wait_for_doorbell()
+  expect evening.stage == :dining and evening.table.leaves == 0 and evening.guests.size == 4
+}
+
+test "the doorbell doesn't ring while the table is being carried" {
+  var evening = evening_at(1)
+  evening.wait_for_doorbell()
+  expect evening == evening_at(1)
+}
+
+test "backing the uncle into the front door scuffs it, and starting the trip over wipes that" {
+  var evening = evening_at(1)
+  for _ in 0..40 {
+    evening.step(walking.direction_of(evening.table.facing * -1.0))
+  }
+
+  // The door is aslant, so he slides along it and meets the side wall too.
+  expect evening.scuff_count() == 2
+  expect evening.home.front_door.distance_to(evening.trip.scuffs[0].at).is_near(7.0, 0.01)
+  evening.restart_trip()
+  expect evening == evening_at(1)
+}
+
+test "starting a trip over keeps the scuffs of earlier trips" {
+  var evening = evening_at(1)
+  for _ in 0..25 { evening.step(west) }
+  for _ in 0..25 { evening.step(east) }
+  way = route.find(evening.home, evening.table, evening.request.room) else panic("there's a way")
+  for direction in way { evening.step(direction) }
+  evening.wait_for_doorbell()
+  before = evening
+  for _ in 0..200 { evening.step(west) }
+  evening.restart_trip()
+  expect evening == before and evening.scuff_count() > 0
+}
+
+test "however the player barges about, nothing jumps or goes through a wall" (
+  number: u8,
+  pushes: [(Direction, u8); 8],
+) {
+  set_time_limit(120s)
+  var evening = evening_at(number)
+  for (direction, steps) in pushes {
+    for _ in 0..steps {
+      before = evening.table
+      evening.step(direction)
+      expect before.front.distance_to(evening.table.front) < 5.01
+      expect before.back().distance_to(evening.table.back()) < 12.0
+      line = Segment(evening.table.uncle(), evening.table.player())
+      expect not evening.home.walls.any(wall => wall.crosses(line))
+    }
+
+    expect evening.home.kind_at(evening.table.uncle()) is not none
+  }
+}

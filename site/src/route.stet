@@ -1,0 +1,22 @@
+// What it means to have found a way to a room.
+import ./dining_table { Table }
+import ./house { House, Space }
+import ./search
+import ./walking { Direction }
+
+// Whether a player can take each of these steps, and then set the table down in the room.
+pub fn leads_to(home: House, start: Table, room: Space, steps: [Direction]) -> Bool {
+  var table = start
+  for direction in steps {
+    table = walking.step(home.obstacles, table, direction) else return false
+  }
+
+  home.can_set_down(table, room)
+}
+
+pub fn find(home: House, start: Table, room: Space) -> List<Direction>? {
+  claim if result is some(steps) { leads_to(home, start, room, steps) }
+
+  steps = try search.propose(home, start, room)
+  if leads_to(home, start, room, steps) { steps } else { none }
+}

@@ -1,0 +1,55 @@
+import ./builder
+import ./geometry { Capsule, Segment, Vector }
+import ./helpers { east, facing_east, wall }
+import ./obstacles { Obstacles }
+
+// A hall runs east along y = 0 to 170, and has a door from x = 700 to 845 into a large room.
+fn house_with(south_wall: List<Capsule>) -> House {
+  corners = [Vector(500.0, -600.0), Vector(1300.0, -600.0), Vector(1300.0, 0.0), Vector(500.0, 0.0)]
+  edges = List.filled_by(4, i => Segment(corners[i], corners[(i + 1) % 4]))
+  walls = [edges[3], edges[0], edges[1]].map(edge => Capsule { spine: edge, radius: 5.0 })
+    + south_wall
+    + [
+      wall(0.0, 0.0, 700.0, 0.0), wall(845.0, 0.0, 1300.0, 0.0),
+      wall(0.0, 0.0, 0.0, 170.0), wall(900.0, 0.0, 900.0, 170.0),
+    ]
+  room = Space { kind: :parlor, patches: [], edges, center: Vector(900.0, -300.0) }
+  doorway = Segment(Vector(700.0, 0.0), Vector(845.0, 0.0))
+  House { ..builder.build(1), spaces: [room], doorways: [doorway], obstacles: Obstacles(walls) }
+}
+
+fn plain_house() -> House { house_with([wall(0.0, 170.0, 900.0, 170.0)]) }
+
+fn house_with_closet() -> House {
+  house_with([
+    wall(0.0, 170.0, 340.0, 170.0), wall(340.0, 170.0, 340.0, 340.0),
+    wall(340.0, 340.0, 690.0, 340.0), wall(690.0, 340.0, 690.0, 170.0),
+    wall(690.0, 170.0, 900.0, 170.0),
+  ])
+}
+
+test "a turn that a short table makes is too tight for a long one, unless there's a closet" {
+  short = facing_east(450.0, 85.0)
+  long = facing_east(450.0, 85.0, leaves: 6)
+  room = plain_house().spaces[0]
+  expect find(plain_house(), short, room) is not none
+  expect find(plain_house(), long, room) is none
+  expect find(house_with_closet(), long, room) is not none
+}
+
+test "steps don't lead to a room if they stop short, hit a wall, or were meant for a shorter table" {
+  home = plain_house()
+  room = home.spaces[0]
+  start = facing_east(450.0, 85.0)
+  steps = find(home, start, room) else panic("a short table can make the turn")
+  expect leads_to(home, start, room, steps)
+  expect not leads_to(home, start, room, [])
+  expect not leads_to(home, start, room, steps[..steps.size / 2])
+  expect not leads_to(home, start, room, steps + List.filled(200, Direction(east)))
+  expect not leads_to(home, Table { ..start, leaves: 6 }, room, steps)
+}
+
+test "the table can get to every room before it has any leaves" {
+  home = builder.build(each(1..=12))
+  for room in home.rooms() { expect find(home, home.first_table, room) is not none }
+}

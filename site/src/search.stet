@@ -1,0 +1,101 @@
+// Looks for a way to carry the table to a room. It only proposes, and route.stet checks its answer.
+import ./dining_table { Table }
+import ./distances { Distances, notch }
+import ./geometry { Segment }
+import ./house { House, Space }
+import ./obstacles { Obstacles }
+import ./walking { Direction }
+
+// It tries short strides in the eight directions that the arrow keys give.
+const directions: List<Direction> = [0, 4, 8, 12, 16, 20, 24, 28]
+const stride_steps = 5
+
+// In one stride, the table can't touch anything that's further than this from its center line.
+const stride_reach = 150.0
+
+// It gives up after looking onward from this many places, so that nobody is kept waiting.
+const patience = 9000
+
+// A person can't park to the centimeter, so a room only counts if it has this much to spare.
+const parking_slack = 8.0
+
+// It will walk this many centimeters further to avoid a scuff, or a change of direction.
+const scuff_cost = 90.0
+const turn_cost = 10.0
+
+// Overrating the distance that's left finds a fair way much sooner than the best one.
+const haste = 3.0
+
+// A place that the table has reached, by `step_count` steps from the place numbered `parent`.
+data Place {
+  table: Table,
+  grain: Int,
+  parent: Int? = none,
+  direction: Direction = 0,
+  step_count: Int = 0,
+  cost: F64 = 0.0,
+}
+
+pub fn propose(home: House, start: Table, room: Space) -> List<Direction>? {
+  to_room = Distances.to(room.center, home.obstacles)
+  var places: List<Place> = [Place { table: start, grain: grain_at(home, start) }]
+  var frontier = Heap<(F64, Int)>(), visited = Set<Int>()
+  frontier.push((0.0, 0), is_more_promising)
+  while visited.size < patience {
+    (_, number) = try frontier.pop(is_more_promising)
+    place = places[number]
+    if not visited.add(place.rough_position()) { continue }
+    if home.can_set_down(place.table, room, spare: parking_slack) {
+      return steps_to(number, places)
+    }
+
+    nearby = home.obstacles.near(place.table, stride_reach)
+    for direction in directions {
+      next = stride(home, nearby, place, number, direction)
+      if visited.has(next.rough_position()) { continue }
+      remaining = to_room.from(next.table.middle()) else continue
+      frontier.push((next.cost + haste * remaining, places.size), is_more_promising)
+      places.push(next)
+    }
+  }
+
+  none
+}
+
+fn is_more_promising(a: (F64, Int), b: (F64, Int)) -> Bool { a.0 < b.0 }
+
+// Small differences matter at a doorway, and elsewhere the search can be twice as coarse.
+fn grain_at(home: House, table: Table) -> Int {
+  line = Segment(table.uncle(), table.player())
+  if home.doorways.any(doorway => line.distance_to(doorway.middle()) < 80.0) { 1 } else { 2 }
+}
+
+// Places that are nearly the same get the same number, and only one of them is tried.
+fn Place.rough_position(self) -> Int {
+  middle = @table.middle() / F64(@grain)
+  degrees = @table.facing.degrees() / F64(@grain)
+  ((notch(middle.x, 20.0) * 100 + notch(middle.y, 20.0)) * 100 + notch(degrees, 6.0)) * 2 + @grain
+}
+
+fn stride(home: House, nearby: Obstacles, from: Place, parent: Int, direction: Direction) -> Place {
+  var table = from.table, step_count = 0
+  while step_count < stride_steps * from.grain {
+    table = walking.step(nearby, table, direction) else break
+    step_count += 1
+  }
+
+  var cost = from.cost + F64(step_count) * walking.step_length
+  if direction != from.direction { cost += turn_cost }
+  if walking.scuff_from_step(nearby, table, direction) is not none { cost += scuff_cost }
+  Place { table, grain: grain_at(home, table), parent, direction, step_count, cost }
+}
+
+fn steps_to(last: Int, places: [Place]) -> List<Direction> {
+  var steps = List<Direction>(), next = some(last)
+  while next is some(number) {
+    steps.grow_by(places[number].step_count, places[number].direction)
+    next = places[number].parent
+  }
+
+  steps.reversed()
+}

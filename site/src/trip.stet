@@ -1,0 +1,22 @@
+// The record of carrying the table to one room.
+import ./dining_table { Table }
+import ./house { Kind }
+import ./obstacles { Scuff }
+import ./walking
+
+// One scuff covers this much wall each way, so a scrape leaves a row of them.
+const scuff_reach = 40.0
+
+// `path` has the table as it was after each step.
+pub data Trip { to: Kind, start: Table, path: List<Table> = [], scuffs: List<Scuff> = [] }
+
+pub fn Trip.meters(self) -> F64 { F64(@path.size) * walking.step_length / 100.0 }
+
+pub fn Trip.mark(edit self, scuff: Scuff) {
+  if not @scuffs.any(earlier => covers(earlier, scuff)) { @scuffs.push(scuff) }
+}
+
+// A scuff doesn't cover one that's on the other side of its wall.
+fn covers(earlier: Scuff, later: Scuff) -> Bool {
+  earlier.at.distance_to(later.at) < scuff_reach and earlier.outward.dot(later.outward) > -0.5
+}

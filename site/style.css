@@ -32,3 +32,12 @@ html, body { margin: 0; background: var(--night) }
 .stage { grid-area: stage; display: grid; place-items: center; height: calc(100dvh - 2.2rem); container-type: size }
 .stage > svg { display: block; width: min(100cqw, 100cqh * var(--shape)) }
 .plan { --shape: 2000 / 1344 }
+.plan { cursor: crosshair; touch-action: none; user-select: none; -webkit-user-select: none }
+
+@media (prefers-reduced-motion: no-preference) {
+  .bob { animation: bob 0.8s ease-in-out infinite alternate }
+  .plan .scuff { animation: scuff 0.35s ease-out }
+}
+
+@keyframes bob { to { transform: translateY(-10px) } }
+@keyframes scuff { from { transform: scale(2.6); opacity: 0.3 } }

@@ -2,11 +2,16 @@
 import site
 import ./game
 import ./stage { Stage }
+import ./steering
 
 const config = site.Config { base: "./" }
 
 view Page() {
-  <main class="game light">
+  <main
+    class="game light"
+    on.keydown={steering.press_key(event)}
+    on.keyup={steering.release_key(event)}
+  >
     <header>
       <h1>"One More Table Leaf"</h1>
       <p class="address">"{game.home.number} Crooked Lane"</p>

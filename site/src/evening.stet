@@ -4,6 +4,7 @@ import random
 import ./dining_table { Seat, Table, seat_numbered, seats }
 import ./family { Party, Relative }
 import ./house { House, Kind, Space }
+import ./obstacles { Scuff }
 import ./route
 import ./trip { Trip }
 import ./walking { Direction }
@@ -56,8 +57,13 @@ pub fn Evening.begin(take home: House) -> Evening? {
 
 pub fn Evening.trips(self) -> List<Trip> { @earlier_trips + [@trip] }
 
-pub fn Evening.scuff_count(self) -> Int {
-  @earlier_trips.sum(trip => trip.scuffs.size) + @trip.scuffs.size
+pub fn Evening.scuffs(self) -> List<Scuff> {
+  @earlier_trips.flat_map(trip => trip.scuffs) + @trip.scuffs
+}
+
+// The table is in the right room, but hasn't yet got space for its chairs.
+pub fn Evening.is_nearly_there(self) -> Bool {
+  @stage == :carrying and @request.room.contains(@table.middle())
 }
 
 // The player takes a step, and the table is set down if that has brought it to its room.

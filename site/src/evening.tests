@@ -49,7 +49,7 @@ test "backing the uncle into the front door scuffs it, and starting the trip ove
   }
 
   // The door is aslant, so he slides along it and meets the side wall too.
-  expect evening.scuff_count() == 2
+  expect evening.scuffs().size == 2
   expect evening.home.front_door.distance_to(evening.trip.scuffs[0].at).is_near(7.0, 0.01)
   evening.restart_trip()
   expect evening == evening_at(1)
@@ -65,7 +65,7 @@ test "starting a trip over keeps the scuffs of earlier trips" {
   before = evening
   for _ in 0..200 { evening.step(west) }
   evening.restart_trip()
-  expect evening == before and evening.scuff_count() > 0
+  expect evening == before and evening.scuffs().size > 0
 }
 
 test "however the player barges about, nothing jumps or goes through a wall" (

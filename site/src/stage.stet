@@ -1,22 +1,44 @@
 // The house, as it's seen while the table is being carried through it.
-import ./drawing/floor_plan { Contents, Floors, RoomName, Walls }
+import ./drawing/floor_plan { Contents, Floors, RoomNames, Walls }
 import ./drawing/grounds { Garden, Porch, corner, size }
+import ./drawing/guides { Destination, ElbowRoom, Leash }
 import ./drawing/table_top { Carried }
+import ./drawing/traces { Scuffs }
 import ./game
+import ./geometry { Vector }
+import ./steering
+
+// The event gives pixels on the screen, and the plan may be drawn at any size.
+fn spot_under(event: PointerEvent) -> Vector {
+  corner + Vector(event.x, event.y) * (size.x / event.width)
+}
 
 pub view Stage() {
+  live table = game.evening.table
+  live room = game.evening.request.room
+  live is_carrying = game.evening.stage == :carrying
+  live scuffs = game.evening.scuffs()
+
   <svg
     class="plan"
     viewBox="{corner.x} {corner.y} {size.x} {size.y}"
     role="img"
     aria-label="The floor plan"
+    on.pointerdown={steering.press_pointer(event, spot_under(event), @table.front)}
+    on.pointermove={steering.move_pointer(event, spot_under(event))}
+    on.pointerup={steering.release_pointer(event)}
+    on.pointercancel={steering.release_pointer(event)}
   >
     <Garden home={game.home}/>
     <Porch home={game.home}/>
     <Floors home={game.home}/>
-    for room in game.home.rooms() key room.kind { <RoomName room={room}/> }
+    if @is_carrying { <Destination room={@room}/> }
+    <RoomNames home={game.home}/>
     <Contents home={game.home}/>
     <Walls home={game.home}/>
-    <Carried table={game.evening.table}/>
+    <Scuffs scuffs={@scuffs}/>
+    if game.evening.is_nearly_there() { <ElbowRoom table={@table}/> }
+    if @is_carrying and steering.target is some(target) { <Leash from={@table.front} to={target}/> }
+    <Carried table={@table}/>
   </svg>
 }

@@ -1,0 +1,53 @@
+// The marks on the floor that show the player where to go.
+import ../dining_table { Table }
+import ../geometry { Vector }
+import ../house { Space }
+import ./svg { cream, ink }
+
+pub view Destination(room: Space) {
+  <clipPath id="destination"><path d={svg.polygons(room.patches)}/></clipPath>
+  <g class="glow" clip-path="url(#destination)" stroke="#ffc21f" stroke-linecap="round">
+    <path d={svg.polygons(room.patches)} fill="#fff3b8" fill-opacity="0.5" stroke="none"/>
+    <path d={svg.lines(room.edges)} stroke-width="84" opacity="0.35"/>
+    <path d={svg.lines(room.edges)} stroke-width="42"/>
+  </g>
+  <g transform={svg.moved(room.center + Vector(0.0, -62.0))}>
+    <g class="bob">
+      <path
+        d="M-74 -28h148q10 0 10 10v30q0 10 -10 10h-60l-14 16l-14 -16h-60q-10 0 -10 -10v-30q0 -10 10 -10z"
+        fill="#b5382b"
+      />
+      <text y="8" font-size="30" font-weight="bold" text-anchor="middle" fill={cream}>
+        "In here!"
+      </text>
+    </g>
+  </g>
+}
+
+// The floor that has to be free before the table can be set down.
+pub view ElbowRoom(table: Table) {
+  live needed = table.elbow_room()
+  live half_length = @needed.spine.length() / 2.0 + @needed.radius
+
+  <rect
+    class="elbow-room"
+    transform={svg.placed(table.middle(), table.facing)}
+    x={-@half_length}
+    y={-@needed.radius}
+    width={2.0 * @half_length}
+    height={2.0 * @needed.radius}
+    rx={@needed.radius}
+    fill="white"
+    fill-opacity="0.25"
+    stroke="#b5382b"
+    stroke-width="4"
+    stroke-dasharray="14 10"
+  />
+}
+
+pub view Leash(from: Vector, to: Vector) {
+  <g fill="none" stroke={ink} stroke-width="4" stroke-linecap="round" opacity="0.5">
+    <path d={svg.polyline([to, from])} stroke-dasharray="0 14"/>
+    <circle transform={svg.moved(to)} r="14"/>
+  </g>
+}

@@ -1,0 +1,13 @@
+import test_tabs { BrowserTab, css }
+import ./geometry { Vector }
+
+// Where a drawing is. Its transform begins "translate(X Y)".
+pub fn position(tab: BrowserTab, target: Str) -> Vector {
+  transform = tab.attribute(target, "transform") else panic("it has no transform")
+  (pair, _) = (transform.strip_prefix("translate(") else "").cut(')')
+  [x, y] = pair.words().list().filter_map(word => word.to_float()) else panic("it isn't a pair")
+  Vector(x, y)
+}
+
+pub fn player(tab: BrowserTab) -> Vector { position(tab, css(".player")) }
+pub fn uncle(tab: BrowserTab) -> Vector { position(tab, css(".uncle")) }

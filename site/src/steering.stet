@@ -1,0 +1,71 @@
+// Which way the player is asking to go, by the keys or by the pointer.
+import ./geometry { Vector }
+import ./walking { Direction }
+
+// The player stops this near to the pointer, so as not to dither round it.
+const near_enough = 8.0
+
+// The pointer that's held down. The player walks to the spot that's `offset` from it.
+data Grip { pointer_id: Int, at: Vector, offset: Vector }
+
+var held_keys = Set<Text>()
+var grip: Grip? = none
+
+pub live target = @grip.map(held => held.at + held.offset)
+pub live is_active = @grip is not none or not @held_keys.is_empty()
+
+// Keys go by their position, so W, A, S and D make the same shape on any keyboard.
+table push_of(code: Str) -> Vector? {
+  "ArrowUp" or "KeyW"    => Vector(0.0, -1.0)
+  "ArrowDown" or "KeyS"  => Vector(0.0, 1.0)
+  "ArrowLeft" or "KeyA"  => Vector(-1.0, 0.0)
+  "ArrowRight" or "KeyD" => Vector(1.0, 0.0)
+  else                   => none
+}
+
+pub fn direction_from(front: Vector) -> Direction? {
+  var push = Vector {}
+  for code in @held_keys { push += push_of(code) else Vector {} }
+  if push.length() > 0.0 { return walking.direction_of(push) }
+  pull = (try @target) - front
+  if pull.length() > near_enough { walking.direction_of(pull) } else { none }
+}
+
+pub fn press_key(event: KeyEvent) {
+  if push_of(event.code) is none or event.ctrl or event.meta or event.alt { return }
+  event.prevent_default()
+  @held_keys.add(event.code)
+}
+
+pub fn release_key(event: KeyEvent) { @held_keys.swap_remove(event.code) }
+
+// A finger would hide the table, so it can be put down anywhere, and the front copies its moves.
+pub fn press_pointer(event: PointerEvent, at: Vector, front: Vector) {
+  if event.button != 0 or @grip is not none { return }
+  @grip = Grip {
+    pointer_id: event.id,
+    at,
+    offset: if event.touch { front - at } else { Vector {} },
+  }
+}
+
+pub fn move_pointer(event: PointerEvent, at: Vector) {
+  if edit @grip is some(held) and held.pointer_id == event.id { held.at = at }
+}
+
+pub fn release_pointer(event: PointerEvent) {
+  if @grip?.pointer_id == event.id { @grip = none }
+}
+
+pub fn let_go() {
+  @held_keys.clear()
+  @grip = none
+}
+
+// A key that's let go while another window has the focus is never reported.
+task let_go_on_blur {
+  loop {
+    await Window.wait_for(["blur"])
+    let_go()
+  }
+}

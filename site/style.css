@@ -28,6 +28,15 @@ html, body { margin: 0; background: var(--night) }
 .game h1 { margin: 0; color: var(--gold); font-size: 1.65rem; font-style: italic; line-height: 1.15 }
 .address { margin: 0; color: #b9cbc5 }
 
+.panel { grid-area: panel; display: flex; flex-direction: column; gap: 0.9rem }
+.panel p { margin: 0 }
+.note { color: #b9cbc5; font-size: 0.9rem; line-height: 1.45 }
+
+.buttons { display: grid; grid-template-columns: 1fr 1fr; gap: 0.45rem }
+.game button { padding-inline: 0.5rem; border: 1px solid #4a6768; background: #223d41; color: var(--cream); box-shadow: none }
+.game button:hover:enabled { background: #2f5156 }
+.game button:focus-visible { outline: 2px solid var(--gold) }
+
 /* The pointer is located by the drawing's width, so the drawing has to fill its element. */
 .stage { grid-area: stage; display: grid; place-items: center; height: calc(100dvh - 2.2rem); container-type: size }
 .stage > svg { display: block; width: min(100cqw, 100cqh * var(--shape)) }

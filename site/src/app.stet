@@ -1,6 +1,7 @@
 // One More Table Leaf: carry a table that keeps growing through a crooked house.
 import site
 import ./game
+import ./panel { Help }
 import ./stage { Stage }
 import ./steering
 
@@ -17,5 +18,6 @@ view Page() {
       <p class="address">"{game.home.number} Crooked Lane"</p>
     </header>
     <div class="stage"><Stage/></div>
+    <div class="panel"><Help/></div>
   </main>
 }

@@ -66,6 +66,15 @@ pub fn Evening.is_nearly_there(self) -> Bool {
   @stage == :carrying and @request.room.contains(@table.middle())
 }
 
+// This is none if the search can't see how to get there from where the table is now.
+pub fn Evening.way_from_here(self) -> List<Direction>? {
+  claim if result is some(steps) { route.leads_to(@home, @table, @request.room, steps) }
+  claim if identical(@table, @request.start) { result is not none }
+
+  if route.leads_to(@home, @table, @request.room, @request.way) { return @request.way }
+  route.find(@home, @table, @request.room)
+}
+
 // The player takes a step, and the table is set down if that has brought it to its room.
 pub fn Evening.step(edit self, direction: Direction) {
   claim @table.leaves == old @table.leaves and @guests == old @guests

@@ -1,8 +1,12 @@
 // The evening that's being played.
 import router
+import worker
 import ./builder
+import ./dining_table { Table }
 import ./evening { Evening }
+import ./route
 import ./steering
+import ./walking { Direction }
 
 const house_count = 999
 type HouseNumber = Int where 1 <= it <= house_count
@@ -10,6 +14,9 @@ type HouseNumber = Int where 1 <= it <= house_count
 // A visitor's first house is one that's known to make a good evening.
 const first_house: HouseNumber = 13
 
+pub type Advice = unasked | thinking | stumped | shown(List<Table>)
+
+pub var advice = Advice.unasked
 pub var evening = evening_at(number_in_address())
 pub live home = @evening.home
 
@@ -25,22 +32,59 @@ fn evening_at(number: HouseNumber) -> Evening {
 // The pace builds up from a shuffle, so that a tap on a key makes a small adjustment.
 fn steps_a_second(seconds_walking: F64) -> F64 { min(20.0 + 80.0 * seconds_walking, 60.0) }
 
+// Takes steps at a walking pace until the table is set down. `next` says which way each one goes.
+fn walk(next: fn() -> Direction?) {
+  started = await Window.next_frame()
+  var last_frame = started, steps_due = 1.0
+  while @evening.stage == :carrying {
+    if steps_due >= 1.0 {
+      steps_due -= 1.0
+      if next() is some(direction) { @evening.step(direction) }
+    } else {
+      // A hidden tab gets no frames, so a long gap counts as a short one.
+      now = await Window.next_frame()
+      steps_due += min(now - last_frame, 100.0) / 1000.0 * steps_a_second((now - started) / 1000.0)
+      last_frame = now
+    }
+  }
+}
+
 task carry {
   run while @evening.stage == :carrying and steering.is_active
 
-  started = await Window.next_frame()
-  var last_frame = started, steps_due = 1.0
-  loop {
-    while steps_due >= 1.0 {
-      steps_due -= 1.0
-      if steering.direction_from(@evening.table.front) is some(direction) {
-        @evening.step(direction)
-      }
-    }
+  // Whoever steers has taken over from Grandma, though what she has drawn stays on the floor.
+  ask_grandma.stop()
+  if @advice is not :shown(_) { @advice = :unasked }
+  await walk(() => steering.direction_from(@evening.table.front))
+}
 
-    // A hidden tab gets no frames, so a long gap counts as a short one.
-    now = await Window.next_frame()
-    steps_due += min(now - last_frame, 100.0) / 1000.0 * steps_a_second((now - started) / 1000.0)
-    last_frame = now
+// Grandma draws a way to the room, and if she's `to_steer` she takes the table along it too.
+pub action ask_grandma(to_steer: Bool = false) {
+  restart if running
+
+  steering.let_go()
+  @advice = :thinking
+  now = @evening
+  found = await worker.run(() => now.way_from_here()) else now.way_from_here()
+  steps = found else {
+    @advice = :stumped
+    return
   }
+
+  @advice = :shown(route.tables_along(now.home, now.table, steps))
+  if to_steer {
+    var steps_left = steps.reversed()
+    await walk(() => steps_left.pop())
+  }
+}
+
+fn stand_still() {
+  steering.let_go()
+  ask_grandma.stop()
+  @advice = :unasked
+}
+
+pub fn restart_trip() {
+  stand_still()
+  @evening.restart_trip()
 }

@@ -20,3 +20,14 @@ pub fn find(home: House, start: Table, room: Space) -> List<Direction>? {
   steps = try search.propose(home, start, room)
   if leads_to(home, start, room, steps) { steps } else { none }
 }
+
+// The table at the start, and after each step that can be taken.
+pub fn tables_along(home: House, start: Table, steps: [Direction]) -> List<Table> {
+  var tables: List<Table> = [start], table = start
+  for direction in steps {
+    table = walking.step(home.obstacles, table, direction) else break
+    tables.push(table)
+  }
+
+  tables
+}

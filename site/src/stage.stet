@@ -1,7 +1,7 @@
 // The house, as it's seen while the table is being carried through it.
 import ./drawing/floor_plan { Contents, Floors, RoomNames, Walls }
 import ./drawing/grounds { Garden, Porch, corner, size }
-import ./drawing/guides { Destination, ElbowRoom, Leash }
+import ./drawing/guides { Destination, ElbowRoom, Leash, Way }
 import ./drawing/table_top { Carried }
 import ./drawing/traces { Scuffs }
 import ./game
@@ -37,6 +37,7 @@ pub view Stage() {
     <Contents home={game.home}/>
     <Walls home={game.home}/>
     <Scuffs scuffs={@scuffs}/>
+    if game.advice is :shown(tables) { <Way tables={tables}/> }
     if game.evening.is_nearly_there() { <ElbowRoom table={@table}/> }
     if @is_carrying and steering.target is some(target) { <Leash from={@table.front} to={target}/> }
     <Carried table={@table}/>

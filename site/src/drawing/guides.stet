@@ -3,6 +3,7 @@ import ../dining_table { Table }
 import ../geometry { Vector }
 import ../house { Space }
 import ./svg { cream, ink }
+import ./table_top { outline, placement }
 
 pub view Destination(room: Space) {
   <clipPath id="destination"><path d={svg.polygons(room.patches)}/></clipPath>
@@ -49,5 +50,39 @@ pub view Leash(from: Vector, to: Vector) {
   <g fill="none" stroke={ink} stroke-width="4" stroke-linecap="round" opacity="0.5">
     <path d={svg.polyline([to, from])} stroke-dasharray="0 14"/>
     <circle transform={svg.moved(to)} r="14"/>
+  </g>
+}
+
+// A dotted line for the front of the table to follow, and a ghost that keeps acting it out.
+pub view Way(tables: List<Table>) {
+  var moment = 0
+
+  task act_out {
+    restart on tables
+
+    @moment = 0
+    loop {
+      await sleep(25ms)
+      @moment = (@moment + 1) % tables.size
+    }
+  }
+
+  <g fill="none" stroke="#7a3fa0" stroke-linecap="round" stroke-linejoin="round">
+    <path
+      class="way"
+      d={svg.polyline(tables.map(table => table.front))}
+      stroke-width="8"
+      stroke-dasharray="0 17"
+    />
+    if tables.get(@moment) is some(ghost) {
+      <path
+        d={outline(ghost.leaves)}
+        transform={placement(ghost)}
+        fill="#7a3fa0"
+        fill-opacity="0.2"
+        stroke-width="3"
+      />
+      <circle transform={svg.moved(ghost.front)} r="11" fill="#7a3fa0"/>
+    }
   </g>
 }

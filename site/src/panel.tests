@@ -1,0 +1,53 @@
+import test_tabs { becomes_true, css, open_tab, wait }
+import ./builder
+import ./page_helpers { player, uncle }
+
+with test_tabs
+
+test "Grandma shows a way without moving the table" {
+  tab = open_tab("/?house=13")
+  start = player(tab)
+  expect tab.count(css(".way")) == 0
+  tab.click("Show me how")
+  wait(2s)
+  expect tab.count(css(".way")) == 1 and player(tab) == start
+}
+
+test "Grandma steers to the room from wherever the table has got to, even if she's asked twice" {
+  tab = open_tab("/?house=13")
+  tab.key_down("right")
+  wait(2s)
+  tab.key_up("right")
+  tab.click("Grandma, steer")
+  wait(300ms)
+  tab.click("Grandma, steer")
+  expect becomes_true(20s, () => tab.count(css(".elbow-room")) == 1)
+  expect becomes_true(20s, () => tab.is_disabled("Redo this trip"))
+  home = builder.build(13)
+  expect home.kind_at(player(tab)) == :dining_room and home.kind_at(uncle(tab)) == :dining_room
+}
+
+test "a key takes over from Grandma, and her way stays on the floor" {
+  tab = open_tab("/?house=13")
+  tab.click("Grandma, steer")
+  wait(300ms)
+  tab.key_down("up")
+  wait(50ms)
+  tab.key_up("up")
+  stopped = player(tab)
+  wait(2s)
+  expect player(tab) == stopped and tab.count(css(".way")) == 1
+}
+
+test "redoing a trip puts the table back, wipes its scuffs, and stops Grandma" {
+  tab = open_tab("/?house=13")
+  start = player(tab)
+  tab.key_down("left")
+  wait(600ms)
+  tab.click("Grandma, steer")
+  wait(300ms)
+  expect tab.count(css(".scuff")) > 0
+  tab.click("Redo this trip")
+  wait(2s)
+  expect player(tab) == start and tab.count(css(".scuff")) == 0 and tab.count(css(".way")) == 0
+}

@@ -6,6 +6,7 @@
   --night: #172c30;
   --ink: #3a2620;
   --cream: #fff6e3;
+  --red: #b5382b;
   --gold: #f2c66d;
   --font-heading: "Iowan Old Style", "Palatino Linotype", Georgia, serif;
   --radius: 10px;
@@ -32,6 +33,22 @@ html, body { margin: 0; background: var(--night) }
 .panel p { margin: 0 }
 .note { color: #b9cbc5; font-size: 0.9rem; line-height: 1.45 }
 
+.paper { display: grid; align-content: start; gap: 0.35rem; box-sizing: border-box; padding: 0.9rem 1rem; border-radius: var(--radius); background: var(--cream); color: var(--ink) }
+.paper h2 { margin: 0; color: var(--red); font-size: 1.35rem }
+.paper > p { font-size: 0.9rem; line-height: 1.35 }
+.request { min-height: 13.4rem }
+
+.quote { display: grid; grid-template-columns: 3.5rem 1fr; gap: 0.7rem; margin-top: 0.4rem }
+.quote small { display: block; color: #7d6455; font-size: 0.75rem }
+.quote q { font: 1.1rem / 1.25 var(--font-heading) }
+.quote strong { padding-inline: 0.15em; border-radius: 4px; background: #ffd95e }
+
+.seating { width: 100%; overflow: visible }
+.figures { display: flex; justify-content: space-around; gap: 0.5rem; margin: 0; text-align: center }
+.figures div { display: block }
+.figures dt { color: #b9cbc5; font-size: 0.75rem }
+.figures dd { margin: 0; font: 1.45rem var(--font-heading); font-variant-numeric: lining-nums; white-space: nowrap }
+
 .buttons { display: grid; grid-template-columns: 1fr 1fr; gap: 0.45rem }
 .game button { padding-inline: 0.5rem; border: 1px solid #4a6768; background: #223d41; color: var(--cream); box-shadow: none }
 .game button:hover:enabled { background: #2f5156 }
@@ -45,8 +62,18 @@ html, body { margin: 0; background: var(--night) }
 
 @media (prefers-reduced-motion: no-preference) {
   .bob { animation: bob 0.8s ease-in-out infinite alternate }
+  .leaf { animation: leaf 0.7s ease-out }
+  .pop { animation: pop 0.4s ease-out }
+  .chime { animation: chime 0.7s ease-out 2 }
+  .walk-up { animation: walk-up 0.8s ease-out }
+  .ring { animation: ring 0.18s ease-in-out 4; transform-origin: 20% 0 }
   .plan .scuff { animation: scuff 0.35s ease-out }
 }
 
 @keyframes bob { to { transform: translateY(-10px) } }
 @keyframes scuff { from { transform: scale(2.6); opacity: 0.3 } }
+@keyframes leaf { from { transform: translateY(-70px) scale(1.3); opacity: 0 } }
+@keyframes pop { from { transform: scale(0) } 70% { transform: scale(1.15) } }
+@keyframes chime { from { transform: scale(0.1); opacity: 1 } }
+@keyframes walk-up { from { transform: translateX(-110px); opacity: 0 } }
+@keyframes ring { 25% { rotate: -3deg } 75% { rotate: 3deg } }

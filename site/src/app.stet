@@ -1,7 +1,8 @@
 // One More Table Leaf: carry a table that keeps growing through a crooked house.
 import site
+import widgets/tooltips
 import ./game
-import ./panel { Help }
+import ./panel { Help, Progress, Request }
 import ./stage { Stage }
 import ./steering
 
@@ -18,6 +19,7 @@ view Page() {
       <p class="address">"{game.home.number} Crooked Lane"</p>
     </header>
     <div class="stage"><Stage/></div>
-    <div class="panel"><Help/></div>
+    <div class="panel"><Request/><Progress/><Help/></div>
+    <tooltips.Tooltips/>
   </main>
 }

@@ -16,7 +16,7 @@ pub table Relative | title: Str | hair: Hair | hair_color: Literal | skin: Liter
   priya   | "Cousin Priya"   | :long     | "#1f1a1c" | "#b9794e" | "#e07b2c"
   dev     | "Dev"            | :short    | "#1f1a1c" | "#a96c44" | "#3d5a98"
   ida     | "Great-aunt Ida" | :curly    | "#c9c2dc" | "#efc4a8" | "#a23b5a"
-  colonel | "The Colonel"    | :bald     | "#d9d4cc" | "#e9a98c" | "#5a6450"
+  colonel | "Colonel Fig"    | :bald     | "#d9d4cc" | "#e9a98c" | "#5a6450"
   nell    | "Cousin Nell"    | :bun      | "#241b19" | "#8a5634" | "#e3b327"
   jo      | "Jo"             | :short    | "#8c4a8f" | "#efc09c" | "#44505c"
   rosa    | "Aunt Rosa"      | :long     | "#54301f" | "#d59a6c" | "#c2385f"

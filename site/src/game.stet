@@ -88,3 +88,20 @@ pub fn restart_trip() {
   stand_still()
   @evening.restart_trip()
 }
+
+// The next room is looked for while everyone gets their breath back.
+task listen_for_doorbell {
+  run while @evening.stage == :set_down
+
+  stand_still()
+  started = Clock.now()
+  now = @evening
+  later = await worker.run(() => after_doorbell(now)) else after_doorbell(now)
+  await sleep(max(1200ms - (Clock.now() - started), 0s))
+  @evening = later
+}
+
+fn after_doorbell(take evening: Evening) -> Evening {
+  evening.wait_for_doorbell()
+  evening
+}

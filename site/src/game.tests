@@ -1,4 +1,52 @@
+import test_tabs { css, open_tab, wait }
+import ./family { Party }
+import ./geometry { Vector }
+import ./page_helpers { carry_to_room, player, position, uncle }
+
 test "every house on the street has a way to its dining room" {
   set_time_limit(10m)
   for number in 1..=house_count { expect evening_at(number).request.room.kind == :dining_room }
+}
+
+test "each doorbell adds a leaf and two places, and names another room" with test_tabs {
+  set_time_limit(3m)
+  tab = open_tab("/?house=13")
+  tab.set_frame_rate(10)
+  plan = builder.build(13)
+  var last_room = ""
+  for leaves, meters in ["1.14 m", "1.54 m", "1.94 m"] {
+    expect tab.texts(css(".figures dd"))[..3] == ["{leaves}", "{4 + 2 * leaves}", meters]
+    expect tab.count(css(".seating [role=listitem]")) == 4 + 2 * leaves
+    expect tab.count(css(".carried .leaf")) == leaves
+    expect player(tab).distance_to(uncle(tab)).is_near(146.0 + 40.0 * F64(leaves), 0.2)
+    room = tab.texts(css(".request strong"))[0]
+    expect room != last_room
+    expect plan.kind_at(position(tab, css(".signpost")))?.title == room
+    carry_to_room(tab)
+    expect plan.kind_at(player(tab))?.title == room and plan.kind_at(uncle(tab))?.title == room
+    last_room = room
+    wait(3s)
+  }
+}
+
+test "the two who are announced sit on either side of the new leaf" with test_tabs {
+  tab = open_tab("/?house=13")
+  carry_to_room(tab)
+  wait(3s)
+  party = Party.all.first_where(each => tab.has_text(css(".request"), each.first.title))
+    else panic("nobody is announced")
+  expect position(tab, css(".place-{party.first.name}")) == Vector(20.0, -62.0)
+  expect position(tab, css(".place-{party.second.name}")) == Vector(20.0, 62.0)
+}
+
+test "the count of scuffs is the number that are on the walls" with test_tabs {
+  tab = open_tab("/?house=13")
+  expect tab.texts(css(".figures dd"))[3] == "0"
+  tab.key_down("left")
+  wait(600ms)
+  expect tab.texts(css(".figures dd"))[3] == "1"
+  carry_to_room(tab)
+  wait(3s)
+  expect tab.count(css(".scuff")) > 0
+  expect tab.texts(css(".figures dd"))[3] == "{tab.count(css(".scuff"))}"
 }

@@ -1,4 +1,4 @@
-import test_tabs { BrowserTab, css }
+import test_tabs { BrowserTab, becomes_true, css }
 import ./geometry { Vector }
 
 // Where a drawing is. Its transform begins "translate(X Y)".
@@ -11,3 +11,8 @@ pub fn position(tab: BrowserTab, target: Str) -> Vector {
 
 pub fn player(tab: BrowserTab) -> Vector { position(tab, css(".player")) }
 pub fn uncle(tab: BrowserTab) -> Vector { position(tab, css(".uncle")) }
+
+pub fn carry_to_room(tab: BrowserTab) {
+  tab.click("Grandma, steer")
+  expect becomes_true(60s, () => tab.is_visible("The table is down."))
+}

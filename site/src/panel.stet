@@ -1,6 +1,58 @@
 // What's beside the house while the table is being carried.
 import icons { Icon }
+import ./drawing/people { Face }
+import ./drawing/seating { SeatingChart }
+import ./family { Relative }
 import ./game
+import ./words
+
+pub view Request() {
+  live room = game.evening.request.room.kind
+  live was_tried = game.evening.earlier_trips.any(trip => trip.to == @room)
+  live reason = if @was_tried { words.second_thoughts } else { words.reason_for(@room) }
+
+  <section class="request paper" role="status">
+    if game.evening.stage == :set_down {
+      <h2>"The table is down."</h2>
+      <p>"Everybody listens for the door."</p>
+      <Quote who={:otto}>"There. Nobody say a word."</Quote>
+    } else if game.evening.newcomers is some(party) {
+      <h2 class="ring">"Ding dong!"</h2>
+      <p>
+        "{party.first.title} and {party.second.title} are here, {party.entrance}. One more leaf!"
+      </p>
+      <Quote who={party.first}>
+        "What about the " <strong>{@room.title}</strong> "? {@reason}"
+      </Quote>
+    } else {
+      <h2>"Just the four of us."</h2>
+      <p>"It’s a quiet dinner, and a small table. This won’t take a minute."</p>
+      <Quote who={:bea}>
+        "We’ll eat in the " <strong>{@room.title}</strong> ", dears. {@reason}"
+      </Quote>
+    }
+  </section>
+}
+
+pub view Quote(who: Relative, children: view()) {
+  <div class="quote">
+    <svg viewBox="-20 -20 40 40" aria-hidden="true"><Face who={who}/></svg>
+    <p><small>{who.title}</small><q>children()</q></p>
+  </div>
+}
+
+pub view Progress() {
+  live leaves = game.evening.table.leaves
+  live guests = game.evening.guests
+
+  <SeatingChart leaves={@leaves} guests={@guests}/>
+  <dl class="figures">
+    <div><dt>"Leaves"</dt><dd>{@leaves}</dd></div>
+    <div><dt>"Seats"</dt><dd>{@guests.size}</dd></div>
+    <div><dt>"Length"</dt><dd>"{(game.evening.table.length() / 100.0).to_fixed(2)} m"</dd></div>
+    <div><dt>"Scuffs"</dt><dd>{game.evening.scuffs().size}</dd></div>
+  </dl>
+}
 
 pub view Help() {
   live is_down = game.evening.stage != :carrying

@@ -1,6 +1,6 @@
 // The house, as it's seen while the table is being carried through it.
 import ./drawing/floor_plan { Contents, Floors, RoomNames, Walls }
-import ./drawing/grounds { Garden, Porch, corner, size }
+import ./drawing/grounds { Callers, Garden, Porch, corner, size }
 import ./drawing/guides { Destination, ElbowRoom, Leash, Way }
 import ./drawing/table_top { Carried }
 import ./drawing/traces { Scuffs }
@@ -36,6 +36,9 @@ pub view Stage() {
     <RoomNames home={game.home}/>
     <Contents home={game.home}/>
     <Walls home={game.home}/>
+    if game.evening.newcomers is some(party) {
+      <Callers key={party} home={game.home} party={party}/>
+    }
     <Scuffs scuffs={@scuffs}/>
     if game.advice is :shown(tables) { <Way tables={tables}/> }
     if game.evening.is_nearly_there() { <ElbowRoom table={@table}/> }

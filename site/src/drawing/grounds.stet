@@ -1,7 +1,9 @@
 // The garden at night, and the path to the front door.
 import random
+import ../family { Party }
 import ../geometry { Vector }
 import ../house { House }
+import ./people { Overhead }
 import ./svg { ink }
 
 // The part of the world that's drawn, which has room for any house and its porch.
@@ -41,7 +43,7 @@ fn bushes(home: House) -> List<Vector> {
 }
 
 // This puts the origin at the front door, with the hall to the east and the porch to the west.
-pub fn at_front_door(home: House) -> Text {
+fn at_front_door(home: House) -> Text {
   svg.placed(home.front_door.middle(), home.front_door.direction().turned_right())
 }
 
@@ -50,5 +52,16 @@ pub view Porch(home: House) {
     <path d="M0 -112a112 112 0 0 0 0 224z" fill="#9a948a"/>
     <path d="M0 -88a88 88 0 0 0 0 176z" fill="#c4baa6"/>
     <rect x="-52" y="-38" width="36" height="76" rx="5" fill="#a8763e"/>
+  </g>
+}
+
+// The latest relatives wait on the porch, so as not to be in the way.
+pub view Callers(home: House, party: Party) {
+  <g transform={at_front_door(home)}>
+    <circle class="chime" r="150" fill="none" stroke="#ffd23e" stroke-width="8" opacity="0"/>
+    <g class="walk-up">
+      <g transform="translate(-60 -28) scale(1.2)"><Overhead who={party.first}/></g>
+      <g transform="translate(-72 28) scale(1.2)"><Overhead who={party.second}/></g>
+    </g>
   </g>
 }

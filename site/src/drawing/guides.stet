@@ -12,7 +12,7 @@ pub view Destination(room: Space) {
     <path d={svg.lines(room.edges)} stroke-width="84" opacity="0.35"/>
     <path d={svg.lines(room.edges)} stroke-width="42"/>
   </g>
-  <g transform={svg.moved(room.center + Vector(0.0, -62.0))}>
+  <g class="signpost" transform={svg.moved(room.center + Vector(0.0, -62.0))}>
     <g class="bob">
       <path
         d="M-74 -28h148q10 0 10 10v30q0 10 -10 10h-60l-14 16l-14 -16h-60q-10 0 -10 -10v-30q0 -10 10 -10z"

@@ -34,7 +34,8 @@ html, body { margin: 0; background: var(--night) }
 .note { color: #b9cbc5; font-size: 0.9rem; line-height: 1.45 }
 
 .paper { display: grid; align-content: start; gap: 0.35rem; box-sizing: border-box; padding: 0.9rem 1rem; border-radius: var(--radius); background: var(--cream); color: var(--ink) }
-.paper h2 { margin: 0; color: var(--red); font-size: 1.35rem }
+.paper:focus { outline: none }
+.paper h2 { margin: 0; color: var(--red); font: bold 1.4rem var(--font-heading) }
 .paper > p { font-size: 0.9rem; line-height: 1.35 }
 .request { min-height: 13.4rem }
 
@@ -54,11 +55,18 @@ html, body { margin: 0; background: var(--night) }
 .game button:hover:enabled { background: #2f5156 }
 .game button:focus-visible { outline: 2px solid var(--gold) }
 
+.trips { display: grid; gap: 0.1rem }
+.trips button { display: flex; min-height: 1.9rem; height: auto; padding-block: 0; border-color: transparent; background: none }
+.trips button[aria-pressed="true"] { border-color: var(--gold) }
+.trips b { font-weight: 500 }
+.trips small { margin-inline-start: auto; color: #b9cbc5; font-size: 0.85rem }
+.swatch { width: 1.4rem; height: 0.7rem; border-radius: 1rem }
+
 /* The pointer is located by the drawing's width, so the drawing has to fill its element. */
 .stage { grid-area: stage; display: grid; place-items: center; height: calc(100dvh - 2.2rem); container-type: size }
 .stage > svg { display: block; width: min(100cqw, 100cqh * var(--shape)) }
-.plan { --shape: 2000 / 1344 }
-.plan { cursor: crosshair; touch-action: none; user-select: none; -webkit-user-select: none }
+#keepsake { --shape: 1960 / 1580 }
+.plan { --shape: 2000 / 1344; cursor: crosshair; touch-action: none; user-select: none; -webkit-user-select: none }
 
 @media (prefers-reduced-motion: no-preference) {
   .bob { animation: bob 0.8s ease-in-out infinite alternate }
@@ -67,7 +75,8 @@ html, body { margin: 0; background: var(--night) }
   .chime { animation: chime 0.7s ease-out 2 }
   .walk-up { animation: walk-up 0.8s ease-out }
   .ring { animation: ring 0.18s ease-in-out 4; transform-origin: 20% 0 }
-  .plan .scuff { animation: scuff 0.35s ease-out }
+  .sweep { animation: appear 0.7s backwards; transition: opacity 0.25s }
+  .plan .scuff > g { animation: scuff 0.35s ease-out }
 }
 
 @keyframes bob { to { transform: translateY(-10px) } }
@@ -77,3 +86,4 @@ html, body { margin: 0; background: var(--night) }
 @keyframes chime { from { transform: scale(0.1); opacity: 1 } }
 @keyframes walk-up { from { transform: translateX(-110px); opacity: 0 } }
 @keyframes ring { 25% { rotate: -3deg } 75% { rotate: 3deg } }
+@keyframes appear { from { opacity: 0 } }

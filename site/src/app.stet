@@ -2,6 +2,7 @@
 import site
 import widgets/tooltips
 import ./game
+import ./meal { Meal }
 import ./panel { Help, Progress, Request }
 import ./stage { Stage }
 import ./steering
@@ -18,8 +19,12 @@ view Page() {
       <h1>"One More Table Leaf"</h1>
       <p class="address">"{game.home.number} Crooked Lane"</p>
     </header>
-    <div class="stage"><Stage/></div>
-    <div class="panel"><Request/><Progress/><Help/></div>
+    if game.evening.stage == :dining {
+      <Meal/>
+    } else {
+      <div class="stage"><Stage/></div>
+      <div class="panel"><Request/><Progress/><Help/></div>
+    }
     <tooltips.Tooltips/>
   </main>
 }

@@ -1,4 +1,6 @@
 // What the family says.
+import ./dining_table { most_leaves }
+import ./evening { Evening }
 import ./house { Kind }
 
 // Why the table would be better off in a room. It's for a room that they're asking for afresh.
@@ -14,3 +16,27 @@ pub table reason_for(room: Kind) -> Str {
 }
 
 pub const second_thoughts = "You know, we had it right before."
+
+pub fn ending(evening: Evening) -> Text {
+  cause = if evening.table.leaves == most_leaves {
+    "There are no more leaves"
+  } else {
+    "Nobody can see where a longer table would go"
+  }
+
+  "{cause}, so all {evening.guests.size} of you sit down in the {evening.request.room.kind.title}."
+}
+
+pub table verdict(scuffs: Size) -> Str {
+  0 => "Not a single mark. You’re in the will."
+  1..=5 => "Hardly a scratch. You may have the good chair."
+  6..=15 => "We can hang pictures over those."
+  16..=35 => "I was meaning to repaint anyway."
+  else => "Well. The house is still standing. Pass the peas."
+}
+
+pub fn summary(evening: Evening) -> Text {
+  leaves = evening.table.leaves.with_noun("leaf", "leaves")
+  meters = evening.trips().sum(trip => trip.meters()).to_fixed(0)
+  "{leaves} · {meters} meters walked · {evening.scuffs().size.with_noun("scuff", "scuffs")}"
+}

@@ -81,7 +81,7 @@ pub view RoomNames(home: House) {
   for room in home.rooms() key room.kind { <RoomName room={room}/> }
 }
 
-view RoomName(room: Space) {
+pub view RoomName(room: Space) {
   <text
     transform={svg.moved(room.center + Vector(0.0, 12.0))}
     font-family={svg.serif}

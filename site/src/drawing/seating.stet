@@ -1,10 +1,12 @@
 // Who sits where.
-import ../dining_table { Leaves, Seat, half_width, leaf_width }
+import ../dining_table { Leaves, Seat, Table, half_width, leaf_width }
 import ../evening { Guest }
 import ../geometry { Vector }
-import ./people { Face }
+import ./people { Face, Overhead }
 import ./svg
-import ./table_top { TableTop, half_span }
+import ./table_top { TableTop, half_span, placement }
+
+const dish_colors: List<Literal> = ["#c8762c", "#6fa845", "#f2d675", "#b3263e", "#e8913a"]
 
 // The point on the table's center line that a seat looks toward.
 fn focus_of(seat: Seat, leaves: Leaves) -> Vector {
@@ -45,4 +47,21 @@ pub view SeatingChart(leaves: Leaves, guests: [Guest]) {
       </g>
     }
   </svg>
+}
+
+// The table where it stands in the house, laid, and with everyone in their chair.
+pub view Feast(table: Table, guests: [Guest]) {
+  <g transform={placement(table)}>
+    <TableTop leaves={table.leaves}/>
+    for board in 0..=table.leaves {
+      <circle transform={svg.moved(focus_of(:left(board), table.leaves))} r="9" fill={dish_colors[board % dish_colors.size]} stroke={svg.cream} stroke-width="2.5"/>
+    }
+    for guest in guests {
+      <g class="diner" transform={svg.placed(place_of(guest.seat, table.leaves, 14.0), facing_of(guest.seat))}>
+        <rect x="-24" y="-17" width="34" height="34" rx="7" fill="#6b3d22" stroke={svg.ink} stroke-width="2"/>
+        <circle cx="28" r="9" fill="white" stroke="#4f7fb0" stroke-width="1.5"/>
+        <g transform="scale(0.95)"><Overhead who={guest.relative}/></g>
+      </g>
+    }
+  </g>
 }

@@ -1,6 +1,6 @@
 // The text that SVG's attributes take. The drawings carry their own colors, and don't get them from
 // the style sheet, so that a saved picture looks the same by itself.
-import ../geometry { Segment, Vector }
+import ../geometry { Capsule, Segment, Vector }
 
 pub const ink: Literal = "#3a2620"
 pub const cream: Literal = "#fff6e3"
@@ -25,4 +25,11 @@ pub fn lines(segments: [Segment]) -> Text {
 
 pub fn polygons(shapes: [List<Vector>]) -> Text {
   shapes.map(corners => polyline(corners) + "Z").join("")
+}
+
+pub fn capsule(shape: Capsule) -> Text {
+  Segment { from, to } = shape.spine
+  side = shape.spine.direction().turned_right() * shape.radius
+  arc = "A{shape.radius} {shape.radius} 0 0 1 "
+  "{polyline([from - side, to - side])}{arc}{pair(to + side)}L{pair(from + side)}{arc}{pair(from - side)}Z"
 }

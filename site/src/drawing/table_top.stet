@@ -1,5 +1,6 @@
 // The table from above. It's drawn about its middle, with its front to the east.
 import ../dining_table { Leaves, Table, half_width, leaf_width }
+import ../geometry { Capsule, Segment, Vector }
 import ./people { Overhead }
 import ./svg { ink }
 
@@ -14,9 +15,8 @@ pub fn placement(table: Table) -> Text { svg.placed(table.middle(), table.facing
 pub fn half_span(leaves: Leaves) -> F64 { F64(leaves + 1) * leaf_width / 2.0 }
 
 pub fn outline(leaves: Leaves) -> Text {
-  x = half_span(leaves)
-  r = half_width
-  "M{-x} {-r}H{x}A{r} {r} 0 0 1 {x} {r}H{-x}A{r} {r} 0 0 1 {-x} {-r}Z"
+  end = Vector(half_span(leaves), 0.0)
+  svg.capsule(Capsule { spine: Segment(end * -1.0, end), radius: half_width })
 }
 
 pub view TableTop(leaves: Leaves) {

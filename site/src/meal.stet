@@ -1,0 +1,49 @@
+// The end of the evening.
+import browser
+import icons { Icon }
+import ./drawing/keepsake { Keepsake }
+import ./drawing/traces { trip_colors }
+import ./game
+import ./panel { Quote }
+import ./words
+
+pub view Meal() {
+  var singled_out: Int? = none
+
+  <div class="stage"><Keepsake evening={game.evening} singled_out={@singled_out}/></div>
+  <div class="panel">
+    <section class="paper" tabindex="-1" autofocus>
+      <h2>"Dinner is served."</h2>
+      <p>{words.ending(game.evening)}</p>
+      <Quote who={:bea}>{words.verdict(game.evening.scuffs().size)}</Quote>
+    </section>
+    <Trips singled_out={edit @singled_out}/>
+    <div class="buttons">
+      <button on.click={save_picture()}><Icon name={icons.download}/>"Save picture"</button>
+    </div>
+  </div>
+}
+
+view Trips(edit singled_out: Int?) {
+  <div class="trips">
+    <p class="note">"Pick a trip to see its path alone."</p>
+    for i, trip in game.evening.trips() key i {
+      <button
+        aria-pressed={@singled_out == i}
+        on.click={@singled_out = if @singled_out == i { none } else { i }}
+      >
+        <span class="swatch" style.background-color={trip_colors[i]}></span>
+        <b>{trip.to.title}</b>
+        <small>
+          "{trip.meters().to_fixed(1)} m, {trip.scuffs.size.with_noun("scuff", "scuffs")}"
+        </small>
+      </button>
+    }
+  </div>
+}
+
+fn save_picture() {
+  picture = document.query_selector("#keepsake") else return
+  text = XMLSerializer().serialize_to_string(picture)
+  Files.download(File([text], "dinner-at-{game.home.number}-crooked-lane.svg"))
+}

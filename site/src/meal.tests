@@ -1,0 +1,72 @@
+import test_tabs { BrowserTab, css, open_tab, wait }
+import ./builder
+import ./evening { Evening }
+import ./geometry { Vector }
+import ./page_helpers { carry_to_room, position }
+
+with test_tabs
+
+// The evening that Grandma's steering should give, worked out without the page.
+fn expected_evening(number: Int) -> Evening {
+  var played = Evening.begin(builder.build(number)) else panic("no room can be reached")
+  while played.stage == :carrying {
+    for direction in copy played.request.way { played.step(direction) }
+    played.wait_for_doorbell()
+  }
+
+  played
+}
+
+// The front end of each line in a swept path, whose lines are written "MX YLX Y".
+fn swept_fronts(tab: BrowserTab, trip_number: Int) -> List<Vector> {
+  path = tab.attribute(css(":nth-child({trip_number + 1} of .sweep) .swept"), "d") else ""
+  path.split('M').list().filter_map(line => {
+    (x, y) = (try line.cut('L').1).cut(' ')
+    Vector(try x.to_float(), try y?.to_float())
+  })
+}
+
+test "a whole evening ends with a picture of every trip, scuff and diner, which can be saved" {
+  set_time_limit(10m)
+  tab = open_tab("/?house=4")
+  tab.set_frame_rate(10)
+  for _ in 0..7 {
+    carry_to_room(tab)
+    wait(2s)
+  }
+
+  expect tab.is_visible("Dinner is served.") and tab.is_visible("Dinner for 16 at 4 Crooked Lane")
+  expect tab.count(css("#keepsake .diner")) == 16 and tab.count(css("#keepsake .leaf")) == 6
+
+  var step_count = 0, scuff_count = 0
+  for i, trip in expected_evening(4).trips() {
+    expect tab.texts(css(".trips b"))[i] == trip.to.title
+    meters = (F64(trip.path.size) / 20.0).to_fixed(1)
+    expect tab.texts(css(".trips small"))[i].starts_with("{meters} m, {trip.scuffs.size} scuff")
+    fronts = swept_fronts(tab, i)
+    expect fronts.size == trip.path.size + 1
+    for step, table in trip.path {
+      expect fronts[step + 1].distance_to(table.front - table.facing * 37.0) < 0.1
+    }
+
+    step_count += trip.path.size
+    for scuff in trip.scuffs {
+      scuff_count += 1
+      expect position(tab, css(":nth-child({scuff_count} of .scuff)")).distance_to(scuff.at) < 0.1
+    }
+  }
+
+  expect tab.texts(css(".caption"))
+    == ["6 leaves · {(step_count + 10) / 20} meters walked · {scuff_count} scuffs"]
+
+  tab.click(css(".trips button:nth-of-type(3)"))
+  expect tab.count(css(".sweep[opacity='1']")) == 1
+  expect tab.attribute(css(":nth-child(3 of .sweep)"), "opacity") == "1"
+  tab.click(css(".trips button:nth-of-type(3)"))
+  expect tab.count(css(".sweep[opacity='1']")) == 7
+
+  tab.click("Save picture")
+  [file] = tab.downloads() else panic("there should be one download")
+  expect file.name == "dinner-at-4-crooked-lane.svg"
+  expect file.body.contains("http://www.w3.org/2000/svg") and file.body.contains("Dinner for 16")
+}

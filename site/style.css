@@ -51,13 +51,15 @@ html, body { margin: 0; background: var(--night) }
 .figures dd { margin: 0; font: 1.45rem var(--font-heading); font-variant-numeric: lining-nums; white-space: nowrap }
 
 .buttons { display: grid; grid-template-columns: 1fr 1fr; gap: 0.45rem }
-.game button { padding-inline: 0.5rem; border: 1px solid #4a6768; background: #223d41; color: var(--cream); box-shadow: none }
-.game button:hover:enabled { background: #2f5156 }
-.game button:focus-visible { outline: 2px solid var(--gold) }
+:is(header, .panel) button { padding-inline: 0.5rem; border: 1px solid #4a6768; background: #223d41; color: var(--cream); box-shadow: none }
+:is(header, .panel) button:hover:enabled { background: #2f5156 }
+:is(header, .panel) button:focus-visible { outline: 2px solid var(--gold) }
+.panel button.primary { grid-column: 1 / -1; border-color: transparent; background: var(--red) }
+.panel button.primary:hover:enabled { background: #cf4536 }
 
 .trips { display: grid; gap: 0.1rem }
-.trips button { display: flex; min-height: 1.9rem; height: auto; padding-block: 0; border-color: transparent; background: none }
-.trips button[aria-pressed="true"] { border-color: var(--gold) }
+.panel .trips button { display: flex; min-height: 1.9rem; height: auto; padding-block: 0; border-color: transparent; background: none }
+.panel .trips button[aria-pressed="true"] { border-color: var(--gold) }
 .trips b { font-weight: 500 }
 .trips small { margin-inline-start: auto; color: #b9cbc5; font-size: 0.85rem }
 .swatch { width: 1.4rem; height: 0.7rem; border-radius: 1rem }

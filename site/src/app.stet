@@ -1,5 +1,6 @@
 // One More Table Leaf: carry a table that keeps growing through a crooked house.
 import site
+import widgets/dialog
 import widgets/tooltips
 import ./game
 import ./meal { Meal }
@@ -25,6 +26,7 @@ view Page() {
       <div class="stage"><Stage/></div>
       <div class="panel"><Request/><Progress/><Help/></div>
     }
+    <dialog.ConfirmDialog/>
     <tooltips.Tooltips/>
   </main>
 }

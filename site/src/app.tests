@@ -1,4 +1,5 @@
-import test_tabs { css, open_tab }
+import test_tabs { css, open_tab, wait }
+import ./page_helpers { carry_to_room, player }
 
 with test_tabs
 
@@ -11,6 +12,43 @@ test "the address chooses the house" {
 
 test "an address that isn't on the street gives the first house" {
   for address in ["/", "/?house=0", "/?house=1000", "/?house=soup"] {
-    expect open_tab(address).is_visible("13 Crooked Lane")
+    expect open_tab(address).is_visible("21 Crooked Lane")
   }
+}
+
+test "another house has an address of its own, and Grandma doesn't go on steering there" {
+  tab = open_tab("/?house=13")
+  tab.click("Grandma, steer")
+  wait(200ms)
+  tab.click("Another house")
+  expect not tab.is_visible("13 Crooked Lane")
+  wait(1s)
+  (walls, start) = (tab.attribute(css(".walls"), "d"), player(tab))
+  tab.reload()
+  expect tab.attribute(css(".walls"), "d") == walls and player(tab) == start
+}
+
+test "a doorbell that was about to ring doesn't follow you to another house" {
+  tab = open_tab("/?house=13")
+  carry_to_room(tab)
+  tab.click("Another house")
+  wait(5s)
+  expect tab.is_visible("Just the four of us.") and not tab.is_visible("13 Crooked Lane")
+}
+
+test "once relatives have come, leaving has to be confirmed" {
+  tab = open_tab("/?house=13")
+  carry_to_room(tab)
+  wait(2s)
+  tab.click("Another house")
+  tab.click("Stay")
+  expect tab.is_visible("Ding dong!") and tab.is_visible("13 Crooked Lane")
+  tab.click("Another house")
+  tab.click("Leave")
+  expect tab.is_visible("Just the four of us.") and tab.count(css(".leaf")) == 0
+}
+
+test "pressing things at random breaks nothing" {
+  set_time_limit(3m)
+  open_tab("/").run_random_steps(40)
 }

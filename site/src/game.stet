@@ -12,7 +12,7 @@ const house_count = 999
 type HouseNumber = Int where 1 <= it <= house_count
 
 // A visitor's first house is one that's known to make a good evening.
-const first_house: HouseNumber = 13
+const first_house: HouseNumber = 21
 
 pub type Advice = unasked | thinking | stumped | shown(List<Table>)
 
@@ -87,6 +87,19 @@ fn stand_still() {
 pub fn restart_trip() {
   stand_still()
   @evening.restart_trip()
+}
+
+fn start_at(number: HouseNumber) {
+  stand_still()
+  @evening = evening_at(number)
+  router.replace("?house={number}")
+}
+
+pub fn play_again() { start_at(number_in_address()) }
+
+// This picks any house but the present one.
+pub fn move_house() {
+  start_at((@home.number + Random.below(house_count - 1)) % house_count + 1)
 }
 
 // The next room is looked for while everyone gets their breath back.

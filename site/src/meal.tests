@@ -69,4 +69,8 @@ test "a whole evening ends with a picture of every trip, scuff and diner, which 
   [file] = tab.downloads() else panic("there should be one download")
   expect file.name == "dinner-at-4-crooked-lane.svg"
   expect file.body.contains("http://www.w3.org/2000/svg") and file.body.contains("Dinner for 16")
+
+  tab.click("Play again")
+  expect tab.is_visible("4 Crooked Lane")
+  expect tab.texts(css(".figures dd")) == ["0", "4", "1.14 m", "0"]
 }

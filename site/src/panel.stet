@@ -1,5 +1,6 @@
 // What's beside the house while the table is being carried.
 import icons { Icon }
+import widgets/dialog
 import ./drawing/people { Face }
 import ./drawing/seating { SeatingChart }
 import ./family { Relative }
@@ -68,7 +69,21 @@ pub view Help() {
     <button disabled={@is_down} on.click={game.restart_trip()}>
       <Icon name={icons.undo_2}/>"Redo this trip"
     </button>
+    <button on.click={leave()}><Icon name={icons.house}/>"Another house"</button>
   </div>
+}
+
+action leave() {
+  skip if running
+
+  is_sure = game.evening.earlier_trips.is_empty()
+    or await dialog.confirm(
+      "Leave before dinner?",
+      detail: "You’ll start again in another house, with a table that has no leaves.",
+      accept: "Leave",
+      decline: "Stay",
+    )
+  if is_sure { game.move_house() }
 }
 
 fn tip() -> Str {

@@ -28,11 +28,11 @@ pub fn ending(evening: Evening) -> Text {
 }
 
 pub table verdict(scuffs: Size) -> Str {
-  0 => "Not a single mark. You’re in the will."
-  1..=5 => "Hardly a scratch. You may have the good chair."
-  6..=15 => "We can hang pictures over those."
+  0       => "Not a single mark. You’re in the will."
+  1..=5   => "Hardly a scratch. You may have the good chair."
+  6..=15  => "We can hang pictures over those."
   16..=35 => "I was meaning to repaint anyway."
-  else => "Well. The house is still standing. Pass the peas."
+  else    => "Well. The house is still standing. Pass the peas."
 }
 
 pub fn summary(evening: Evening) -> Text {

@@ -21,7 +21,11 @@ pub view Keepsake(evening: Evening, singled_out: Int?) {
     <path d={svg.polygons(@home.spaces.flat_map(space => space.patches))} fill="#fffdf6"/>
     <g opacity="0.45"><Contents home={@home}/></g>
     for i, trip in evening.trips() key i {
-      <g class="sweep" opacity={if singled_out is none or singled_out == i { 1.0 } else { 0.08 }} style.animation-delay="{i * 350}ms">
+      <g
+        class="sweep"
+        opacity={if singled_out is none or singled_out == i { 1.0 } else { 0.08 }}
+        style.animation-delay="{i * 350}ms"
+      >
         <Sweep trip={trip} color={trip_colors[i]}/>
       </g>
     }

@@ -54,11 +54,29 @@ pub view Feast(table: Table, guests: [Guest]) {
   <g transform={placement(table)}>
     <TableTop leaves={table.leaves}/>
     for board in 0..=table.leaves {
-      <circle transform={svg.moved(focus_of(:left(board), table.leaves))} r="9" fill={dish_colors[board % dish_colors.size]} stroke={svg.cream} stroke-width="2.5"/>
+      <circle
+        transform={svg.moved(focus_of(:left(board), table.leaves))}
+        r="9"
+        fill={dish_colors[board % dish_colors.size]}
+        stroke={svg.cream}
+        stroke-width="2.5"
+      />
     }
     for guest in guests {
-      <g class="diner" transform={svg.placed(place_of(guest.seat, table.leaves, 14.0), facing_of(guest.seat))}>
-        <rect x="-24" y="-17" width="34" height="34" rx="7" fill="#6b3d22" stroke={svg.ink} stroke-width="2"/>
+      <g
+        class="diner"
+        transform={svg.placed(place_of(guest.seat, table.leaves, 14.0), facing_of(guest.seat))}
+      >
+        <rect
+          x="-24"
+          y="-17"
+          width="34"
+          height="34"
+          rx="7"
+          fill="#6b3d22"
+          stroke={svg.ink}
+          stroke-width="2"
+        />
         <circle cx="28" r="9" fill="white" stroke="#4f7fb0" stroke-width="1.5"/>
         <g transform="scale(0.95)"><Overhead who={guest.relative}/></g>
       </g>

@@ -2,8 +2,10 @@
 import router
 import worker
 import ./builder
+import ./commentary
 import ./dining_table { Table }
 import ./evening { Evening }
+import ./remarks
 import ./route
 import ./steering
 import ./walking { Direction }
@@ -29,6 +31,17 @@ fn evening_at(number: HouseNumber) -> Evening {
   Evening.begin(builder.build(number)) else panic("a test checks that every house can be played")
 }
 
+fn take_step(direction: Direction) {
+  before = @evening.table
+  scuffs_before = @evening.trip.scuffs.size
+  @evening.step(direction)
+  if @evening.trip.scuffs.size > scuffs_before {
+    commentary.remark_on(:scuff)
+  } else if remarks.on_crossing(@home, before, @evening.table) is some(occasion) {
+    commentary.remark_on(occasion)
+  }
+}
+
 // The pace builds up from a shuffle, so that a tap on a key makes a small adjustment.
 fn steps_a_second(seconds_walking: F64) -> F64 { min(20.0 + 80.0 * seconds_walking, 60.0) }
 
@@ -39,7 +52,7 @@ fn walk(next: fn() -> Direction?) {
   while @evening.stage == :carrying {
     if steps_due >= 1.0 {
       steps_due -= 1.0
-      if next() is some(direction) { @evening.step(direction) }
+      if next() is some(direction) { take_step(direction) }
     } else {
       // A hidden tab gets no frames, so a long gap counts as a short one.
       now = await Window.next_frame()

@@ -1,7 +1,8 @@
 // The house, as it's seen while the table is being carried through it.
+import ./commentary
 import ./drawing/floor_plan { Contents, Floors, RoomNames, Walls }
 import ./drawing/grounds { Callers, Garden, Porch, corner, size }
-import ./drawing/guides { Destination, ElbowRoom, Leash, Way }
+import ./drawing/guides { Bubble, Destination, ElbowRoom, Leash, Way }
 import ./drawing/table_top { Carried }
 import ./drawing/traces { Scuffs }
 import ./game
@@ -44,5 +45,10 @@ pub view Stage() {
     if game.evening.is_nearly_there() { <ElbowRoom table={@table}/> }
     if @is_carrying and steering.target is some(target) { <Leash from={@table.front} to={target}/> }
     <Carried table={@table}/>
+    if commentary.saying is some(words) {
+      <Bubble speaker={@table.uncle()} words={words} is_below={@table.facing.y < -0.3}/>
+    } else if @table == game.home.first_table {
+      <Bubble speaker={@table.player()} words="This is you. Drag to lead!" is_below={false}/>
+    }
   </svg>
 }

@@ -2,6 +2,7 @@
 import ../dining_table { Table }
 import ../geometry { Vector }
 import ../house { Space }
+import ./grounds { corner, size }
 import ./svg { cream, ink }
 import ./table_top { outline, placement }
 
@@ -84,5 +85,30 @@ pub view Way(tables: List<Table>) {
       />
       <circle transform={svg.moved(ghost.front)} r="11" fill="#7a3fa0"/>
     }
+  </g>
+}
+
+// Words over someone's head, or under their feet, which are kept inside the picture.
+pub view Bubble(speaker: Vector, words: Str, is_below: Bool) {
+  live half = F64(words.char_count()) * 7.2 + 24.0
+  live center = Vector(
+    speaker.x.clamp(corner.x + @half, corner.x + size.x - @half),
+    (speaker.y + (if is_below { 82.0 } else { -82.0 })).clamp(
+      corner.y + 26.0,
+      corner.y + size.y - 26.0,
+    ),
+  )
+  live tail: List<Vector> = [
+    @center - Vector(22.0, 0.0),
+    @center.toward(speaker, 0.6),
+    @center + Vector(22.0, 0.0),
+  ]
+
+  <g class="bubble" fill={ink} opacity="0.92">
+    <path d={svg.polyline(@tail)}/>
+    <g transform={svg.moved(@center)}>
+      <rect x={-@half} y="-26" width={2.0 * @half} height="52" rx="26"/>
+      <text y="10" font-size="28" text-anchor="middle" fill={cream}>{words}</text>
+    </g>
   </g>
 }

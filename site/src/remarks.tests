@@ -1,0 +1,29 @@
+import test_tabs { css, open_tab, wait }
+import ./builder
+import ./geometry { Vector }
+
+fn with_uncle_at(x: F64, y: F64, facing: Vector) -> Table {
+  Table { front: Vector(x, y) + facing * 130.0, facing }
+}
+
+// In this house the hall has a closet to the north of (260, 570), and the dining room to the south.
+test "he remarks on backing into a closet or a room, but not on following you in" {
+  home = builder.build(13)
+  (north, south) = (Vector(0.0, -1.0), Vector(0.0, 1.0))
+  in_hall = with_uncle_at(260.0, 570.0, south)
+  in_closet = with_uncle_at(260.0, 450.0, south)
+  expect on_crossing(home, in_hall, in_closet) == :closet
+  expect on_crossing(home, in_closet, in_closet) is none
+  expect on_crossing(home, in_hall, with_uncle_at(260.0, 670.0, north)) == :going_first
+  expect on_crossing(home, in_hall, with_uncle_at(260.0, 670.0, south)) is none
+}
+
+test "he remarks on a scuff, and then lets it go" with test_tabs {
+  tab = open_tab("/?house=13")
+  tab.key_down("left")
+  wait(600ms)
+  tab.key_up("left")
+  expect tab.texts(css(".bubble")) == ["Mind the paint!"]
+  wait(3s)
+  expect tab.count(css(".bubble")) == 0
+}

@@ -25,7 +25,8 @@ html, body { margin: 0; background: var(--night) }
   color: var(--cream);
 }
 
-.game > header { grid-area: header }
+.game > header { grid-area: header; display: grid; grid-template-columns: 1fr auto; align-items: center }
+.game > header button { grid-area: 1 / 2 / 3 }
 .game h1 { margin: 0; color: var(--gold); font-size: 1.65rem; font-style: italic; line-height: 1.15 }
 .address { margin: 0; color: #b9cbc5 }
 

@@ -1,10 +1,12 @@
 // One More Table Leaf: carry a table that keeps growing through a crooked house.
+import icons { Icon }
 import site
 import widgets/dialog
 import widgets/tooltips
 import ./game
 import ./meal { Meal }
 import ./panel { Help, Progress, Request }
+import ./sounds
 import ./stage { Stage }
 import ./steering
 
@@ -19,6 +21,13 @@ view Page() {
     <header>
       <h1>"One More Table Leaf"</h1>
       <p class="address">"{game.home.number} Crooked Lane"</p>
+      <button
+        class="icon small"
+        aria-label={if sounds.is_on { "Mute" } else { "Unmute" }}
+        on.click={sounds.toggle()}
+      >
+        <Icon name={if sounds.is_on { icons.volume_2 } else { icons.volume_x }}/>
+      </button>
     </header>
     if game.evening.stage == :dining {
       <Meal/>

@@ -48,6 +48,14 @@ test "once relatives have come, leaving has to be confirmed" {
   expect tab.is_visible("Just the four of us.") and tab.count(css(".leaf")) == 0
 }
 
+test "the sound can be turned off and on" {
+  tab = open_tab("/")
+  tab.click("Mute")
+  expect not tab.is_visible("Mute")
+  tab.click("Unmute")
+  expect tab.is_visible("Mute")
+}
+
 test "pressing things at random breaks nothing" {
   set_time_limit(3m)
   open_tab("/").run_random_steps(40)

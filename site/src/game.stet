@@ -7,6 +7,7 @@ import ./dining_table { Table }
 import ./evening { Evening }
 import ./remarks
 import ./route
+import ./sounds
 import ./steering
 import ./walking { Direction }
 
@@ -36,6 +37,7 @@ fn take_step(direction: Direction) {
   scuffs_before = @evening.trip.scuffs.size
   @evening.step(direction)
   if @evening.trip.scuffs.size > scuffs_before {
+    sounds.knock()
     commentary.remark_on(:scuff)
   } else if remarks.on_crossing(@home, before, @evening.table) is some(occasion) {
     commentary.remark_on(occasion)
@@ -124,6 +126,7 @@ task listen_for_doorbell {
   now = @evening
   later = await worker.run(() => after_doorbell(now)) else after_doorbell(now)
   await sleep(max(1200ms - (Clock.now() - started), 0s))
+  if later.stage == :dining { sounds.dinner_bell() } else { sounds.doorbell() }
   @evening = later
 }
 

@@ -71,7 +71,24 @@ html, body { margin: 0; background: var(--night) }
 #keepsake { --shape: 1960 / 1580 }
 .plan { --shape: 2000 / 1344; cursor: crosshair; touch-action: none; user-select: none; -webkit-user-select: none }
 
+@media (max-width: 56rem) and (orientation: portrait) {
+  .game { display: flex; flex-direction: column; gap: 0.7rem; padding: 0.8rem }
+  .panel { display: contents }
+  .game > header { order: -2 }
+  .paper { order: -1 }
+  .seating, .figures { order: 1 }
+  .seating { max-height: 9rem }
+  .request { min-height: 12.4rem }
+  .stage { height: 84vw; margin-inline: -0.8rem; overflow: hidden }
+  .plan { overflow: visible }
+}
+
+@media (max-width: 40rem), (max-height: 30rem) {
+  .close-up { transform: scale(1.7) }
+}
+
 @media (prefers-reduced-motion: no-preference) {
+  .scene { transition: transform 0.35s }
   .bob { animation: bob 0.8s ease-in-out infinite alternate }
   .leaf { animation: leaf 0.7s ease-out }
   .pop { animation: pop 0.4s ease-out }

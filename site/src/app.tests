@@ -56,6 +56,14 @@ test "the sound can be turned off and on" {
   expect tab.is_visible("Mute")
 }
 
+test "on a phone, the request and the whole house fit on the screen" {
+  tab = open_tab("/")
+  tab.resize(390, 700)
+  expect not tab.overflows_horizontally(css("html"))
+  plan = tab.bounding_box(css(".plan"))
+  expect plan.width > 360.0 and plan.y + plan.height < 700.0
+}
+
 test "pressing things at random breaks nothing" {
   set_time_limit(3m)
   open_tab("/").run_random_steps(40)

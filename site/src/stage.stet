@@ -16,9 +16,6 @@ fn spot_under(event: PointerEvent) -> Vector {
 
 pub view Stage() {
   live table = game.evening.table
-  live room = game.evening.request.room
-  live is_carrying = game.evening.stage == :carrying
-  live scuffs = game.evening.scuffs()
 
   <svg
     class="plan"
@@ -30,25 +27,41 @@ pub view Stage() {
     on.pointerup={steering.release_pointer(event)}
     on.pointercancel={steering.release_pointer(event)}
   >
-    <Garden home={game.home}/>
-    <Porch home={game.home}/>
-    <Floors home={game.home}/>
-    if @is_carrying { <Destination room={@room}/> }
-    <RoomNames home={game.home}/>
-    <Contents home={game.home}/>
-    <Walls home={game.home}/>
-    if game.evening.newcomers is some(party) {
-      <Callers key={party} home={game.home} party={party}/>
-    }
-    <Scuffs scuffs={@scuffs}/>
-    if game.advice is :shown(tables) { <Way tables={tables}/> }
-    if game.evening.is_nearly_there() { <ElbowRoom table={@table}/> }
-    if @is_carrying and steering.target is some(target) { <Leash from={@table.front} to={target}/> }
-    <Carried table={@table}/>
-    if commentary.saying is some(words) {
-      <Bubble speaker={@table.uncle()} words={words} is_below={@table.facing.y < -0.3}/>
-    } else if @table == game.home.first_table {
-      <Bubble speaker={@table.player()} words="This is you. Drag to lead!" is_below={false}/>
-    }
+    // On a phone, the style sheet zooms in on the table for as long as a finger is down.
+    <g
+      class="scene"
+      class.close-up={steering.is_by_finger}
+      style.transform-origin="{@table.middle().x}px {@table.middle().y}px"
+    >
+      <Scene/>
+    </g>
   </svg>
+}
+
+view Scene() {
+  live table = game.evening.table
+  live room = game.evening.request.room
+  live is_carrying = game.evening.stage == :carrying
+  live scuffs = game.evening.scuffs()
+
+  <Garden home={game.home}/>
+  <Porch home={game.home}/>
+  <Floors home={game.home}/>
+  if @is_carrying { <Destination room={@room}/> }
+  <RoomNames home={game.home}/>
+  <Contents home={game.home}/>
+  <Walls home={game.home}/>
+  if game.evening.newcomers is some(party) {
+    <Callers key={party} home={game.home} party={party}/>
+  }
+  <Scuffs scuffs={@scuffs}/>
+  if game.advice is :shown(tables) { <Way tables={tables}/> }
+  if game.evening.is_nearly_there() { <ElbowRoom table={@table}/> }
+  if @is_carrying and steering.target is some(target) { <Leash from={@table.front} to={target}/> }
+  <Carried table={@table}/>
+  if commentary.saying is some(words) {
+    <Bubble speaker={@table.uncle()} words={words} is_below={@table.facing.y < -0.3}/>
+  } else if @table == game.home.first_table {
+    <Bubble speaker={@table.player()} words="This is you. Drag to lead!" is_below={false}/>
+  }
 }

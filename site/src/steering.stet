@@ -6,12 +6,13 @@ import ./walking { Direction }
 const near_enough = 8.0
 
 // The pointer that's held down. The player walks to the spot that's `offset` from it.
-data Grip { pointer_id: Int, at: Vector, offset: Vector }
+data Grip { pointer_id: Int, at: Vector, offset: Vector, is_finger: Bool }
 
 var held_keys = Set<Text>()
 var grip: Grip? = none
 
 pub live target = @grip.map(held => held.at + held.offset)
+pub live is_by_finger = @grip?.is_finger else false
 pub live is_active = @grip is not none or not @held_keys.is_empty()
 
 // Keys go by their position, so W, A, S and D make the same shape on any keyboard.
@@ -46,6 +47,7 @@ pub fn press_pointer(event: PointerEvent, at: Vector, front: Vector) {
     pointer_id: event.id,
     at,
     offset: if event.touch { front - at } else { Vector {} },
+    is_finger: event.touch,
   }
 }
 

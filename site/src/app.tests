@@ -1,5 +1,5 @@
 import test_tabs { css, open_tab, wait }
-import ./page_helpers { carry_to_room, player }
+import ./page_helpers { carry_to_room, open_house, player }
 
 with test_tabs
 
@@ -17,7 +17,7 @@ test "an address that isn't on the street gives the first house" {
 }
 
 test "another house has an address of its own, and Grandma doesn't go on steering there" {
-  tab = open_tab("/?house=13")
+  tab = open_house(13)
   tab.click("Grandma, steer")
   wait(200ms)
   tab.click("Another house")
@@ -29,7 +29,7 @@ test "another house has an address of its own, and Grandma doesn't go on steerin
 }
 
 test "a doorbell that was about to ring doesn't follow you to another house" {
-  tab = open_tab("/?house=13")
+  tab = open_house(13)
   carry_to_room(tab)
   tab.click("Another house")
   wait(5s)
@@ -37,7 +37,7 @@ test "a doorbell that was about to ring doesn't follow you to another house" {
 }
 
 test "once relatives have come, leaving has to be confirmed" {
-  tab = open_tab("/?house=13")
+  tab = open_house(13)
   carry_to_room(tab)
   wait(2s)
   tab.click("Another house")

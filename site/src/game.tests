@@ -1,7 +1,7 @@
 import test_tabs { css, open_tab, wait }
 import ./family { Party }
 import ./geometry { Vector }
-import ./page_helpers { carry_to_room, player, position, uncle }
+import ./page_helpers { carry_to_room, open_house, player, position, uncle }
 
 test "every house on the street has a way to its dining room" {
   set_time_limit(10m)
@@ -10,7 +10,7 @@ test "every house on the street has a way to its dining room" {
 
 test "each doorbell adds a leaf and two places, and names another room" with test_tabs {
   set_time_limit(3m)
-  tab = open_tab("/?house=13")
+  tab = open_house(13)
   tab.set_frame_rate(10)
   plan = builder.build(13)
   var last_room = ""
@@ -30,7 +30,7 @@ test "each doorbell adds a leaf and two places, and names another room" with tes
 }
 
 test "the two who are announced sit on either side of the new leaf" with test_tabs {
-  tab = open_tab("/?house=13")
+  tab = open_house(13)
   carry_to_room(tab)
   wait(3s)
   party = Party.all.first_where(each => tab.has_text(css(".request"), each.first.title))
@@ -40,7 +40,7 @@ test "the two who are announced sit on either side of the new leaf" with test_ta
 }
 
 test "the count of scuffs is the number that are on the walls" with test_tabs {
-  tab = open_tab("/?house=13")
+  tab = open_house(13)
   expect tab.texts(css(".figures dd"))[3] == "0"
   tab.key_down("left")
   wait(600ms)

@@ -1,5 +1,12 @@
-import test_tabs { BrowserTab, becomes_true, css }
+import test_tabs { BrowserTab, becomes_true, css, open_tab }
 import ./geometry { Vector }
+
+// With the sound off, a test can stay in the simulated browser, which is much quicker.
+pub fn open_house(number: Int) -> BrowserTab {
+  tab = open_tab("/?house={number}")
+  tab.click("Mute")
+  tab
+}
 
 // Where a drawing is. Its transform begins "translate(X Y)".
 pub fn position(tab: BrowserTab, target: Str) -> Vector {

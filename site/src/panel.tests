@@ -1,11 +1,11 @@
 import test_tabs { becomes_true, css, open_tab, wait }
 import ./builder
-import ./page_helpers { player, uncle }
+import ./page_helpers { open_house, player, uncle }
 
 with test_tabs
 
 test "Grandma shows a way without moving the table" {
-  tab = open_tab("/?house=13")
+  tab = open_house(13)
   start = player(tab)
   expect tab.count(css(".way")) == 0
   tab.click("Show me how")
@@ -14,7 +14,7 @@ test "Grandma shows a way without moving the table" {
 }
 
 test "Grandma steers to the room from wherever the table has got to, even if she's asked twice" {
-  tab = open_tab("/?house=13")
+  tab = open_house(13)
   tab.key_down("right")
   wait(2s)
   tab.key_up("right")
@@ -28,7 +28,7 @@ test "Grandma steers to the room from wherever the table has got to, even if she
 }
 
 test "a key takes over from Grandma, and her way stays on the floor" {
-  tab = open_tab("/?house=13")
+  tab = open_house(13)
   tab.click("Grandma, steer")
   wait(300ms)
   tab.key_down("up")
@@ -40,7 +40,7 @@ test "a key takes over from Grandma, and her way stays on the floor" {
 }
 
 test "redoing a trip puts the table back, wipes its scuffs, and stops Grandma" {
-  tab = open_tab("/?house=13")
+  tab = open_house(13)
   start = player(tab)
   tab.key_down("left")
   wait(600ms)

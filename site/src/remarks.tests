@@ -1,6 +1,7 @@
 import test_tabs { css, open_tab, wait }
 import ./builder
 import ./geometry { Vector }
+import ./page_helpers { open_house }
 
 fn with_uncle_at(x: F64, y: F64, facing: Vector) -> Table {
   Table { front: Vector(x, y) + facing * 130.0, facing }
@@ -19,7 +20,7 @@ test "he remarks on backing into a closet or a room, but not on following you in
 }
 
 test "he remarks on a scuff, and then lets it go" with test_tabs {
-  tab = open_tab("/?house=13")
+  tab = open_house(13)
   tab.key_down("left")
   wait(600ms)
   tab.key_up("left")

@@ -20,7 +20,8 @@ pub fn dinner_bell() {
 }
 
 fn play(pitch: F64, seconds: F64 = 1.0, after: F64 = 0.0) {
-  if not @is_on { return }
+  // Notes that are played before the browser allows it would all sound together later.
+  if not @is_on or not navigator.user_activation.has_been_active { return }
   if @audio is none and window.supports("AudioContext") { @audio = AudioContext() }
   context = @audio else return
   start = context.current_time + after

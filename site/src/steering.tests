@@ -1,10 +1,10 @@
 import test_tabs { css, open_blank_tab, open_tab, wait }
-import ./page_helpers { player, uncle }
+import ./page_helpers { open_house, player, uncle }
 
 with test_tabs
 
 test "the table moves while a key is held, with the uncle at its other end" {
-  tab = open_tab("/?house=13")
+  tab = open_house(13)
   start = player(tab)
   key = each("right", "d")
   tab.key_down(key)
@@ -18,7 +18,7 @@ test "the table moves while a key is held, with the uncle at its other end" {
 }
 
 test "opposite keys cancel out, and the browser's own shortcuts don't steer" {
-  tab = open_tab("/?house=13")
+  tab = open_house(13)
   tab.key_down("right")
   tab.key_down("left")
   start = player(tab)
@@ -29,7 +29,7 @@ test "opposite keys cancel out, and the browser's own shortcuts don't steer" {
 }
 
 test "the player walks to the pointer only while it's held down" {
-  tab = open_tab("/?house=13")
+  tab = open_house(13)
   start = player(tab)
   tab.point_at(css(".plan"), 600.0, start.y)
   wait(1s)
@@ -58,7 +58,7 @@ test "a finger steers from wherever it's put down" {
 }
 
 test "backing into the front door leaves a scuff on it" {
-  tab = open_tab("/?house=13")
+  tab = open_house(13)
   expect tab.count(css(".scuff")) == 0
   tab.key_down("left")
   wait(600ms)

@@ -32,6 +32,7 @@ html, body { margin: 0; background: var(--night) }
 
 .panel { grid-area: panel; display: flex; flex-direction: column; gap: 0.9rem }
 .panel p { margin: 0 }
+.tip { min-height: 3lh }
 .note { color: #b9cbc5; font-size: 0.9rem; line-height: 1.45 }
 
 .paper { display: grid; align-content: start; gap: 0.35rem; box-sizing: border-box; padding: 0.9rem 1rem; border-radius: var(--radius); background: var(--cream); color: var(--ink) }

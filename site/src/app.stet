@@ -15,7 +15,7 @@ const config = site.Config { base: "./" }
 view Page() {
   <main
     class="game light"
-    on.keydown={steering.press_key(event)}
+    on.keydown={if game.evening.stage != :dining { steering.press_key(event) }}
     on.keyup={steering.release_key(event)}
   >
     <header>

@@ -10,14 +10,13 @@ import ./route
 import ./sounds
 import ./steering
 import ./walking { Direction }
+import ./words { Advice }
 
 const house_count = 999
 type HouseNumber = Int where 1 <= it <= house_count
 
 // A visitor's first house is one that's known to make a good evening.
 const first_house: HouseNumber = 21
-
-pub type Advice = unasked | thinking | stumped | shown(List<Table>)
 
 pub var advice = Advice.unasked
 pub var evening = evening_at(number_in_address())

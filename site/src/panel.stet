@@ -58,7 +58,7 @@ pub view Progress() {
 pub view Help() {
   live is_down = game.evening.stage != :carrying
 
-  <p class="note" id="tip">{tip()}</p>
+  <p class="note tip">{words.tip(game.advice, game.evening.is_nearly_there())}</p>
   <div class="buttons">
     <button disabled={@is_down} on.click={game.ask_grandma()}>
       <Icon name={icons.route}/>"Show me how"
@@ -84,17 +84,4 @@ action leave() {
       decline: "Stay",
     )
   if is_sure { game.move_house() }
-}
-
-fn tip() -> Str {
-  if game.evening.is_nearly_there() {
-    return "Nearly! The chairs need room too. Get the dashed line inside the room, and clear of the furniture."
-  }
-
-  match game.advice {
-    :unasked => "You’re in red. Drag to lead the table, or use the arrow keys. Uncle Otto follows, so swing wide, or back him into a closet."
-    :thinking => "Grandma is sizing it up…"
-    :stumped => "Grandma can’t see a way from here. She knows one from where you set off, if you redo this trip."
-    :shown(_) => "The purple dots are Grandma’s way for your end of the table. You can steer for yourself at any time."
-  }
 }

@@ -47,7 +47,9 @@ view Scene() {
   <Garden home={game.home}/>
   <Porch home={game.home}/>
   <Floors home={game.home}/>
-  if @is_carrying { <Destination room={@room}/> }
+  if @is_carrying {
+    <Destination room={@room} doorways={game.home.doorways}/>
+  }
   <RoomNames home={game.home}/>
   <Contents home={game.home}/>
   <Walls home={game.home}/>
@@ -55,7 +57,9 @@ view Scene() {
     <Callers key={party} home={game.home} party={party}/>
   }
   <Scuffs scuffs={@scuffs}/>
-  if game.advice is :shown(tables) { <Way tables={tables}/> }
+  if game.advice is :shown(tables) {
+    <Way tables={tables} has_ghost={not game.ask_grandma.running}/>
+  }
   if game.evening.is_nearly_there() { <ElbowRoom table={@table}/> }
   if @is_carrying and steering.target is some(target) { <Leash from={@table.front} to={target}/> }
   <Carried table={@table}/>

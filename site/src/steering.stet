@@ -33,6 +33,8 @@ pub fn direction_from(front: Vector) -> Direction? {
 }
 
 pub fn press_key(event: KeyEvent) {
+  // A Mac doesn't report the keys that are let go while Command is held.
+  if event.meta { @held_keys.clear() }
   if push_of(event.code) is none or event.ctrl or event.meta or event.alt { return }
   event.prevent_default()
   @held_keys.add(event.code)

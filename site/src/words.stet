@@ -1,9 +1,9 @@
 // What the family says.
-import ./dining_table { most_leaves }
+import ./dining_table { Table, most_leaves }
 import ./evening { Evening }
 import ./house { Kind }
 
-// Why the table would be better off in a room. It's for a room that they're asking for afresh.
+// Why the table would be better off in a room that it hasn't yet been to.
 pub table reason_for(room: Kind) -> Str {
   :dining_room     => "Like civilized people."
   :kitchen         => "Everything will stay hot that way."
@@ -17,6 +17,23 @@ pub table reason_for(room: Kind) -> Str {
 
 pub const second_thoughts = "You know, we had it right before."
 
+// How Grandma has answered, if she has been asked the way.
+pub type Advice = unasked | thinking | stumped | shown(List<Table>)
+
+pub fn tip(advice: Advice, is_nearly_there: Bool) -> Text {
+  match advice {
+    :thinking => "Grandma is sizing it up…"
+    :stumped => "Grandma can’t see a way from here. "
+      + "She knows one from where you set off, if you redo this trip."
+    _ if is_nearly_there => "Nearly! The chairs need room too. "
+      + "Get the dashed line inside the room, and clear of the furniture."
+    :shown(_) => "The purple dots are Grandma’s way for your end of the table. "
+      + "You can steer for yourself at any time."
+    :unasked => "You’re in red. Drag to lead the table, or use the arrow keys. "
+      + "Uncle Otto follows, so swing wide, or back him into a closet."
+  }
+}
+
 pub fn ending(evening: Evening) -> Text {
   cause = if evening.table.leaves == most_leaves {
     "There are no more leaves"
@@ -29,9 +46,9 @@ pub fn ending(evening: Evening) -> Text {
 
 pub table verdict(scuffs: Size) -> Str {
   0       => "Not a single mark. You’re in the will."
-  1..=5   => "Hardly a scratch. You may have the good chair."
-  6..=15  => "We can hang pictures over those."
-  16..=35 => "I was meaning to repaint anyway."
+  1..=10  => "Hardly a scratch. You may have the good chair."
+  11..=30 => "We can hang pictures over those."
+  31..=70 => "I was meaning to repaint anyway."
   else    => "Well. The house is still standing. Pass the peas."
 }
 

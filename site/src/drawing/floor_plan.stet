@@ -44,7 +44,12 @@ pub view Floors(home: House) {
   </defs>
   for i, space in home.spaces key i {
     outline = svg.polygons(space.patches)
-    <path d={outline} fill={floor_color(space.kind)}/>
+    <path
+      d={outline}
+      fill={floor_color(space.kind)}
+      stroke={floor_color(space.kind)}
+      stroke-width="3"
+    />
     if space.kind is :kitchen | :bathroom | :conservatory {
       <path d={outline} fill="url(#tiles)"/>
     } else {

@@ -1,17 +1,22 @@
 // The marks on the floor that show the player where to go.
 import ../dining_table { Table }
-import ../geometry { Vector }
+import ../geometry { Segment, Vector }
 import ../house { Space }
 import ./grounds { corner, size }
 import ./svg { cream, ink }
 import ./table_top { outline, placement }
 
-pub view Destination(room: Space) {
+pub view Destination(room: Space, doorways: [Segment]) {
+  // A border across a doorway would look like a shut door.
+  live border = svg.lines(room.edges.filter(edge => {
+    doorways.all(doorway => doorway.distance_to(edge.middle()) > 1.0)
+  }))
+
   <clipPath id="destination"><path d={svg.polygons(room.patches)}/></clipPath>
-  <g class="glow" clip-path="url(#destination)" stroke="#ffc21f" stroke-linecap="round">
+  <g clip-path="url(#destination)" stroke="#ffc21f" stroke-linecap="round">
     <path d={svg.polygons(room.patches)} fill="#fff3b8" fill-opacity="0.5" stroke="none"/>
-    <path d={svg.lines(room.edges)} stroke-width="84" opacity="0.35"/>
-    <path d={svg.lines(room.edges)} stroke-width="42"/>
+    <path d={@border} stroke-width="84" opacity="0.35"/>
+    <path d={@border} stroke-width="42"/>
   </g>
   <g class="signpost" transform={svg.moved(room.center + Vector(0.0, -62.0))}>
     <g class="bob">
@@ -55,10 +60,11 @@ pub view Leash(from: Vector, to: Vector) {
 }
 
 // A dotted line for the front of the table to follow, and a ghost that keeps acting it out.
-pub view Way(tables: List<Table>) {
+pub view Way(tables: List<Table>, has_ghost: Bool) {
   var moment = 0
 
   task act_out {
+    run while has_ghost
     restart on tables
 
     @moment = 0
@@ -75,7 +81,7 @@ pub view Way(tables: List<Table>) {
       stroke-width="8"
       stroke-dasharray="0 17"
     />
-    if tables.get(@moment) is some(ghost) {
+    if has_ghost and tables.get(@moment) is some(ghost) {
       <path
         d={outline(ghost.leaves)}
         transform={placement(ghost)}

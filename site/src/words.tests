@@ -1,0 +1,16 @@
+import ./builder
+
+expect tip(:unasked, true).starts_with("Nearly!")
+
+// Someone who is wedged in the right room's doorway still has to be told how to get out.
+expect tip(:stumped, true).contains("redo this trip")
+
+test "a meal that begins with leaves to spare says why" {
+  var home = builder.build(1)
+  home.spaces.retain(space => space.kind == :dining_room)
+  var played = Evening.begin(home) else panic("the dining room can be reached")
+  for direction in copy played.request.way { played.step(direction) }
+  played.wait_for_doorbell()
+  expect ending(played)
+    == "Nobody can see where a longer table would go, so all 4 of you sit down in the dining room."
+}

@@ -2,7 +2,7 @@ import test_tabs { BrowserTab, css, open_tab, wait }
 import ./builder
 import ./evening { Evening }
 import ./geometry { Vector }
-import ./page_helpers { carry_to_room, position }
+import ./page_helpers { carry_to_room, point_in, position }
 
 with test_tabs
 
@@ -20,10 +20,7 @@ fn expected_evening(number: Int) -> Evening {
 // The front end of each line in a swept path, whose lines are written "MX YLX Y".
 fn swept_fronts(tab: BrowserTab, trip_number: Int) -> List<Vector> {
   path = tab.attribute(css(":nth-child({trip_number + 1} of .sweep) .swept"), "d") else ""
-  path.split('M').list().filter_map(line => {
-    (x, y) = (try line.cut('L').1).cut(' ')
-    Vector(try x.to_float(), try y?.to_float())
-  })
+  path.split('M').list().filter_map(line => some(point_in(try line.cut('L').1)))
 }
 
 test "a whole evening ends with a picture of every trip, scuff and diner, which can be saved" {
@@ -38,8 +35,10 @@ test "a whole evening ends with a picture of every trip, scuff and diner, which 
   expect tab.is_visible("Dinner is served.") and tab.is_visible("Dinner for 16 at 4 Crooked Lane")
   expect tab.count(css("#keepsake .diner")) == 16 and tab.count(css("#keepsake .leaf")) == 6
 
+  played = expected_evening(4)
+  expect position(tab, css(".feast")).distance_to(played.table.middle()) < 0.1
   var step_count = 0, scuff_count = 0
-  for i, trip in expected_evening(4).trips() {
+  for i, trip in played.trips() {
     expect tab.texts(css(".trips b"))[i] == trip.to.title
     meters = (F64(trip.path.size) / 20.0).to_fixed(1)
     expect tab.texts(css(".trips small"))[i].starts_with("{meters} m, {trip.scuffs.size} scuff")
@@ -56,6 +55,7 @@ test "a whole evening ends with a picture of every trip, scuff and diner, which 
     }
   }
 
+  expect tab.count(css(".scuff")) == scuff_count
   expect tab.texts(css(".caption"))
     == ["6 leaves · {(step_count + 10) / 20} meters walked · {scuff_count} scuffs"]
 

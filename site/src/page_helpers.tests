@@ -12,6 +12,10 @@ pub fn open_house(number: Int) -> BrowserTab {
 pub fn position(tab: BrowserTab, target: Str) -> Vector {
   transform = tab.attribute(target, "transform") else panic("it has no transform")
   (pair, _) = (transform.strip_prefix("translate(") else "").cut(')')
+  point_in(pair)
+}
+
+pub fn point_in(pair: Str) -> Vector {
   [x, y] = pair.words().list().filter_map(word => word.to_float()) else panic("it isn't a pair")
   Vector(x, y)
 }

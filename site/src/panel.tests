@@ -1,6 +1,6 @@
 import test_tabs { becomes_true, css, open_tab, wait }
 import ./builder
-import ./page_helpers { open_house, player, uncle }
+import ./page_helpers { carry_to_room, open_house, player, point_in, uncle }
 
 with test_tabs
 
@@ -50,4 +50,23 @@ test "redoing a trip puts the table back, wipes its scuffs, and stops Grandma" {
   tab.click("Redo this trip")
   wait(2s)
   expect player(tab) == start and tab.count(css(".scuff")) == 0 and tab.count(css(".way")) == 0
+}
+
+test "Grandma's dots run from the player's hands to the room, and are gone by the next request" {
+  set_time_limit(2m)
+  tab = open_house(13)
+  tab.click("Show me how")
+  wait(100ms)
+  path = tab.attribute(css(".way"), "d") else panic("the way has no path")
+  dots = path[1..].split('L').list().map(pair => point_in(pair))
+  expect dots[0].distance_to(player(tab)).is_near(16.0, 0.2)
+  expect builder.build(13).kind_at(dots[dots.size - 1]) == :dining_room
+  carry_to_room(tab)
+  wait(2s)
+  expect tab.is_visible("Ding dong!") and tab.count(css(".way")) == 0
+}
+
+test "the evening opens with Grandma asking for the dining room" {
+  expect open_house(13).texts(css(".request q"))
+    == ["We’ll eat in the dining room, dears. Like civilized people."]
 }

@@ -1,4 +1,4 @@
-import test_tabs { css, open_blank_tab, open_tab, wait }
+import test_tabs { becomes_true, css, open_blank_tab, open_tab, wait }
 import ./page_helpers { open_house, player, uncle }
 
 with test_tabs
@@ -42,6 +42,18 @@ test "the player walks to the pointer only while it's held down" {
   tab.point_at(css(".plan"), 800.0, start.y)
   wait(1s)
   expect player(tab) == arrived
+}
+
+test "a drag that's still held when the doorbell rings doesn't barge off with the longer table" {
+  set_time_limit(2m)
+  tab = open_house(13)
+  tab.point_at(css(".plan"), 260.0, 900.0)
+  tab.pointer_down()
+  expect becomes_true(10s, () => tab.is_visible("Ding dong!"))
+  start = player(tab)
+  tab.point_at(css(".plan"), 100.0, 1100.0)
+  wait(500ms)
+  expect player(tab) == start
 }
 
 test "a finger steers from wherever it's put down" {

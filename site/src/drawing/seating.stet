@@ -51,7 +51,7 @@ pub view SeatingChart(leaves: Leaves, guests: [Guest]) {
 
 // The table where it stands in the house, laid, and with everyone in their chair.
 pub view Feast(table: Table, guests: [Guest]) {
-  <g transform={placement(table)}>
+  <g class="feast" transform={placement(table)}>
     <TableTop leaves={table.leaves}/>
     for board in 0..=table.leaves {
       <circle

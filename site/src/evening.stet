@@ -80,6 +80,11 @@ pub fn Evening.step(edit self, direction: Direction) {
   claim @table.leaves == old @table.leaves and @guests == old @guests
   claim if old @stage != :carrying { identical(self, old self) }
 
+  // The table only ever moves by one step, in which the uncle follows by his rule.
+  claim identical(@table, old @table) or any taken: Direction {
+    identical(some(@table), walking.step(@home.obstacles, old @table, taken))
+  }
+
   if @stage != :carrying { return }
   if walking.scuff_from_step(@home.obstacles, @table, direction) is some(scuff) {
     @trip.mark(scuff)
@@ -92,6 +97,7 @@ pub fn Evening.step(edit self, direction: Direction) {
 
 // Puts the table back where the way that was found begins, so nobody can be stuck for good.
 pub fn Evening.restart_trip(edit self) {
+  claim if @stage == :carrying { identical(@table, old @request.start) }
   claim if @stage == :carrying { route.leads_to(@home, @table, @request.room, @request.way) }
 
   if @stage != :carrying { return }

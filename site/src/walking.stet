@@ -25,6 +25,7 @@ pub fn direction_of(vector: Vector) -> Direction {
 // The table after one step, or none if there's no room to take it.
 pub fn step(obstacles: Obstacles, table: Table, direction: Direction) -> Table? {
   claim if result is some(moved) { obstacles.allow(moved) and moved.leaves == table.leaves }
+  claim identical(result, uncle.follow(obstacles, table, table.front + step_vectors[direction]))
 
   uncle.follow(obstacles, table, table.front + step_vectors[direction])
 }
@@ -35,6 +36,7 @@ const veers = [0, 1, -1, 2, -2, 3, -3, 4, -4, 5, -5, 6, -6]
 
 pub fn step_or_slide(obstacles: Obstacles, table: Table, direction: Direction) -> Table? {
   claim if result is some(moved) { obstacles.allow(moved) and moved.leaves == table.leaves }
+  claim result is none or any taken: Direction { identical(result, step(obstacles, table, taken)) }
   claim if step(obstacles, table, direction) is not none {
     identical(result, step(obstacles, table, direction))
   }

@@ -50,3 +50,23 @@ test "the count of scuffs is the number that are on the walls" with test_tabs {
   expect tab.count(css(".scuff")) > 0
   expect tab.texts(css(".figures dd"))[3] == "{tab.count(css(".scuff"))}"
 }
+
+test "the wall that stops the player is marked and counted once, and again after a redo"
+    with test_tabs {
+  set_time_limit(2m)
+  tab = open_house(9)
+  tab.set_frame_rate(10)
+  for _ in 0..2 {
+    tab.key_down("right")
+    for pushing in [3s, 5s] {
+      wait(pushing)
+      expect tab.texts(css(".figures dd"))[3] == "2" and tab.count(css(".scuff")) == 2
+    }
+
+    tab.key_up("right")
+    expect position(tab, css(":nth-child(1 of .scuff)")).distance_to(Vector(786.0, 703.0)) < 10.0
+    expect position(tab, css(":nth-child(2 of .scuff)")).distance_to(Vector(881.0, 739.0)) < 10.0
+    tab.click("Redo this trip")
+    expect tab.texts(css(".figures dd"))[3] == "0" and tab.count(css(".scuff")) == 0
+  }
+}

@@ -2,7 +2,7 @@ import test_tabs { BrowserTab, css, open_tab, wait }
 import ./builder
 import ./evening { Evening }
 import ./geometry { Vector }
-import ./page_helpers { carry_to_room, point_in, position }
+import ./page_helpers { carry_to_room, open_house, point_in, position }
 
 with test_tabs
 
@@ -73,4 +73,28 @@ test "a whole evening ends with a picture of every trip, scuff and diner, which 
   tab.click("Play again")
   expect tab.is_visible("4 Crooked Lane")
   expect tab.texts(css(".figures dd")) == ["0", "4", "1.14 m", "0"]
+}
+
+test "the list of trips and the picture have the scuffs that were made while something else was met" {
+  set_time_limit(5m)
+  tab = open_house(14)
+  tab.set_frame_rate(10)
+  for _ in 0..5 {
+    carry_to_room(tab)
+    wait(2s)
+  }
+
+  expect tab.texts(css(".trips b"))
+    == ["dining room", "conservatory", "bathroom", "parlor", "kitchen"]
+  expect tab.texts(css(".trips small"))[2] == "13.3 m, 4 scuffs"
+  var drawn = List<Vector>()
+  for number in 1..=tab.count(css("#keepsake .scuff")) {
+    drawn.push(position(tab, css("#keepsake :nth-child({number} of .scuff)")))
+  }
+
+  for (x, y) in [(1078.0, 478.0), (1070.0, 308.0), (701.0, 335.0), (566.0, 344.0)] {
+    expect drawn.count(at => at.distance_to(Vector(x, y)) < 10.0) == 1
+  }
+
+  expect tab.texts(css(".caption"))[0].ends_with(" {drawn.size} scuffs")
 }

@@ -1,4 +1,4 @@
-import ./helpers { east, facing_east, north, south, wall, west }
+import ./helpers { east, facing_east, north, south, south_east, wall, west }
 
 expect direction_of(Vector(9.0, 0.0)) == east and direction_of(Vector(0.0, 9.0)) == south
 expect direction_of(Vector(-9.0, 0.0)) == west and direction_of(Vector(0.0, -9.0)) == north
@@ -13,7 +13,6 @@ test "a step in the open leaves no mark" {
 test "walking into a wall at a slant slides along it, and scuffs it" {
   obstacles = Obstacles([wall(41.5, -500.0, 41.5, 500.0)])
   table = facing_east(0.0, 0.0)
-  south_east = 4
   expect step(obstacles, table, south_east) is none
   moved = step_or_slide(obstacles, table, south_east) else panic("there's room to slide")
   expect moved.front.distance_to(Vector(0.0, 5.0)) < 0.001

@@ -35,6 +35,8 @@ pub type Evening {
   claim every i, guest in @guests { guest.seat == seat_numbered(i) }
   // Nobody is asked to eat in the hall, or with their chair in a wall.
   claim @stage == :carrying or @home.can_set_down(@table, @request.room)
+  // No scuff of this trip is covered by an earlier one, even from the same step.
+  claim @trip.counts_no_bump_twice()
 
 pub proof fn nobody_stands_or_shares(evening: Evening) {
   claim evening.guests.size == seats(evening.table.leaves).size
@@ -84,6 +86,18 @@ pub fn Evening.step(edit self, direction: Direction) {
   claim identical(@table, old @table) or any taken: Direction {
     identical(some(@table), walking.step(@home.obstacles, old @table, taken))
   }
+
+  // Every place that the step meets is scuffed, no other is, and the scuffs that there were stay.
+  spec attempt = walking.attempt(old @table, direction)
+  claim if old @stage == :carrying {
+    every place: Scuff {
+      if @home.obstacles.are_met_at(attempt, place) { @trip.shows(place) }
+    }
+  }
+  claim every i, scuff in @trip.scuffs {
+    i < old @trip.scuffs.size or @home.obstacles.are_met_at(attempt, scuff)
+  }
+  claim every i, scuff in old @trip.scuffs { identical(@trip.scuffs[i], scuff) }
 
   if @stage != :carrying { return }
   if walking.scuff_from_step(@home.obstacles, @table, direction) is some(scuff) {

@@ -54,6 +54,16 @@ pub fn Obstacles.allow(self, table: Table) -> Bool {
 // A mark on the face of a wall or of some furniture. `outward` points away from that face.
 pub data Scuff { at: Vector, outward: Vector }
 
+// Whether this is a place where the table or a carrier meets something, by trying to be there.
+pub spec fn Obstacles.are_met_at(self, table: Table, place: Scuff) -> Bool {
+  any part in table.parts() {
+    any obstacle in @all {
+      obstacle.overlaps(part, bounds_of(part))
+        and identical(place, scuff_on(obstacle.shape, part.spine))
+    }
+  }
+}
+
 // The mark that the table or a carrier would leave by trying to be there.
 pub fn Obstacles.scuff_from(self, table: Table) -> Scuff? {
   for part in table.parts() {

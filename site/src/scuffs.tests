@@ -1,8 +1,11 @@
 // Where the scuffs of a trip end up, in real houses.
 import ./builder
+import ./dining_table { Table }
 import ./evening { Evening }
-import ./geometry { Vector }
+import ./geometry { Capsule, Vector }
 import ./helpers { east, north_west, south_east, south_west }
+import ./house { House, wall_radius }
+import ./obstacles { Scuff }
 import ./trip { Trip }
 import ./walking { Direction }
 
@@ -63,4 +66,73 @@ test "Grandma's steering scuffs everything that it meets too" {
   expect to_bathroom.meters().is_near(13.3, 0.01) and to_bathroom.scuffs.size == 4
   expect has_one_at(to_bathroom, 1078.0, 478.0) and has_one_at(to_bathroom, 1070.0, 308.0)
   expect has_one_at(to_bathroom, 701.0, 335.0) and has_one_at(to_bathroom, 566.0, 344.0)
+}
+
+// A slow model of where the table and its carriers meet things, which measures point by point.
+fn places_met(home: House, table: Table) -> List<Scuff> {
+  shapes = home.walls.map(wall => Capsule { spine: wall, radius: wall_radius })
+    + home.furniture.flat_map(piece => piece.sides())
+  var places = List<Scuff>()
+  for part in table.parts() {
+    for shape in shapes {
+      if shape.gap_to(part) >= 0.0 { continue }
+      points = List.filled_by(401, i => shape.spine.from.toward(shape.spine.to, F64(i) / 400.0))
+      deepest = points.min_by(point => part.spine.distance_to(point)) else panic("there are points")
+      outward = (part.spine.nearest_to(deepest) - deepest).unit()
+      places.push(Scuff { at: deepest + outward * shape.radius, outward })
+    }
+  }
+
+  places
+}
+
+// The model's points are less than this far apart.
+const model_error = 0.6
+
+fn is_marked(played: Evening, place: Scuff) -> Bool {
+  played.trip.scuffs.any(scuff => {
+    scuff.at.distance_to(place.at) < 40.0 + model_error and scuff.outward.dot(place.outward) > -0.55
+  })
+}
+
+fn step_and_check(edit played: Evening, direction: Direction) {
+  attempt = walking.attempt(played.table, direction)
+  met = if played.home.obstacles.allow(attempt) { [] } else { places_met(played.home, attempt) }
+  count_before = played.trip.scuffs.size
+  played.step(direction)
+  for place in met { expect is_marked(played, place) }
+  scuffs = played.trip.scuffs
+  for i in count_before..scuffs.size {
+    expect met.any(place => place.at.distance_to(scuffs[i].at) < model_error)
+    for earlier in scuffs[..i] {
+      expect earlier.at.distance_to(scuffs[i].at) >= 40.0
+        or earlier.outward.dot(scuffs[i].outward) < 0.0
+        or space_at(played.home, earlier) != space_at(played.home, scuffs[i])
+    }
+  }
+}
+
+fn space_at(home: House, place: Scuff) -> Int? {
+  home.spaces.find_where(space => space.contains(place.at))
+}
+
+test "however the player barges about, each place that's met is scuffed once, and no other is" (
+  number: u8,
+  pushes: [(Direction, u8); 8],
+) {
+  set_time_limit(120s)
+  var played = evening_at(number)
+  for (direction, steps) in pushes {
+    for _ in 0..steps {
+      if played.stage != :carrying { return }
+      before = played.table
+      step_and_check(edit played, direction)
+      if played.table == before {
+        scuffs = played.trip.scuffs
+        played.step(direction)
+        expect played.trip.scuffs == scuffs  // Leaning on it adds no more.
+        break
+      }
+    }
+  }
 }

@@ -16,6 +16,17 @@ pub fn Trip.mark(edit self, scuff: Scuff) {
   if not @scuffs.any(earlier => covers(earlier, scuff)) { @scuffs.push(scuff) }
 }
 
+// Whether a place has a scuff of its own, or one that covers it.
+pub spec fn Trip.shows(self, place: Scuff) -> Bool {
+  any scuff in @scuffs { identical(scuff, place) or covers(scuff, place) }
+}
+
+pub spec fn Trip.counts_no_bump_twice(self) -> Bool {
+  every i, earlier in @scuffs {
+    every j, later in @scuffs { i >= j or not covers(earlier, later) }
+  }
+}
+
 // A scuff doesn't cover one that's on the other side of its wall.
 fn covers(earlier: Scuff, later: Scuff) -> Bool {
   earlier.at.distance_to(later.at) < scuff_reach and earlier.outward.dot(later.outward) > -0.5

@@ -49,8 +49,13 @@ pub fn step_or_slide(obstacles: Obstacles, table: Table, direction: Direction) -
   none
 }
 
+// Where a step would take the table if nothing were in the way.
+pub fn attempt(table: Table, direction: Direction) -> Table {
+  front = table.front + step_vectors[direction]
+  Table { front, facing: (front - table.back()).unit(), leaves: table.leaves }
+}
+
 // A step leaves a scuff on whatever makes either carrier stop or step aside.
 pub fn scuff_from_step(obstacles: Obstacles, table: Table, direction: Direction) -> Scuff? {
-  front = table.front + step_vectors[direction]
-  obstacles.scuff_from(Table { front, facing: (front - table.back()).unit(), leaves: table.leaves })
+  obstacles.scuff_from(attempt(table, direction))
 }

@@ -94,16 +94,15 @@ pub fn Evening.step(edit self, direction: Direction) {
       if @home.obstacles.are_met_at(attempt, place) { @trip.shows(place) }
     }
   }
+
   claim every i, scuff in @trip.scuffs {
     i < old @trip.scuffs.size or @home.obstacles.are_met_at(attempt, scuff)
   }
+
   claim every i, scuff in old @trip.scuffs { identical(@trip.scuffs[i], scuff) }
 
   if @stage != :carrying { return }
-  if walking.scuff_from_step(@home.obstacles, @table, direction) is some(scuff) {
-    @trip.mark(scuff)
-  }
-
+  @trip.mark(walking.scuffs_from_step(@home.obstacles, @table, direction))
   @table = walking.step_or_slide(@home.obstacles, @table, direction) else return
   @trip.path.push(@table)
   if @home.can_set_down(@table, @request.room) { @stage = :set_down }

@@ -64,13 +64,23 @@ pub spec fn Obstacles.are_met_at(self, table: Table, place: Scuff) -> Bool {
   }
 }
 
-// The mark that the table or a carrier would leave by trying to be there.
-pub fn Obstacles.scuff_from(self, table: Table) -> Scuff? {
-  for part in table.parts() {
-    if @hit_by(part) is some(obstacle) { return scuff_on(obstacle.shape, part.spine) }
+// The marks that the table and its carriers would leave by trying to be there. Walls and furniture
+// are made of several shapes, so one bump can give several marks, which are close together.
+pub fn Obstacles.scuffs_from(self, table: Table) -> List<Scuff> {
+  claim every scuff in result { @are_met_at(table, scuff) }
+  claim every place: Scuff {
+    if @are_met_at(table, place) {
+      any scuff in result { identical(scuff, place) }
+    }
   }
 
-  none
+  table.parts().flat_map(part => @scuffs_by(part))
+}
+
+fn Obstacles.scuffs_by(self, part: Capsule) -> List<Scuff> {
+  bounds = bounds_of(part)
+  hit = @all.filter(obstacle => obstacle.overlaps(part, bounds))
+  hit.map(obstacle => scuff_on(obstacle.shape, part.spine))
 }
 
 fn scuff_on(obstacle: Capsule, intruder: Segment) -> Scuff {

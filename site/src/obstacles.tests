@@ -20,7 +20,18 @@ test "each carrier needs room, as well as the top" {
 
 test "a door frame is scuffed on the side that faces the table" {
   obstacles = Obstacles([wall(-60.0, 41.0, -60.0, 200.0)])
-  expect obstacles.scuff_from(facing_east(0.0, 0.0))
-    == Scuff { at: Vector(-60.0, 36.0), outward: Vector(0.0, -1.0) }
-  expect obstacles.scuff_from(facing_east(0.0, -2.0)) is none
+  expect obstacles.scuffs_from(facing_east(0.0, 0.0))
+    == [Scuff { at: Vector(-60.0, 36.0), outward: Vector(0.0, -1.0) }]
+  expect obstacles.scuffs_from(facing_east(0.0, -2.0)).is_empty()
+}
+
+test "the top, the player and the uncle each scuff all that they meet" {
+  obstacles = Obstacles([
+    wall(-60.0, 41.0, -60.0, 200.0),
+    wall(40.0, -100.0, 40.0, 100.0),
+    wall(16.0, -24.0, 100.0, -24.0),
+    wall(-154.0, -100.0, -154.0, 100.0),
+  ])
+  expect obstacles.scuffs_from(facing_east(0.0, 0.0)).map(scuff => scuff.at)
+    == [Vector(-60.0, 36.0), Vector(35.0, 0.0), Vector(16.0, -19.0), Vector(-149.0, 0.0)]
 }

@@ -86,7 +86,7 @@ fn stride(home: House, nearby: Obstacles, from: Place, parent: Int, direction: D
 
   var cost = from.cost + F64(step_count) * walking.step_length
   if direction != from.direction { cost += turn_cost }
-  if walking.scuff_from_step(nearby, table, direction) is not none { cost += scuff_cost }
+  if not nearby.allow(walking.attempt(table, direction)) { cost += scuff_cost }
   Place { table, grain: grain_at(home, table), parent, direction, step_count, cost }
 }
 

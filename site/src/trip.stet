@@ -12,8 +12,16 @@ pub data Trip { to: Kind, start: Table, path: List<Table> = [], scuffs: List<Scu
 
 pub fn Trip.meters(self) -> F64 { F64(@path.size) * walking.step_length / 100.0 }
 
-pub fn Trip.mark(edit self, scuff: Scuff) {
-  if not @scuffs.any(earlier => covers(earlier, scuff)) { @scuffs.push(scuff) }
+// Scuffs each of these places, unless a scuff covers it by then.
+pub fn Trip.mark(edit self, places: [Scuff]) {
+  claim every place in places { @shows(place) }
+  claim every i, scuff in @scuffs {
+    i < old @scuffs.size or any place in places { identical(place, scuff) }
+  }
+
+  for place in places {
+    if not @scuffs.any(earlier => covers(earlier, place)) { @scuffs.push(place) }
+  }
 }
 
 // Whether a place has a scuff of its own, or one that covers it.

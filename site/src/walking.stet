@@ -56,6 +56,6 @@ pub fn attempt(table: Table, direction: Direction) -> Table {
 }
 
 // A step leaves a scuff on whatever makes either carrier stop or step aside.
-pub fn scuff_from_step(obstacles: Obstacles, table: Table, direction: Direction) -> Scuff? {
-  obstacles.scuff_from(attempt(table, direction))
+pub fn scuffs_from_step(obstacles: Obstacles, table: Table, direction: Direction) -> List<Scuff> {
+  obstacles.scuffs_from(attempt(table, direction))
 }

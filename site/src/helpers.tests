@@ -8,6 +8,7 @@ pub const north = 24
 pub const south_east = 4
 pub const south_west = 12
 pub const north_west = 20
+pub const north_east = 28
 
 pub fn wall(from_x: F64, from_y: F64, to_x: F64, to_y: F64) -> Capsule {
   Capsule { spine: Segment(Vector(from_x, from_y), Vector(to_x, to_y)), radius: 5.0 }

@@ -3,7 +3,7 @@ import ./builder
 import ./dining_table { Table }
 import ./evening { Evening }
 import ./geometry { Capsule, Vector }
-import ./helpers { east, north_west, south_east, south_west }
+import ./helpers { east, north_east, north_west, south_east, south_west }
 import ./house { House, wall_radius }
 import ./obstacles { Scuff }
 import ./trip { Trip }
@@ -66,6 +66,14 @@ test "Grandma's steering scuffs everything that it meets too" {
   expect to_bathroom.meters().is_near(13.3, 0.01) and to_bathroom.scuffs.size == 4
   expect has_one_at(to_bathroom, 1078.0, 478.0) and has_one_at(to_bathroom, 1070.0, 308.0)
   expect has_one_at(to_bathroom, 701.0, 335.0) and has_one_at(to_bathroom, 566.0, 344.0)
+}
+
+test "a scuff in the hall doesn't stand in for one in the kitchen behind it" {
+  var played = evening_at(185)
+  push(edit played, north_east, steps: 110)
+  push(edit played, south_west)
+  expect has_one_at(played.trip, 294.0, 323.0)
+  expect has_one_at(played.trip, 299.0, 294.0)
 }
 
 // A slow model of where the table and its carriers meet things, which measures point by point.

@@ -2,7 +2,7 @@
 import ./builder
 import ./dining_table { Table }
 import ./evening { Evening }
-import ./geometry { Capsule, Vector }
+import ./geometry { Capsule, Vector, circle }
 import ./helpers { east, north_east, north_west, south_east, south_west }
 import ./house { House, wall_radius }
 import ./obstacles { Scuff }
@@ -76,13 +76,28 @@ test "a scuff in the hall doesn't stand in for one in the kitchen behind it" {
   expect has_one_at(played.trip, 299.0, 294.0)
 }
 
+fn shapes_in(home: House) -> List<Capsule> {
+  home.walls.map(wall => Capsule { spine: wall, radius: wall_radius })
+    + home.furniture.flat_map(piece => piece.sides())
+}
+
+fn space_at(home: House, place: Scuff) -> Int? {
+  home.spaces.find_where(space => space.contains(place.at))
+}
+
+// This goes by the rooms, and not by the walls. A doorway's edge is in both of its rooms.
+fn are_on_same_side(home: House, a: Scuff, b: Scuff) -> Bool {
+  space_at(home, a) == space_at(home, b)
+    or home.doorways.any(
+      doorway => max(doorway.distance_to(a.at), doorway.distance_to(b.at)) < 47.0
+    )
+}
+
 // A slow model of where the table and its carriers meet things, which measures point by point.
 fn places_met(home: House, table: Table) -> List<Scuff> {
-  shapes = home.walls.map(wall => Capsule { spine: wall, radius: wall_radius })
-    + home.furniture.flat_map(piece => piece.sides())
   var places = List<Scuff>()
   for part in table.parts() {
-    for shape in shapes {
+    for shape in shapes_in(home) {
       if shape.gap_to(part) >= 0.0 { continue }
       points = List.filled_by(401, i => shape.spine.from.toward(shape.spine.to, F64(i) / 400.0))
       deepest = points.min_by(point => part.spine.distance_to(point)) else panic("there are points")
@@ -99,7 +114,9 @@ const model_error = 0.6
 
 fn is_marked(played: Evening, place: Scuff) -> Bool {
   played.trip.scuffs.any(scuff => {
-    scuff.at.distance_to(place.at) < 40.0 + model_error and scuff.outward.dot(place.outward) > -0.55
+    scuff.at.distance_to(place.at) < 40.0 + model_error
+      and scuff.outward.dot(place.outward) > -0.55
+      and are_on_same_side(played.home, scuff, place)
   })
 }
 
@@ -120,10 +137,6 @@ fn step_and_check(edit played: Evening, direction: Direction) {
   }
 }
 
-fn space_at(home: House, place: Scuff) -> Int? {
-  home.spaces.find_where(space => space.contains(place.at))
-}
-
 test "however the player barges about, each place that's met is scuffed once, and no other is" (
   number: u8,
   pushes: [(Direction, u8); 8],
@@ -140,6 +153,44 @@ test "however the player barges about, each place that's met is scuffed once, an
         played.step(direction)
         expect played.trip.scuffs == scuffs  // Leaning on it adds no more.
         break
+      }
+    }
+  }
+}
+
+// Places all over the house that a carrier has room to stand against.
+fn places_in_reach(home: House) -> List<Scuff> {
+  var places = List<Scuff>()
+  for shape in shapes_in(home) {
+    along = shape.spine.direction()
+    for across in [along.turned_right(), along.turned_right() * -1.0] {
+      for i in 0..=20 {
+        point = shape.spine.from.toward(shape.spine.to, F64(i) / 20.0)
+        places.push(Scuff { at: point + across * shape.radius, outward: across })
+      }
+    }
+  }
+
+  places.filter(place => {
+    space_at(home, place) is not none
+      and home.obstacles.leave_room_for(circle(place.at + place.outward * 20.1, 20.0))
+  })
+}
+
+test "anywhere in a house, a scuff covers 40 cm on its own side of the walls, and nothing beyond" {
+  set_time_limit(120s)
+  home = builder.build(each(1..=20))
+  places = places_in_reach(home)
+  for first in places {
+    for second in places {
+      if first.at.distance_to(second.at) >= 40.0 { continue }
+      var carried = Trip { to: :parlor, start: home.first_table }
+      carried.mark([first, second])
+      if not are_on_same_side(home, first, second) {
+        expect carried.scuffs.size == 2
+      } else if space_at(home, first) == space_at(home, second)
+          and first.outward.dot(second.outward) > -0.5 {
+        expect carried.scuffs.size == 1
       }
     }
   }

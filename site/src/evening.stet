@@ -36,7 +36,7 @@ pub type Evening {
   // Nobody is asked to eat in the hall, or with their chair in a wall.
   claim @stage == :carrying or @home.can_set_down(@table, @request.room)
   // No scuff of this trip is covered by an earlier one, even from the same step.
-  claim @trip.counts_no_bump_twice()
+  claim @trip.counts_no_bump_twice(@home.walls)
 
 pub proof fn nobody_stands_or_shares(evening: Evening) {
   claim evening.guests.size == seats(evening.table.leaves).size
@@ -91,7 +91,7 @@ pub fn Evening.step(edit self, direction: Direction) {
   spec attempt = walking.attempt(old @table, direction)
   claim if old @stage == :carrying {
     every place: Scuff {
-      if @home.obstacles.are_met_at(attempt, place) { @trip.shows(place) }
+      if @home.obstacles.are_met_at(attempt, place) { @trip.shows(place, @home.walls) }
     }
   }
 
@@ -102,7 +102,7 @@ pub fn Evening.step(edit self, direction: Direction) {
   claim every i, scuff in old @trip.scuffs { identical(@trip.scuffs[i], scuff) }
 
   if @stage != :carrying { return }
-  @trip.mark(walking.scuffs_from_step(@home.obstacles, @table, direction))
+  @trip.mark(walking.scuffs_from_step(@home.obstacles, @table, direction), @home.walls)
   @table = walking.step_or_slide(@home.obstacles, @table, direction) else return
   @trip.path.push(@table)
   if @home.can_set_down(@table, @request.room) { @stage = :set_down }

@@ -185,7 +185,7 @@ test "anywhere in a house, a scuff covers 40 cm on its own side of the walls, an
     for second in places {
       if first.at.distance_to(second.at) >= 40.0 { continue }
       var carried = Trip { to: :parlor, start: home.first_table }
-      carried.mark([first, second])
+      carried.mark([first, second], home.walls)
       if not are_on_same_side(home, first, second) {
         expect carried.scuffs.size == 2
       } else if space_at(home, first) == space_at(home, second)

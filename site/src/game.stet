@@ -32,6 +32,9 @@ fn evening_at(number: HouseNumber) -> Evening {
 }
 
 fn take_step(direction: Direction) {
+  // However many scuffs a step leaves, it makes at most one knock and one remark.
+  claim sounds.knock.calls.size <= 1 and commentary.remark_on.calls.size <= 1
+
   before = @evening.table
   scuffs_before = @evening.trip.scuffs.size
   @evening.step(direction)

@@ -70,3 +70,13 @@ test "the wall that stops the player is marked and counted once, and again after
     expect tab.texts(css(".figures dd"))[3] == "0" and tab.count(css(".scuff")) == 0
   }
 }
+
+test "every scuff is drawn over the table and its carriers, so they can't hide it" with test_tabs {
+  tab = open_house(9)
+  tab.key_down("right")
+  wait(3s)
+  expect tab.count(css(".scuff")) == 2
+  for drawing in [".carried", ".player", ".uncle"] {
+    expect tab.count(css("{drawing} ~ .scuff")) == 2
+  }
+}

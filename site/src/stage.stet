@@ -56,13 +56,14 @@ view Scene() {
   if game.evening.newcomers is some(party) {
     <Callers key={party} home={game.home} party={party}/>
   }
-  <Scuffs scuffs={@scuffs}/>
   if game.advice is :shown(tables) {
     <Way tables={tables} has_ghost={not game.ask_grandma.running}/>
   }
   if game.evening.is_nearly_there() { <ElbowRoom table={@table}/> }
   if @is_carrying and steering.target is some(target) { <Leash from={@table.front} to={target}/> }
   <Carried table={@table}/>
+  // These go on top, or the player would hide the scuff on whatever has stopped them.
+  <Scuffs scuffs={@scuffs}/>
   if commentary.saying is some(words) {
     <Bubble speaker={@table.uncle()} words={words} is_below={@table.facing.y < -0.3}/>
   } else if @table == game.home.first_table {

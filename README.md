@@ -14,7 +14,7 @@ It's written in Stet, whose pages are experimental. It has only been tried in Ch
 - **Steer** by holding the mouse button where you want to go, or with the arrow keys or W, A, S and D. A finger can drag from anywhere on the plan.
 - **Otto trails behind** when you pull, and goes first when you push. A long table has to swing wide, or back into a closet to line up with a door.
 - **The table goes down** once it's in the requested room with space for its chairs, which a dashed line shows.
-- **A scuff** is left where the table or a carrier meets a wall or furniture. On one trip, a scrape counts once for every 40 cm.
+- **A scuff** is left wherever the table or a carrier meets a wall or furniture, however many places are met at once, and whoever steers. On one trip, a scuff covers 40 cm on its own side of the wall, so a bump counts once and a scrape leaves a row. A step that leaves several makes one knock.
 - **If you're stuck,** Grandma can show you a way, or steer for you. Redoing a trip wipes that trip's path and scuffs.
 - **Dinner is served** after the sixth leaf's trip, or sooner if no way is found to take a longer table anywhere else. Of houses 1 to 300, with Grandma steering, 235 used all six leaves, and none fewer than three.
 
@@ -28,9 +28,11 @@ A house's number, from 1 to 999, is its seed, so `?house=21` is the same house f
 
 **Each added leaf gives exactly two seats, and every relative gets one.** It's proved that a leaf keeps the old seats and adds two new ones, that a doorbell adds one leaf and seats the two who came, that there are as many guests as seats, and that nobody shares a seat or loses one. That nobody arrives twice is only tested.
 
+**Every place that's met gets a scuff, and no bump counts twice.** A step meets whatever the table or a carrier would run into by going 5 cm the way that you steer. Something that only leaves no room to slide or shuffle aside isn't met until you steer into it. It's proved that each place that a step meets gets a scuff or is covered by one from that trip, that a step adds no scuff anywhere else and removes none, that no scuff is covered by an earlier one from its trip, and that a step makes at most one knock and one remark. Working out where things meet, and which places a scuff covers, is only tested.
+
 It's also proved that the table and its carriers always pass the test for being clear of the walls and furniture, that a doorbell never names the room that was just asked for, and that the meal only begins where the table passes the test for having room for its chairs.
 
-The geometry behind those two tests is only tested, as are the floor plans, the scuffs, the controls and what the page draws. No test listens to the sound.
+The geometry behind those two tests is only tested, as are the floor plans, the controls and what the page counts and draws. No test listens to the sound.
 
 ## The code
 

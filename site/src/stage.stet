@@ -62,6 +62,7 @@ view Scene() {
   if game.evening.is_nearly_there() { <ElbowRoom table={@table}/> }
   if @is_carrying and steering.target is some(target) { <Leash from={@table.front} to={target}/> }
   <Carried table={@table}/>
+
   // These go on top, or the player would hide the scuff on whatever has stopped them.
   <Scuffs scuffs={@scuffs}/>
   if commentary.saying is some(words) {

@@ -17,3 +17,11 @@ pub fn wall(from_x: F64, from_y: F64, to_x: F64, to_y: F64) -> Capsule {
 pub fn facing_east(x: F64, y: F64, leaves: Leaves = 0) -> Table {
   Table { front: Vector(x, y), facing: Vector(1.0, 0.0), leaves }
 }
+
+pub type Degrees = Int where 0 <= it < 360
+
+// The unit vector that's this far clockwise from east.
+pub fn heading(degrees: Int) -> Vector {
+  angle = F64(degrees).to_radians()
+  Vector(angle.cos(), angle.sin())
+}

@@ -8,11 +8,25 @@ const sidesteps = [0.0, 1.0, -1.0, 2.5, -2.5, 4.5, -4.5, 7.0, -7.0, 10.0, -10.0]
 
 // Where each of his possible steps would leave the table.
 pub fn choices(table: Table, front: Vector) -> List<Table> {
+  // He has eleven: one straight along, and the same five shuffles to either side.
+  claim result.size == 11 and is_shuffle(result[0], table, front, 0.0)
+  claim every i, width in [1.0, 2.5, 4.5, 7.0, 10.0] {
+    is_shuffle(result[2 * i + 1], table, front, width)
+      and is_shuffle(result[2 * i + 2], table, front, -width)
+  }
+
   back = table.back()
   right = table.facing.turned_right()
   sidesteps.map(sidestep => {
     Table { front, facing: (front - (back + right * sidestep)).unit(), leaves: table.leaves }
   })
+}
+
+// Whether `step` runs from `front` toward the spot that's `width` to the right of where his end
+// was.
+spec fn is_shuffle(step: Table, table: Table, front: Vector, width: F64) -> Bool {
+  spot = table.back() + table.facing.turned_right() * width
+  identical(step, Table { ..table, front, facing: (front - spot).unit() })
 }
 
 // How far his end is wrenched from where he was holding it, in thousandths of a millimeter.

@@ -1,4 +1,6 @@
-import ./helpers { facing_east, wall }
+import ./dining_table { Leaves }
+import ./geometry { circle }
+import ./helpers { Degrees, facing_east, heading, wall }
 
 expect strain(facing_east(0.0, 0.0), facing_east(3.0, 4.0)) == 50_000
 
@@ -20,4 +22,59 @@ test "backed into a slanting wall, he sidesteps no further than he has to" {
 test "backed squarely into a wall, he has no step to take" {
   obstacles = Obstacles([wall(-156.0, -100.0, -156.0, 100.0)])
   expect follow(obstacles, facing_east(0.0, 0.0), Vector(-5.0, 0.0)) is none
+}
+
+test "the strain is at his end, whatever the player's end does" {
+  table = facing_east(0.0, 0.0)
+  south = Vector(0.0, 1.0)
+  expect strain(table, Table { front: Vector(-114.0, 114.0), facing: south }) == 0
+
+  // A quarter turn about the front takes his end across a square whose sides are 114 cm.
+  expect strain(table, Table { ..table, facing: south }) == 1_612_203
+}
+
+test "he dodges a post on either side by the smallest shuffle that clears it, up to 10 cm" {
+  side = each(-1.0, 1.0)
+  table = facing_east(0.0, 0.0)
+  for (overlap, shuffle) in [(0.5, 1.0), (2.0, 2.5), (4.0, 4.5), (7.0, 7.0), (11.0, 10.0)] {
+    moved = follow(post_at_elbow(side, overlap), table, table.front) else panic("he can dodge it")
+    expect moved.back().y.is_near(-side * shuffle, 0.05)
+  }
+
+  expect follow(post_at_elbow(side, 12.0), table, table.front) is none
+}
+
+// A post that reaches this far into the floor that he takes up, behind `facing_east(0.0, 0.0)`.
+fn post_at_elbow(side: F64, overlap: F64) -> Obstacles {
+  Obstacles([circle(Vector(-130.0, side * (21.0 - overlap)), 1.0)])
+}
+
+// A plain model of his eleven steps, which goes by angles.
+fn model_steps(table: Table, front: Vector) -> List<Table> {
+  angle = table.facing.y.atan2(table.facing.x)
+  [-10.0, -7.0, -4.5, -2.5, -1.0, 0.0, 1.0, 2.5, 4.5, 7.0, 10.0].map(shuffle => {
+    x = table.back().x - shuffle * angle.sin()
+    y = table.back().y + shuffle * angle.cos()
+    turned = (front.y - y).atan2(front.x - x)
+    Table { ..table, front, facing: Vector(turned.cos(), turned.sin()) }
+  })
+}
+
+test "wherever a post stands beside him, his end moves as little as a clear step allows" (
+  leaves: Leaves,
+  facing: Degrees,
+) {
+  table = Table { front: Vector {}, facing: heading(facing), leaves }
+  for bearing in 0..360 by 10 {
+    obstacles = Obstacles([circle(table.uncle() + heading(bearing) * 25.5, 5.0)])
+    for push in 0..360 by 30 {
+      front = heading(push) * 5.0
+      clear = model_steps(table, front).filter(step => obstacles.allow(step))
+      least = clear.map(step => step.back().distance_to(table.back())).min()
+      match follow(obstacles, table, front) {
+        some(taken) => expect least?.is_near(taken.back().distance_to(table.back()), 0.001) == true
+        none => expect least is none
+      }
+    }
+  }
 }

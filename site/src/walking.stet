@@ -41,12 +41,38 @@ pub fn step_or_slide(obstacles: Obstacles, table: Table, direction: Direction) -
     identical(result, step(obstacles, table, direction))
   }
 
+  // A slide goes up to six directions to either side, and no further aside than it has to.
+  claim (result is none)
+    == (every veer in -6..=6 { veered(obstacles, table, direction, veer) is none })
+  claim result is none or any veer in -6..=6 {
+    identical(result, veered(obstacles, table, direction, veer))
+      and is_blocked_within(obstacles, table, direction, veer)
+  }
+
   for veer in veers {
     moved = step(obstacles, table, (direction + veer).floor_mod(direction_count))
+    prove is_blocked_within(obstacles, table, direction, veer)
+    prove identical(moved, veered(obstacles, table, direction, veer))
     if moved is not none { return moved }
   }
 
   none
+}
+
+spec fn veered(obstacles: Obstacles, table: Table, direction: Direction, veer: Int) -> Table? {
+  step(obstacles, table, (direction + veer).floor_mod(32))
+}
+
+// Whether there's no room for any step that veers less than this, to either side.
+spec fn is_blocked_within(
+  obstacles: Obstacles,
+  table: Table,
+  direction: Direction,
+  veer: Int,
+) -> Bool {
+  every less in -6..=6 {
+    less.abs() >= veer.abs() or veered(obstacles, table, direction, less) is none
+  }
 }
 
 // Where a step would take the table if nothing were in the way.

@@ -1,3 +1,4 @@
+import ./geometry { Capsule, Segment }
 import ./helpers { east, facing_east, north, south, south_east, wall, west }
 
 expect direction_of(Vector(9.0, 0.0)) == east and direction_of(Vector(0.0, 9.0)) == south
@@ -24,4 +25,44 @@ test "walking squarely into a wall goes nowhere, and scuffs it" {
   expect step_or_slide(obstacles, facing_east(0.0, 0.0), east) is none
   expect scuffs_from_step(obstacles, facing_east(0.0, 0.0), east).map(scuff => scuff.at)
     == [Vector(36.5, 0.0)]
+}
+
+// The unit vector that's this many directions clockwise from east.
+fn bearing(directions: Int) -> Vector {
+  angle = (F64(directions) * 11.25).to_radians()
+  Vector(angle.cos(), angle.sin())
+}
+
+test "a step in the open goes 5 cm the way that it's steered, with the uncle straight behind" {
+  table = facing_east(0.0, 0.0, leaves: 3)
+  for number in 0..32 {
+    direction = direction_of(bearing(number))
+    expect direction == number
+    moved = step(Obstacles([]), table, direction) else panic("nothing is in the way")
+    expect moved.front.distance_to(bearing(number) * 5.0) < 0.001
+    expect attempt(table, direction) == moved
+  }
+}
+
+test "a push between two directions goes to the nearer one" {
+  expect direction_of(Vector(100.0, 9.0)) == 0 and direction_of(Vector(100.0, 11.0)) == 1
+  expect direction_of(Vector(100.0, -9.0)) == 0 and direction_of(Vector(100.0, -11.0)) == 31
+}
+
+test "whichever way a wall faces, a slanting push slides to its own side, and a square one stops" {
+  side = each(-1, 1)
+  for toward_wall in 0..32 {
+    (ahead, along) = (bearing(toward_wall), bearing(toward_wall + side * 8))
+    spine = Segment(ahead * 41.5 - along * 500.0, ahead * 41.5 + along * 500.0)
+    obstacles = Obstacles([Capsule { spine, radius: 5.0 }])
+    table = Table { front: Vector {}, facing: ahead }
+    for slant in 0..=8 {
+      moved = step_or_slide(obstacles, table, (toward_wall + side * slant).floor_mod(32))
+      if slant < 2 {
+        expect moved is none
+      } else {
+        expect moved is some(slid) and slid.front.distance_to(along * 5.0) < 0.001
+      }
+    }
+  }
 }

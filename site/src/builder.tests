@@ -1,4 +1,5 @@
 import ./geometry { circle }
+import ./helpers { inset_in }
 
 test "a number always gives the same house, and the next gives another" (number: u16) {
   expect build(number) == build(number)
@@ -33,5 +34,24 @@ test "no two rooms have the same name, and the furniture is inside them" (number
   expect Set.of(rooms.map(room => room.kind)).size == rooms.size
   for piece in home.furniture {
     expect home.kind_at(piece.center) is some(kind) and kind.items.has(piece.item)
+  }
+}
+
+test "a carrier can stand right up to each wall and piece of furniture, and no nearer" {
+  home = build(each(1..=20))
+  for piece in home.furniture {
+    for x in -100..=100 by 10 {
+      for y in -100..=100 by 10 {
+        spot = piece.center + Vector(F64(x), F64(y))
+        gaps = home.walls.map(wall => wall.distance_to(spot) - 7.0)
+          + home.furniture.map(other => -inset_in(other, spot))
+        nearest = gaps.min() else panic("a house has walls")
+
+        // Furniture is hollow, but nobody can get inside it.
+        if nearest <= 0.1 { continue }
+        expect home.obstacles.leave_room_for(circle(spot, nearest - 0.01))
+        expect not home.obstacles.leave_room_for(circle(spot, nearest + 0.01))
+      }
+    }
   }
 }

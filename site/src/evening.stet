@@ -33,8 +33,8 @@ pub type Evening {
   // The table's seats are given out in order, one each, until there are none left.
   claim @guests.size == 4 + 2 * @table.leaves
   claim every i, guest in @guests { guest.seat == seat_numbered(i) }
-  // Nobody is asked to eat in the hall, or with their chair in a wall.
-  claim @stage == :carrying or @home.can_set_down(@table, @request.room)
+  // Nobody is asked to eat with their chair in a wall, in the furniture or in the hall.
+  claim @stage == :carrying or @home.has_room_for_chairs(@table, @request.room)
   // No scuff of this trip is covered by an earlier one, even from the same step.
   claim @trip.counts_no_bump_twice(@home.walls)
 

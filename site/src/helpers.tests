@@ -1,4 +1,5 @@
 import ./dining_table { Leaves, Table }
+import ./furniture { Piece }
 import ./geometry { Capsule, Segment, Vector }
 
 pub const east = 0
@@ -24,4 +25,12 @@ pub type Degrees = Int where 0 <= it < 360
 pub fn heading(degrees: Int) -> Vector {
   angle = F64(degrees).to_radians()
   Vector(angle.cos(), angle.sin())
+}
+
+// How far a point is inside a piece's rounded rectangle, which is negative if it's outside.
+pub fn inset_in(piece: Piece, point: Vector) -> F64 {
+  (item, offset) = (piece.item, point - piece.center)
+  along = offset.dot(piece.along).abs() - item.width / 2.0 + item.rounding
+  across = offset.dot(piece.along.turned_right()).abs() - item.depth / 2.0 + item.rounding
+  item.rounding - Vector(max(along, 0.0), max(across, 0.0)).length()
 }

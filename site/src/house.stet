@@ -46,9 +46,19 @@ pub fn House.kind_at(self, point: Vector) -> Kind? {
 
 // The table has got to a room once it's in there with its elbow room, and `spare` more all round.
 pub fn House.can_set_down(self, table: Table, room: Space, spare: F64 = 0.0) -> Bool {
+  claim if spare == 0.0 { result == @has_room_for_chairs(table, room) }
+
   if not room.contains(table.middle()) { return false }
   var needed = table.elbow_room()
   needed.radius += spare
   room.edges.all(edge => needed.gap_to(Capsule { spine: edge, radius: wall_radius }) >= 0.0)
     and @obstacles.leave_room_for(needed)
+}
+
+// The chairs are in the room, clear of all its walls and furniture, and not out through a doorway.
+pub spec fn House.has_room_for_chairs(self, table: Table, room: Space) -> Bool {
+  chairs = table.elbow_room()
+  room.contains(table.middle()) and @obstacles.leave_room_for(chairs) and every edge in room.edges {
+    chairs.gap_to(Capsule { spine: edge, radius: wall_radius }) >= 0.0
+  }
 }

@@ -44,7 +44,11 @@ fn Obstacles.hit_by(self, shape: Capsule) -> read Obstacle? {
   @all.first_where(obstacle => obstacle.overlaps(shape, bounds))
 }
 
-pub fn Obstacles.leave_room_for(self, shape: Capsule) -> Bool { @hit_by(shape) is none }
+pub fn Obstacles.leave_room_for(self, shape: Capsule) -> Bool {
+  claim result == (every obstacle in @all { not obstacle.overlaps(shape, bounds_of(shape)) })
+
+  @hit_by(shape) is none
+}
 
 // Whether the table and both of its carriers are clear of everything.
 pub fn Obstacles.allow(self, table: Table) -> Bool {

@@ -80,11 +80,29 @@ pub fn Evening.way_from_here(self) -> List<Direction>? {
 // The player takes a step, and the table is set down if that has brought it to its room.
 pub fn Evening.step(edit self, direction: Direction) {
   claim @table.leaves == old @table.leaves and @guests == old @guests
+  claim identical(@home, old @home) and identical(@request, old @request)
   claim if old @stage != :carrying { identical(self, old self) }
 
   // The table only ever moves by one step, in which the uncle follows by his rule.
   claim identical(@table, old @table) or any taken: Direction {
     identical(some(@table), walking.step(@home.obstacles, old @table, taken))
+  }
+
+  // It moves whenever there's room to step or slide, and goes down as soon as its chairs fit.
+  spec moved = walking.step_or_slide(old @home.obstacles, old @table, direction)
+  claim if old @stage == :carrying and moved is some(table) {
+    identical(@table, table)
+      and @stage
+        == if @home.has_room_for_chairs(table, @request.room) { :set_down } else { :carrying }
+  } else {
+    identical(@table, old @table) and @stage == old @stage
+  }
+
+  // Whoever steers by a way arrives: each step leaves the rest of it, until the table is down.
+  claim every way: List<Direction> {
+    if old @stage == :carrying and way.first() == direction and route.is_way(@home, old @table, @request.room, way) {
+      @stage == :set_down or (way.size > 1 and route.is_way(@home, @table, @request.room, way[1..]))
+    }
   }
 
   // Every place that the step meets is scuffed, no other is, and the scuffs that there were stay.

@@ -5,7 +5,15 @@ import ./search
 import ./walking { Direction }
 
 // Whether a player can take each of these steps, and then set the table down in the room.
+pub spec fn is_way(home: House, table: Table, room: Space, steps: [Direction]) -> Bool {
+  first = steps.first() else return home.has_room_for_chairs(table, room)
+  walking.step(home.obstacles, table, first) is some(moved)
+    and is_way(home, moved, room, steps[1..])
+}
+
 pub fn leads_to(home: House, start: Table, room: Space, steps: [Direction]) -> Bool {
+  claim result == is_way(home, start, room, steps)
+
   var table = start
   for direction in steps {
     table = walking.step(home.obstacles, table, direction) else return false

@@ -53,3 +53,20 @@ test "the table can get to every room before it has any leaves" {
   home = builder.build(each(1..=12))
   for room in home.rooms() { expect find(home, home.first_table, room) is not none }
 }
+
+test "the tables along a way begin at its start, and follow each step" {
+  start = facing_east(450.0, 85.0)
+  expect tables_along(plain_house(), start, []) == [start]
+  expect tables_along(plain_house(), start, [east, east])
+    == [start, facing_east(455.0, 85.0), facing_east(460.0, 85.0)]
+}
+
+test "a way uses just the arrow keys' directions, and ends with 8 cm to spare" {
+  home = builder.build(each(1..=4))
+  for room in home.rooms() {
+    steps = find(home, home.first_table, room) else panic("a short table goes anywhere")
+    expect steps.all(direction => direction % 4 == 0)
+    tables = tables_along(home, home.first_table, steps)
+    expect home.can_set_down(tables[steps.size], room, spare: 8.0)
+  }
+}

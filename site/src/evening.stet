@@ -28,6 +28,8 @@ pub type Evening {
   // There's a way to the room that's requested, for a table of just this length.
   claim route.leads_to(@home, @request.start, @request.room, @request.way)
   claim @request.start.leaves == @table.leaves
+  // That room is in this house, and isn't the hall or a closet.
+  claim @home.has_room(@request.room)
   // Neither the table nor a carrier is ever in a wall.
   claim @home.obstacles.allow(@table) and @home.obstacles.allow(@request.start)
   // The table's seats are given out in order, one each, until there are none left.
@@ -100,7 +102,9 @@ pub fn Evening.step(edit self, direction: Direction) {
 
   // Whoever steers by a way arrives: each step leaves the rest of it, until the table is down.
   claim every way: List<Direction> {
-    if old @stage == :carrying and way.first() == direction and route.is_way(@home, old @table, @request.room, way) {
+    if old @stage == :carrying
+        and way.first() == direction
+        and route.is_way(@home, old @table, @request.room, way) {
       @stage == :set_down or (way.size > 1 and route.is_way(@home, @table, @request.room, way[1..]))
     }
   }
@@ -141,6 +145,7 @@ pub fn Evening.restart_trip(edit self) {
 pub fn Evening.wait_for_doorbell(edit self) {
   claim if old @stage == :set_down and @stage == :carrying {
     @table.leaves == old @table.leaves + 1
+      and identical(some(@table), old @table.with_leaf())
       and identical(@request.start, @table)
       and @request.room.kind != old @request.room.kind
       and @guests.size == old @guests.size + 2
@@ -149,6 +154,13 @@ pub fn Evening.wait_for_doorbell(edit self) {
       and @guests[old @guests.size + 1].relative == party.second
   } else {
     identical(@table, old @table) and @guests == old @guests
+  }
+
+  // The meal begins just when there's no leaf left, or no way is found to any other room.
+  claim if old @stage == :set_down {
+    @stage == if old @could_go_on() { :carrying } else { :dining }
+  } else {
+    identical(self, old self)
   }
 
   // Nobody loses their seat to a newcomer.
@@ -170,17 +182,34 @@ pub fn Evening.wait_for_doorbell(edit self) {
   }
 }
 
+spec fn Evening.could_go_on(self) -> Bool {
+  @table.with_leaf() is some(longer) and has_somewhere_to_go(@home, longer, @request.room.kind)
+}
+
+spec fn has_somewhere_to_go(home: House, table: Table, last_room: Kind?) -> Bool {
+  home.obstacles.allow(table) and any room in home.rooms() {
+    last_room != room.kind and route.find(home, table, room) is not none
+  }
+}
+
 // The family would rather have a room that they haven't tried, and never name the last one again.
 fn next_request(home: House, table: Table, tried: [Kind]) -> Request? {
+  claim (result is not none) == has_somewhere_to_go(home, table, tried.last())
   claim if result is some(request) {
     identical(request.start, table)
+      and home.has_room(request.room)
       and home.obstacles.allow(table)
       and route.leads_to(home, table, request.room, request.way)
       and tried.last() != request.room.kind
   }
 
   if not home.obstacles.allow(table) { return none }
-  for room in wishes(home, tried) {
+  rooms = wishes(home, tried)
+  for at, room in rooms {
+    invariant every i in 0..at {
+      tried.last() == rooms[i].kind or route.find(home, table, rooms[i]) is none
+    }
+
     if tried.last() == room.kind { continue }
     if route.find(home, table, room) is some(way) { return Request { room, start: table, way } }
   }
@@ -190,6 +219,11 @@ fn next_request(home: House, table: Table, tried: [Kind]) -> Request? {
 
 // The evening starts sensibly, with the dining room.
 fn wishes(home: House, tried: [Kind]) -> List<Space> {
+  claim every wish in result { home.has_room(wish) }
+  claim every room in home.rooms() {
+    any wish in result { identical(wish, room) }
+  }
+
   var rooms = home.rooms(), rng = random.stream(home.number, 2 + tried.size)
   rng.shuffle(edit rooms)
   rooms.sorted_by(room => (tried.has(room.kind), room.kind != :dining_room))

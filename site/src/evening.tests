@@ -87,3 +87,13 @@ test "however the player barges about, nothing jumps or goes through a wall" (
     expect evening.home.kind_at(evening.table.uncle()) is not none
   }
 }
+
+test "the family asks for a room that it hasn't tried, and goes back only once it has tried them all" {
+  home = builder.build(each(1, 13))
+  var tried = List<Kind>()
+  for _ in 0..=home.rooms().size {
+    request = next_request(home, home.first_table, tried) else panic("a short table goes anywhere")
+    expect tried.has(request.room.kind) == (tried.size == home.rooms().size)
+    tried.push(request.room.kind)
+  }
+}

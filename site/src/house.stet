@@ -37,7 +37,18 @@ pub data House {
 }
 
 pub fn House.rooms(self) -> List<Space> {
+  claim every room in result { @has_room(room) }
+  claim every space in @spaces {
+    if @has_room(space) {
+      any room in result { identical(room, space) }
+    }
+  }
+
   @spaces.filter(space => space.kind != :hall and space.kind != :closet)
+}
+
+pub spec fn House.has_room(self, room: Space) -> Bool {
+  room.kind is not :hall | :closet and any space in @spaces { identical(space, room) }
 }
 
 pub fn House.kind_at(self, point: Vector) -> Kind? {

@@ -35,6 +35,8 @@ pub type Evening {
   // The table's seats are given out in order, one each, until there are none left.
   claim @guests.size == 4 + 2 * @table.leaves
   claim every i, guest in @guests { guest.seat == seat_numbered(i) }
+  // The guests are the hosts, and then everyone who has come.
+  claim every i, guest in @guests { guest.relative == family.guest_numbered(@home.number, i) }
   // Nobody is asked to eat with their chair in a wall, in the furniture or in the hall.
   claim @stage == :carrying or @home.has_room_for_chairs(@table, @request.room)
   // No scuff of this trip is covered by an earlier one, even from the same step.
@@ -46,6 +48,13 @@ pub proof fn nobody_stands_or_shares(evening: Evening) {
   claim every i, a in evening.guests {
     every j, b in evening.guests { i == j or a.seat != b.seat }
   }
+}
+
+pub proof fn nobody_has_two_seats(evening: Evening, earlier: Int, later: Int) {
+  require 0 <= earlier < later < evening.guests.size
+  claim evening.guests[earlier].relative != evening.guests[later].relative
+
+  family.nobody_comes_twice(evening.home.number, earlier, later)
 }
 
 // This is none if the table can't be got to any room of the house.

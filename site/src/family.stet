@@ -40,6 +40,25 @@ pub table Party | first: Relative | second: Relative | entrance: Str {
 
 // The order in which the parties come to the house that has this number.
 pub fn arrivals(house_number: Int) -> List<Party> {
+  claim result.size == Party.all.size
+  claim every j, later in result {
+    every i in 0..j { result[i] != later }
+  }
+
   var rng = random.stream(house_number, 1)
   rng.sample(Party.all, Party.all.size)
+}
+
+// The hosts have the first four numbers, and then each party has two.
+pub spec fn guest_numbered(house_number: Int, number: Int) -> Relative {
+  require 0 <= number < 4 + 2 * Party.all.size
+
+  if number < 4 { return hosts[number] }
+  party = arrivals(house_number)[number / 2 - 2]
+  if number % 2 == 0 { party.first } else { party.second }
+}
+
+pub proof fn nobody_comes_twice(house_number: Int, earlier: Int, later: Int) {
+  require 0 <= earlier < later < 4 + 2 * Party.all.size
+  claim guest_numbered(house_number, earlier) != guest_numbered(house_number, later)
 }

@@ -39,8 +39,13 @@ pub type Evening {
   claim every i, guest in @guests { guest.relative == family.guest_numbered(@home.number, i) }
   // Nobody is asked to eat with their chair in a wall, in the furniture or in the hall.
   claim @stage == :carrying or @home.has_room_for_chairs(@table, @request.room)
-  // No scuff of this trip is covered by an earlier one, even from the same step.
+  // No scuff is covered by an earlier one of its trip, even from the same step.
   claim @trip.counts_no_bump_twice(@home.walls)
+  claim every trip in @earlier_trips { trip.counts_no_bump_twice(@home.walls) }
+  // A trip came before each leaf, and this one runs from the request to where the table is now.
+  claim @earlier_trips.size == @table.leaves
+  claim @trip.to == @request.room.kind and identical(@trip.start, @request.start)
+  claim identical(@trip.path.last() else @trip.start, @table)
 
 pub proof fn nobody_stands_or_shares(evening: Evening) {
   claim evening.guests.size == seats(evening.table.leaves).size
@@ -60,6 +65,9 @@ pub proof fn nobody_has_two_seats(evening: Evening, earlier: Int, later: Int) {
 // This is none if the table can't be got to any room of the house.
 pub fn Evening.begin(take home: House) -> Evening? {
   claim if result is some(evening) { identical(evening.request.start, evening.table) }
+  claim if result is some(evening) {
+    evening.stage == :carrying and evening.table.leaves == 0 and evening.trip.is_fresh()
+  }
 
   table = Table { ..home.first_table, leaves: 0 }
   request = try next_request(home, table, [])
@@ -68,9 +76,16 @@ pub fn Evening.begin(take home: House) -> Evening? {
   Evening { home, table, request, guests, trip }
 }
 
-pub fn Evening.trips(self) -> List<Trip> { @earlier_trips + [@trip] }
+pub fn Evening.trips(self) -> List<Trip> {
+  claim result.size == @table.leaves + 1 and identical(result[@table.leaves], @trip)
+  claim every i, trip in @earlier_trips { identical(result[i], trip) }
+
+  @earlier_trips + [@trip]
+}
 
 pub fn Evening.scuffs(self) -> List<Scuff> {
+  claim identical(result, @trips().flat_map(trip => trip.scuffs))
+
   @earlier_trips.flat_map(trip => trip.scuffs) + @trip.scuffs
 }
 
@@ -109,6 +124,14 @@ pub fn Evening.step(edit self, direction: Direction) {
     identical(@table, old @table) and @stage == old @stage
   }
 
+  // The path gains the place that the table has moved to, and nothing else.
+  claim identical(@earlier_trips, old @earlier_trips)
+  claim if old @stage == :carrying and moved is not none {
+    identical(@trip.path, old @trip.path + [@table])
+  } else {
+    identical(@trip.path, old @trip.path)
+  }
+
   // Whoever steers by a way arrives: each step leaves the rest of it, until the table is down.
   claim every way: List<Direction> {
     if old @stage == :carrying
@@ -144,6 +167,11 @@ pub fn Evening.restart_trip(edit self) {
   claim if @stage == :carrying { identical(@table, old @request.start) }
   claim if @stage == :carrying { route.leads_to(@home, @table, @request.room, @request.way) }
 
+  // It wipes this trip's path and scuffs, and nothing else. Once the table is down, it's too late.
+  claim if old @stage == :carrying { @trip.is_fresh() } else { identical(self, old self) }
+  claim identical(@earlier_trips, old @earlier_trips) and identical(@request, old @request)
+  claim @stage == old @stage and @guests == old @guests
+
   if @stage != :carrying { return }
   @table = @request.start
   @trip = Trip { to: @request.room.kind, start: @request.start }
@@ -170,6 +198,13 @@ pub fn Evening.wait_for_doorbell(edit self) {
     @stage == if old @could_go_on() { :carrying } else { :dining }
   } else {
     identical(self, old self)
+  }
+
+  // The trips so far are kept whole for the picture, and a doorbell begins a new one.
+  claim if old @stage == :set_down and @stage == :carrying {
+    identical(@earlier_trips, old @trips()) and @trip.is_fresh()
+  } else {
+    identical(@earlier_trips, old @earlier_trips) and identical(@trip, old @trip)
   }
 
   // Nobody loses their seat to a newcomer.

@@ -97,3 +97,12 @@ test "the family asks for a room that it hasn't tried, and goes back only once i
     tried.push(request.room.kind)
   }
 }
+
+test "a table that's down can't be moved, and its trip can't be redone" {
+  var evening = evening_at(1)
+  evening.follow_the_way()
+  down = evening
+  evening.step(west)
+  evening.restart_trip()
+  expect evening == down and evening.stage == :set_down
+}

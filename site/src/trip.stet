@@ -16,6 +16,8 @@ pub data Trip { to: Kind, start: Table, path: List<Table> = [], scuffs: List<Scu
 
 pub fn Trip.meters(self) -> F64 { F64(@path.size) * walking.step_length / 100.0 }
 
+pub spec fn Trip.is_fresh(self) -> Bool { @path.is_empty() and @scuffs.is_empty() }
+
 // Scuffs each of these places, unless a scuff covers it by then.
 pub fn Trip.mark(edit self, places: [Scuff], walls: [Segment]) {
   claim every place in places { @shows(place, walls) }

@@ -22,6 +22,9 @@ pub var advice = Advice.unasked
 pub var evening = evening_at(number_in_address())
 pub live home = @evening.home
 
+// Grandma is only said to be thinking while she really is.
+tested claim if @advice == :thinking { ask_grandma.running }
+
 fn number_in_address() -> HouseNumber {
   number = router.query("house")?.to_int() else return first_house
   HouseNumber.of(number) else first_house

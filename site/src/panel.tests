@@ -1,4 +1,4 @@
-import test_tabs { becomes_true, css, open_tab, wait }
+import test_tabs { BrowserTab, becomes_true, css, open_tab, wait }
 import ./builder
 import ./page_helpers { carry_to_room, open_house, player, point_in, uncle }
 
@@ -69,4 +69,69 @@ test "Grandma's dots run from the player's hands to the room, and are gone by th
 test "the evening opens with Grandma asking for the dining room" {
   expect open_house(13).texts(css(".request q"))
     == ["We’ll eat in the dining room, dears. Like civilized people."]
+}
+
+fn tip(tab: BrowserTab) -> Text { tab.texts(css(".tip"))[0] }
+
+// The search finds no way on from the corner where this leaves the table.
+fn open_with_table_wedged() -> BrowserTab {
+  tab = open_house(19)
+  tab.set_frame_rate(10)
+  carry_to_room(tab)
+  wait(2s)
+  tab.key_down("up")
+  tab.key_down("right")
+  wait(5s)
+  tab.key_up("up")
+  tab.key_up("right")
+  tab
+}
+
+test "Grandma says so when she finds no way, and knows one once the trip is redone" {
+  set_time_limit(3m)
+  tab = open_with_table_wedged()
+  stuck = player(tab)
+  tab.click(each("Show me how", "Grandma, steer"))
+  wait(2s)
+  expect tip(tab)
+    == "Grandma can’t see a way from here. She knows one from where you set off, if you redo this trip."
+  expect player(tab) == stuck and tab.count(css(".way")) == 0
+
+  tab.click("Redo this trip")
+  expect tip(tab).starts_with("You’re in red.")
+  carry_to_room(tab)
+}
+
+test "once you steer again, Grandma no longer says that there's no way from here" {
+  set_time_limit(3m)
+  tab = open_with_table_wedged()
+  tab.click("Show me how")
+  expect becomes_true(2s, () => tip(tab).starts_with("Grandma can’t see a way"))
+  tab.key_down("left")
+  wait(200ms)
+  expect tip(tab).starts_with("You’re in red.")
+}
+
+test "the tip explains Grandma's dots, and then the dashed line" {
+  tab = open_house(13)
+  expect tip(tab).starts_with("You’re in red.") and tab.count(css(".elbow-room")) == 0
+  tab.click("Show me how")
+  expect becomes_true(2s, () => tip(tab).starts_with("The purple dots"))
+  tab.click("Grandma, steer")
+  expect becomes_true(20s, () => tab.count(css(".elbow-room")) == 1)
+  expect tip(tab).starts_with("Nearly!")
+  expect becomes_true(20s, () => tab.is_visible("The table is down."))
+  expect tab.count(css(".elbow-room")) == 0
+}
+
+test "Grandma's answer is dropped if you steer, redo the trip or leave while she's thinking" {
+  tab = open_house(13)
+  tab.click("Grandma, steer")
+  expect tip(tab) == "Grandma is sizing it up…"
+  interruption = each("right", "Redo this trip", "Another house")
+  if interruption == "right" { tab.press(interruption) } else { tab.click(interruption) }
+  stopped = player(tab)
+  wait(1s)
+  expect tip(tab).starts_with("You’re in red.")
+  expect player(tab) == stopped and tab.count(css(".way")) == 0
 }

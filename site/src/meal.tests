@@ -2,7 +2,7 @@ import test_tabs { BrowserTab, css, open_tab, wait }
 import ./builder
 import ./evening { Evening }
 import ./geometry { Vector }
-import ./page_helpers { carry_to_room, open_house, point_in, position }
+import ./page_helpers { carry_to_room, open_at_dinner, point_in, position }
 
 with test_tabs
 
@@ -77,13 +77,7 @@ test "a whole evening ends with a picture of every trip, scuff and diner, which 
 
 test "the list of trips and the picture have the scuffs that were made while something else was met" {
   set_time_limit(5m)
-  tab = open_house(14)
-  tab.set_frame_rate(10)
-  for _ in 0..5 {
-    carry_to_room(tab)
-    wait(2s)
-  }
-
+  tab = open_at_dinner(14)
   expect tab.texts(css(".trips b"))
     == ["dining room", "conservatory", "bathroom", "parlor", "kitchen"]
   expect tab.texts(css(".trips small"))[2] == "13.3 m, 4 scuffs"

@@ -1,21 +1,8 @@
 import test_tabs { BrowserTab, css, open_tab, wait }
-import ./builder
-import ./evening { Evening }
 import ./geometry { Vector }
-import ./page_helpers { carry_to_room, open_at_dinner, point_in, position }
+import ./page_helpers { carry_to_room, expected_evening, open_at_dinner, point_in, position }
 
 with test_tabs
-
-// The evening that Grandma's steering should give, worked out without the page.
-fn expected_evening(number: Int) -> Evening {
-  var played = Evening.begin(builder.build(number)) else panic("no room can be reached")
-  while played.stage == :carrying {
-    for direction in copy played.request.way { played.step(direction) }
-    played.wait_for_doorbell()
-  }
-
-  played
-}
 
 // The front end of each line in a swept path, whose lines are written "MX YLX Y".
 fn swept_fronts(tab: BrowserTab, trip_number: Int) -> List<Vector> {
@@ -69,6 +56,10 @@ test "a whole evening ends with a picture of every trip, scuff and diner, which 
   [file] = tab.downloads() else panic("there should be one download")
   expect file.name == "dinner-at-4-crooked-lane.svg"
   expect file.body.contains("http://www.w3.org/2000/svg") and file.body.contains("Dinner for 16")
+  saved = file.text()
+  for (class, count) in [("swept", 7), ("scuff", scuff_count), ("diner", 16)] {
+    expect saved.split_text("class=\"{class}\"").list().size == count + 1
+  }
 
   tab.click("Play again")
   expect tab.is_visible("4 Crooked Lane")

@@ -1,4 +1,6 @@
 import test_tabs { BrowserTab, becomes_true, css, open_tab, wait }
+import ./builder
+import ./evening { Evening }
 import ./geometry { Vector }
 
 // With the sound off, a test can stay in the simulated browser, which is much quicker.
@@ -32,6 +34,22 @@ pub fn point_in(pair: Str) -> Vector {
   Vector(x, y)
 }
 
+// The points of a path, in order. Each command's last two numbers say where it ends.
+pub fn points_in(tab: BrowserTab, target: Str) -> List<Vector> {
+  path = tab.attribute(target, "d") else panic("it isn't a path")
+  commands = path.replace("Z", "").replace("L", "M").replace("A", "M")
+  commands.split('M').list()[1..].map(command => {
+    numbers = command.words().list()
+    point_in(numbers[numbers.size - 2..].join(" "))
+  })
+}
+
+// The page rounds each point to a millimeter.
+pub fn expect_same_points(drawn: [Vector], expected: [Vector]) {
+  expect drawn.size == expected.size
+  for i, point in drawn { expect point.distance_to(expected[i]) < 0.1 }
+}
+
 pub fn player(tab: BrowserTab) -> Vector { position(tab, css(".player")) }
 pub fn uncle(tab: BrowserTab) -> Vector { position(tab, css(".uncle")) }
 
@@ -50,4 +68,15 @@ pub fn open_at_dinner(number: Int) -> BrowserTab {
   }
 
   tab
+}
+
+// The evening that Grandma's steering should give, worked out without the page.
+pub fn expected_evening(number: Int) -> Evening {
+  var played = Evening.begin(builder.build(number)) else panic("no room can be reached")
+  while played.stage == :carrying {
+    for direction in copy played.request.way { played.step(direction) }
+    played.wait_for_doorbell()
+  }
+
+  played
 }

@@ -1,4 +1,5 @@
 import ./builder
+import ./page_helpers { expected_evening }
 
 expect tip(:unasked, true).starts_with("Nearly!")
 
@@ -13,4 +14,13 @@ test "a meal that begins with leaves to spare says why" {
   played.wait_for_doorbell()
   expect ending(played)
     == "Nobody can see where a longer table would go, so all 4 of you sit down in the dining room."
+}
+
+test "a meal that begins after the last leaf says so" {
+  set_time_limit(120s)
+  expect ending(expected_evening(4)).starts_with("There are no more leaves, so all 16 of you sit")
+}
+
+test "only an evening with no scuffs is told that it left no mark" {
+  for scuffs in 0..=100 { expect verdict(scuffs).starts_with("Not a single mark.") == (scuffs == 0) }
 }

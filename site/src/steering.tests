@@ -1,5 +1,5 @@
-import test_tabs { becomes_true, css, open_blank_tab, open_tab, wait }
-import ./page_helpers { open_house, player, uncle }
+import test_tabs { BrowserTab, becomes_true, css, open_blank_tab, open_tab, wait }
+import ./page_helpers { facing, open_house, player, position, uncle }
 
 with test_tabs
 
@@ -75,4 +75,69 @@ test "backing into the front door leaves a scuff on it" {
   tab.key_down("left")
   wait(600ms)
   expect tab.count(css(".scuff")) == 1
+}
+
+test "each key steers its own way, and two together steer between them" {
+  tab = open_house(13)
+  pushes: List<(Text, F64, F64)> = [
+    ("up", 0.0, -1.0), ("down", 0.0, 1.0), ("left", -1.0, 0.0), ("right", 1.0, 0.0),
+    ("w", 0.0, -1.0), ("s", 0.0, 1.0), ("a", -1.0, 0.0), ("d", 1.0, 0.0),
+    ("up d", 1.0, -1.0), ("s left", -1.0, 1.0),
+  ]
+  for (keys, x, y) in pushes {
+    for key in keys.words() { tab.key_down(key) }
+
+    // The first key has a step to itself before the second goes down.
+    start = front(tab)
+    wait(100ms)
+    for key in keys.words() { tab.key_up(key) }
+    expect (front(tab) - start).unit().distance_to(Vector(x, y).unit()) < 0.02
+    tab.click("Redo this trip")
+  }
+}
+
+// Where the player holds a table that has no leaves.
+fn front(tab: BrowserTab) -> Vector {
+  position(tab, css(".carried")) + facing(tab, css(".carried")) * 57.0
+}
+
+test "pressing Command lets go of the keys, since a Mac won't say when they come up" {
+  tab = open_house(13)
+  tab.key_down("right")
+  wait(200ms)
+  tab.key_down("meta")
+  stopped = player(tab)
+  wait(1s)
+  expect player(tab) == stopped
+}
+
+test "switching to another tab lets go of the keys" {
+  tab = open_house(13)
+  tab.key_down("right")
+  wait(200ms)
+  tab.hide()
+  tab.show()
+  stopped = player(tab)
+  wait(1s)
+  expect player(tab) == stopped
+}
+
+test "a second finger neither steers nor lets go for the first, and a canceled touch stops" {
+  tab = open_blank_tab()
+  tab.add_touch_screen()
+  tab.visit("/?house=13")
+  start = player(tab)
+  tab.finger_down(css(".plan"), 1200.0, 1000.0)
+  tab.finger_down(css(".plan"), 600.0, 200.0, finger: 2)
+  tab.finger_move(css(".plan"), 900.0, 200.0, finger: 2)
+  wait(500ms)
+  expect player(tab) == start
+  tab.finger_up(finger: 2)
+  tab.finger_move(css(".plan"), 1500.0, 1000.0)
+  wait(300ms)
+  tab.cancel_touch()
+  stopped = player(tab)
+  expect 20.0 < stopped.x - start.x < 100.0
+  wait(1s)
+  expect player(tab) == stopped
 }

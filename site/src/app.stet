@@ -12,6 +12,8 @@ import ./steering
 
 const config = site.Config { base: "./" }
 
+with sounds.Speaker = sounds.WebAudio {}
+
 view Page() {
   <main
     class="game light"

@@ -20,8 +20,23 @@ pub fn dinner_bell() {
 }
 
 fn play(pitch: F64, seconds: F64 = 1.0, after: F64 = 0.0) {
+  if @is_on { Speaker.play(pitch, seconds, after) }
+}
+
+// A test puts its own provider here, to listen.
+pub port Speaker {
+  play(pitch: F64, seconds: F64, after: F64)
+}
+
+pub data WebAudio {}
+
+pub WebAudio is Speaker {
+  fn play(self, pitch: F64, seconds: F64, after: F64) { sound_note(pitch, seconds, after) }
+}
+
+fn sound_note(pitch: F64, seconds: F64, after: F64) {
   // Notes that are played before the browser allows it would all sound together later.
-  if not @is_on or not navigator.user_activation.has_been_active { return }
+  if not navigator.user_activation.has_been_active { return }
   if @audio is none and window.supports("AudioContext") { @audio = AudioContext() }
   context = @audio else return
   start = context.current_time + after

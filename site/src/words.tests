@@ -22,5 +22,7 @@ test "a meal that begins after the last leaf says so" {
 }
 
 test "only an evening with no scuffs is told that it left no mark" {
-  for scuffs in 0..=100 { expect verdict(scuffs).starts_with("Not a single mark.") == (scuffs == 0) }
+  for scuffs in 0..=100 {
+    expect verdict(scuffs).starts_with("Not a single mark.") == (scuffs == 0)
+  }
 }

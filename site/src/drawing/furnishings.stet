@@ -18,7 +18,12 @@ table color_of(item: Item) -> Literal {
 pub view Furnishing(piece: Piece) {
   live item = piece.item
 
-  <g class="furnishing" transform={svg.placed(piece.center, piece.along)} stroke={ink} stroke-width="2.5">
+  <g
+    class="furnishing"
+    transform={svg.placed(piece.center, piece.along)}
+    stroke={ink}
+    stroke-width="2.5"
+  >
     <rect
       x={-@item.width / 2.0}
       y={-@item.depth / 2.0}

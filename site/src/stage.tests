@@ -82,6 +82,7 @@ test "the floor that's lit up is the requested room's" with test_tabs {
   carry_to_room(tab)
   expect tab.count(css("#destination")) == 0
   wait(2s)
+  expect tab.count(css("#destination")) == 1
   title = tab.texts(css(".request strong"))[0]
   room = builder.build(13).rooms().first_where(each => each.kind.title == title)
     else panic("the house has no such room")

@@ -1,5 +1,6 @@
 import codec
 import test_tabs { css }
+import ../builder
 import ../geometry { Vector }
 import ../page_helpers {
   expect_same_points, expected_evening, facing, number_in, open_at_dinner, points_in,
@@ -68,4 +69,16 @@ test "the picture has the house's walls, with the table and each scuff turned as
   // Grandma judges the whole evening's scuffs, and not just the last trip's.
   expect played.trip.scuffs.size <= 10 and 11 <= played.scuffs().size <= 30
   expect tab.texts(css(".quote q")) == ["We can hang pictures over those."]
+}
+
+test "the picture is large enough for the house, so no wall's scuffs are cut off" {
+  set_time_limit(5m)
+  view_box = open_at_dinner(416).attribute(css("#keepsake"), "viewBox") else ""
+  [left, top, width, height] =
+    view_box.words().list().filter_map(word => word.to_float()) else panic("it isn't a box")
+  for number in 1..=20 {
+    for end in builder.build(number).walls.flat_map(wall => [wall.from, wall.to]) {
+      expect 30.0 < end.x - left < width - 30.0 and 30.0 < end.y - top < height - 30.0
+    }
+  }
 }

@@ -1,7 +1,8 @@
 import test_tabs { css }
 import ../dining_table { most_leaves, seats }
+import ../family { Relative }
 import ../helpers { facing_east }
-import ../page_helpers { facing, number_in, open_at_dinner, open_house, position }
+import ../page_helpers { expected_evening, facing, number_in, open_at_dinner, open_house, position }
 
 test "every seat is just off the table's edge, faces it, and has 40 cm to itself" {
   leaves = Leaves(each(0..=most_leaves))
@@ -19,11 +20,17 @@ test "every seat is just off the table's edge, faces it, and has 40 cm to itself
 test "the chart has you at the head, Otto at the foot, and a grandparent on each side"
     with test_tabs {
   tab = open_house(13)
-  for (name, x, y) in [
-    ("You", 82.0, 0.0), ("Uncle Otto", -82.0, 0.0),
-    ("Grandma Bea", 0.0, -62.0), ("Grandpa Lou", 0.0, 62.0),
-  ] {
-    expect position(tab, css(".seating [aria-label='{name}']")) == Vector(x, y)
+  places: List<(Relative, F64, F64)> = [
+    (:you, 82.0, 0.0), (:otto, -82.0, 0.0), (:bea, 0.0, -62.0), (:lou, 0.0, 62.0),
+  ]
+  for i, (who, x, y) in places {
+    face = ".seating [aria-label='{who.title}']"
+    expect position(tab, css(face)) == Vector(x, y)
+    expect tab.attribute(css("{face} .pop > circle"), "fill") == who.shirt
+
+    // Each plate is on the table, in front of its guest.
+    plate = position(tab, css(".seating > circle:nth-of-type({i + 1})"))
+    expect plate == Vector(x, y) - Vector(x, y).unit() * 41.0
   }
 }
 
@@ -41,11 +48,18 @@ test "at dinner, the twelve chairs stand round the table, on the floor that was 
     expected.extend([(Vector(x, -51.0), Vector(0.0, 1.0)), (Vector(x, 51.0), Vector(0.0, -1.0))])
   }
 
+  guests = expected_evening(14).guests
   expect tab.count(css(".diner")) == 12
   for i, (place, toward_table) in expected {
     diner = ".feast > :nth-child({i + 1} of .diner)"
     expect position(tab, css(diner)) == place
     expect facing(tab, css(diner)).distance_to(toward_table) < 0.001
     expect 14.0 - number_in(tab, css("{diner} > rect"), "x") == 38.0
+    expect tab.attribute(css("{diner} ellipse:first-of-type"), "fill") == guests[i].relative.shirt
+  }
+
+  // Each leaf lies between the two who came with it.
+  for i, x in [-40.0, 0.0, 40.0, 80.0] {
+    expect position(tab, css(".feast > g:nth-of-type({i + 1})")) == Vector(x, 0.0)
   }
 }

@@ -98,6 +98,22 @@ test "the family asks for a room that it hasn't tried, and goes back only once i
   }
 }
 
+test "a doorbell goes back to a room only if no way is found to a new one" {
+  set_time_limit(120s)
+  var evening = evening_at(each(1, 14))
+  while evening.stage == :carrying {
+    tried = evening.earlier_trips.map(trip => trip.to)
+    if tried.has(evening.request.room.kind) {
+      for room in evening.home.rooms() {
+        expect tried.has(room.kind) or route.find(evening.home, evening.table, room) is none
+      }
+    }
+
+    evening.follow_the_way()
+    evening.wait_for_doorbell()
+  }
+}
+
 test "a table that's down can't be moved, and its trip can't be redone" {
   var evening = evening_at(1)
   evening.follow_the_way()

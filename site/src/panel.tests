@@ -1,6 +1,8 @@
 import test_tabs { BrowserTab, becomes_true, css, open_tab, wait }
 import ./builder
-import ./page_helpers { carry_to_room, open_house, player, point_in, uncle }
+import ./page_helpers {
+  carry_to_room, expected_evening, open_house, player, point_in, points_in, position, uncle,
+}
 
 with test_tabs
 
@@ -134,4 +136,37 @@ test "Grandma's answer is dropped if you steer, redo the trip or leave while she
   wait(1s)
   expect tip(tab).starts_with("You’re in red.")
   expect player(tab) == stopped and tab.count(css(".way")) == 0
+}
+
+test "each doorbell names the two who are seated, and second thoughts are only for a room that's been tried" {
+  set_time_limit(5m)
+  played = expected_evening(1)
+  rooms = played.trips().map(trip => trip.to)
+  expect 1 < Set.of(rooms).size < rooms.size
+  tab = open_house(1)
+  tab.set_frame_rate(10)
+  for leaves in 1..rooms.size {
+    carry_to_room(tab)
+    wait(2s)
+    (first, second) =
+      (played.guests[2 * leaves + 2].relative, played.guests[2 * leaves + 3].relative)
+    expect tab.texts(css(".request > p"))[0]
+      .starts_with("{first.title} and {second.title} are here")
+    expect tab.texts(css(".request strong")) == [rooms[leaves].title]
+    expect tab.has_text(css(".request q"), "we had it right before")
+      == rooms[..leaves].has(rooms[leaves])
+  }
+}
+
+test "a ghost of the table goes along Grandma's dots" {
+  tab = open_house(13)
+  tab.click("Show me how")
+  var reached = 0
+  for _ in 0..3 {
+    wait(200ms)
+    ghost = position(tab, css(".way ~ circle"))
+    dot = points_in(tab, css(".way")).find(ghost) else panic("the ghost has left the dots")
+    expect dot > reached
+    reached = dot
+  }
 }

@@ -1,7 +1,7 @@
-import test_tabs { css, open_tab, wait }
+import test_tabs { becomes_true, css, open_tab, wait }
 import ./builder
 import ./geometry { Vector }
-import ./page_helpers { open_house }
+import ./page_helpers { carry_to_room, open_house, position, uncle }
 
 fn with_uncle_at(x: F64, y: F64, facing: Vector) -> Table {
   Table { front: Vector(x, y) + facing * 130.0, facing }
@@ -25,6 +25,18 @@ test "he remarks on a scuff, and then lets it go" with test_tabs {
   wait(600ms)
   tab.key_up("left")
   expect tab.texts(css(".bubble")) == ["Mind the paint!"]
+  expect position(tab, css(".bubble > g")).distance_to(uncle(tab)) < 83.0
   wait(3s)
   expect tab.count(css(".bubble")) == 0
+}
+
+test "he speaks up as soon as he's backed into a closet" with test_tabs {
+  set_time_limit(2m)
+  tab = open_house(8)
+  home = builder.build(8)
+  carry_to_room(tab)
+  wait(3s)
+  tab.click("Grandma, steer")
+  expect becomes_true(5s, () => home.kind_at(uncle(tab)) == :closet)
+  expect tab.texts(css(".bubble")) == ["I’m in the coats."]
 }

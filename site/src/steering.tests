@@ -141,3 +141,15 @@ test "a second finger neither steers nor lets go for the first, and a canceled t
   wait(1s)
   expect player(tab) == stopped
 }
+
+test "Grandma doesn't make up for the time that the tab was hidden" {
+  tab = open_house(21)
+  tab.click("Grandma, steer")
+  wait(200ms)
+  tab.hide()
+  hidden_at = player(tab)
+  wait(10s)
+  tab.show()
+  wait(50ms)
+  expect 0.0 < player(tab).distance_to(hidden_at) < 70.0
+}

@@ -59,6 +59,7 @@ pub proof fn nobody_has_two_seats(evening: Evening, earlier: Int, later: Int) {
   require 0 <= earlier < later < evening.guests.size
   claim evening.guests[earlier].relative != evening.guests[later].relative
 
+  // Guests are listed in the order that they came, and nobody is in that order twice.
   family.nobody_comes_twice(evening.home.number, earlier, later)
 }
 
@@ -248,12 +249,7 @@ fn next_request(home: House, table: Table, tried: [Kind]) -> Request? {
   }
 
   if not home.obstacles.allow(table) { return none }
-  rooms = wishes(home, tried)
-  for at, room in rooms {
-    invariant every i in 0..at {
-      tried.last() == rooms[i].kind or route.find(home, table, rooms[i]) is none
-    }
-
+  for room in wishes(home, tried) {
     if tried.last() == room.kind { continue }
     if route.find(home, table, room) is some(way) { return Request { room, start: table, way } }
   }

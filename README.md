@@ -22,17 +22,44 @@ A house's number, from 1 to 999, is its seed, so `?house=21` is the same house f
 
 ## Its rules, and what's proved
 
-**A room is requested only after a way has been found to get the current table there.** It's proved that each request comes with steps that take the table, at its present length and from where it stood when the room was named, to a place where it can be set down. It's also proved that redoing a trip returns to the start of that way. The search isn't proved: each of its answers is checked by walking it with the player's own steps, and the proof trusts that short check, `route.leads_to`. It can miss a way that exists. That it finds one is only tested, for the first request of all 999 houses and for whole evenings in a few.
+The proofs take the geometry as it's worked out: the gap between two shapes, whether a point is in a room, and the floor that the table, its carriers and its chairs take up. That's only tested, against measurements by hand and point by point. So "clear", "fit" and "meets" below all rest on those tests.
 
-**The uncle takes the clear step that strains his grip least.** For each step of yours he has eleven, which are to go straight along with it or to shuffle up to 10 cm to either side. The strain is how far his end is pulled from where he was holding it. It's proved that the step he takes is one of these and is clear, that no clear one has less strain, and that he only refuses when none is clear. Working out the steps and the strain is only tested.
+**A room is requested only after a way has been found to get the current table there.**
 
-**Each added leaf gives exactly two seats, and every relative gets one.** It's proved that a leaf keeps the old seats and adds two new ones, that a doorbell adds one leaf and seats the two who came, that there are as many guests as seats, and that nobody shares a seat or loses one. That nobody arrives twice is only tested.
+- Proved: each request names one of the house's rooms, never the hall, a closet or the room just asked for. It comes with steps that take the table, at its present length and from where it stood when the room was named, to a place where it can be set down. Steering by the first step of such a way either sets the table down or leaves the rest of the way to go. Redoing a trip returns to the start of that way.
+- Only tested: that the search ends, and finds a way, for the first request of all 999 houses and for whole evenings in a few. It can miss a way that exists. Each way that it proposes is checked as the page runs, and that check is proved.
 
-**Every place that's met gets a scuff, and no bump counts twice.** A step meets whatever the table or a carrier would run into by going 5 cm the way that you steer. Something that only leaves no room to slide or shuffle aside isn't met until you steer into it. It's proved that each place that a step meets gets a scuff or is covered by one from that trip, that a step adds no scuff anywhere else and removes none, that no scuff is covered by an earlier one from its trip, and that a step makes at most one knock and one remark. Working out where things meet, and which places a scuff covers, is only tested.
+**The uncle takes the clear step that strains his grip least.** The strain is how far his end is pulled from where he was holding it.
 
-It's also proved that the table and its carriers always pass the test for being clear of the walls and furniture, that a doorbell never names the room that was just asked for, and that the meal only begins where the table passes the test for having room for its chairs.
+- Proved: for each step of yours he has eleven, which are to go straight along with it or to shuffle 1, 2.5, 4.5, 7 or 10 cm to either side. The step he takes is one of these and is clear, no clear one has less strain, and he only refuses when none is clear.
+- Only tested: the sums for where a shuffle leaves the table, and for the strain.
 
-The geometry behind those two tests is only tested, as are the floor plans, the controls and what the page counts and draws. No test listens to the sound.
+**The table slides along a wall, and never goes into one.**
+
+- Proved: the table and its carriers are always clear of the walls and furniture. If there's no room to step the way that you steer, you take the nearest of the 32 directions that has room, up to six to either side. The table only stays put if none of those has room.
+- Only tested: that a step goes 5 cm in its direction, and so can't jump a wall.
+
+**The table goes down once its chairs fit, and dinner is served when it can go no further.**
+
+- Proved: a step that moves the table sets it down just when its chairs fit inside the requested room, clear of the walls and the furniture, and the meal only begins in such a place. The doorbell rings just when there's a leaf left, the longer table is clear where it stands, and the search finds it a way to another room. Otherwise dinner is served.
+- Only tested: that a table which is down has room for another leaf, and that rooms which haven't been tried come first.
+
+**Each added leaf gives exactly two seats, and every relative gets one.**
+
+- Proved: a leaf keeps the old seats and adds two new ones, and a doorbell adds one leaf and seats the two who came. There are as many guests as seats, and nobody shares a seat, loses one or arrives twice.
+- Only tested: where each seat is drawn, and who is drawn in it.
+
+**Every place that's met gets a scuff, and no bump counts twice.** A step meets whatever the table or a carrier would run into by going 5 cm the way that you steer. Something that only leaves no room to slide or shuffle aside isn't met until you steer into it.
+
+- Proved: each place that a step meets gets a scuff or is covered by one from that trip, and a step adds no scuff anywhere else and removes none. No scuff is covered by an earlier one from its trip. A step makes at most one knock and one remark.
+- Only tested: which places a scuff covers, and that a new scuff does make a knock.
+
+**The closing picture has the table's swept path and every scuff.**
+
+- Proved: each trip records where it began and every move of the table, and no other. A doorbell keeps every trip whole, and a redo wipes only the present one. The evening's scuffs are those of all its trips.
+- Only tested: that the picture draws that record, at the table's full width, and can be saved.
+
+The floor plans, the controls, what people say, and all that the page counts and draws are only tested. So is the rule that Grandma is only "sizing it up" while she's really looking, which is checked throughout the page tests. Tests listen to which notes are sent to the speaker, but nothing checks that the browser sounds them, or how the garden and other decorations look.
 
 ## The code
 

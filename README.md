@@ -22,7 +22,7 @@ A house's number, from 1 to 999, is its seed, so `?house=21` is the same house f
 
 ## Its rules, and what's proved
 
-The proofs take the geometry as it's worked out: the gap between two shapes, whether a point is in a room, and the floor that the table, its carriers and its chairs take up. That's only tested, against measurements by hand and point by point. So "clear", "fit" and "meets" below all rest on those tests.
+The proofs take the geometry as it's worked out: the gap between two shapes, where they meet, whether a point is in a room, and the floor that the table, its carriers and its chairs take up. That's only tested, against measurements by hand and point by point. So "clear", "fit" and "meets" below all rest on those tests.
 
 **A room is requested only after a way has been found to get the current table there.**
 

@@ -170,3 +170,20 @@ test "a ghost of the table goes along Grandma's dots" {
     reached = dot
   }
 }
+
+test "Grandma isn't stumped where she has steered the table herself" {
+  set_time_limit(5m)
+  tab = open_house(15)
+  tab.set_frame_rate(10)
+  for _ in 0..5 {
+    carry_to_room(tab)
+    wait(2s)
+  }
+
+  // The search finds nothing from several places on this trip's way.
+  while not tab.is_visible("The table is down.") {
+    tab.click("Grandma, steer")
+    wait(400ms)
+    expect not tip(tab).starts_with("Grandma can’t see a way")
+  }
+}

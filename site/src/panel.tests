@@ -1,5 +1,6 @@
 import test_tabs { BrowserTab, becomes_true, css, open_tab, wait }
 import ./builder
+import ./geometry { Vector }
 import ./page_helpers {
   carry_to_room, expected_evening, open_house, player, point_in, points_in, position, uncle,
 }
@@ -186,4 +187,38 @@ test "Grandma isn't stumped where she has steered the table herself" {
     wait(400ms)
     expect not tip(tab).starts_with("Grandma can’t see a way")
   }
+}
+
+type Key = up | down | left | right
+type Frames = Int where 1 <= it <= 5
+
+test "wherever she began, and whenever she's asked again, Grandma gives the rest of the same way" (
+  number: u8,
+  detour: (Key, Frames)?,
+  pauses: [Frames; 3],
+) {
+  set_time_limit(3m)
+  tab = open_house(Int(number) + 1)
+  tab.set_frame_rate(10)
+  if detour is some((key, frames)) {
+    tab.key_down(key.name)
+    wait(100ms * frames)
+    tab.key_up(key.name)
+  }
+
+  for frames in pauses {
+    if tab.is_disabled("Grandma, steer") { return }
+    dots = dots_after(tab, "Grandma, steer")
+    wait(100ms * frames)
+    if tab.is_disabled("Show me how") { return }
+    rest = dots_after(tab, "Show me how")
+    expect rest.size <= dots.size and rest == dots[dots.size - rest.size..]
+    expect rest[0].distance_to(player(tab)).is_near(16.0, 0.2)
+  }
+}
+
+fn dots_after(tab: BrowserTab, button: Str) -> List<Vector> {
+  tab.click(button)
+  expect becomes_true(2s, () => tab.count(css(".way")) == 1)
+  points_in(tab, css(".way"))
 }

@@ -15,7 +15,7 @@ It's written in Stet, whose pages are experimental. It has only been tried in Ch
 - **Otto trails behind** when you pull, and goes first when you push. A long table has to swing wide, or back into a closet to line up with a door.
 - **The table goes down** once it's in the requested room with space for its chairs, which a dashed line shows.
 - **A scuff** is left wherever the table or a carrier meets a wall or furniture, however many places are met at once, and whoever steers. On one trip, a scuff covers 40 cm on its own side of the wall, so a bump counts once and a scrape leaves a row. A step that leaves several makes one knock.
-- **If you're stuck,** Grandma can show you a way, or steer for you. Redoing a trip wipes that trip's path and scuffs.
+- **If you're stuck,** Grandma can show you a way, or steer for you. She keeps to that way for as long as the table is on it. Redoing a trip wipes that trip's path and scuffs.
 - **Dinner is served** after the sixth leaf's trip, or sooner if no way is found to take a longer table anywhere else. Of houses 1 to 300, with Grandma steering, 235 used all six leaves, and none fewer than three.
 
 A house's number, from 1 to 999, is its seed, so `?house=21` is the same house for everyone. A reload starts the evening again.

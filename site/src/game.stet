@@ -74,7 +74,7 @@ task carry {
 
   // Whoever steers has taken over from Grandma, though what she has drawn stays on the floor.
   ask_grandma.stop()
-  if @advice is not :shown(_) { @advice = :unasked }
+  if @advice is not :shown(_, _) { @advice = :unasked }
   await walk(() => steering.direction_from(@evening.table.front))
 }
 
@@ -83,19 +83,30 @@ pub action ask_grandma(to_steer: Bool = false) {
   restart if running
 
   steering.let_go()
-  @advice = :thinking
   now = @evening
-  found = await worker.run(() => now.way_from_here()) else now.way_from_here()
+  var found = rest_of_shown_way()
+  if found is none {
+    @advice = :thinking
+    found = await worker.run(() => now.way_from_here()) else now.way_from_here()
+  }
+
   steps = found else {
     @advice = :stumped
     return
   }
 
-  @advice = :shown(route.tables_along(now.home, now.table, steps))
+  @advice = :shown(steps, route.tables_along(now.home, now.table, steps))
   if to_steer {
     var steps_left = steps.reversed()
     await walk(() => steps_left.pop())
   }
+}
+
+// A new search could miss it, so Grandma keeps to her way for as long as the table is on it.
+fn rest_of_shown_way() -> List<Direction>? {
+  :shown(steps, tables) = @advice else return none
+  steps_taken = try tables.find(@evening.table)
+  steps[steps_taken..]
 }
 
 fn stand_still() {

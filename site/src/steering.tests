@@ -56,6 +56,18 @@ test "a drag that's still held when the doorbell rings doesn't barge off with th
   expect player(tab) == start
 }
 
+test "a key that's still held when the doorbell rings doesn't barge off, though it repeats" {
+  set_time_limit(2m)
+  tab = open_house(13)
+  tab.key_down("down")
+  expect becomes_true(10s, () => tab.is_visible("The table is down."))
+  tab.key_repeat("down")
+  expect becomes_true(10s, () => tab.is_visible("Ding dong!"))
+  start = player(tab)
+  wait(1s)
+  expect player(tab) == start and tab.count(css(".scuff")) == 0
+}
+
 test "a finger steers from wherever it's put down" {
   tab = open_blank_tab()
   tab.add_touch_screen()

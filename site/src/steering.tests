@@ -1,5 +1,5 @@
 import test_tabs { BrowserTab, becomes_true, css, open_blank_tab, open_tab, wait }
-import ./page_helpers { facing, open_house, player, position, uncle }
+import ./page_helpers { carry_to_room, facing, open_house, player, position, uncle }
 
 with test_tabs
 
@@ -164,4 +164,50 @@ test "Grandma doesn't make up for the time that the tab was hidden" {
   tab.show()
   wait(50ms)
   expect 0.0 < player(tab).distance_to(hidden_at) < 70.0
+}
+
+type Hold = key | mouse
+
+fn hold(tab: BrowserTab, how: Hold) {
+  match how {
+    :key => tab.key_down("down")
+    :mouse => {
+      tab.point_at(css(".plan"), 260.0, 1100.0)
+      tab.pointer_down()
+    }
+  }
+}
+
+// A key that's held repeats, as it does on a real keyboard.
+fn expect_to_wait_for_new_press(tab: BrowserTab, how: Hold) {
+  start = player(tab)
+  for _ in 0..5 {
+    if how == :key { tab.key_repeat("down") }
+    wait(50ms)
+  }
+
+  expect player(tab) == start
+  if how == :key { tab.key_up("down") } else { tab.pointer_up() }
+  hold(tab, how)
+  wait(100ms)
+  expect player(tab) != start
+}
+
+test "after a doorbell the table waits for a new press, whatever was held, and since whenever" {
+  set_time_limit(2m)
+  tab = open_house(13)
+  how = each(Hold.key, Hold.mouse)
+  is_pressed_during_pause = each(false, true)
+  if is_pressed_during_pause { carry_to_room(tab) }
+  hold(tab, how)
+  expect becomes_true(10s, () => tab.is_visible("Ding dong!"))
+  expect_to_wait_for_new_press(tab, how)
+}
+
+test "after a button begins a trip, the table waits for a new press too" {
+  tab = open_house(13)
+  hold(tab, :key)
+  wait(100ms)
+  tab.click(each("Redo this trip", "Another house"))
+  expect_to_wait_for_new_press(tab, :key)
 }

@@ -143,6 +143,9 @@ task listen_for_doorbell {
   later = await worker.run(() => after_doorbell(now)) else after_doorbell(now)
   await sleep(max(1200ms - (Clock.now() - started), 0s))
   if later.stage == :dining { sounds.dinner_bell() } else { sounds.doorbell() }
+
+  // Whatever was pressed during the pause wasn't meant for the next trip.
+  steering.let_go()
   @evening = later
 }
 

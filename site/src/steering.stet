@@ -37,7 +37,9 @@ pub fn press_key(event: KeyEvent) {
   if event.meta { @held_keys.clear() }
   if push_of(event.code) is none or event.ctrl or event.meta or event.alt { return }
   event.prevent_default()
-  @held_keys.add(event.code)
+
+  // A key goes on repeating after `let_go`, and that isn't a new press.
+  if not event.repeat { @held_keys.add(event.code) }
 }
 
 pub fn release_key(event: KeyEvent) { @held_keys.swap_remove(event.code) }

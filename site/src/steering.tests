@@ -61,11 +61,12 @@ test "a key that's still held when the doorbell rings doesn't barge off, though 
   tab = open_house(13)
   tab.key_down("down")
   expect becomes_true(10s, () => tab.is_visible("The table is down."))
+  scuffs = tab.count(css(".scuff"))
   tab.key_repeat("down")
   expect becomes_true(10s, () => tab.is_visible("Ding dong!"))
   start = player(tab)
-  wait(1s)
-  expect player(tab) == start and tab.count(css(".scuff")) == 0
+  wait(2s)
+  expect player(tab) == start and tab.count(css(".scuff")) == scuffs
 }
 
 test "a finger steers from wherever it's put down" {

@@ -44,6 +44,19 @@ test "the player walks to the pointer only while it's held down" {
   expect player(tab) == arrived
 }
 
+test "the player comes to rest when the pointer is just out of reach, beside a wall" {
+  set_time_limit(2m)
+  tab = open_house(11)
+  tab.point_at(css(".plan"), 96.0, 427.0)
+  tab.pointer_down()
+  wait(3s)
+  stopped = player(tab)
+  for _ in 0..5 {
+    wait(20ms)
+    expect player(tab) == stopped
+  }
+}
+
 test "a drag that's still held when the doorbell rings doesn't barge off with the longer table" {
   set_time_limit(2m)
   tab = open_house(13)

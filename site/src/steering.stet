@@ -2,9 +2,6 @@
 import ./geometry { Vector }
 import ./walking { Direction }
 
-// The player stops this near to the pointer, so as not to dither round it.
-const near_enough = 8.0
-
 // The pointer that's held down. The player walks to the spot that's `offset` from it.
 data Grip { pointer_id: Int, at: Vector, offset: Vector, is_finger: Bool }
 
@@ -28,8 +25,7 @@ pub fn direction_from(front: Vector) -> Direction? {
   var push = Vector {}
   for code in @held_keys { push += push_of(code) else Vector {} }
   if push.length() > 0.0 { return walking.direction_of(push) }
-  pull = (try @target) - front
-  if pull.length() > near_enough { walking.direction_of(pull) } else { none }
+  walking.direction_toward(front, try @target)
 }
 
 pub fn press_key(event: KeyEvent) {

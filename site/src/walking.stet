@@ -22,6 +22,14 @@ pub fn direction_of(vector: Vector) -> Direction {
   notches.to_int_clamped(-direction_count, direction_count).floor_mod(direction_count)
 }
 
+// The player stops this near to a target, so as not to dither round it.
+const near_enough = 8.0
+
+// This is none once the player has arrived.
+pub fn direction_toward(front: Vector, target: Vector) -> Direction? {
+  if front.distance_to(target) > near_enough { direction_of(target - front) } else { none }
+}
+
 // The table after one step, or none if there's no room to take it.
 pub fn step(obstacles: Obstacles, table: Table, direction: Direction) -> Table? {
   claim if result is some(moved) { obstacles.allow(moved) and moved.leaves == table.leaves }

@@ -1,5 +1,5 @@
 import ./geometry { Capsule, Segment }
-import ./helpers { east, facing_east, north, south, south_east, wall, west }
+import ./helpers { east, facing_east, heading, north, south, south_east, wall, west }
 
 expect direction_of(Vector(9.0, 0.0)) == east and direction_of(Vector(0.0, 9.0)) == south
 expect direction_of(Vector(-9.0, 0.0)) == west and direction_of(Vector(0.0, -9.0)) == north
@@ -63,6 +63,23 @@ test "whichever way a wall faces, a slanting push slides to its own side, and a 
       } else {
         expect moved is some(slid) and slid.front.distance_to(along * 5.0) < 0.001
       }
+    }
+  }
+}
+
+test "every step or slide toward a target gets nearer to it, so the walk there ends" {
+  table = facing_east(0.0, 0.0)
+  obstacles = Obstacles([wall(41.5, -500.0, 41.5, 500.0)])
+  for degrees in 0..360 {
+    for millimeters in 0..=200 by 2 {
+      target = heading(degrees) * (F64(millimeters) / 10.0)
+      direction = direction_toward(table.front, target) else {
+        expect target.length() < 10.0
+        continue
+      }
+
+      moved = step_or_slide(obstacles, table, direction) else continue
+      expect moved.front.distance_to(target) < target.length()
     }
   }
 }

@@ -22,8 +22,9 @@ pub fn direction_of(vector: Vector) -> Direction {
   notches.to_int_clamped(-direction_count, direction_count).floor_mod(direction_count)
 }
 
-// The player stops this near to a target, so as not to dither round it.
-const near_enough = 8.0
+// The player stops this near to a target, so as not to dither round it. A slide can be 73 degrees
+// off course, and from within 8.6 cm it would end further away than it began.
+const near_enough = 9.0
 
 // This is none once the player has arrived.
 pub fn direction_toward(front: Vector, target: Vector) -> Direction? {

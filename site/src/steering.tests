@@ -17,6 +17,14 @@ test "the table moves while a key is held, with the uncle at its other end" {
   expect player(tab) == stopped
 }
 
+test "a tap that's over before the next frame still takes a step" {
+  tab = open_house(13)
+  start = front(tab)
+  tab.press("right")
+  wait(1s)
+  expect front(tab).distance_to(start + Vector(5.0, 0.0)) < 0.2
+}
+
 test "opposite keys cancel out, and the browser's own shortcuts don't steer" {
   tab = open_house(13)
   tab.key_down("right")

@@ -25,6 +25,19 @@ test "a tap that's over before the next frame still takes a step" {
   expect front(tab).distance_to(start + Vector(5.0, 0.0)) < 0.2
 }
 
+test "each tap takes one step, wherever it falls between frames" {
+  tab = open_house(13)
+  tab.set_frame_rate(each(4, 60))
+  for pause in [0ms, 0ms, 5ms, 16ms, 40ms, 300ms] {
+    for (key, step) in [("right", Vector(5.0, 0.0)), ("s", Vector(0.0, 5.0))] {
+      start = front(tab)
+      tab.press(key)
+      wait(pause)
+      expect front(tab).distance_to(start + step) < 0.2
+    }
+  }
+}
+
 test "opposite keys cancel out, and the browser's own shortcuts don't steer" {
   tab = open_house(13)
   tab.key_down("right")

@@ -54,8 +54,10 @@ fn steps_a_second(seconds_walking: F64) -> F64 { min(20.0 + 80.0 * seconds_walki
 
 // Takes steps at a walking pace until the table is set down. `next` says which way each one goes.
 fn walk(next: fn() -> Direction?) {
+  // A tap may be over before the next frame, so the first step doesn't wait for one.
+  if next() is some(direction) { take_step(direction) }
   started = await Window.next_frame()
-  var last_frame = started, steps_due = 1.0
+  var last_frame = started, steps_due = 0.0
   while @evening.stage == :carrying {
     if steps_due >= 1.0 {
       steps_due -= 1.0

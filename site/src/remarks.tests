@@ -40,3 +40,12 @@ test "he speaks up as soon as he's backed into a closet" with test_tabs {
   expect becomes_true(5s, () => home.kind_at(uncle(tab)) == :closet)
   expect tab.texts(css(".bubble")) == ["I’m in the coats."]
 }
+
+test "he doesn't go on about a scuff once you're in another house" with test_tabs {
+  tab = open_house(13)
+  tab.key_down("left")
+  wait(600ms)
+  tab.key_up("left")
+  tab.click("Another house")
+  expect tab.texts(css(".bubble")) == ["This is you. Drag to lead!"]
+}

@@ -68,3 +68,20 @@ test "pressing things at random breaks nothing" {
   set_time_limit(3m)
   open_tab("/").run_random_steps(40)
 }
+
+test "after a redo or a move, the page shows just what a new visitor to that house sees" {
+  set_time_limit(2m)
+  tab = open_house(13)
+  key = each("left", "up", "right")
+  tab.key_down(key)
+  wait(1s)
+  tab.key_up(key)
+  tab.click(each("Show me how", "Grandma, steer"))
+  wait(100ms)
+  tab.click(each("Redo this trip", "Another house"))
+  shown = tab.screen()
+  fresh = open_tab(tab.address())
+  fresh.click("Mute")
+  expect shown == fresh.screen()
+  expect tab.count(css(".plan *")) == fresh.count(css(".plan *"))
+}

@@ -16,3 +16,8 @@ pub action remark_on(occasion: Occasion) {
   // He draws breath before he says anything else.
   await sleep(1s)
 }
+
+pub fn hush() {
+  remark_on.stop()
+  @saying = none
+}

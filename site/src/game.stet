@@ -119,11 +119,13 @@ fn stand_still() {
 
 pub fn restart_trip() {
   stand_still()
+  commentary.hush()
   @evening.restart_trip()
 }
 
 fn start_at(number: HouseNumber) {
   stand_still()
+  commentary.hush()
   @evening = evening_at(number)
   router.replace("?house={number}")
 }

@@ -1,4 +1,4 @@
-import test_tabs { css }
+import test_tabs { css, role, wait }
 import ../dining_table { most_leaves, seats }
 import ../family { Relative }
 import ../helpers { facing_east }
@@ -62,4 +62,11 @@ test "at dinner, the twelve chairs stand round the table, on the floor that was 
   for i, x in [-40.0, 0.0, 40.0, 80.0] {
     expect position(tab, css(".feast > g:nth-of-type({i + 1})")) == Vector(x, 0.0)
   }
+}
+
+test "the keyboard can find out who sits at the foot of the table" with test_tabs {
+  tab = open_house(13)
+  for _ in 0..2 { tab.press("tab") }
+  wait(1s)
+  expect tab.texts(role(:tooltip)) == ["Uncle Otto"]
 }

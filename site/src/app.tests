@@ -1,4 +1,4 @@
-import test_tabs { css, open_tab, wait }
+import test_tabs { css, open_tab, role, wait }
 import ./page_helpers { carry_to_room, open_house, player }
 
 with test_tabs
@@ -84,4 +84,25 @@ test "after a redo or a move, the page shows just what a new visitor to that hou
   fresh.click("Mute")
   expect shown == fresh.screen()
   expect tab.count(css(".plan *")) == fresh.count(css(".plan *"))
+}
+
+test "Tab shows every tooltip that the mouse can" {
+  set_time_limit(2m)
+  tab = open_house(13)
+  tab.set_frame_rate(10)
+  carry_to_room(tab)
+  wait(2s)
+  tab.focus("Unmute")
+  var tips = Set<Text>()
+  for _ in 0..tab.count(css("button, [data-tip]")) {
+    wait(500ms)
+    for tip in tab.texts(role(:tooltip)) {
+      expect tab.attribute(css(":focus"), "data-tip") == tip
+      tips.add(tip)
+    }
+
+    tab.press("tab")
+  }
+
+  expect tips.size == tab.count(css("[data-tip]")) and tips.size >= 6
 }

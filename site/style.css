@@ -55,7 +55,7 @@ html, body { margin: 0; background: var(--night) }
 .buttons { display: grid; grid-template-columns: 1fr 1fr; gap: 0.45rem }
 :is(header, .panel) button { padding-inline: 0.5rem; border: 1px solid #4a6768; background: #223d41; color: var(--cream); box-shadow: none }
 :is(header, .panel) button:hover:enabled { background: #2f5156 }
-:is(header, .panel) button:focus-visible { outline: 2px solid var(--gold) }
+:is(header, .panel) button:focus-visible, .seating :focus-visible { outline: 2px solid var(--gold) }
 .panel button.primary { grid-column: 1 / -1; border-color: transparent; background: var(--red) }
 .panel button.primary:hover:enabled { background: #cf4536 }
 

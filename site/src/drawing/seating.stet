@@ -39,6 +39,7 @@ pub view SeatingChart(leaves: Leaves, guests: [Guest]) {
       <g
         class="place-{guest.relative.name}"
         role="listitem"
+        tabindex="0"
         aria-label={guest.relative.title}
         data-tip={guest.relative.title}
         transform={svg.moved(place_of(guest.seat, leaves, 25.0))}

@@ -55,9 +55,8 @@ fn steps_a_second(seconds_walking: F64) -> F64 { min(20.0 + 80.0 * seconds_walki
 // Takes steps at a walking pace until the table is set down. `next` says which way each one goes.
 fn walk(next: fn() -> Direction?) {
   // A tap may be over before the next frame, so the first step doesn't wait for one.
-  if next() is some(direction) { take_step(direction) }
-  started = await Window.next_frame()
-  var last_frame = started, steps_due = 0.0
+  var steps_due = 1.0, seconds_walking = 0.0
+  var last_frame: F64? = none
   while @evening.stage == :carrying {
     if steps_due >= 1.0 {
       steps_due -= 1.0
@@ -65,14 +64,16 @@ fn walk(next: fn() -> Direction?) {
     } else {
       // A hidden tab gets no frames, so a long gap counts as a short one.
       now = await Window.next_frame()
-      steps_due += min(now - last_frame, 100.0) / 1000.0 * steps_a_second((now - started) / 1000.0)
+      seconds = min(now - (last_frame else now), 100.0) / 1000.0
+      seconds_walking += seconds
+      steps_due += seconds * steps_a_second(seconds_walking)
       last_frame = now
     }
   }
 }
 
 task carry {
-  run while @evening.stage == :carrying and steering.is_active
+  run while steering.is_active
 
   // Whoever steers has taken over from Grandma, though what she has drawn stays on the floor.
   ask_grandma.stop()

@@ -48,6 +48,14 @@ test "once relatives have come, leaving has to be confirmed" {
   expect tab.is_visible("Just the four of us.") and tab.count(css(".leaf")) == 0
 }
 
+test "once relatives have come, a reload has to be confirmed too" {
+  tab = open_house(13)
+  carry_to_room(tab)
+  wait(2s)
+  tab.reload()
+  expect tab.browser_messages() == ["Leave site?"]
+}
+
 test "the sound can be turned off and on" {
   tab = open_tab("/")
   tab.click("Mute")

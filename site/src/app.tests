@@ -1,4 +1,4 @@
-import test_tabs { css, open_tab, role, wait }
+import test_tabs { BrowserTab, css, open_tab, role, wait }
 import ./page_helpers { carry_to_room, open_house, player }
 
 with test_tabs
@@ -54,6 +54,33 @@ test "once relatives have come, a reload has to be confirmed too" {
   wait(2s)
   tab.reload()
   expect tab.browser_messages() == ["Leave site?"]
+}
+
+test "all evening, the browser asks before leaving just when the page's own button does" {
+  set_time_limit(5m)
+  (trips, pause) = each((0, 0s), (1, 0s), (1, 2s), (2, 0s), (3, 0s), (3, 2s))
+  by_button = open_after(trips, pause)
+  by_button.click("Another house")
+  is_asked = by_button.is_visible("Leave before dinner?")
+  by_button.close()
+
+  by_browser = open_after(trips, pause)
+  messages_before = by_browser.browser_messages().size
+  by_browser.visit("/?house=1")
+  expect (by_browser.browser_messages()[messages_before..] == ["Leave site?"]) == is_asked
+}
+
+// Dinner in this house comes after three trips.
+fn open_after(trips: Int, pause: Duration) -> BrowserTab {
+  tab = open_house(416)
+  tab.set_frame_rate(10)
+  for _ in 0..trips {
+    wait(2s)
+    carry_to_room(tab)
+  }
+
+  wait(pause)
+  tab
 }
 
 test "the sound can be turned off and on" {

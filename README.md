@@ -18,7 +18,7 @@ It's written in Stet, whose pages are experimental. It has only been tried in Ch
 - **If you're stuck,** Grandma can show you a way, or steer for you. She keeps to that way for as long as the table is on it. Redoing a trip wipes that trip's path and scuffs.
 - **Dinner is served** after the sixth leaf's trip, or sooner if no way is found to take a longer table anywhere else. Of houses 1 to 300, with Grandma steering, 235 used all six leaves, and none fewer than three.
 
-A house's number, from 1 to 999, is its seed, so `?house=21` is the same house for everyone. A reload starts the evening again.
+A house's number, from 1 to 999, is its seed, so `?house=21` is the same house for everyone. Nothing is saved, so a reload starts the evening again. From the first doorbell until dinner, the browser asks before you reload or leave, as "Another house" does.
 
 ## Its rules, and what's proved
 

@@ -21,6 +21,7 @@ const first_house: HouseNumber = 21
 pub var advice = Advice.unasked
 pub var evening = evening_at(number_in_address())
 pub live home = @evening.home
+pub live are_relatives_waiting = @evening.newcomers is not none and @evening.stage != :dining
 
 // Grandma is only said to be thinking while she really is.
 tested claim if @advice == :thinking { ask_grandma.running }
@@ -136,6 +137,13 @@ pub fn play_again() { start_at(number_in_address()) }
 // This picks any house but the present one.
 pub fn move_house() {
   start_at((@home.number + Random.below(house_count - 1)) % house_count + 1)
+}
+
+// Nothing is saved, so a reload or a closed tab would lose the evening.
+task ask_before_leaving {
+  run while @are_relatives_waiting
+
+  await router.ask_before_leaving("Leave before dinner?")
 }
 
 // The next room is looked for while everyone gets their breath back.

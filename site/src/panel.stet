@@ -76,7 +76,7 @@ pub view Help() {
 action leave() {
   skip if running
 
-  is_sure = game.evening.earlier_trips.is_empty()
+  is_sure = not game.are_relatives_waiting
     or await dialog.confirm(
       "Leave before dinner?",
       detail: "You’ll start again in another house, with a table that has no leaves.",

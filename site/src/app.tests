@@ -99,6 +99,13 @@ test "on a phone, the request and the whole house fit on the screen" {
   expect plan.width > 360.0 and plan.y + plan.height < 700.0
 }
 
+test "on a phone that's held sideways, the house stays in view when you ask Grandma" {
+  tab = open_house(13)
+  tab.resize(667, 375)
+  tab.click("Show me how")
+  expect tab.bounding_box(css(".plan")).y >= 0.0
+}
+
 test "pressing things at random breaks nothing" {
   set_time_limit(3m)
   open_tab("/").run_random_steps(40)

@@ -67,7 +67,7 @@ html, body { margin: 0; background: var(--night) }
 .swatch { width: 1.4rem; height: 0.7rem; border-radius: 1rem }
 
 /* The pointer is located by the drawing's width, so the drawing has to fill its element. */
-.stage { grid-area: stage; display: grid; place-items: center; height: calc(100dvh - 2.2rem); container-type: size }
+.stage { grid-area: stage; position: sticky; top: 1.1rem; display: grid; place-items: center; height: calc(100dvh - 2.2rem); container-type: size }
 .stage > svg { display: block; width: min(100cqw, 100cqh * var(--shape)) }
 #keepsake { --shape: 1960 / 1580 }
 .plan { --shape: 2000 / 1344; cursor: crosshair; touch-action: none; user-select: none; -webkit-user-select: none }
@@ -80,7 +80,7 @@ html, body { margin: 0; background: var(--night) }
   .seating, .figures { order: 1 }
   .seating { max-height: 9rem }
   .request { min-height: 12.4rem }
-  .stage { height: 84vw; margin-inline: -0.8rem; overflow: hidden }
+  .stage { position: static; height: 84vw; margin-inline: -0.8rem; overflow: hidden }
   .plan { overflow: visible }
 }
 

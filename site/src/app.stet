@@ -12,6 +12,9 @@ import ./steering
 
 const config = site.Config { base: "./" }
 
+// The device's date can be set back at any moment, so nothing is timed by it.
+claim never uses Clock.now
+
 with sounds.Speaker = sounds.WebAudio {}
 
 view Page() {

@@ -151,10 +151,10 @@ task listen_for_doorbell {
   run while @evening.stage == :set_down
 
   stand_still()
-  started = Clock.now()
+  started = Clock.monotonic()
   now = @evening
   later = await worker.run(() => after_doorbell(now)) else after_doorbell(now)
-  await sleep(max(1200ms - (Clock.now() - started), 0s))
+  await sleep(max(1200ms - (Clock.monotonic() - started), 0s))
   if later.stage == :dining { sounds.dinner_bell() } else { sounds.doorbell() }
 
   // Whatever was pressed during the pause wasn't meant for the next trip.

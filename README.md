@@ -36,13 +36,13 @@ The proofs take the geometry as it's worked out: the gap between two shapes, whe
 
 **The table slides along a wall, and never goes into one.**
 
-- Proved: the table and its carriers are always clear of the walls and furniture. If there's no room to step the way that you steer, you take the nearest of the 32 directions that has room, up to six to either side. The table only stays put if none of those has room.
-- Only tested: that a step goes 5 cm in its direction, and so can't jump a wall.
+- Proved: the table and both carriers are always clear of each of the house's obstacles. If there's no room to step the way that you steer, you take the nearest of the 32 directions that has room, up to six to either side. The table only stays put if none of those has room.
+- Only tested: that every wall and piece of furniture is made an obstacle, and that a step goes 5 cm in its direction, and so can't jump a wall.
 
 **The table goes down once its chairs fit, and dinner is served when it can go no further.**
 
 - Proved: a step that moves the table sets it down just when its chairs fit inside the requested room, clear of the walls and the furniture, and the meal only begins in such a place. The doorbell rings just when there's a leaf left, the longer table is clear where it stands, and the search finds it a way to another room. Otherwise dinner is served.
-- Only tested: that a table which is down has room for another leaf, and that rooms which haven't been tried come first.
+- Only tested: that a table which is down has room for another leaf, that the leaf leaves its middle where it was, and that rooms which haven't been tried come first.
 
 **Each added leaf gives exactly two seats, and every relative gets one.**
 
@@ -59,7 +59,7 @@ The proofs take the geometry as it's worked out: the gap between two shapes, whe
 - Proved: each trip records where it began and every move of the table, and no other. A doorbell keeps every trip whole, and a redo wipes only the present one. The evening's scuffs are those of all its trips.
 - Only tested: that the picture draws that record, at the table's full width, and can be saved.
 
-The floor plans, the controls, what people say, and all that the page counts and draws are only tested. So is the rule that Grandma is only "sizing it up" while she's really looking, which is checked throughout the page tests. Tests listen to which notes are sent to the speaker, but nothing checks that the browser sounds them, or how the garden and other decorations look.
+It's also proved that "Another house" never picks the present one. The floor plans, the controls, that Grandma keeps to her way, what people say, and all that the page counts and draws are only tested. So is the rule that Grandma is only "sizing it up" while she's really looking, which is checked throughout the page tests. Tests listen to which notes are sent to the speaker, but nothing checks that the browser sounds them, or how the garden and other decorations look.
 
 ## The code
 

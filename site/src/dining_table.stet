@@ -65,6 +65,7 @@ pub fn Table.parts(self) -> [Capsule; 3] {
 pub fn Table.with_leaf(self) -> Table? {
   claim (result is none) == (@leaves == most_leaves)
   claim if result is some(longer) { longer.leaves == @leaves + 1 }
+  claim if result is some(longer) { identical(longer.facing, @facing) }
 
   leaves = try Leaves.of(@leaves + 1)
   Table { front: @behind_front(-leaf_width / 2.0), facing: @facing, leaves }

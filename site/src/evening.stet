@@ -65,6 +65,8 @@ pub proof fn nobody_has_two_seats(evening: Evening, earlier: Int, later: Int) {
 
 // This is none if the table can't be got to any room of the house.
 pub fn Evening.begin(take home: House) -> Evening? {
+  claim (result is not none)
+    == has_somewhere_to_go(home, Table { ..home.first_table, leaves: 0 }, none)
   claim if result is some(evening) { identical(evening.request.start, evening.table) }
   claim if result is some(evening) {
     evening.stage == :carrying and evening.table.leaves == 0 and evening.trip.is_fresh()

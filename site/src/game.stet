@@ -134,9 +134,12 @@ fn start_at(number: HouseNumber) {
 
 pub fn play_again() { start_at(number_in_address()) }
 
-// This picks any house but the present one.
-pub fn move_house() {
-  start_at((@home.number + Random.below(house_count - 1)) % house_count + 1)
+pub fn move_house() { start_at(house_other_than(@home.number)) }
+
+fn house_other_than(number: Int) -> HouseNumber {
+  claim result != number
+
+  (number + Random.below(house_count - 1)) % house_count + 1
 }
 
 // Nothing is saved, so a reload or a closed tab would lose the evening.

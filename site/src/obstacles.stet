@@ -29,6 +29,9 @@ fn Obstacle.overlaps(self, other: Capsule, its_bounds: Bounds) -> Bool {
 pub type Obstacles { all: List<Obstacle> }
 
 pub fn Obstacles.new(shapes: [Capsule]) -> Obstacles {
+  claim result.all.size == shapes.size
+  claim every i, shape in shapes { identical(result.all[i].shape, shape) }
+
   Obstacles { all: shapes.map(shape => Obstacle { shape, bounds: bounds_of(shape) }) }
 }
 
@@ -52,6 +55,9 @@ pub fn Obstacles.leave_room_for(self, shape: Capsule) -> Bool {
 
 // Whether the table and both of its carriers are clear of everything.
 pub fn Obstacles.allow(self, table: Table) -> Bool {
+  // The table is stopped by just the things that it would scuff.
+  claim result == (every place: Scuff { not @are_met_at(table, place) })
+
   table.parts().all(part => @leave_room_for(part))
 }
 

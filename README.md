@@ -9,6 +9,15 @@ A game in a web page. You carry the front of a dining table through a crooked ho
 
 It's written in Stet, whose pages are experimental. It has only been tried in Chromium.
 
+## Questions for the owner
+
+The spec leaves these open.
+
+1. **Should an evening, or its picture, be kept?** Today a reload loses the evening, after a warning that a phone may not show. At dinner, "Play again", "Another house" and a reload all drop an unsaved picture without asking. The page could keep the evening in the browser, or ask until the picture is saved.
+2. **Should a wall that only blocks a slide get a scuff?** Today it doesn't. In house 17, hold the right arrow: the wall ahead is scuffed, and the one beside the table isn't. About one jam in nine has such a wall. Marking it would show all that's in the way, and raise the counts.
+3. **Should the search try harder before it gives up?** Today it can end an evening that could go on. With Grandma steering, 13 of houses 1 to 60 dine early, and at least three of those (14, 31 and 39) have a way for another leaf. She also finds no way from about one jam in 35. A finer search would mean longer pauses, and other evenings in some houses.
+4. **May a house's furniture be moved?** In 63 of the 999 houses, a piece's corner is up to 9 cm into the next wall, like the sofa in house 350. None comes through. Moving them could change those houses' evenings.
+
 ## Playing
 
 - **Steer** by holding the mouse button where you want to go, or with the arrow keys or W, A, S and D. A finger can drag from anywhere on the plan. Each trip waits for a new press.

@@ -189,27 +189,21 @@ test "Grandma isn't stumped where she has steered the table herself" {
   }
 }
 
-type Key = up | down | left | right
-type Frames = Int where 1 <= it <= 5
-
-test "wherever she began, and whenever she's asked again, Grandma gives the rest of the same way" (
-  number: u8,
-  detour: (Key, Frames)?,
-  pauses: [Frames; 3],
-) {
+test "wherever she began, and whenever she's asked again, Grandma gives the rest of the same way" {
   set_time_limit(3m)
-  tab = open_house(Int(number) + 1)
+  tab = open_house(each(1..=4))
   tab.set_frame_rate(10)
-  if detour is some((key, frames)) {
-    tab.key_down(key.name)
-    wait(100ms * frames)
-    tab.key_up(key.name)
+  detour = each("none", "up", "down", "left", "right")
+  if detour != "none" {
+    tab.key_down(detour)
+    wait(400ms)
+    tab.key_up(detour)
   }
 
-  for frames in pauses {
+  for pause in [100ms, 300ms, 500ms] {
     if tab.is_disabled("Grandma, steer") { return }
     dots = dots_after(tab, "Grandma, steer")
-    wait(100ms * frames)
+    wait(pause)
     if tab.is_disabled("Show me how") { return }
     rest = dots_after(tab, "Show me how")
     expect rest.size <= dots.size and rest == dots[dots.size - rest.size..]

@@ -9,25 +9,28 @@ A game in a web page. You carry the front of a dining table through a crooked ho
 
 It's written in Stet, whose pages are experimental. It has only been tried in Chromium.
 
-## Questions for the owner
-
-The spec leaves these open.
-
-1. **Should an evening, or its picture, be kept?** Today a reload loses the evening, after a warning that a phone may not show. At dinner, "Play again", "Another house" and a reload all drop an unsaved picture without asking. The page could keep the evening in the browser, or ask until the picture is saved.
-2. **Should a wall that only blocks a slide get a scuff?** Today it doesn't. In house 17, hold the right arrow: the wall ahead is scuffed, and the one beside the table isn't. About one jam in nine has such a wall. Marking it would show all that's in the way, and raise the counts.
-3. **Should the search try harder before it gives up?** Today it can end an evening that could go on. With Grandma steering, 13 of houses 1 to 60 dine early, and at least three of those (14, 31 and 39) have a way for another leaf. She also finds no way from about one jam in 35. A finer search would mean longer pauses, and other evenings in some houses.
-4. **May a house's furniture be moved?** In 63 of the 999 houses, a piece's corner is up to 9 cm into the next wall, like the sofa in house 350. None comes through. Moving them could change those houses' evenings.
-
 ## Playing
 
 - **Steer** by holding the mouse button where you want to go, or with the arrow keys or W, A, S and D. A finger can drag from anywhere on the plan. Each trip waits for a new press.
 - **Otto trails behind** when you pull, and goes first when you push. A long table has to swing wide, or back into a closet to line up with a door.
 - **The table goes down** once it's in the requested room with space for its chairs, which a dashed line shows.
-- **A scuff** is left wherever the table or a carrier meets a wall or furniture, however many places are met at once, and whoever steers. On one trip, a scuff covers 40 cm on its own side of the wall, so a bump counts once and a scrape leaves a row. A step that leaves several makes one knock.
+- **A scuff** is left wherever the table or a carrier meets a wall or furniture, however many places are met at once, and whoever steers. On one trip, a scuff covers 40 cm on its own side of the wall, so a bump counts once and a scrape leaves a row. A step that leaves several makes one knock. A wall that only blocks a slide gets none until it's steered into.
 - **If you're stuck,** Grandma can show you a way, or steer for you. She keeps to that way for as long as the table is on it. Redoing a trip wipes that trip's path and scuffs.
-- **Dinner is served** after the sixth leaf's trip, or sooner if no way is found to take a longer table anywhere else. Of houses 1 to 300, with Grandma steering, 235 used all six leaves, and none fewer than three.
+- **Dinner is served** after the sixth leaf's trip, or sooner if no way is found to take a longer table anywhere else.
+- **Before an early dinner, the family looks once more,** more closely, and a way that's found then rings the doorbell like any other. This second look may miss a way too. It's limited by the work done and not by time, so a slow device gets the same evening, only later. After two seconds, the page says that the family is still deciding.
 
-A house's number, from 1 to 999, is its seed, so `?house=21` is the same house for everyone. Nothing is saved, so a reload starts the evening again. From the first doorbell until dinner, the browser asks before you reload or leave, as "Another house" does.
+A house's number, from 1 to 999, is its seed, so `?house=21` gives everyone the same evening for the same steering. That's why no furniture is moved, though in 63 houses a piece's corner is up to 9 cm into a wall.
+
+## The kept evening
+
+The browser keeps one evening: the one whose table was last set down.
+
+- **Opening its house's address, or one that names no house, resumes it.** The address then names its house, and a line says that it was resumed.
+- **Finished trips come back whole,** with their leaves and guests, and an unfinished one starts again, as after a redo. If the table was down, the doorbell or dinner follows. A served dinner comes back with the same picture.
+- **Another house's address starts afresh,** and replaces the kept evening only once its table is set down. Tabs never move each other's tables.
+- **"Play again" and "Another house" forget the evening that they leave,** and no other. "Another house" asks first, from the first doorbell until dinner.
+- **The browser asks before you reload or leave** during that same time, but only if this evening isn't the kept one.
+- **If storage is full or refused,** play goes on. If what's kept is unreadable or breaks the game's rules, the evening starts afresh, and a line says so.
 
 ## Its rules, and what's proved
 

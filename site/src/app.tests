@@ -58,7 +58,7 @@ test "once relatives have come, a reload has to be confirmed too" {
 
 test "all evening, the browser asks before leaving just when the page's own button does" {
   set_time_limit(5m)
-  (trips, pause) = each((0, 0s), (1, 0s), (1, 2s), (2, 0s), (3, 0s), (3, 2s))
+  (trips, pause) = each((0, 0s), (1, 0s), (1, 2s), (2, 0s), (4, 0s), (4, 2s))
   by_button = open_after(trips, pause)
   by_button.click("Another house")
   is_asked = by_button.is_visible("Leave before dinner?")
@@ -70,9 +70,9 @@ test "all evening, the browser asks before leaving just when the page's own butt
   expect (by_browser.browser_messages()[messages_before..] == ["Leave site?"]) == is_asked
 }
 
-// Dinner in this house comes after three trips.
+// Dinner in this house comes after four trips.
 fn open_after(trips: Int, pause: Duration) -> BrowserTab {
-  tab = open_house(416)
+  tab = open_house(37)
   tab.set_frame_rate(10)
   for _ in 0..trips {
     wait(2s)

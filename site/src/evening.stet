@@ -66,7 +66,7 @@ pub proof fn nobody_has_two_seats(evening: Evening, earlier: Int, later: Int) {
 // This is none if the table can't be got to any room of the house.
 pub fn Evening.begin(take home: House) -> Evening? {
   claim (result is not none)
-    == has_somewhere_to_go(home, Table { ..home.first_table, leaves: 0 }, none)
+    == has_somewhere_to_go(home, Table { ..home.first_table, leaves: 0 }, [])
   claim if result is some(evening) { identical(evening.request.start, evening.table) }
   claim if result is some(evening) {
     evening.stage == :carrying and evening.table.leaves == 0 and evening.trip.is_fresh()
@@ -214,7 +214,7 @@ pub fn Evening.wait_for_doorbell(edit self) {
   claim every i, guest in old @guests { @guests[i] == guest }
 
   if @stage != :set_down { return }
-  tried = @earlier_trips.map(trip => trip.to) + [@request.room.kind]
+  tried = @rooms_tried()
   if @table.with_leaf() is some(longer) and next_request(@home, longer, tried) is some(request) {
     party = family.arrivals(@home.number)[@table.leaves]
     @guests.push(Guest { relative: party.first, seat: :left(longer.leaves) })
@@ -229,19 +229,31 @@ pub fn Evening.wait_for_doorbell(edit self) {
   }
 }
 
-spec fn Evening.could_go_on(self) -> Bool {
-  @table.with_leaf() is some(longer) and has_somewhere_to_go(@home, longer, @request.room.kind)
+fn Evening.rooms_tried(self) -> List<Kind> {
+  claim result.last() == @request.room.kind
+
+  @earlier_trips.map(trip => trip.to) + [@request.room.kind]
 }
 
-spec fn has_somewhere_to_go(home: House, table: Table, last_room: Kind?) -> Bool {
-  home.obstacles.allow(table) and any room in home.rooms() {
+spec fn Evening.could_go_on(self) -> Bool {
+  @table.with_leaf() is some(longer) and has_somewhere_to_go(@home, longer, @rooms_tried())
+}
+
+spec fn has_somewhere_to_go(home: House, table: Table, tried: [Kind]) -> Bool {
+  home.obstacles.allow(table)
+    and (is_seen_at_first_look(home, table, tried.last())
+      or route.find_closely(home, table, wishes(home, tried)) is not none)
+}
+
+spec fn is_seen_at_first_look(home: House, table: Table, last_room: Kind?) -> Bool {
+  any room in home.rooms() {
     last_room != room.kind and route.find(home, table, room) is not none
   }
 }
 
 // The family would rather have a room that they haven't tried, and never name the last one again.
 fn next_request(home: House, table: Table, tried: [Kind]) -> Request? {
-  claim (result is not none) == has_somewhere_to_go(home, table, tried.last())
+  claim (result is not none) == has_somewhere_to_go(home, table, tried)
   claim if result is some(request) {
     identical(request.start, table)
       and home.has_room(request.room)
@@ -250,23 +262,30 @@ fn next_request(home: House, table: Table, tried: [Kind]) -> Request? {
       and tried.last() != request.room.kind
   }
 
+  // The second look never takes the place of a way that the first one finds.
+  claim if result is some(request) and is_seen_at_first_look(home, table, tried.last()) {
+    route.find(home, table, request.room) == request.way
+  }
+
   if not home.obstacles.allow(table) { return none }
-  for room in wishes(home, tried) {
-    if tried.last() == room.kind { continue }
+  rooms = wishes(home, tried)
+  for room in rooms {
     if route.find(home, table, room) is some(way) { return Request { room, start: table, way } }
   }
 
-  none
+  (room, way) = try route.find_closely(home, table, rooms)
+  Request { room, start: table, way }
 }
 
 // The evening starts sensibly, with the dining room.
 fn wishes(home: House, tried: [Kind]) -> List<Space> {
-  claim every wish in result { home.has_room(wish) }
+  claim every wish in result { home.has_room(wish) and tried.last() != wish.kind }
   claim every room in home.rooms() {
-    any wish in result { identical(wish, room) }
+    tried.last() == room.kind or any wish in result { identical(wish, room) }
   }
 
   var rooms = home.rooms(), rng = random.stream(home.number, 2 + tried.size)
   rng.shuffle(edit rooms)
+  rooms.retain(room => tried.last() != room.kind)
   rooms.sorted_by(room => (tried.has(room.kind), room.kind != :dining_room))
 }

@@ -1,7 +1,9 @@
 import test_tabs { css, open_tab, wait }
 import ./family { Party }
 import ./geometry { Vector }
-import ./page_helpers { carry_to_room, open_house, player, position, uncle }
+import ./page_helpers {
+  carry_to_room, figures, finish_trips, open_house, player, position, requested, uncle,
+}
 
 test "every house on the street has a way to its dining room" {
   set_time_limit(10m)
@@ -79,4 +81,23 @@ test "every scuff is drawn over the table and its carriers, so they can't hide i
   for drawing in [".carried", ".player", ".uncle"] {
     expect tab.count(css("{drawing} ~ .scuff")) == 2
   }
+}
+
+test "a way that only the second look finds rings the doorbell, and Grandma can steer it"
+    with test_tabs {
+  set_time_limit(5m)
+  (number, rooms, shown) = each(
+    (14, "dining room, conservatory, bathroom, parlor, kitchen", "5, 14, 3.14 m, 18"),
+    (416, "dining room, conservatory, kitchen", "3, 10, 2.34 m, 20"),
+  )
+  tab = open_house(number)
+  for room in rooms.split_text(", ") {
+    expect requested(tab) == room
+    finish_trips(tab, 1)
+  }
+
+  expect tab.is_visible("Ding dong!") and figures(tab) == shown
+  next_room = requested(tab)
+  carry_to_room(tab)
+  expect builder.build(number).kind_at(player(tab))?.title == next_room
 }

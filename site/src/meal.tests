@@ -69,8 +69,9 @@ test "a whole evening ends with a picture of every trip, scuff and diner, which 
 test "the list of trips and the picture have the scuffs that were made while something else was met" {
   set_time_limit(5m)
   tab = open_at_dinner(14)
-  expect tab.texts(css(".trips b"))
-    == ["dining room", "conservatory", "bathroom", "parlor", "kitchen"]
+  expect tab.texts(css(".trips b")) == [
+    "dining room", "conservatory", "bathroom", "parlor", "kitchen", "dining room", "conservatory",
+  ]
   expect tab.texts(css(".trips small"))[2] == "13.3 m, 4 scuffs"
   var drawn = List<Vector>()
   for number in 1..=tab.count(css("#keepsake .scuff")) {

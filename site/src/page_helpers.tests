@@ -80,3 +80,17 @@ pub fn expected_evening(number: Int) -> Evening {
 
   played
 }
+
+// Grandma steers this many trips, and each time the doorbell or dinner follows.
+pub fn finish_trips(tab: BrowserTab, count: Int) {
+  tab.set_frame_rate(10)
+  for _ in 0..count {
+    carry_to_room(tab)
+    wait(2s)
+  }
+}
+
+// The leaves, the seats, the length and the scuffs.
+pub fn figures(tab: BrowserTab) -> Text { tab.texts(css(".figures dd")).join(", ") }
+
+pub fn requested(tab: BrowserTab) -> Text { tab.texts(css(".request strong"))[0] }

@@ -29,6 +29,16 @@ pub fn find(home: House, start: Table, room: Space) -> List<Direction>? {
   if leads_to(home, start, room, steps) { steps } else { none }
 }
 
+// A closer look, which can find a way that `find` misses. Earlier rooms are preferred.
+pub fn find_closely(home: House, start: Table, rooms: [Space]) -> (Space, List<Direction>)? {
+  claim if result is some((room, steps)) {
+    leads_to(home, start, room, steps) and any wanted in rooms { identical(wanted, room) }
+  }
+
+  (index, steps) = try search.propose_closely(home, start, rooms)
+  if leads_to(home, start, rooms[index], steps) { (rooms[index], steps) } else { none }
+}
+
 // The table at the start, and after each step that can be taken.
 pub fn tables_along(home: House, start: Table, steps: [Direction]) -> List<Table> {
   var tables: List<Table> = [start], table = start

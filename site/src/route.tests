@@ -70,3 +70,29 @@ test "a way uses just the arrow keys' directions, and ends with 8 cm to spare" {
     expect home.can_set_down(tables[steps.size], room, spare: 8.0)
   }
 }
+
+test "a closer look prefers an earlier room to a nearer one, and its way is as easy to walk" {
+  set_time_limit(2m)
+  home = builder.build(each(1..=4))
+  for rooms in [home.rooms(), home.rooms().reversed()] {
+    (room, steps) = find_closely(home, home.first_table, rooms) else panic("it goes anywhere")
+    expect room == rooms[0] and steps.all(direction => direction % 4 == 0)
+    tables = tables_along(home, home.first_table, steps)
+    expect home.can_set_down(tables[steps.size], room, spare: 8.0)
+  }
+}
+
+test "a closer look settles for a later room if an earlier one is out of reach" {
+  set_time_limit(2m)
+  home = house_with_closet()
+  room = home.spaces[0]
+  no_floor = Space { ..room, kind: :library, edges: room.edges[..1] }
+  start = facing_east(450.0, 85.0)
+  expect find_closely(home, start, [no_floor, room])?.0 == room
+  expect find_closely(home, start, []) is none
+}
+
+test "a closer look finds no way round a turn that's too tight" {
+  set_time_limit(2m)
+  expect find_closely(plain_house(), facing_east(450.0, 85.0, leaves: 6), plain_house().spaces) is none
+}

@@ -58,10 +58,11 @@ test "a door frame and a plant that are met together get one scuff each" {
 }
 
 test "Grandma's steering scuffs everything that it meets too" {
+  set_time_limit(2m)
   var played = evening_at(14)
   while played.stage == :carrying { let_grandma_steer(edit played) }
   expect played.trips().map(carried => carried.to)
-    == [:dining_room, :conservatory, :bathroom, :parlor, :kitchen]
+    == [:dining_room, :conservatory, :bathroom, :parlor, :kitchen, :dining_room, :conservatory]
   to_bathroom = played.trips()[2]
   expect to_bathroom.meters().is_near(13.3, 0.01) and to_bathroom.scuffs.size == 4
   expect has_one_at(to_bathroom, 1078.0, 478.0) and has_one_at(to_bathroom, 1070.0, 308.0)

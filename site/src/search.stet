@@ -16,6 +16,12 @@ const stride_reach = 150.0
 // It gives up after looking onward from this many places, so that nobody is kept waiting.
 const patience = 9000
 
+// The closer look has this many places for all of its rooms together.
+const closer_patience = 10_000
+
+// It takes a place to be this many centimeters further for each near twin that came before it.
+const crowding_cost = 1000.0
+
 // A person can't park to the centimeter, so a room only counts if it has this much to spare.
 const parking_slack = 8.0
 
@@ -62,6 +68,45 @@ pub fn propose(home: House, start: Table, room: Space) -> List<Direction>? {
   none
 }
 
+// Looks more closely, for a way to the earliest of `rooms` that it can, and gives that room's
+// index. `propose` tries one of each crowd of near twins, but only another may line up with a tight
+// door. This puts the others off instead, so they're tried once it has run out of new places.
+pub fn propose_closely(home: House, start: Table, rooms: [Space]) -> (Int, List<Direction>)? {
+  var to_wanted = rooms.map(room => Distances.to(room.center, home.obstacles))
+  var places: List<Place> = [Place { table: start, grain: grain_at(home, start) }]
+  var frontier = Heap<(F64, Int)>(), seen = Set<Int>(), crowds = Map<Int, Size>()
+  var best: (Int, List<Direction>)? = none
+  frontier.push((0.0, 0), is_more_promising)
+  for _ in 0..closer_patience {
+    (_, number) = frontier.pop(is_more_promising) else break
+    place = places[number]
+    reached = rooms[..to_wanted.size].find_where(
+      room => home.can_set_down(place.table, room, spare: parking_slack)
+    )
+    if reached is some(index) {
+      // From here on, only an earlier room would be better.
+      best = (index, steps_to(number, places))
+      to_wanted.truncate(index)
+    }
+
+    if to_wanted.is_empty() { break }
+    nearby = home.obstacles.near(place.table, stride_reach)
+    for direction in directions {
+      next = stride(home, nearby, place, number, direction)
+      if not seen.add(next.fine_position()) { continue }
+      middle = next.table.middle()
+      remaining = to_wanted.filter_map(to_room => to_room.from(middle)).min() else continue
+      edit crowd = crowds.get_or_insert(next.rough_position(), 0)
+      estimate = next.cost + haste * remaining + crowding_cost * F64(crowd)
+      frontier.push((estimate, places.size), is_more_promising)
+      places.push(next)
+      crowd += 1
+    }
+  }
+
+  best
+}
+
 fn is_more_promising(a: (F64, Int), b: (F64, Int)) -> Bool { a.0 < b.0 }
 
 // Small differences matter at a doorway, and elsewhere the search can be twice as coarse.
@@ -70,11 +115,15 @@ fn grain_at(home: House, table: Table) -> Int {
   if home.doorways.any(doorway => line.distance_to(doorway.middle()) < 80.0) { 1 } else { 2 }
 }
 
-// Places that are nearly the same get the same number, and only one of them is tried.
-fn Place.rough_position(self) -> Int {
+// Places that are nearly the same get the same number.
+fn Place.rough_position(self) -> Int { @position(20.0, 6.0) }
+fn Place.fine_position(self) -> Int { @position(4.0, 1.0) }
+
+fn Place.position(self, centimeters: F64, degrees: F64) -> Int {
   middle = @table.middle() / F64(@grain)
-  degrees = @table.facing.degrees() / F64(@grain)
-  ((notch(middle.x, 20.0) * 100 + notch(middle.y, 20.0)) * 100 + notch(degrees, 6.0)) * 2 + @grain
+  angle = @table.facing.degrees() / F64(@grain)
+  spot = notch(middle.x, centimeters) * 1000 + notch(middle.y, centimeters)
+  (spot * 1000 + notch(angle, degrees)) * 2 + @grain
 }
 
 fn stride(home: House, nearby: Obstacles, from: Place, parent: Int, direction: Direction) -> Place {

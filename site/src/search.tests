@@ -40,3 +40,33 @@ test "a last way that takes the search a long time to find is always the same on
   (played, ways) = steered_by_grandma(number)
   expect played.table.leaves == 6 and played.request.room.kind == room and ways[6] == way
 }
+
+test "a second look takes house 14 past its five trips, which are as they were" {
+  set_time_limit(2m)
+  (played, ways) = steered_by_grandma(14)
+  expect rooms_of(played)[..5] == [:dining_room, :conservatory, :bathroom, :parlor, :kitchen]
+  expect scuff_counts(played)[..5] == [1, 0, 4, 10, 3]
+  expect ways[..5] == [2872298871, 167776394, 2187906378, 54354913, 2232642116]
+  expect ways[5..] == [3189171606, 2143266750]
+}
+
+test "a second look finds a sixth leaf's way where the first look ends the evening early" {
+  set_time_limit(2m)
+  (number, last_way) = each(
+    (11, 668591562),
+    (18, 1702425066),
+    (29, 3077490641),
+    (31, 3269239456),
+    (39, 2763695388),
+    (53, 1204465284),
+    (416, 3867597072),
+  )
+  (played, ways) = steered_by_grandma(number)
+  expect played.table.leaves == 6 and ways[6] == last_way
+}
+
+test "dinner is still early if the second look finds nothing either" {
+  set_time_limit(2m)
+  (played, _) = steered_by_grandma(37)
+  expect played.stage == :dining and played.table.leaves == 3
+}

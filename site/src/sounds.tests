@@ -20,14 +20,14 @@ test "each bump is heard once, however long you lean on it" {
 
 test "the doorbell goes ding dong for each leaf, and then a rising bell calls everyone to dinner" {
   set_time_limit(3m)
-  tab = open_tab("/?house=416")
+  tab = open_tab("/?house=37")
   tab.set_frame_rate(10)
-  for trip in 1..=3 {
+  for trip in 1..=4 {
     carry_to_room(tab)
     Speaker.pitches = []
     wait(2s)
     heard = Speaker.pitches
-    if trip < 3 {
+    if trip < 4 {
       expect tab.is_visible("Ding dong!") and heard.size == 2 and heard[0] > heard[1]
     } else {
       expect tab.is_visible("Dinner is served.") and heard.size == 4 and heard[0] < heard[3]

@@ -13,7 +13,7 @@ fn sweep(trip_number: Int) -> Text { ":nth-child({trip_number + 1} of .sweep)" }
 test "the swept path is the table's whole top, at the start of each trip and after every step" {
   set_time_limit(5m)
   tab = open_at_dinner(14)
-  expect tab.count(css(".swept")) == 5
+  expect tab.count(css(".swept")) == 7
   for i, trip in expected_evening(14).trips() {
     // A line that's 74 cm wide, with round ends, has the shape of the top if it stops 37 cm short.
     swept = css("{sweep(i)} > [stroke-linecap='round'] > .swept")
@@ -42,9 +42,9 @@ test "the swept path is the table's whole top, at the start of each trip and aft
 
 test "each trip has a color of its own, which is the same in the list and in the picture" {
   set_time_limit(5m)
-  tab = open_at_dinner(416)  // This is the shortest evening on the street.
+  tab = open_at_dinner(37)  // No evening on the street is shorter.
   expect Set.of(trip_colors.map(color => "{color}")).size == 7
-  for i in 0..3 {
+  for i in 0..4 {
     color = tab.attribute(css("{sweep(i)} > g"), "stroke") else panic("it has no color")
     expect color == trip_colors[i]
     channels = codec.from_hex(color[1..]) else panic("it isn't in hex")
@@ -67,13 +67,13 @@ test "the picture has the house's walls, with the table and each scuff turned as
   }
 
   // Grandma judges the whole evening's scuffs, and not just the last trip's.
-  expect played.trip.scuffs.size <= 10 and 11 <= played.scuffs().size <= 30
-  expect tab.texts(css(".quote q")) == ["We can hang pictures over those."]
+  expect played.trip.scuffs.size <= 10 and 31 <= played.scuffs().size <= 70
+  expect tab.texts(css(".quote q")) == ["I was meaning to repaint anyway."]
 }
 
 test "the picture is large enough for the house, so no wall's scuffs are cut off" {
   set_time_limit(5m)
-  view_box = open_at_dinner(416).attribute(css("#keepsake"), "viewBox") else ""
+  view_box = open_at_dinner(37).attribute(css("#keepsake"), "viewBox") else ""
   [left, top, width, height] =
     view_box.words().list().filter_map(word => word.to_float()) else panic("it isn't a box")
   for number in 1..=20 {

@@ -37,7 +37,7 @@ test "the chart has you at the head, Otto at the foot, and a grandparent on each
 test "at dinner, the twelve chairs stand round the table, on the floor that was kept for them"
     with test_tabs {
   set_time_limit(5m)
-  tab = open_at_dinner(14)
+  tab = open_at_dinner(60)
 
   // With four leaves the table is 274 cm by 74, and each diner is 14 cm from its edge.
   var expected: List<(Vector, Vector)> = [
@@ -48,7 +48,7 @@ test "at dinner, the twelve chairs stand round the table, on the floor that was 
     expected.extend([(Vector(x, -51.0), Vector(0.0, 1.0)), (Vector(x, 51.0), Vector(0.0, -1.0))])
   }
 
-  guests = expected_evening(14).guests
+  guests = expected_evening(60).guests
   expect tab.count(css(".diner")) == 12
   for i, (place, toward_table) in expected {
     diner = ".feast > :nth-child({i + 1} of .diner)"

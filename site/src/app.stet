@@ -15,7 +15,7 @@ const config = site.Config { base: "./" }
 // The device's date can be set back at any moment, so nothing is timed by it.
 claim never uses Clock.now
 
-with sounds.Speaker = sounds.WebAudio {}
+with sounds.Speaker = sounds.WebAudio {}, game.Pace = game.Brisk {}
 
 view Page() {
   <main

@@ -157,12 +157,23 @@ task listen_for_doorbell {
   started = Clock.monotonic()
   now = @evening
   later = await worker.run(() => after_doorbell(now)) else after_doorbell(now)
-  await sleep(max(1200ms - (Clock.monotonic() - started), 0s))
+  await sleep(max(Pace.shortest_pause() - (Clock.monotonic() - started), 0s))
   if later.stage == :dining { sounds.dinner_bell() } else { sounds.doorbell() }
 
   // Whatever was pressed during the pause wasn't meant for the next trip.
   steering.let_go()
   @evening = later
+}
+
+// A search takes no time on a test's clock, so a test puts its own provider here for a long pause.
+pub port Pace {
+  shortest_pause() -> Duration
+}
+
+pub data Brisk {}
+
+pub Brisk is Pace {
+  fn shortest_pause(self) -> Duration { 1200ms }
 }
 
 fn after_doorbell(take evening: Evening) -> Evening {

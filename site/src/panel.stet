@@ -15,7 +15,7 @@ pub view Request() {
   <section class="request paper" role="status">
     if game.evening.stage == :set_down {
       <h2>"The table is down."</h2>
-      <p>"Everybody listens for the door."</p>
+      <Pause/>
       <Quote who={:otto}>"There. Nobody say a word."</Quote>
     } else if game.evening.newcomers is some(party) {
       <h2 class="ring">"Ding dong!"</h2>
@@ -33,6 +33,20 @@ pub view Request() {
       </Quote>
     }
   </section>
+}
+
+// The search for the next room can take a while, and that shouldn't look like a hang.
+view Pause() {
+  var is_long = false
+
+  task notice_long_pause {
+    await sleep(2s)
+    @is_long = true
+  }
+
+  <p>
+    if @is_long { "The family is still deciding…" } else { "Everybody listens for the door." }
+  </p>
 }
 
 pub view Quote(who: Relative, children: view()) {

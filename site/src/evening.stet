@@ -6,7 +6,7 @@ import ./family { Party, Relative }
 import ./house { House, Kind, Space }
 import ./obstacles { Scuff }
 import ./route
-import ./trip { Trip }
+import ./trip { Recipe, Trip }
 import ./walking { Direction }
 
 pub type Stage = carrying | set_down | dining
@@ -14,6 +14,8 @@ pub data Guest { key relative: Relative, seat: Seat }
 
 // A room that the family has asked for, and a way to get there from where the table then was.
 pub data Request { room: Space, start: Table, way: List<Direction> }
+
+fn Request.new_trip(self) -> Trip { Trip { to: @room.kind, start: @start, way: @way } }
 
 pub type Evening {
   pub readonly home: House,
@@ -75,9 +77,46 @@ pub fn Evening.begin(take home: House) -> Evening? {
   table = Table { ..home.first_table, leaves: 0 }
   request = try next_request(home, table, [])
   guests = List.filled_by(4, i => Guest { relative: family.hosts[i], seat: seat_numbered(i) })
-  trip = Trip { to: request.room.kind, start: table }
+  trip = request.new_trip()
   Evening { home, table, request, guests, trip }
 }
+
+// Plays an evening again from its recipes, by the same rules, and checks each way in place of
+// searching for it. This is none if they break a rule.
+pub fn Evening.replay(take home: House, recipes: [Recipe], is_served: Bool) -> Evening? {
+  claim if result is some(evening) {
+    evening.recipes() == recipes and (evening.stage == :dining) == is_served
+  }
+
+  // An unfinished trip starts again, as after a redo.
+  claim if result is some(evening) and evening.stage == :carrying { evening.trip.is_fresh() }
+
+  var evening = try Evening.begin(home)
+  for i, recipe in recipes {
+    if i > 0 { evening.ring_doorbell(try evening.request_in(recipe)) }
+    for direction in recipe.steering { evening.step(direction) }
+  }
+
+  evening.restart_trip()
+  if is_served {
+    if evening.stage != :set_down { return none }
+    evening.stage = :dining
+  }
+
+  if evening.recipes() == recipes { evening } else { none }
+}
+
+// This is none unless the doorbell could ring now with the recipe's room and way.
+fn Evening.request_in(self, recipe: Recipe) -> Request? {
+  if @stage != :set_down or recipe.to == @request.room.kind { return none }
+  longer = try @table.with_leaf()
+  room = try @home.rooms().first_where(room => room.kind == recipe.to)
+  if not @home.obstacles.allow(longer) { return none }
+  if not route.leads_to(@home, longer, room, recipe.way) { return none }
+  Request { room, start: longer, way: recipe.way }
+}
+
+pub fn Evening.recipes(self) -> List<Recipe> { @trips().map(trip => trip.recipe()) }
 
 pub fn Evening.trips(self) -> List<Trip> {
   claim result.size == @table.leaves + 1 and identical(result[@table.leaves], @trip)
@@ -159,8 +198,11 @@ pub fn Evening.step(edit self, direction: Direction) {
   claim every i, scuff in old @trip.scuffs { identical(@trip.scuffs[i], scuff) }
 
   if @stage != :carrying { return }
+  scuffs_before = @trip.scuffs.size
   @trip.mark(walking.scuffs_from_step(@home.obstacles, @table, direction), @home.walls)
-  @table = walking.step_or_slide(@home.obstacles, @table, direction) else return
+  next = walking.step_or_slide(@home.obstacles, @table, direction)
+  if next is not none or @trip.scuffs.size > scuffs_before { @trip.steering.push(direction) }
+  @table = next else return
   @trip.path.push(@table)
   if @home.can_set_down(@table, @request.room) { @stage = :set_down }
 }
@@ -177,7 +219,7 @@ pub fn Evening.restart_trip(edit self) {
 
   if @stage != :carrying { return }
   @table = @request.start
-  @trip = Trip { to: @request.room.kind, start: @request.start }
+  @trip = @request.new_trip()
 }
 
 // Once the table is down, either the doorbell rings or the meal begins. It only rings if there's
@@ -216,17 +258,27 @@ pub fn Evening.wait_for_doorbell(edit self) {
   if @stage != :set_down { return }
   tried = @rooms_tried()
   if @table.with_leaf() is some(longer) and next_request(@home, longer, tried) is some(request) {
-    party = family.arrivals(@home.number)[@table.leaves]
-    @guests.push(Guest { relative: party.first, seat: :left(longer.leaves) })
-    @guests.push(Guest { relative: party.second, seat: :right(longer.leaves) })
-    @newcomers = party
-    @earlier_trips.push(replace(edit @trip, Trip { to: request.room.kind, start: longer }))
-    @table = longer
-    @request = request
-    @stage = :carrying
+    @ring_doorbell(request)
   } else {
     @stage = :dining
   }
+}
+
+// Seats two more at the request's table, which is one leaf longer, and begins its trip.
+fn Evening.ring_doorbell(edit self, take request: Request) {
+  proved require @stage == :set_down and identical(some(request.start), @table.with_leaf())
+  proved require @home.has_room(request.room) and request.room.kind != @request.room.kind
+  proved require @home.obstacles.allow(request.start)
+  proved require route.leads_to(@home, request.start, request.room, request.way)
+
+  party = family.arrivals(@home.number)[@table.leaves]
+  @guests.push(Guest { relative: party.first, seat: :left(request.start.leaves) })
+  @guests.push(Guest { relative: party.second, seat: :right(request.start.leaves) })
+  @newcomers = party
+  @earlier_trips.push(replace(edit @trip, request.new_trip()))
+  @table = request.start
+  @request = request
+  @stage = :carrying
 }
 
 fn Evening.rooms_tried(self) -> List<Kind> {

@@ -1,4 +1,5 @@
 // A house as it stands, in centimeters.
+import json { Json }
 import ./dining_table { Table }
 import ./furniture { Item, Piece }
 import ./geometry { Capsule, Segment, Vector, encloses }
@@ -17,6 +18,8 @@ pub table Kind | title: Str     | items: [Item] {
   music_room   | "music room"   | [:piano, :armchair]
   bathroom     | "bathroom"     | [:bathtub, :sink]
 }
+
+pub Kind is Json
 
 // A room, a closet or the hall. Its floor is made of four-cornered patches, and its edges go
 // clockwise and run straight across its doorways.

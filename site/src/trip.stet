@@ -1,9 +1,10 @@
 // The record of carrying the table to one room.
+import json { Json }
 import ./dining_table { Table }
 import ./geometry { Segment }
 import ./house { Kind }
 import ./obstacles { Scuff }
-import ./walking
+import ./walking { Direction }
 
 // One scuff covers this much wall each way, so a scrape leaves a row of them.
 const scuff_reach = 40.0
@@ -11,12 +12,26 @@ const scuff_reach = 40.0
 // Whatever left a scuff reached further out from it than this, so that far out there's open floor.
 const standoff = 30.0
 
-// `path` has the table as it was after each step.
-pub data Trip { to: Kind, start: Table, path: List<Table> = [], scuffs: List<Scuff> = [] }
+// `way` is the one that was found for it. `steering` has each step that moved the table or left a
+// scuff, and `path` has the table as it was after each move.
+pub data Trip {
+  to: Kind,
+  start: Table,
+  way: List<Direction> = [],
+  steering: List<Direction> = [],
+  path: List<Table> = [],
+  scuffs: List<Scuff> = [],
+}
+
+// All that's needed to make a trip again, since the same steering has the same result.
+pub data Recipe { to: Kind, way: List<Direction>, steering: List<Direction> }
+pub Recipe is Json
+
+pub fn Trip.recipe(self) -> Recipe { Recipe { to: @to, way: @way, steering: @steering } }
 
 pub fn Trip.meters(self) -> F64 { F64(@path.size) * walking.step_length / 100.0 }
 
-pub spec fn Trip.is_fresh(self) -> Bool { @path.is_empty() and @scuffs.is_empty() }
+pub spec fn Trip.is_fresh(self) -> Bool { @steering.is_empty() and @path.is_empty() and @scuffs.is_empty() }
 
 // Scuffs each of these places, unless a scuff covers it by then.
 pub fn Trip.mark(edit self, places: [Scuff], walls: [Segment]) {

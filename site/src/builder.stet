@@ -7,6 +7,9 @@ import ./geometry { Capsule, Segment, Vector }
 import ./house { House, Kind, Space, wall_radius }
 import ./obstacles { Obstacles }
 
+pub const house_count = 999
+pub type HouseNumber = Int where 1 <= it <= house_count
+
 const cell_size = 172.0
 
 // A room's door leaves this much wall on each side, so its width is as uneven as the house.

@@ -1,7 +1,7 @@
 // The evening that's being played.
 import router
 import worker
-import ./builder
+import ./builder { HouseNumber, house_count }
 import ./commentary
 import ./dining_table { Table }
 import ./evening { Evening }
@@ -11,9 +11,6 @@ import ./sounds
 import ./steering
 import ./walking { Direction }
 import ./words { Advice }
-
-const house_count = 999
-type HouseNumber = Int where 1 <= it <= house_count
 
 // A visitor's first house is one that's known to make a good evening.
 const first_house: HouseNumber = 21

@@ -1,0 +1,40 @@
+// The text that an evening is kept as, and how the page opens once it has read that text.
+import crc
+import json { Json }
+import ./builder { HouseNumber }
+import ./evening { Evening }
+import ./trip { Recipe }
+
+// No position is kept, so none can be in a wall. The stamp names one setting down of one table.
+data Kept { stamp: Text, house: HouseNumber, trips: List<Recipe>, is_served: Bool }
+Kept is Json { is_saved = true }
+
+pub type Opening = afresh | lost | resumed(evening: Evening, stamp: Text)
+
+pub fn text_of(evening: Evening, stamp: Str) -> Text {
+  is_served = evening.stage == :dining
+  sealed(json.encode(Kept {
+    stamp,
+    house: evening.home.number,
+    trips: evening.recipes(),
+    is_served,
+  }))
+}
+
+pub fn stamp_in(text: Str) -> Text? { kept_in(text)?.stamp }
+
+// `text` is what's kept, if anything is, and `named` is the house that the address names.
+pub fn opening(text: Str?, named: HouseNumber?) -> Opening {
+  kept = kept_in(text else return :afresh) else return :lost
+  if named is some(number) and number != kept.house { return :afresh }
+  evening = Evening.replay(builder.build(kept.house), kept.trips, kept.is_served) else return :lost
+  :resumed(evening, kept.stamp)
+}
+
+// One changed digit could make another trip that keeps to the rules, so the text has a checksum.
+fn sealed(body: Str) -> Text { "{crc.crc32(0, body)} {body}" }
+
+fn kept_in(text: Str) -> Kept? {
+  body = try text.cut(' ').1
+  if text == sealed(body) { json.try_decode<Kept>(body) } else { none }
+}

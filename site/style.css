@@ -29,6 +29,7 @@ html, body { margin: 0; background: var(--night) }
 .game > header button { grid-area: 1 / 2 / 3 }
 .game h1 { margin: 0; color: var(--gold); font-size: 1.65rem; font-style: italic; line-height: 1.15 }
 .address { margin: 0; color: #b9cbc5 }
+.news { grid-column: 1 / -1; margin: 0.3rem 0 0; color: var(--gold); font-size: 0.9rem }
 
 .panel { grid-area: panel; display: flex; flex-direction: column; gap: 0.9rem }
 .panel p { margin: 0 }

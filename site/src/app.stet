@@ -4,6 +4,7 @@ import site
 import widgets/dialog
 import widgets/tooltips
 import ./game
+import ./keeper
 import ./meal { Meal }
 import ./panel { Help, Progress, Request }
 import ./sounds
@@ -33,6 +34,11 @@ view Page() {
       >
         <Icon name={if sounds.is_on { icons.volume_2 } else { icons.volume_x }}/>
       </button>
+      match keeper.opening {
+        :resumed(_, _) => <p class="news" role="status">"Your last evening was resumed."</p>
+        :lost => <p class="news" role="status">"Your last evening couldn’t be brought back."</p>
+        :afresh => {}
+      }
     </header>
     if game.evening.stage == :dining {
       <Meal/>

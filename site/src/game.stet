@@ -5,6 +5,7 @@ import ./builder { HouseNumber, house_count }
 import ./commentary
 import ./dining_table { Table }
 import ./evening { Evening }
+import ./keeper
 import ./remarks
 import ./route
 import ./sounds
@@ -16,16 +17,20 @@ import ./words { Advice }
 const first_house: HouseNumber = 21
 
 pub var advice = Advice.unasked
-pub var evening = evening_at(number_in_address())
+pub var evening = first_evening()
 pub live home = @evening.home
 pub live are_relatives_waiting = @evening.newcomers is not none and @evening.stage != :dining
 
 // Grandma is only said to be thinking while she really is.
 tested claim if @advice == :thinking { ask_grandma.running }
 
-fn number_in_address() -> HouseNumber {
-  number = router.query("house")?.to_int() else return first_house
-  HouseNumber.of(number) else first_house
+fn first_evening() -> Evening {
+  if keeper.opening is :resumed(resumed, _) { return resumed }
+  evening_at(keeper.house_in_address() else first_house)
+}
+
+task name_resumed_house {
+  if keeper.opening is :resumed(_, _) { router.replace("?house={@home.number}") }
 }
 
 fn evening_at(number: HouseNumber) -> Evening {
@@ -39,6 +44,7 @@ fn take_step(direction: Direction) {
   before = @evening.table
   scuffs_before = @evening.trip.scuffs.size
   @evening.step(direction)
+  if @evening.stage == :set_down { keeper.keep(@evening) }
   if @evening.trip.scuffs.size > scuffs_before {
     sounds.knock()
     commentary.remark_on(:scuff)
@@ -125,11 +131,12 @@ pub fn restart_trip() {
 fn start_at(number: HouseNumber) {
   stand_still()
   commentary.hush()
+  keeper.forget()
   @evening = evening_at(number)
   router.replace("?house={number}")
 }
 
-pub fn play_again() { start_at(number_in_address()) }
+pub fn play_again() { start_at(@home.number) }
 
 pub fn move_house() { start_at(house_other_than(@home.number)) }
 
@@ -160,6 +167,7 @@ task listen_for_doorbell {
   // Whatever was pressed during the pause wasn't meant for the next trip.
   steering.let_go()
   @evening = later
+  keeper.update(@evening)
 }
 
 // A search takes no time on a test's clock, so a test puts its own provider here for a long pause.

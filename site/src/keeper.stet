@@ -1,0 +1,46 @@
+// The one evening that the browser keeps, which every tab shares.
+import page
+import router
+import ./builder { HouseNumber }
+import ./evening { Evening }
+import ./kept { Opening }
+
+const storage_key = "one-more-table-leaf/evening"
+
+// How this tab's evening began. That's news until its table is next set down.
+pub var opening = kept.opening(stored_text(), house_in_address())
+
+// A stamp for each time that this evening's table was set down, the latest last.
+var stamps: List<Text> = if @opening is :resumed(_, stamp) { [stamp] } else { [] }
+
+pub fn house_in_address() -> HouseNumber? { HouseNumber.of(try router.query("house")?.to_int()) }
+
+fn stored_text() -> Text? { Storage.get(:local, storage_key) }
+
+// Another tab may have written at any time, so this is read afresh before each change.
+fn stored_stamp() -> Text? { kept.stamp_in(try stored_text()) }
+
+// If storage is full or refused, play goes on.
+fn store(text: Str?) { _ = Storage.set(:local, storage_key, text) }
+
+// The table has just been set down, so this evening takes the place of any other.
+pub fn keep(evening: Evening) {
+  stamp = page.uuid()
+  @stamps.push(stamp)
+  @opening = :afresh
+  store(kept.text_of(evening, stamp))
+}
+
+// The doorbell has rung or dinner is served, but another table may have been set down meanwhile.
+pub fn update(evening: Evening) {
+  if @stamps.last() is some(stamp) and stored_stamp() == stamp {
+    store(kept.text_of(evening, stamp))
+  }
+}
+
+// What's kept may be from an earlier trip of this evening, if storage has filled up since.
+pub fn forget() {
+  if stored_stamp() is some(stamp) and @stamps.has(stamp) { store(none) }
+  @stamps.clear()
+  @opening = :afresh
+}

@@ -1,5 +1,5 @@
 import test_tabs { BrowserTab, css, open_tab, role, wait }
-import ./page_helpers { carry_to_room, open_house, player }
+import ./page_helpers { carry_to_room, figures, finish_trips, open_house, player }
 
 with test_tabs
 
@@ -48,15 +48,18 @@ test "once relatives have come, leaving has to be confirmed" {
   expect tab.is_visible("Just the four of us.") and tab.count(css(".leaf")) == 0
 }
 
-test "once relatives have come, a reload has to be confirmed too" {
-  tab = open_house(13)
-  carry_to_room(tab)
-  wait(2s)
+test "once relatives have come, a reload has to be confirmed too, unless the evening is kept" {
+  tab = open_house(21)
+  is_full = each(true, false)
+  tab.set_storage_full(is_full)
+  finish_trips(tab, 1)
+  expect figures(tab) == "1, 6, 1.54 m, 0"
   tab.reload()
-  expect tab.browser_messages() == ["Leave site?"]
+  expect tab.browser_messages() == if is_full { ["Leave site?"] } else { [] }
+  expect tab.is_visible("Just the four of us.") == is_full
 }
 
-test "all evening, the browser asks before leaving just when the page's own button does" {
+test "with storage full, the browser asks before leaving just when the page's own button does" {
   set_time_limit(5m)
   (trips, pause) = each((0, 0s), (1, 0s), (1, 2s), (2, 0s), (4, 0s), (4, 2s))
   by_button = open_after(trips, pause)
@@ -73,6 +76,7 @@ test "all evening, the browser asks before leaving just when the page's own butt
 // Dinner in this house comes after four trips.
 fn open_after(trips: Int, pause: Duration) -> BrowserTab {
   tab = open_house(37)
+  tab.set_storage_full(true)
   tab.set_frame_rate(10)
   for _ in 0..trips {
     wait(2s)

@@ -146,9 +146,9 @@ fn house_other_than(number: Int) -> HouseNumber {
   (number + Random.below(house_count - 1)) % house_count + 1
 }
 
-// Nothing is saved, so a reload or a closed tab would lose the evening.
+// A reload or a closed tab would lose any evening but the kept one.
 task ask_before_leaving {
-  run while @are_relatives_waiting
+  run while @are_relatives_waiting and not keeper.is_kept
 
   await router.ask_before_leaving("Leave before dinner?")
 }

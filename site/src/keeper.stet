@@ -13,6 +13,21 @@ pub var opening = kept.opening(stored_text(), house_in_address())
 // A stamp for each time that this evening's table was set down, the latest last.
 var stamps: List<Text> = if @opening is :resumed(_, stamp) { [stamp] } else { [] }
 
+// Whether a reload would bring back every trip that this evening has finished.
+pub var is_kept = not @stamps.is_empty()
+
+// A tab that's asleep doesn't hear the others, so it looks when it comes back too.
+task watch_other_tabs {
+  loop {
+    await Window.wait_for(["storage", "visibilitychange", "pageshow"])
+    look_again()
+  }
+}
+
+fn look_again() {
+  @is_kept = stored_stamp() is some(stamp) and @stamps.last() == stamp
+}
+
 pub fn house_in_address() -> HouseNumber? { HouseNumber.of(try router.query("house")?.to_int()) }
 
 fn stored_text() -> Text? { Storage.get(:local, storage_key) }
@@ -29,18 +44,19 @@ pub fn keep(evening: Evening) {
   @stamps.push(stamp)
   @opening = :afresh
   store(kept.text_of(evening, stamp))
+  look_again()
 }
 
 // The doorbell has rung or dinner is served, but another table may have been set down meanwhile.
 pub fn update(evening: Evening) {
-  if @stamps.last() is some(stamp) and stored_stamp() == stamp {
-    store(kept.text_of(evening, stamp))
-  }
+  look_again()
+  if @is_kept and @stamps.last() is some(stamp) { store(kept.text_of(evening, stamp)) }
 }
 
 // What's kept may be from an earlier trip of this evening, if storage has filled up since.
 pub fn forget() {
   if stored_stamp() is some(stamp) and @stamps.has(stamp) { store(none) }
   @stamps.clear()
+  @is_kept = false
   @opening = :afresh
 }

@@ -34,6 +34,7 @@ test "a reload restarts the unfinished trip, and keeps the finished ones and the
   tab.key_up("up")
   expect tab.count(css(".scuff")) > 1 and news(tab).is_empty()
   tab.reload()
+  expect tab.browser_messages().is_empty()
   expect figures(tab) == "2, 8, 1.94 m, 1" and requested(tab) == "conservatory"
   expect (player(tab), uncle(tab)) == start and news(tab) == [resumed_line]
 
@@ -52,7 +53,7 @@ test "a reload restarts the unfinished trip, and keeps the finished ones and the
   tab.click("Play again")
   expect news(tab).is_empty()
   tab.reload()
-  expect is_afresh(tab, 21) and news(tab).is_empty()
+  expect is_afresh(tab, 21) and news(tab).is_empty() and tab.browser_messages().is_empty()
 }
 
 test "a table that was down gets one doorbell, and looking at other houses doesn't lose it" {
@@ -177,4 +178,59 @@ test "if storage fills up, play goes on, and leaving still forgets the trips tha
   tab.click("Another house")
   tab.click("Leave")
   expect is_afresh(open_tab("/"), 21)
+}
+
+// Reloads the tab, and says whether the browser asked first.
+fn asks_before_reload(tab: BrowserTab) -> Bool {
+  before = tab.browser_messages().size
+  tab.reload()
+  tab.browser_messages()[before..] == ["Leave site?"]
+}
+
+test "of two tabs, the browser only asks before reloading the one whose evening isn't kept" {
+  set_time_limit(2m)
+  (first, second) = (open_house(14), open_house(21))
+  finish_trips(first, 1)
+  shown = first.screen()
+  finish_trips(second, 1)
+  expect first.screen() == shown and asks_before_reload(first) and is_afresh(first, 14)
+  expect not asks_before_reload(second) and figures(second) == "1, 6, 1.54 m, 0"
+  expect not asks_before_reload(second)
+}
+
+test "the browser asks once the kept evening is behind this one, or has been forgotten elsewhere" {
+  set_time_limit(2m)
+  tab = open_house(21)
+  finish_trips(tab, 1)
+  if each(true, false) {
+    tab.set_storage_full(true)
+    finish_trips(tab, 1)
+  } else {
+    other = open_house(21)
+    other.click("Another house")
+    other.click("Leave")
+  }
+
+  expect asks_before_reload(tab)
+}
+
+test "a tab that slept while its evening was replaced asks too" {
+  set_time_limit(2m)
+  tab = open_house(21)
+  finish_trips(tab, 1)
+  tab.hide()
+  tab.store(:local, storage_key, none, is_heard: false)
+  tab.show()
+  expect asks_before_reload(tab)
+}
+
+test "an evening is still kept if storage fills up between the table going down and the doorbell" {
+  set_time_limit(2m)
+  tab = open_house(14)
+  carry_to_room(tab)
+  tab.set_storage_full(true)
+  wait(2s)
+  expect tab.is_visible("Ding dong!") and not asks_before_reload(tab)
+  wait(2s)
+  expect figures(tab) == "1, 6, 1.54 m, 1" and requested(tab) == "conservatory"
 }

@@ -47,7 +47,30 @@ pub type Evening {
   // A trip came before each leaf, and this one runs from the request to where the table is now.
   claim @earlier_trips.size == @table.leaves
   claim @trip.to == @request.room.kind and identical(@trip.start, @request.start)
-  claim identical(@trip.path.last() else @trip.start, @table)
+  claim identical(@trip.end(), @table)
+  // The steering that's recorded accounts for every move and scuff of each trip.
+  claim @trip.follows_its_steering(@home)
+  claim every trip in @earlier_trips { trip.follows_its_steering(@home) }
+  // Each trip begins where the one before it ended, with one more leaf.
+  claim identical(some(@trip.start), start_after(@home, @earlier_trips))
+  claim every i, trip in @earlier_trips {
+    identical(some(trip.start), start_after(@home, @earlier_trips[..i]))
+  }
+
+spec fn start_after(home: House, trips: [Trip]) -> Table? {
+  last = trips.last() else return Table { ..home.first_table, leaves: 0 }
+  last.end().with_leaf()
+}
+
+// The recipes leave nothing out: they settle each trip's path and scuffs, and everyone's seat.
+pub proof fn a_replay_changes_no_trip(played: Evening, replayed: Evening, number: Int) {
+  require identical(replayed.home, played.home) and replayed.recipes() == played.recipes()
+  require 0 <= number <= played.table.leaves
+  claim identical(replayed.trips()[number], played.trips()[number])
+  claim replayed.guests == played.guests
+
+  if number > 0 { a_replay_changes_no_trip(played, replayed, number - 1) }
+}
 
 pub proof fn nobody_stands_or_shares(evening: Evening) {
   claim evening.guests.size == seats(evening.table.leaves).size
@@ -85,7 +108,9 @@ pub fn Evening.begin(take home: House) -> Evening? {
 // searching for it. This is none if they break a rule.
 pub fn Evening.replay(take home: House, recipes: [Recipe], is_served: Bool) -> Evening? {
   claim if result is some(evening) {
-    evening.recipes() == recipes and (evening.stage == :dining) == is_served
+    identical(evening.home, old home)
+      and evening.recipes() == recipes
+      and (evening.stage == :dining) == is_served
   }
 
   // An unfinished trip starts again, as after a redo.

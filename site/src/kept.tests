@@ -12,7 +12,7 @@ fn sample() -> Evening {
   played
 }
 
-fn sample_record() -> Kept { kept_in(text_of(sample(), "a")) else panic("it reads back") }
+fn sample_record() -> Kept { record_of(sample(), "a") }
 
 expect opening(none, none) == :afresh and opening(none, 14) == :afresh
 

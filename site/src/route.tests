@@ -94,5 +94,6 @@ test "a closer look settles for a later room if an earlier one is out of reach" 
 
 test "a closer look finds no way round a turn that's too tight" {
   set_time_limit(2m)
-  expect find_closely(plain_house(), facing_east(450.0, 85.0, leaves: 6), plain_house().spaces) is none
+  expect find_closely(plain_house(), facing_east(450.0, 85.0, leaves: 6), plain_house().spaces)
+    is none
 }

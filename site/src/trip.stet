@@ -2,7 +2,7 @@
 import json { Json }
 import ./dining_table { Table }
 import ./geometry { Segment }
-import ./house { Kind }
+import ./house { House, Kind }
 import ./obstacles { Scuff }
 import ./walking { Direction }
 
@@ -31,10 +31,13 @@ pub fn Trip.recipe(self) -> Recipe { Recipe { to: @to, way: @way, steering: @ste
 
 pub fn Trip.meters(self) -> F64 { F64(@path.size) * walking.step_length / 100.0 }
 
-pub spec fn Trip.is_fresh(self) -> Bool { @steering.is_empty() and @path.is_empty() and @scuffs.is_empty() }
+pub spec fn Trip.is_fresh(self) -> Bool {
+  @steering.is_empty() and @path.is_empty() and @scuffs.is_empty()
+}
 
 // Scuffs each of these places, unless a scuff covers it by then.
 pub fn Trip.mark(edit self, places: [Scuff], walls: [Segment]) {
+  claim identical(@scuffs, marked(old @scuffs, places, walls))
   claim every place in places { @shows(place, walls) }
   claim every i, scuff in @scuffs {
     i < old @scuffs.size or any place in places { identical(place, scuff) }
@@ -44,6 +47,35 @@ pub fn Trip.mark(edit self, places: [Scuff], walls: [Segment]) {
     if not @scuffs.any(earlier => covers(earlier, place, walls)) { @scuffs.push(place) }
   }
 }
+
+spec fn marked(scuffs: [Scuff], places: [Scuff], walls: [Segment]) -> [Scuff] {
+  place = places.last() else return scuffs
+  so_far = marked(scuffs, places[..places.size - 1], walls)
+  if so_far.any(earlier => covers(earlier, place, walls)) { so_far } else { so_far + [place] }
+}
+
+// Whether the path and the scuffs are just those that the steering gives.
+pub spec fn Trip.follows_its_steering(self, home: House) -> Bool {
+  identical(@path, path_of(home, @start, @steering))
+    and identical(@scuffs, scuffs_of(home, @start, @steering))
+}
+
+spec fn path_of(home: House, start: Table, steering: [Direction]) -> [Table] {
+  direction = steering.last() else return []
+  so_far = path_of(home, start, steering[..steering.size - 1])
+  next = walking.step_or_slide(home.obstacles, so_far.last() else start, direction)
+  if next is some(table) { so_far + [table] } else { so_far }
+}
+
+spec fn scuffs_of(home: House, start: Table, steering: [Direction]) -> [Scuff] {
+  direction = steering.last() else return []
+  earlier = steering[..steering.size - 1]
+  table = path_of(home, start, earlier).last() else start
+  places = walking.scuffs_from_step(home.obstacles, table, direction)
+  marked(scuffs_of(home, start, earlier), places, home.walls)
+}
+
+pub spec fn Trip.end(self) -> Table { @path.last() else @start }
 
 // Whether a place has a scuff of its own, or one that covers it.
 pub spec fn Trip.shows(self, place: Scuff, walls: [Segment]) -> Bool {

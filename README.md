@@ -5,6 +5,7 @@ A game in a web page. You carry the front of a dining table through a crooked ho
     stet run --watch                  # serves it at http://127.0.0.1:8080
     stet prove --thorough             # proves the claims
     stet test --thorough --scripts    # runs the tests, some of which need Chromium
+    stet run slow/pauses.stet --js    # times each pause of houses 1 to 60
     stet release                      # writes the site to site/dist
 
 It's written in Stet, whose pages are experimental. It has only been tried in Chromium.
@@ -15,9 +16,9 @@ It's written in Stet, whose pages are experimental. It has only been tried in Ch
 - **Otto trails behind** when you pull, and goes first when you push. A long table has to swing wide, or back into a closet to line up with a door.
 - **The table goes down** once it's in the requested room with space for its chairs, which a dashed line shows.
 - **A scuff** is left wherever the table or a carrier meets a wall or furniture, however many places are met at once, and whoever steers. On one trip, a scuff covers 40 cm on its own side of the wall, so a bump counts once and a scrape leaves a row. A step that leaves several makes one knock. A wall that only blocks a slide gets none until it's steered into.
-- **If you're stuck,** Grandma can show you a way, or steer for you. She keeps to that way for as long as the table is on it. Redoing a trip wipes that trip's path and scuffs.
-- **Dinner is served** after the sixth leaf's trip, or sooner if no way is found to take a longer table anywhere else.
-- **Before an early dinner, the family looks once more,** more closely, and a way that's found then rings the doorbell like any other. This second look may miss a way too. It's limited by the work done and not by time, so a slow device gets the same evening, only later. After two seconds, the page says that the family is still deciding.
+- **If you're stuck,** Grandma can show you a way, or steer for you. She keeps to that way for as long as the table is on it. She always knows one from the start of a trip, but takes no second look from anywhere else. Redoing a trip wipes that trip's path and scuffs.
+- **Dinner is served** after the sixth leaf's trip, or sooner if no way is found to take a longer table anywhere else. With Grandma steering, 890 of the 999 houses use all six leaves, and none fewer than three.
+- **Before an early dinner, the family looks once more,** more closely, and a way that's found then rings the doorbell like any other. This second look may miss a way too. It's limited by the work done and not by time, so a slow device gets the same evening, only later. After two seconds, the page says that the family is still deciding. In houses 1 to 60, with Grandma steering, no pause lasts over ten seconds on an ordinary computer, and the longest that was measured is about five. The search runs in a worker, and only holds up the page if the worker's script can't be loaded.
 
 A house's number, from 1 to 999, is its seed, so `?house=21` gives everyone the same evening for the same steering. That's why no furniture is moved, though in 63 houses a piece's corner is up to 9 cm into a wall.
 
@@ -25,12 +26,14 @@ A house's number, from 1 to 999, is its seed, so `?house=21` gives everyone the 
 
 The browser keeps one evening: the one whose table was last set down.
 
-- **Opening its house's address, or one that names no house, resumes it.** The address then names its house, and a line says that it was resumed.
+- **Opening its house's address, or one that names no house, resumes it.** The address then names its house, and a line says that it was resumed, until the table is next set down.
 - **Finished trips come back whole,** with their leaves and guests, and an unfinished one starts again, as after a redo. If the table was down, the doorbell or dinner follows. A served dinner comes back with the same picture.
 - **Another house's address starts afresh,** and replaces the kept evening only once its table is set down. Tabs never move each other's tables.
-- **"Play again" and "Another house" forget the evening that they leave,** and no other. "Another house" asks first, from the first doorbell until dinner.
-- **The browser asks before you reload or leave** during that same time, but only if this evening isn't the kept one.
-- **If storage is full or refused,** play goes on. If what's kept is unreadable or breaks the game's rules, the evening starts afresh, and a line says so.
+- **"Play again" and "Another house" forget the evening that they leave,** and no other. If a second tab resumes an evening, it's a separate one as soon as either table is set down. "Another house" asks first, from the first doorbell until dinner.
+- **The browser asks before you reload or leave** during that same time, but only if this evening isn't the kept one, or its last finished trip couldn't be kept.
+- **If storage is full or refused,** play goes on. If what's kept is unreadable or breaks the game's rules, the evening starts afresh, and a line says so. The line comes at each opening until a table is set down, and at any house's address if the kept text is unreadable.
+
+What's kept is the house's number and each trip's room, way and steering, with a checksum. A reload plays that steering again by the same rules, so a change to the houses or to how the table moves would lose or alter a kept evening. A browser that's killed outright may lose its last minute of saves.
 
 ## Its rules, and what's proved
 
@@ -38,8 +41,8 @@ The proofs take the geometry as it's worked out: the gap between two shapes, whe
 
 **A room is requested only after a way has been found to get the current table there.**
 
-- Proved: each request names one of the house's rooms, never the hall, a closet or the room just asked for. It comes with steps that take the table, at its present length and from where it stood when the room was named, to a place where it can be set down. Steering by the first step of such a way either sets the table down or leaves the rest of the way to go. Redoing a trip returns to the start of that way.
-- Only tested: that the search ends, and finds a way, for the first request of all 999 houses and for whole evenings in a few. It can miss a way that exists. Each way that it proposes is checked as the page runs, and that check is proved.
+- Proved: each request names one of the house's rooms, never the hall, a closet or the room just asked for. It comes with steps that take the table, at its present length and from where it stood when the room was named, to a place where it can be set down. Steering by the first step of such a way either sets the table down or leaves the rest of the way to go. Redoing a trip returns to the start of that way. All of this holds after a second look or a reload too. The second look's way is only used if the first look finds none.
+- Only tested: that the search ends, and finds a way, for the first request of all 999 houses and for whole evenings in a few. Both looks can miss a way that exists. Each way that they propose, or that a reload brings back, is checked as the page runs, and that check is proved. That the evenings stay the same from one version to the next is tested for twelve houses, in search.tests.
 
 **The uncle takes the clear step that strains his grip least.** The strain is how far his end is pulled from where he was holding it.
 
@@ -53,7 +56,7 @@ The proofs take the geometry as it's worked out: the gap between two shapes, whe
 
 **The table goes down once its chairs fit, and dinner is served when it can go no further.**
 
-- Proved: a step that moves the table sets it down just when its chairs fit inside the requested room, clear of the walls and the furniture, and the meal only begins in such a place. The doorbell rings just when there's a leaf left, the longer table is clear where it stands, and the search finds it a way to another room. Otherwise dinner is served.
+- Proved: a step that moves the table sets it down just when its chairs fit inside the requested room, clear of the walls and the furniture, and the meal only begins in such a place. The doorbell rings just when there's a leaf left, the longer table is clear where it stands, and either look finds it a way to another room. Otherwise dinner is served. A reload doesn't search again, so for a kept evening the choice of rooms after the first, and of an early dinner, rests on the checksum.
 - Only tested: that a table which is down has room for another leaf, that the leaf leaves its middle where it was, and that rooms which haven't been tried come first.
 
 **Each added leaf gives exactly two seats, and every relative gets one.**
@@ -71,6 +74,11 @@ The proofs take the geometry as it's worked out: the gap between two shapes, whe
 - Proved: each trip records where it began and every move of the table, and no other. A doorbell keeps every trip whole, and a redo wipes only the present one. The evening's scuffs are those of all its trips.
 - Only tested: that the picture draws that record, at the table's full width, and can be saved.
 
+**A reload never changes a finished trip, its scuffs or anyone's seat, and no kept data puts the table in a wall.**
+
+- Proved: if an evening is resumed from the text that was written for it, each trip has the same start, path and scuffs, everyone has the same seat, and dinner is served just if it was. Whatever the text, an evening that's resumed has its table and carriers clear, a way to its room and a seat for everyone, and any unfinished trip is at its start.
+- Only tested: that a good text is resumed at all, that a damaged one is refused and the page still opens, when the text is written and forgotten, all that happens between tabs, and when the browser asks. Storage that's refused, and not just full, was only tried by hand.
+
 It's also proved that "Another house" never picks the present one. The floor plans, the controls, that Grandma keeps to her way, what people say, and all that the page counts and draws are only tested. So is the rule that Grandma is only "sizing it up" while she's really looking, which is checked throughout the page tests. Tests listen to which notes are sent to the speaker, but nothing checks that the browser sounds them, or how the garden and other decorations look.
 
 ## The code
@@ -83,6 +91,7 @@ It's all in site/src, with each file's tests beside it.
 | What they stand on | `geometry`, `obstacles`, `house`, `trip`, `family` |
 | Making a house | `blueprint`, `builder`, `furniture` |
 | Looking for a way | `search`, `distances` |
+| Keeping an evening | `kept` for its text, `keeper` for the browser's storage |
 | What people say | `words`, `remarks` |
 | The page's state | `game`, `steering`, `commentary`, `sounds` |
 | Its views | `app`, `stage`, `panel`, `meal`, and the SVG in `drawing/` |
@@ -91,4 +100,5 @@ The page uses Stet's look, icons, dialog and tooltips. It leaves these parts:
 
 - widgets/shortcuts runs a command when a key is pressed, and steering needs to know which keys are held.
 - extra/zoomable pans on a drag or an arrow key, and here both of those steer.
+- widgets/toasts shows a message for a few seconds, and the line about a resumed evening has to stay.
 - extra/data_table is for rows to sort and filter. The list of trips is the picture's color key, of seven buttons at most.

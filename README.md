@@ -100,5 +100,5 @@ The page uses Stet's look, icons, dialog and tooltips. It leaves these parts:
 
 - widgets/shortcuts runs a command when a key is pressed, and steering needs to know which keys are held.
 - extra/zoomable pans on a drag or an arrow key, and here both of those steer.
-- widgets/toasts shows a message for a few seconds, and the line about a resumed evening has to stay.
+- widgets/toasts floats its notices over the corner where the house is, and the news of a resumed evening is just a line under the address.
 - extra/data_table is for rows to sort and filter. The list of trips is the picture's color key, of seven buttons at most.

@@ -13,7 +13,7 @@ It's written in Stet, whose pages are experimental. It has only been tried in Ch
 ## Playing
 
 - **Steer** by holding the mouse button where you want to go, or with the arrow keys or W, A, S and D. A finger can drag from anywhere on the plan. Each trip waits for a new press.
-- **Otto trails behind** when you pull, and goes first when you push. A long table has to swing wide, or back into a closet to line up with a door.
+- **Otto trails behind** when you pull, and goes first when you push. A long table has to swing wide, or back into a closet to line up with a door. The plan names each closet, though the closing picture doesn't.
 - **The table goes down** once it's in the requested room with space for its chairs, which a dashed line shows.
 - **A scuff** is left wherever the table or a carrier meets a wall or furniture, however many places are met at once, and whoever steers. On one trip, a scuff covers 40 cm on its own side of the wall, so a bump counts once and a scrape leaves a row. A step that leaves several makes one knock. A wall that only blocks a slide gets none until it's steered into.
 - **If you're stuck,** Grandma can show you a way, or steer for you. She keeps to that way for as long as the table is on it. She always knows one from the start of a trip, but takes no second look from anywhere else. Redoing a trip wipes that trip's path and scuffs.
@@ -22,18 +22,37 @@ It's written in Stet, whose pages are experimental. It has only been tried in Ch
 
 A house's number, from 1 to 999, is its seed, so `?house=21` gives everyone the same evening for the same steering. That's why no furniture is moved, though in 63 houses a piece's corner is up to 9 cm into a wall.
 
+## Par and stars
+
+- **A trip's par** is the number of scuffs that "Grandma, steer" leaves from that trip's start. It stays fixed throughout the trip, and is shown beside the trip's scuffs and the evening's stars.
+- **A trip is helped** once Grandma has taken any step of it. "Show me how" isn't help, and nor is asking her to steer if she never takes a step. A trip that starts again, by a redo or a reload, is unhelped again.
+- **An unhelped trip that ends at or under par earns a star.** When the table goes down, the page says whether it did, or else why not, and Grandma has one thing to say when she's matched and another when she's beaten. If a trip is both helped and over par, the reason given is the help.
+- **At dinner,** each trip's row has its par, and its star or that it was helped. The picture's caption counts the stars. Grandma's verdict still goes by the scuffs alone.
+
+## The book of houses
+
+The browser remembers each house's best dinner: its stars, trips, leaves and scuffs.
+
+- **Best means most stars, then most leaves, then fewest scuffs.** A tie changes nothing, and a house's first dinner is a new best.
+- **Every served dinner counts,** even an early, resumed or wholly helped one, and an abandoned evening doesn't. Dinner says that it's a new best, or else shows the best. After a reload it's still called a new best, unless it has been beaten since.
+- **"Book of houses" lists those houses by number,** under the total of their stars. While it's open nobody steers, but a doorbell or a dinner that's due still comes. Once it's closed, steering waits for a new press, and Grandma waits to be asked again.
+- **Pick a house, or enter a number from 1 to 999, to go there.** That leaves this evening as "Another house" does, with the same question, and then opens the house as its address would. So it resumes the kept evening if that's another one in that house, and picking the present house starts it again. Spaces round the number are ignored. Any other entry gets a line that gives the range.
+- **Tabs share the book,** and "Play again" and "Another house" never touch it. A browser has no lock on its storage, so a second after a tab has written a dinner down, it writes it again if another tab wrote over it at the same instant.
+- **If storage is full or refused,** the old book stays, and dinner says that the new best couldn't be written down. Resuming that dinner tries again.
+- **An unreadable book says so when it's opened, and the next dinner begins a new one.** A dinner that only comes back after a reload isn't the next one, and says that the book couldn't be read. An impossible entry, such as more stars than trips, makes the whole book unreadable. The book and the kept evening are stored apart, so damage to one never costs the other.
+
 ## The kept evening
 
 The browser keeps one evening: the one whose table was last set down.
 
 - **Opening its house's address, or one that names no house, resumes it.** The address then names its house, and a line says that it was resumed, until the table is next set down.
-- **Finished trips come back whole,** with their leaves and guests, and an unfinished one starts again, as after a redo. If the table was down, the doorbell or dinner follows. A served dinner comes back with the same picture.
+- **Finished trips come back whole,** with their leaves, guests, par, help and stars, and an unfinished one starts again, as after a redo. If the table was down, the doorbell or dinner follows. A served dinner comes back with the same picture. If an evening was kept before there were stars, its finished trips count as helped.
 - **Another house's address starts afresh,** and replaces the kept evening only once its table is set down. Tabs never move each other's tables.
-- **"Play again" and "Another house" forget the evening that they leave,** and no other. If a second tab resumes an evening, it's a separate one as soon as either table is set down. "Another house" asks first, from the first doorbell until dinner.
+- **"Play again", "Another house" and going to a house from the book forget the evening that they leave,** and no other. If a second tab resumes an evening, it's a separate one as soon as either table is set down. "Another house" asks first, from the first doorbell until dinner.
 - **The browser asks before you reload or leave** during that same time, but only if this evening isn't the kept one, or its last finished trip couldn't be kept.
 - **If storage is full or refused,** play goes on. If what's kept is unreadable or breaks the game's rules, the evening starts afresh, and a line says so. The line comes at each opening until a table is set down, and at any house's address if the kept text is unreadable.
 
-What's kept is the house's number and each trip's room, way and steering, with a checksum. A reload plays that steering again by the same rules, so a change to the houses or to how the table moves would lose or alter a kept evening. A browser that's killed outright may lose its last minute of saves.
+What's kept is the house's number and each trip's room, way and steering, and whether you steered it alone, with a checksum. A reload plays that steering again by the same rules, so a change to the houses or to how the table moves would lose or alter a kept evening. A browser that's killed outright may lose its last minute of saves.
 
 ## Its rules, and what's proved
 

@@ -39,6 +39,22 @@ test "the walls, the furniture and the names of the rooms are drawn where they a
   }
 }
 
+test "each closet has the word written on it" with test_tabs {
+  number = each(13, 21, 832)
+  tab = open_house(number)
+  names = tab.texts(css(".scene > text"))
+  var places = List<Vector>()
+  for i, name in names {
+    if name == "closet" {
+      places.push(position(tab, css(".scene > text:nth-of-type({i + 1})")))
+    }
+  }
+
+  closets = builder.build(number).spaces.filter(space => space.kind == :closet)
+  expect closets.size > 0 and places.size == closets.size
+  for closet in closets { expect places.count(place => closet.contains(place)) == 1 }
+}
+
 // Its corner, size and rounding, to the millimeter.
 fn rectangle(tab: BrowserTab, target: Str) -> List<F64> {
   ["x", "y", "width", "height", "rx"].map(

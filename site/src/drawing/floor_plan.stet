@@ -1,7 +1,7 @@
 // The floors, the walls and the names of the rooms.
 import ../geometry { Vector }
 import ../house { House, Kind, Space, wall_radius }
-import ./furnishings { Coats, Furnishing }
+import ./furnishings { Coats, Furnishing, along_closet }
 import ./svg { cream, ink }
 
 table floor_color(kind: Kind) -> Literal {
@@ -84,11 +84,18 @@ pub view Walls(home: House) {
 
 pub view RoomNames(home: House) {
   for room in home.rooms() key room.kind { <RoomName room={room}/> }
+
+  // A closet's name is toward the hall, clear of the coats.
+  for i, space in home.spaces key i {
+    if space.kind == :closet {
+      <RoomName room={space} offset={along_closet(home, space).turned_right() * 34.0}/>
+    }
+  }
 }
 
-pub view RoomName(room: Space) {
+pub view RoomName(room: Space, offset: Vector = Vector {}) {
   <text
-    transform={svg.moved(room.center + Vector(0.0, 12.0))}
+    transform={svg.moved(room.center + offset + Vector(0.0, 12.0))}
     font-family={svg.serif}
     font-size="38"
     font-style="italic"

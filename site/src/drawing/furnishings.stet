@@ -1,5 +1,6 @@
 // The furniture from above. Each piece is drawn with its back to the north.
 import ../furniture { Item, Piece }
+import ../geometry { Vector }
 import ../house { House, Space }
 import ./svg { cream, ink }
 
@@ -78,15 +79,19 @@ view Details(item: Item) {
   }
 }
 
-// Coats are soft, so they're no obstacle. They hang along the side that's away from the hall.
-pub view Coats(home: House, closet: Space) {
-  live along = (
+// The direction along a closet that has the hall on its right.
+pub fn along_closet(home: House, closet: Space) -> Vector {
+  along = (
     closet.patches[1][0] + closet.patches[1][2] - closet.patches[0][0] - closet.patches[0][2]
   ).unit()
-  live has_hall_on_right = home.kind_at(closet.center + @along.turned_right() * 130.0) == :hall
+  has_hall_on_right = home.kind_at(closet.center + along.turned_right() * 130.0) == :hall
+  if has_hall_on_right { along } else { along * -1.0 }
+}
 
+// Coats are soft, so they're no obstacle. They hang along the side that's away from the hall.
+pub view Coats(home: House, closet: Space) {
   <g
-    transform={svg.placed(closet.center, if @has_hall_on_right { @along } else { @along * -1.0 })}
+    transform={svg.placed(closet.center, along_closet(home, closet))}
     stroke={ink}
     stroke-width="2"
   >

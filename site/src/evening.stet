@@ -6,7 +6,7 @@ import ./family { Party, Relative }
 import ./house { House, Kind, Space }
 import ./obstacles { Scuff }
 import ./route
-import ./trip { Recipe, Trip }
+import ./trip { Recipe, Trip, par_of }
 import ./walking { Direction }
 
 pub type Stage = carrying | set_down | dining
@@ -15,7 +15,9 @@ pub data Guest { key relative: Relative, seat: Seat }
 // A room that the family has asked for, and a way to get there from where the table then was.
 pub data Request { room: Space, start: Table, way: List<Direction> }
 
-fn Request.new_trip(self) -> Trip { Trip { to: @room.kind, start: @start, way: @way } }
+fn Request.new_trip(self, home: House) -> Trip {
+  Trip { to: @room.kind, start: @start, way: @way, par: par_of(home, @start, @room, @way) }
+}
 
 pub type Evening {
   pub readonly home: House,
@@ -100,7 +102,7 @@ pub fn Evening.begin(take home: House) -> Evening? {
   table = Table { ..home.first_table, leaves: 0 }
   request = try next_request(home, table, [])
   guests = List.filled_by(4, i => Guest { relative: family.hosts[i], seat: seat_numbered(i) })
-  trip = request.new_trip()
+  trip = request.new_trip(home)
   Evening { home, table, request, guests, trip }
 }
 
@@ -244,7 +246,7 @@ pub fn Evening.restart_trip(edit self) {
 
   if @stage != :carrying { return }
   @table = @request.start
-  @trip = @request.new_trip()
+  @trip = @request.new_trip(@home)
 }
 
 // Once the table is down, either the doorbell rings or the meal begins. It only rings if there's
@@ -300,7 +302,7 @@ fn Evening.ring_doorbell(edit self, take request: Request) {
   @guests.push(Guest { relative: party.first, seat: :left(request.start.leaves) })
   @guests.push(Guest { relative: party.second, seat: :right(request.start.leaves) })
   @newcomers = party
-  @earlier_trips.push(replace(edit @trip, request.new_trip()))
+  @earlier_trips.push(replace(edit @trip, request.new_trip(@home)))
   @table = request.start
   @request = request
   @stage = :carrying

@@ -123,6 +123,39 @@ test "a table that's down can't be moved, and its trip can't be redone" {
   expect evening == down and evening.stage == :set_down
 }
 
+test "each trip's par is what Grandma's steps leave from its start" {
+  set_time_limit(120s)
+  var evening = evening_at(each(14, 37, 832))
+  while evening.stage == :carrying {
+    par = evening.trip.par
+    for direction in evening.way_from_here() else [] { evening.step(direction) }
+    expect evening.stage == :set_down and evening.trip.scuffs.size == par
+    evening.wait_for_doorbell()
+  }
+}
+
+test "par stays fixed through a trip and a redo, and depends on where the last trip ended" {
+  var evening = evening_at(14)
+  for _ in 0..40 { evening.step(west) }
+  expect evening.trip.par == 1
+  evening.restart_trip()
+  expect evening.trip.par == 1
+
+  var by_grandma = copy evening
+  by_grandma.follow_the_way()
+  by_grandma.wait_for_doorbell()
+  for _ in 0..500 { evening.step(east) }
+  expect evening.trip.scuffs.size == 3 and evening.trip.par == 1
+  evening.wait_for_doorbell()
+  expect by_grandma.trip.par == 0 and evening.trip.par == 1 and evening.table.leaves == 1
+}
+
+test "steps of a way that come after the table is down add nothing to par" {
+  evening = evening_at(14)
+  Request { room, start, way } = evening.request
+  expect par_of(evening.home, start, room, way + List.filled(200, east)) == 1
+}
+
 fn Evening.replayed(self) -> Evening? { Evening.replay(@home, @recipes(), @stage == :dining) }
 
 test "an evening is replayed exactly, at each doorbell, each time that it's down, and at dinner" {

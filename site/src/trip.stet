@@ -2,7 +2,7 @@
 import json { Json }
 import ./dining_table { Table }
 import ./geometry { Segment }
-import ./house { House, Kind }
+import ./house { House, Kind, Space }
 import ./obstacles { Scuff }
 import ./walking { Direction }
 
@@ -12,12 +12,13 @@ const scuff_reach = 40.0
 // Whatever left a scuff reached further out from it than this, so that far out there's open floor.
 const standoff = 30.0
 
-// `way` is the one that was found for it. `steering` has each step that moved the table or left a
-// scuff, and `path` has the table as it was after each move.
+// `way` is the one that was found for it, which leaves `par` scuffs. `steering` has each step that
+// moved the table or left a scuff, and `path` has the table as it was after each move.
 pub data Trip {
   to: Kind,
   start: Table,
   way: List<Direction> = [],
+  par: Size = 0,
   steering: List<Direction> = [],
   path: List<Table> = [],
   scuffs: List<Scuff> = [],
@@ -52,6 +53,19 @@ spec fn marked(scuffs: [Scuff], places: [Scuff], walls: [Segment]) -> [Scuff] {
   place = places.last() else return scuffs
   so_far = marked(scuffs, places[..places.size - 1], walls)
   if so_far.any(earlier => covers(earlier, place, walls)) { so_far } else { so_far + [place] }
+}
+
+// How many scuffs a way leaves. The table may go down before its last step, and then the rest of it
+// doesn't count.
+pub fn par_of(home: House, start: Table, room: Space, way: [Direction]) -> Size {
+  var trial = Trip { to: room.kind, start }, table = start
+  for direction in way {
+    trial.mark(walking.scuffs_from_step(home.obstacles, table, direction), home.walls)
+    table = walking.step(home.obstacles, table, direction) else break
+    if home.can_set_down(table, room) { break }
+  }
+
+  trial.scuffs.size
 }
 
 // Whether the path and the scuffs are just those that the steering gives.

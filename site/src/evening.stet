@@ -121,7 +121,9 @@ pub fn Evening.replay(take home: House, recipes: [Recipe], is_served: Bool) -> E
   var evening = try Evening.begin(home)
   for i, recipe in recipes {
     if i > 0 { evening.ring_doorbell(try evening.request_in(recipe)) }
-    for direction in recipe.steering { evening.step(direction) }
+    for direction in recipe.steering {
+      evening.step(direction, is_grandmas: not recipe.is_steered_alone)
+    }
   }
 
   evening.restart_trip()
@@ -158,6 +160,12 @@ pub fn Evening.scuffs(self) -> List<Scuff> {
   @earlier_trips.flat_map(trip => trip.scuffs) + @trip.scuffs
 }
 
+// A trip only earns its star once the table is down.
+pub fn Evening.stars(self) -> Size {
+  has_new_star = @stage != :carrying and @trip.outcome().has_star
+  @earlier_trips.count(trip => trip.outcome().has_star) + if has_new_star { 1 } else { 0 }
+}
+
 // The table is in the right room, but hasn't yet got space for its chairs.
 pub fn Evening.is_nearly_there(self) -> Bool {
   @stage == :carrying and @request.room.contains(@table.middle())
@@ -172,11 +180,15 @@ pub fn Evening.way_from_here(self) -> List<Direction>? {
   route.find(@home, @table, @request.room)
 }
 
-// The player takes a step, and the table is set down if that has brought it to its room.
-pub fn Evening.step(edit self, direction: Direction) {
+// The player or Grandma takes a step, and the table is set down if that has brought it to its room.
+pub fn Evening.step(edit self, direction: Direction, is_grandmas: Bool = false) {
   claim @table.leaves == old @table.leaves and @guests == old @guests
   claim identical(@home, old @home) and identical(@request, old @request)
   claim if old @stage != :carrying { identical(self, old self) }
+
+  // A trip is helped from Grandma's first step on, and its par stays as it is.
+  claim @trip.is_helped == (old @trip.is_helped or (is_grandmas and old @stage == :carrying))
+  claim @trip.par == old @trip.par
 
   // The table only ever moves by one step, in which the uncle follows by his rule.
   claim identical(@table, old @table) or any taken: Direction {
@@ -228,7 +240,11 @@ pub fn Evening.step(edit self, direction: Direction) {
   scuffs_before = @trip.scuffs.size
   @trip.mark(walking.scuffs_from_step(@home.obstacles, @table, direction), @home.walls)
   next = walking.step_or_slide(@home.obstacles, @table, direction)
-  if next is not none or @trip.scuffs.size > scuffs_before { @trip.steering.push(direction) }
+  if is_grandmas { @trip.is_helped = true }
+  if is_grandmas or next is not none or @trip.scuffs.size > scuffs_before {
+    @trip.steering.push(direction)
+  }
+
   @table = next else return
   @trip.path.push(@table)
   if @home.can_set_down(@table, @request.room) { @stage = :set_down }

@@ -1,6 +1,7 @@
 import ./builder
 import ./geometry { Segment }
 import ./helpers { east, west }
+import ./trip { Outcome }
 
 fn evening_at(number: Int) -> Evening {
   Evening.begin(builder.build(number)) else panic("no room can be reached")
@@ -154,6 +155,47 @@ test "steps of a way that come after the table is down add nothing to par" {
   evening = evening_at(14)
   Request { room, start, way } = evening.request
   expect par_of(evening.home, start, room, way + List.filled(200, east)) == 1
+}
+
+test "whoever takes Grandma's steps alone gets a star for each trip, once its table is down" {
+  set_time_limit(120s)
+  var evening = evening_at(37)
+  for stars in 0..4 {
+    expect evening.stars() == stars
+    evening.follow_the_way()
+    expect evening.trip.outcome() == :matched and evening.stars() == stars + 1
+    evening.wait_for_doorbell()
+  }
+
+  expect evening.stage == :dining and evening.stars() == 4
+}
+
+test "any one step of Grandma's costs the star, in a replay too, unless the trip is redone" {
+  var evening = evening_at(24)
+  way = evening.request.way
+  hers = each(0, 1, 50)
+  for direction in way[..hers] { evening.step(direction) }
+  evening.step(way[hers], is_grandmas: true)
+  var redone = copy evening
+  for direction in way[hers + 1..] { evening.step(direction) }
+  expect evening.stage == :set_down and evening.trip.scuffs.size == evening.trip.par
+  expect evening.trip.outcome() == :helped and evening.stars() == 0
+  expect evening.replayed() == evening
+  evening.wait_for_doorbell()
+  expect evening.replayed() == evening and not evening.trip.is_helped
+
+  redone.restart_trip()
+  redone.follow_the_way()
+  redone.step(east, is_grandmas: true)  // This comes too late to be a step.
+  expect redone.stars() == 1 and redone.replayed() == redone
+}
+
+test "holding right beats par in one house, matches it in another, and is over it in a third" {
+  (number, outcome, stars) = each((832, Outcome.beaten, 1), (24, :matched, 1), (14, :over_par, 0))
+  var evening = evening_at(number)
+  for _ in 0..500 { evening.step(east) }
+  expect evening.stage == :set_down
+  expect evening.trip.outcome() == outcome and evening.stars() == stars
 }
 
 fn Evening.replayed(self) -> Evening? { Evening.replay(@home, @recipes(), @stage == :dining) }

@@ -37,13 +37,13 @@ fn evening_at(number: HouseNumber) -> Evening {
   Evening.begin(builder.build(number)) else panic("a test checks that every house can be played")
 }
 
-fn take_step(direction: Direction) {
+fn take_step(direction: Direction, is_grandmas: Bool) {
   // However many scuffs a step leaves, it makes at most one knock and one remark.
   claim sounds.knock.calls.size <= 1 and commentary.remark_on.calls.size <= 1
 
   before = @evening.table
   scuffs_before = @evening.trip.scuffs.size
-  @evening.step(direction)
+  @evening.step(direction, is_grandmas: is_grandmas)
   if @evening.stage == :set_down { keeper.keep(@evening) }
   if @evening.trip.scuffs.size > scuffs_before {
     sounds.knock()
@@ -57,14 +57,14 @@ fn take_step(direction: Direction) {
 fn steps_a_second(seconds_walking: F64) -> F64 { min(20.0 + 80.0 * seconds_walking, 60.0) }
 
 // Takes steps at a walking pace until the table is set down. `next` says which way each one goes.
-fn walk(next: fn() -> Direction?) {
+fn walk(next: fn() -> Direction?, is_grandmas: Bool = false) {
   // A tap may be over before the next frame, so the first step doesn't wait for one.
   var steps_due = 1.0, seconds_walking = 0.0
   var last_frame: F64? = none
   while @evening.stage == :carrying {
     if steps_due >= 1.0 {
       steps_due -= 1.0
-      if next() is some(direction) { take_step(direction) }
+      if next() is some(direction) { take_step(direction, is_grandmas) }
     } else {
       // A hidden tab gets no frames, so a long gap counts as a short one.
       now = await Window.next_frame()
@@ -105,7 +105,7 @@ pub action ask_grandma(to_steer: Bool = false) {
   @advice = :shown(steps, route.tables_along(now.home, now.table, steps))
   if to_steer {
     var steps_left = steps.reversed()
-    await walk(() => steps_left.pop())
+    await walk(() => steps_left.pop(), is_grandmas: true)
   }
 }
 

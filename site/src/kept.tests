@@ -23,6 +23,18 @@ test "an evening is resumed at its own house's address or at none, and not at an
   expect opening(text, 7) == :afresh and stamp_in(text) == "a"
 }
 
+test "in a text from before there were stars, just the finished trips count as helped" {
+  var played = sample()
+  is_down = each(true, false)
+  if not is_down { played.wait_for_doorbell() }
+  body = json.encode(record_of(played, "a"))
+  older = body.replace(`,"is_steered_alone":true`, "").replace(`,"is_steered_alone":false`, "")
+  :resumed(resumed, _) = opening(sealed(older), none) else panic("it wasn't resumed")
+  expect played.stars() == 2 and resumed.stars() == 0 and resumed.scuffs() == played.scuffs()
+  expect resumed.trips().map(trip => trip.is_helped)
+    == if is_down { [true, true] } else { [true, true, false] }
+}
+
 test "a text that's cut off anywhere, or has any one character changed, is lost" {
   text = text_of(sample(), "a")
   for at in 0..text.size {

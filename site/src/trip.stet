@@ -13,7 +13,7 @@ const scuff_reach = 40.0
 const standoff = 30.0
 
 // `way` is the one that was found for it, which leaves `par` scuffs. `steering` has each step that
-// moved the table or left a scuff, and `path` has the table as it was after each move.
+// moved the table, left a scuff or was Grandma's, and `path` has the table as it was after each move.
 pub data Trip {
   to: Kind,
   start: Table,
@@ -22,18 +22,46 @@ pub data Trip {
   steering: List<Direction> = [],
   path: List<Table> = [],
   scuffs: List<Scuff> = [],
+  is_helped: Bool = false,
 }
 
 // All that's needed to make a trip again, since the same steering has the same result.
-pub data Recipe { to: Kind, way: List<Direction>, steering: List<Direction> }
+pub data Recipe {
+  to: Kind,
+  way: List<Direction>,
+  steering: List<Direction>,
+  // The player has steered, and Grandma hasn't. Recipes from before there were stars don't say, so
+  // the trips that they had finished count as helped.
+  is_steered_alone: Bool = false,
+}
+
 pub Recipe is Json
 
-pub fn Trip.recipe(self) -> Recipe { Recipe { to: @to, way: @way, steering: @steering } }
+pub fn Trip.recipe(self) -> Recipe {
+  is_steered_alone = not @steering.is_empty() and not @is_helped
+  Recipe { to: @to, way: @way, steering: @steering, is_steered_alone }
+}
+
+// How a trip stands against Grandma's, which is final once the table is down.
+pub table Outcome | has_star: Bool {
+  helped          | false
+  over_par        | false
+  matched         | true
+  beaten          | true
+}
+
+pub fn Trip.outcome(self) -> Outcome {
+  claim result.has_star == (not @is_helped and @scuffs.size <= @par)
+
+  if @is_helped { return :helped }
+  if @scuffs.size > @par { return :over_par }
+  if @scuffs.size == @par { :matched } else { :beaten }
+}
 
 pub fn Trip.meters(self) -> F64 { F64(@path.size) * walking.step_length / 100.0 }
 
 pub spec fn Trip.is_fresh(self) -> Bool {
-  @steering.is_empty() and @path.is_empty() and @scuffs.is_empty()
+  @steering.is_empty() and @path.is_empty() and @scuffs.is_empty() and not @is_helped
 }
 
 // Scuffs each of these places, unless a scuff covers it by then.

@@ -46,12 +46,20 @@ html, body { margin: 0; background: var(--night) }
 .quote small { display: block; color: #7d6455; font-size: 0.75rem }
 .quote q { font: 1.1rem / 1.25 var(--font-heading) }
 .quote strong { padding-inline: 0.15em; border-radius: 4px; background: #ffd95e }
+/* Two quotes fit in the height of a request, so that a star doesn't move the plan. */
+.request:has(.quote + .quote) .quote { grid-template-columns: 2.4rem 1fr; margin-top: 0.1rem }
+
+.score { padding: 0.15rem 0.5rem 0.3rem; border-radius: var(--radius); background: #223d41; text-align: center }
+.score div { display: flex; align-items: baseline; gap: 0.4rem }
+.score p { color: #b9cbc5; font-size: 0.85rem }
+.score .starred { color: var(--gold) }
+.starred svg { width: 0.8em; height: 0.8em; margin-inline-end: 0.2em; fill: currentColor; vertical-align: baseline }
 
 .seating { width: 100%; overflow: visible }
-.figures { display: flex; justify-content: space-around; gap: 0.5rem; margin: 0; text-align: center }
+.figures, .score dl { display: flex; justify-content: space-around; gap: 0.5rem; margin: 0; text-align: center }
 .figures div { display: block }
-.figures dt { color: #b9cbc5; font-size: 0.75rem }
-.figures dd { margin: 0; font: 1.45rem var(--font-heading); font-variant-numeric: lining-nums; white-space: nowrap }
+:is(.figures, .score) dt { color: #b9cbc5; font-size: 0.75rem }
+:is(.figures, .score) dd { margin: 0; font: 1.45rem var(--font-heading); font-variant-numeric: lining-nums; white-space: nowrap }
 
 .buttons { display: grid; grid-template-columns: 1fr 1fr; gap: 0.45rem }
 :is(header, .panel) button { padding-inline: 0.5rem; border: 1px solid #4a6768; background: #223d41; color: var(--cream); box-shadow: none }
@@ -77,7 +85,7 @@ html, body { margin: 0; background: var(--night) }
   .game { display: flex; flex-direction: column; gap: 0.7rem; padding: 0.8rem }
   .panel { display: contents }
   .game > header { order: -2 }
-  .paper { order: -1 }
+  .paper, .score { order: -1 }
   .seating, .figures { order: 1 }
   .seating { max-height: 9rem }
   .request { min-height: 12.4rem }

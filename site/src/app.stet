@@ -6,7 +6,7 @@ import widgets/tooltips
 import ./game
 import ./keeper
 import ./meal { Meal }
-import ./panel { Help, Progress, Request }
+import ./panel { Help, Progress, Request, Score }
 import ./sounds
 import ./stage { Stage }
 import ./steering
@@ -44,7 +44,7 @@ view Page() {
       <Meal/>
     } else {
       <div class="stage"><Stage/></div>
-      <div class="panel"><Request/><Progress/><Help/></div>
+      <div class="panel"><Request/><Score/><Progress/><Help/></div>
     }
     <dialog.ConfirmDialog/>
     <tooltips.Tooltips/>

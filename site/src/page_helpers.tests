@@ -94,3 +94,14 @@ pub fn finish_trips(tab: BrowserTab, count: Int) {
 pub fn figures(tab: BrowserTab) -> Text { tab.texts(css(".figures dd")).join(", ") }
 
 pub fn requested(tab: BrowserTab) -> Text { tab.texts(css(".request strong"))[0] }
+
+// This trip's scuffs, its par, and the evening's stars.
+pub fn score(tab: BrowserTab) -> Text { tab.texts(css(".score dd")).join(", ") }
+
+// Holds a key until the table is down.
+pub fn hold(tab: BrowserTab, key: Str) {
+  tab.set_frame_rate(10)
+  tab.key_down(key)
+  expect becomes_true(60s, () => tab.is_visible("The table is down."))
+  tab.key_up(key)
+}

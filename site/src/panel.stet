@@ -17,6 +17,9 @@ pub view Request() {
       <h2>"The table is down."</h2>
       <Pause/>
       <Quote who={:otto}>"There. Nobody say a word."</Quote>
+      if words.praise(game.evening.trip.outcome()) is some(praise) {
+        <Quote who={:bea}>{praise}</Quote>
+      }
     } else if game.evening.newcomers is some(party) {
       <h2 class="ring">"Ding dong!"</h2>
       <p>
@@ -54,6 +57,26 @@ pub view Quote(who: Relative, children: view()) {
     <svg viewBox="-20 -20 40 40" aria-hidden="true"><Face who={who}/></svg>
     <p><small>{who.title}</small><q>children()</q></p>
   </div>
+}
+
+pub view Score() {
+  live trip = game.evening.trip
+  live stars = game.evening.stars()
+  live is_down = game.evening.stage != :carrying
+
+  <section class="score" aria-label="Score">
+    <dl>
+      <div><dt>"Scuffs this trip"</dt><dd>{@trip.scuffs.size}</dd></div>
+      <div><dt>"Par"</dt><dd>{@trip.par}</dd></div>
+      <div>
+        <dt>"Stars"</dt>
+        <dd class="starred"><Icon name={icons.star}/>{@stars}</dd>
+      </div>
+    </dl>
+    <p role="status" class.starred={@is_down and @trip.outcome().has_star}>
+      if @is_down { {words.award(@trip)} } else { {words.prospect(@trip.outcome())} }
+    </p>
+  </section>
 }
 
 pub view Progress() {

@@ -2,6 +2,7 @@
 import ./dining_table { Table, most_leaves }
 import ./evening { Evening }
 import ./house { Kind }
+import ./trip { Outcome, Trip }
 import ./walking { Direction }
 
 // Why the table would be better off in a room that it hasn't yet been to.
@@ -34,6 +35,29 @@ pub fn tip(advice: Advice, is_nearly_there: Bool) -> Text {
     :unasked => "You’re in red. Drag to lead the table, or use the arrow keys. "
       + "Uncle Otto follows, so swing wide, or back him into a closet."
   }
+}
+
+// What the trip can still earn, while the table is being carried.
+pub table prospect(outcome: Outcome) -> Str {
+  :helped             => "Grandma has helped, so this trip gets no star."
+  :over_par           => "Over par. Redo this trip to try for a star."
+  :matched or :beaten => "Finish at or under Grandma’s par for a star."
+}
+
+// What the trip has earned, once the table is down.
+pub fn award(trip: Trip) -> Text {
+  match trip.outcome() {
+    :helped => "No star: Grandma helped."
+    :over_par => "No star: {(trip.scuffs.size - trip.par).with_noun("scuff", "scuffs")} over par."
+    :matched => "A star! You matched Grandma’s par."
+    :beaten => "A star! You beat Grandma’s par."
+  }
+}
+
+pub table praise(outcome: Outcome) -> Str? {
+  :matched             => "Just as I’d have done it."
+  :beaten              => "Well! Better than me."
+  :helped or :over_par => none
 }
 
 pub fn ending(evening: Evening) -> Text {

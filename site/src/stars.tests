@@ -1,0 +1,137 @@
+// Par, help and stars, as the page shows them.
+import test_tabs { BrowserTab, css, open_blank_tab, wait }
+import ./page_helpers { carry_to_room, figures, finish_trips, hold, open_house, requested, score }
+
+with test_tabs
+
+const unhelped_line = "Finish at or under Grandma’s par for a star."
+const helped_line = "Grandma has helped, so this trip gets no star."
+
+fn line(tab: BrowserTab) -> Text { tab.texts(css(".score p"))[0] }
+
+// Uncle Otto always speaks when the table goes down, and this is whatever follows.
+fn praise(tab: BrowserTab) -> List<Text> { tab.texts(css(".request .quote + .quote")) }
+
+fn let_grandma_begin(tab: BrowserTab) {
+  tab.click("Grandma, steer")
+  wait(500ms)
+  expect line(tab) == helped_line
+}
+
+test "beating Grandma earns a star, and each trip that she steers leaves its par and earns none" {
+  set_time_limit(5m)
+  tab = open_house(832)
+  expect score(tab) == "0, 1, 0" and line(tab) == unhelped_line
+  hold(tab, "right")
+  expect score(tab) == "0, 1, 1" and line(tab) == "A star! You beat Grandma’s par."
+  expect praise(tab) == ["Grandma Bea Well! Better than me."]
+  for par in [0, 1, 2, 18, 5, 11] {
+    wait(2s)
+    expect score(tab) == "0, {par}, 1" and line(tab) == unhelped_line
+    carry_to_room(tab)
+    expect score(tab) == "{par}, {par}, 1" and line(tab) == "No star: Grandma helped."
+    expect praise(tab).is_empty()
+  }
+}
+
+test "a trip that's over par earns no star, and the next par depends on where it ended" {
+  set_time_limit(2m)
+  tab = open_house(14)
+  hold(tab, "right")
+  expect score(tab) == "3, 1, 0" and line(tab) == "No star: 2 scuffs over par."
+  expect praise(tab).is_empty()
+  wait(2s)
+  expect score(tab) == "0, 1, 0"
+
+  other = open_house(24)
+  other.key_down("left")
+  wait(1s)
+  expect line(other) == "Over par. Redo this trip to try for a star."
+}
+
+test "being shown the way isn't help, and nor is a Grandma who's stopped before her first step" {
+  tab = open_house(24)
+  expect score(tab) == "0, 0, 0"
+  if each(true, false) {
+    tab.click("Show me how")
+    wait(500ms)
+  } else {
+    tab.click("Grandma, steer")
+  }
+
+  hold(tab, "right")
+  expect score(tab) == "0, 0, 1" and line(tab) == "A star! You matched Grandma’s par."
+  expect praise(tab) == ["Grandma Bea Just as I’d have done it."]
+}
+
+test "half a second of Grandma's steering costs the star, also after a reload" {
+  tab = open_house(24)
+  let_grandma_begin(tab)
+  hold(tab, "right")
+  for _ in 0..2 {
+    expect score(tab) == "0, 0, 0" and line(tab) == "No star: Grandma helped."
+    tab.reload()
+  }
+
+  wait(2s)
+  tab.reload()
+  expect score(tab).ends_with(", 0") and line(tab) == unhelped_line
+}
+
+test "a trip that starts again, by a redo or a reload, is unhelped again" {
+  tab = open_house(24)
+  let_grandma_begin(tab)
+  if each(true, false) { tab.click("Redo this trip") } else { tab.reload() }
+  expect line(tab) == unhelped_line
+  hold(tab, "right")
+  expect score(tab) == "0, 0, 1"
+}
+
+test "par and stars come back with a kept evening" {
+  set_time_limit(2m)
+  tab = open_house(832)
+  hold(tab, "right")
+  wait(2s)
+  finish_trips(tab, 1)
+  let_grandma_begin(tab)
+  tab.reload()
+  expect score(tab) == "0, 1, 1" and requested(tab) == "conservatory" and line(tab) == unhelped_line
+}
+
+// The last version without stars kept this in house 832, after holding right and the doorbell.
+const older_evening: [u8] = embed "older_evening.txt"
+
+test "an evening from before there were stars resumes, and its finished trip has none" {
+  tab = open_blank_tab()
+  tab.store(:local, "one-more-table-leaf/evening", older_evening.utf8_lossy())
+  tab.visit("/")
+  expect figures(tab) == "1, 6, 1.54 m, 0" and requested(tab) == "kitchen"
+  expect score(tab) == "0, 0, 0" and line(tab) == unhelped_line
+}
+
+// This doesn't change if a click scrolls the page.
+fn top_of_plan(tab: BrowserTab) -> F64 {
+  tab.bounding_box(css(".plan")).y - tab.bounding_box(css(".game")).y
+}
+
+test "on a phone, the score and the whole plan are in view, and help or a star doesn't move the plan" {
+  set_time_limit(2m)
+  tab = open_house(832)
+  tab.resize(390, 800)
+  top = top_of_plan(tab)
+  hold(tab, "right")
+  expect top_of_plan(tab) == top
+  wait(2s)
+  let_grandma_begin(tab)
+  expect top_of_plan(tab) == top
+
+  // The news of a resumed evening takes one more line.
+  tab.reload()
+  tab.scroll_by(css(".request"), 0.0, -800.0)
+  for box in [tab.bounding_box(css(".score")), tab.bounding_box(css(".plan"))] {
+    expect box.y >= 0.0
+      and box.y + box.height <= 800.0
+      and box.x >= 0.0
+      and box.x + box.width <= 390.0
+  }
+}

@@ -52,7 +52,7 @@ html, body { margin: 0; background: var(--night) }
 .score { padding: 0.15rem 0.5rem 0.3rem; border-radius: var(--radius); background: #223d41; text-align: center }
 .score div { display: flex; align-items: baseline; gap: 0.4rem }
 .score p { color: #b9cbc5; font-size: 0.85rem }
-.score .starred { color: var(--gold) }
+.score .starred, .trips .earned.starred { color: var(--gold) }
 .starred svg { width: 0.8em; height: 0.8em; margin-inline-end: 0.2em; fill: currentColor; vertical-align: baseline }
 
 .seating { width: 100%; overflow: visible }
@@ -69,11 +69,14 @@ html, body { margin: 0; background: var(--night) }
 .panel button.primary:hover:enabled { background: #cf4536 }
 
 .trips { display: grid; gap: 0.1rem }
-.panel .trips button { display: flex; min-height: 1.9rem; height: auto; padding-block: 0; border-color: transparent; background: none }
+.panel .trips button { display: grid; grid-template: "swatch room room earned" "swatch walked par earned" / auto auto 1fr auto; gap: 0 0.6rem; justify-items: start; height: auto; padding-block: 0.1rem; border-color: transparent; background: none; line-height: 1.2 }
 .panel .trips button[aria-pressed="true"] { border-color: var(--gold) }
-.trips b { font-weight: 500 }
-.trips small { margin-inline-start: auto; color: #b9cbc5; font-size: 0.85rem }
-.swatch { width: 1.4rem; height: 0.7rem; border-radius: 1rem }
+.trips b { grid-area: room; font-weight: 500 }
+.trips :is(small, .par, .earned) { color: #b9cbc5; font-size: 0.85rem }
+.trips small { grid-area: walked }
+.par { grid-area: par }
+.earned { grid-area: earned }
+.swatch { grid-area: swatch; width: 1.4rem; height: 0.7rem; border-radius: 1rem }
 
 /* The pointer is located by the drawing's width, so the drawing has to fill its element. */
 .stage { grid-area: stage; position: sticky; top: 1.1rem; display: grid; place-items: center; height: calc(100dvh - 2.2rem); container-type: size }

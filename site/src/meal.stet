@@ -41,6 +41,12 @@ view Trips(edit singled_out: Int?) {
         <small>
           "{trip.meters().to_fixed(1)} m, {trip.scuffs.size.with_noun("scuff", "scuffs")}"
         </small>
+        <span class="par">"par {trip.par}"</span>
+        if trip.outcome().has_star {
+          <span class="earned starred"><Icon name={icons.star}/>"star"</span>
+        } else if trip.is_helped {
+          <span class="earned">"helped"</span>
+        }
       </button>
     }
   </div>

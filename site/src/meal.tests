@@ -44,7 +44,7 @@ test "a whole evening ends with a picture of every trip, scuff and diner, which 
 
   expect tab.count(css(".scuff")) == scuff_count
   expect tab.texts(css(".caption"))
-    == ["6 leaves · {(step_count + 10) / 20} meters walked · {scuff_count} scuffs"]
+    == ["6 leaves · {(step_count + 10) / 20} meters walked · {scuff_count} scuffs · 0 of 7 stars"]
 
   tab.click(css(".trips button:nth-of-type(3)"))
   expect tab.count(css(".sweep[opacity='1']")) == 1
@@ -82,5 +82,5 @@ test "the list of trips and the picture have the scuffs that were made while som
     expect drawn.count(at => at.distance_to(Vector(x, y)) < 10.0) == 1
   }
 
-  expect tab.texts(css(".caption"))[0].ends_with(" {drawn.size} scuffs")
+  expect tab.texts(css(".caption"))[0].ends_with(" {drawn.size} scuffs · 0 of 7 stars")
 }

@@ -32,21 +32,34 @@ test "beating Grandma earns a star, and each trip that she steers leaves its par
     expect score(tab) == "{par}, {par}, 1" and line(tab) == "No star: Grandma helped."
     expect praise(tab).is_empty()
   }
+
+  wait(2s)
+  expect tab.texts(css(".trips .par")).join(", ")
+    == "par 1, par 0, par 1, par 2, par 18, par 5, par 11"
+  expect tab.texts(css(".trips .earned")) == ["star"] + List.filled(6, Text("helped"))
+  caption = tab.texts(css(".caption"))[0]
+  expect caption.starts_with("6 leaves · ") and caption.ends_with(" · 37 scuffs · 1 of 7 stars")
+  expect tab.texts(css(".quote q")) == ["I was meaning to repaint anyway."]
 }
 
 test "a trip that's over par earns no star, and the next par depends on where it ended" {
-  set_time_limit(2m)
+  set_time_limit(5m)
   tab = open_house(14)
   hold(tab, "right")
   expect score(tab) == "3, 1, 0" and line(tab) == "No star: 2 scuffs over par."
   expect praise(tab).is_empty()
   wait(2s)
   expect score(tab) == "0, 1, 0"
+  finish_trips(tab, 6)
+  expect tab.texts(css(".trips button"))[0].ends_with(" 3 scuffs par 1")
+  expect tab.texts(css(".caption"))[0].ends_with(" · 29 scuffs · 0 of 7 stars")
+}
 
-  other = open_house(24)
-  other.key_down("left")
+test "a trip that has gone over par says how to try again" {
+  tab = open_house(24)
+  tab.key_down("left")
   wait(1s)
-  expect line(other) == "Over par. Redo this trip to try for a star."
+  expect line(tab) == "Over par. Redo this trip to try for a star."
 }
 
 test "being shown the way isn't help, and nor is a Grandma who's stopped before her first step" {

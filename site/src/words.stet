@@ -81,5 +81,8 @@ pub table verdict(scuffs: Size) -> Str {
 pub fn summary(evening: Evening) -> Text {
   leaves = evening.table.leaves.with_noun("leaf", "leaves")
   meters = evening.trips().sum(trip => trip.meters()).to_fixed(0)
-  "{leaves} · {meters} meters walked · {evening.scuffs().size.with_noun("scuff", "scuffs")}"
+  scuffs = evening.scuffs().size.with_noun("scuff", "scuffs")
+  "{leaves} · {meters} meters walked · {scuffs} · {stars(evening.stars(), evening.trips().size)}"
 }
+
+fn stars(earned: Size, trips: Size) -> Text { "{earned} of {trips.with_noun("star", "stars")}" }

@@ -1,0 +1,53 @@
+// The book of houses, which has each house's best dinner, and the text that it's stored as.
+import fields
+import json { Json }
+import ./builder { HouseNumber }
+import ./dining_table { Leaves }
+import ./evening { Evening }
+
+// The stamp tells a dinner that has come back after a reload from another that ties with it.
+pub data Dinner { stars: Size, trips: Size, leaves: Leaves, scuffs: Size, stamp: Text }
+  where stars <= trips and trips == leaves + 1
+
+pub Dinner is Json
+pub Dinner is fields.Fields
+
+pub fn Dinner.of(evening: Evening, stamp: Str) -> Dinner {
+  Dinner {
+    stars: evening.stars(),
+    trips: evening.trips().size,
+    leaves: evening.table.leaves,
+    scuffs: evening.scuffs().size,
+    stamp,
+  }
+}
+
+fn Dinner.beats(self, other: Dinner) -> Bool {
+  (@stars, @leaves, -@scuffs) > (other.stars, other.leaves, -other.scuffs)
+}
+
+pub type Book { pub readonly bests: Map<HouseNumber, Dinner> }
+Book is Json { is_saved = true }
+
+pub fn Book.new() -> Book { Book { bests: Map() } }
+
+// With nothing stored, the book is empty. This is none if the text is unreadable.
+pub fn Book.read(text: Str?) -> Book? { json.try_decode<Book>(text else return Book()) }
+
+pub fn Book.text(self) -> Text { json.encode(self) }
+
+// Returns whether the dinner has become its house's best.
+pub fn Book.enter(edit self, house: HouseNumber, dinner: Dinner) -> Bool {
+  if @bests.get(house) is some(best) and not dinner.beats(best) { return false }
+  @bests[house] = dinner
+  true
+}
+
+pub data Entry { house: HouseNumber, best: Dinner }
+pub Entry is fields.Fields
+
+pub fn Book.entries(self) -> List<Entry> {
+  @bests.map((house, best) => Entry { house, best }).sorted_by(entry => entry.house)
+}
+
+pub fn Book.stars(self) -> Int { @bests.values().sum(best => best.stars) }

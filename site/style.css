@@ -40,6 +40,7 @@ html, body { margin: 0; background: var(--night) }
 .paper:focus { outline: none }
 .paper h2 { margin: 0; color: var(--red); font: bold 1.4rem var(--font-heading) }
 .paper > p { font-size: 0.9rem; line-height: 1.35 }
+.paper > .standing { margin-top: 0.3rem; padding-top: 0.5rem; border-top: 1px solid #e3d2b0; font-weight: 500 }
 .request { min-height: 13.4rem }
 
 .quote { display: grid; grid-template-columns: 3.5rem 1fr; gap: 0.7rem; margin-top: 0.4rem }

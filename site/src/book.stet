@@ -26,6 +26,9 @@ fn Dinner.beats(self, other: Dinner) -> Bool {
   (@stars, @leaves, -@scuffs) > (other.stars, other.leaves, -other.scuffs)
 }
 
+// What became of a dinner that was to go in the book.
+pub type Standing = new_best(Dinner) | not_best(best: Dinner) | unwritten | unreadable
+
 pub type Book { pub readonly bests: Map<HouseNumber, Dinner> }
 Book is Json { is_saved = true }
 

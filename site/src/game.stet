@@ -1,6 +1,8 @@
 // The evening that's being played.
 import router
 import worker
+import ./book { Dinner }
+import ./bookkeeper
 import ./builder { HouseNumber, house_count }
 import ./commentary
 import ./dining_table { Table }
@@ -31,6 +33,16 @@ fn first_evening() -> Evening {
 
 task name_resumed_house {
   if keeper.opening is :resumed(_, _) { router.replace("?house={@home.number}") }
+}
+
+// A kept dinner may be from before there was a book, or from when storage was full.
+task write_down_resumed_dinner {
+  write_down_dinner(is_just_served: false)
+}
+
+fn write_down_dinner(is_just_served: Bool = true) {
+  if @evening.stage != :dining { return }
+  bookkeeper.write_down(@home.number, Dinner.of(@evening, keeper.latest_stamp()), is_just_served)
 }
 
 fn evening_at(number: HouseNumber) -> Evening {
@@ -168,6 +180,7 @@ task listen_for_doorbell {
   steering.let_go()
   @evening = later
   keeper.update(@evening)
+  write_down_dinner()
 }
 
 // A search takes no time on a test's clock, so a test puts its own provider here for a long pause.

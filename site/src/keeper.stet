@@ -28,6 +28,9 @@ fn look_again() {
   @is_kept = stored_stamp() is some(stamp) and @stamps.last() == stamp
 }
 
+// This names the evening's dinner too, which follows the last time that the table was set down.
+pub fn latest_stamp() -> Text { @stamps.last() else panic("the table hasn't been set down") }
+
 pub fn house_in_address() -> HouseNumber? { HouseNumber.of(try router.query("house")?.to_int()) }
 
 fn stored_text() -> Text? { Storage.get(:local, storage_key) }

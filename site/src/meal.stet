@@ -1,6 +1,7 @@
 // The end of the evening.
 import browser
 import icons { Icon }
+import ./bookkeeper
 import ./drawing/keepsake { Keepsake }
 import ./drawing/traces { trip_colors }
 import ./game
@@ -16,6 +17,9 @@ pub view Meal() {
       <h2>"Dinner is served."</h2>
       <p>{words.ending(game.evening)}</p>
       <Quote who={:bea}>{words.verdict(game.evening.scuffs().size)}</Quote>
+      if bookkeeper.standing is some(standing) {
+        <p class="standing">{words.standing(standing)}</p>
+      }
     </section>
     <Trips singled_out={edit @singled_out}/>
     <div class="buttons">

@@ -105,3 +105,12 @@ pub fn hold(tab: BrowserTab, key: Str) {
   expect becomes_true(60s, () => tab.is_visible("The table is down."))
   tab.key_up(key)
 }
+
+// Grandma steers whatever trips are left.
+pub fn dine(tab: BrowserTab) {
+  wait(2s)
+  while not tab.is_visible("Dinner is served.") { finish_trips(tab, 1) }
+}
+
+// What dinner says about the book.
+pub fn standing(tab: BrowserTab) -> Text { tab.texts(css(".standing")).join("") }

@@ -1,4 +1,5 @@
 // What the family says.
+import ./book { Dinner, Standing }
 import ./dining_table { Table, most_leaves }
 import ./evening { Evening }
 import ./house { Kind }
@@ -86,3 +87,19 @@ pub fn summary(evening: Evening) -> Text {
 }
 
 fn stars(earned: Size, trips: Size) -> Text { "{earned} of {trips.with_noun("star", "stars")}" }
+
+pub fn standing(standing: Standing) -> Text {
+  match standing {
+    :new_best(dinner) => "A new best for this house: {score(dinner)}."
+    :not_best(best) => "This house’s best is still {score(best)}."
+    :unwritten => "This is a new best, but it couldn’t be written down in the book."
+    :unreadable => unreadable_book
+  }
+}
+
+pub const unreadable_book = "The book couldn’t be read. Your next dinner will begin a new one."
+
+fn score(dinner: Dinner) -> Text {
+  leaves = dinner.leaves.with_noun("leaf", "leaves")
+  "{stars(dinner.stars, dinner.trips)}, {leaves} and {dinner.scuffs.with_noun("scuff", "scuffs")}"
+}

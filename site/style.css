@@ -25,10 +25,11 @@ html, body { margin: 0; background: var(--night) }
   color: var(--cream);
 }
 
-.game > header { grid-area: header; display: grid; grid-template-columns: 1fr auto; align-items: center }
-.game > header button { grid-area: 1 / 2 / 3 }
-.game h1 { margin: 0; color: var(--gold); font-size: 1.65rem; font-style: italic; line-height: 1.15 }
-.address { margin: 0; color: #b9cbc5 }
+.game > header { grid-area: header; display: grid; grid-template: "title title mute" "address book book" / 1fr auto auto; gap: 0.15rem 0; align-items: center }
+.game > header .icon { grid-area: mute }
+.open-book { grid-area: book }
+.game h1 { grid-area: title; margin: 0; color: var(--gold); font-size: 1.65rem; font-style: italic; line-height: 1.15 }
+.address { grid-area: address; margin: 0; color: #b9cbc5 }
 .news { grid-column: 1 / -1; margin: 0.3rem 0 0; color: var(--gold); font-size: 0.9rem }
 
 .panel { grid-area: panel; display: flex; flex-direction: column; gap: 0.9rem }
@@ -78,6 +79,14 @@ html, body { margin: 0; background: var(--night) }
 .par { grid-area: par }
 .earned { grid-area: earned }
 .swatch { grid-area: swatch; width: 1.4rem; height: 0.7rem; border-radius: 1rem }
+
+.book { display: flex; flex-direction: column; gap: 0.7rem; box-sizing: border-box; width: min(28rem, 100vw - 1.6rem); max-width: none; max-height: calc(100dvh - 1.6rem); padding: 1rem; background: var(--cream); color: var(--ink) }
+.book :is(h2, p) { margin: 0 }
+.book h2 { color: var(--red); font: bold 1.4rem var(--font-heading) }
+.book .heading { display: flex; align-items: center; justify-content: space-between }
+.total { font: 1.2rem var(--font-heading) }
+.total svg { color: #c98f12 }
+.bests { min-height: 6rem }
 
 /* The pointer is located by the drawing's width, so the drawing has to fill its element. */
 .stage { grid-area: stage; position: sticky; top: 1.1rem; display: grid; place-items: center; height: calc(100dvh - 2.2rem); container-type: size }

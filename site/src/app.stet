@@ -3,6 +3,8 @@ import icons { Icon }
 import site
 import widgets/dialog
 import widgets/tooltips
+import ./book_dialog { BookDialog }
+import ./bookkeeper
 import ./game
 import ./keeper
 import ./meal { Meal }
@@ -21,7 +23,7 @@ with sounds.Speaker = sounds.WebAudio {}, game.Pace = game.Brisk {}
 view Page() {
   <main
     class="game light"
-    on.keydown={if game.evening.stage != :dining { steering.press_key(event) }}
+    on.keydown={if game.evening.stage != :dining and not bookkeeper.is_open { steering.press_key(event) }}
     on.keyup={steering.release_key(event)}
   >
     <header>
@@ -33,6 +35,9 @@ view Page() {
         on.click={sounds.toggle()}
       >
         <Icon name={if sounds.is_on { icons.volume_2 } else { icons.volume_x }}/>
+      </button>
+      <button class="open-book small" on.click={game.open_book()}>
+        <Icon name={icons.book_open}/>"Book of houses"
       </button>
       match keeper.opening {
         :resumed(_, _) => <p class="news" role="status">"Your last evening was resumed."</p>
@@ -46,6 +51,7 @@ view Page() {
       <div class="stage"><Stage/></div>
       <div class="panel"><Request/><Score/><Progress/><Help/></div>
     }
+    if bookkeeper.is_open { <BookDialog/> }
     <dialog.ConfirmDialog/>
     <tooltips.Tooltips/>
   </main>

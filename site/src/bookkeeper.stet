@@ -7,6 +7,32 @@ const storage_key = "one-more-table-leaf/book"
 // How this tab's latest dinner stands in the book.
 pub var standing: Standing? = none
 
+pub var is_open = false
+
+// What's stored, for as long as the book is open. This is none if it's unreadable.
+pub var book: Book? = none
+
+pub fn open() {
+  @is_open = true
+  look_again()
+}
+
+pub fn close() { @is_open = false }
+
+// A tab that's asleep doesn't hear the others, so it looks when it comes back too.
+task watch_other_tabs {
+  run while @is_open
+
+  loop {
+    await Window.wait_for(["storage", "visibilitychange", "pageshow"])
+    look_again()
+  }
+}
+
+fn look_again() { @book = stored_book() }
+
+fn stored_book() -> Book? { Book.read(Storage.get(:local, storage_key)) }
+
 // A dinner that has only come back with a kept evening isn't `is_just_served`. It leaves an
 // unreadable book alone, or a reload would hide that the book was lost.
 pub action write_down(house: HouseNumber, dinner: Dinner, is_just_served: Bool) {
@@ -22,13 +48,14 @@ pub action write_down(house: HouseNumber, dinner: Dinner, is_just_served: Bool) 
 
 // Another tab may have written at any time, so the book is read afresh before each change.
 fn enter(house: HouseNumber, dinner: Dinner, may_begin_anew: Bool = false) -> Standing {
-  found = Book.read(Storage.get(:local, storage_key))
+  found = stored_book()
   if found is none and not may_begin_anew { return :unreadable }
-  var book = found else Book()
-  if book.enter(house, dinner) and not Storage.set(:local, storage_key, book.text()) {
-    return :unwritten
+  var latest = found else Book()
+  if latest.enter(house, dinner) {
+    if not Storage.set(:local, storage_key, latest.text()) { return :unwritten }
+    @book = latest
   }
 
-  best = book.bests[house]
+  best = latest.bests[house]
   if best == dinner { :new_best(best) } else { :not_best(best) }
 }

@@ -15,8 +15,8 @@ fn stored_text(tab: BrowserTab) -> Text {
 
 // Each house's number, stars, trips, leaves and scuffs.
 fn stored_bests(tab: BrowserTab) -> List<Text> {
-  book = Book.read(tab.stored(:local, storage_key)) else panic("the book is unreadable")
-  book.entries().map(entry => {
+  stored = Book.read(tab.stored(:local, storage_key)) else panic("the book is unreadable")
+  stored.entries().map(entry => {
     Dinner { stars, trips, leaves, scuffs, .. } = entry.best
     "{entry.house}: {stars} of {trips}, {leaves}, {scuffs}"
   })

@@ -26,6 +26,8 @@ pub live are_relatives_waiting = @evening.newcomers is not none and @evening.sta
 // Grandma is only said to be thinking while she really is.
 tested claim if @advice == :thinking { ask_grandma.running }
 
+tested claim if bookkeeper.is_open { not steering.is_active and not ask_grandma.running }
+
 fn first_evening() -> Evening {
   if keeper.opening is :resumed(resumed, _) { return resumed }
   evening_at(keeper.house_in_address() else first_house)
@@ -132,6 +134,14 @@ fn stand_still() {
   steering.let_go()
   ask_grandma.stop()
   @advice = :unasked
+}
+
+// Nobody steers while the book is open, though what Grandma has drawn stays on the floor.
+pub fn open_book() {
+  steering.let_go()
+  ask_grandma.stop()
+  if @advice == :thinking { @advice = :unasked }
+  bookkeeper.open()
 }
 
 pub fn restart_trip() {

@@ -114,3 +114,8 @@ pub fn dine(tab: BrowserTab) {
 
 // What dinner says about the book.
 pub fn standing(tab: BrowserTab) -> Text { tab.texts(css(".standing")).join("") }
+
+// The total and then each row of the open book, or else the line that it has in their place.
+pub fn book_lines(tab: BrowserTab) -> List<Text> {
+  tab.texts(css(".book :is(.total, .blank, tbody tr)")).filter(line => not line.is_empty())
+}

@@ -81,12 +81,18 @@ html, body { margin: 0; background: var(--night) }
 .swatch { grid-area: swatch; width: 1.4rem; height: 0.7rem; border-radius: 1rem }
 
 .book { display: flex; flex-direction: column; gap: 0.7rem; box-sizing: border-box; width: min(28rem, 100vw - 1.6rem); max-width: none; max-height: calc(100dvh - 1.6rem); padding: 1rem; background: var(--cream); color: var(--ink) }
-.book :is(h2, p) { margin: 0 }
+.book > *, .book :is(h2, p) { margin: 0 }
 .book h2 { color: var(--red); font: bold 1.4rem var(--font-heading) }
 .book .heading { display: flex; align-items: center; justify-content: space-between }
+.book form { display: grid; grid-template-columns: 1fr auto; gap: 0.3rem 0.5rem }
+.book form button { align-self: end }
+.book form p { grid-column: 1 / -1; color: var(--red) }
 .total { font: 1.2rem var(--font-heading) }
 .total svg { color: #c98f12 }
-.bests { min-height: 6rem }
+.bests { min-height: 6rem; padding: 0; --row-background: var(--cream) }
+.bests :is(th, td) { padding-inline: 0.4rem }
+.bests :is(col, th) { width: 25% !important }
+.bests .row-link { color: var(--red); font-weight: bold; text-decoration: underline }
 
 /* The pointer is located by the drawing's width, so the drawing has to fill its element. */
 .stage { grid-area: stage; position: sticky; top: 1.1rem; display: grid; place-items: center; height: calc(100dvh - 2.2rem); container-type: size }

@@ -46,7 +46,7 @@ view Page() {
       }
     </header>
     if game.evening.stage == :dining {
-      <Meal/>
+      <Meal key={game.evenings_left}/>
     } else {
       <div class="stage"><Stage/></div>
       <div class="panel"><Request/><Score/><Progress/><Help/></div>

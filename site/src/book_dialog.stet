@@ -4,6 +4,9 @@ import extra/data_table
 import widgets/dialog
 import ./book { Book }
 import ./bookkeeper
+import ./builder { HouseNumber, house_count }
+import ./game
+import ./panel
 import ./words
 
 pub view BookDialog() {
@@ -14,6 +17,7 @@ pub view BookDialog() {
         <Icon name={icons.x}/>
       </button>
     </div>
+    <AnyHouse/>
     match bookkeeper.book {
       none => <p class="blank">{words.unreadable_book}</p>
       some(book) if book.bests.is_empty() => <p class="blank">{words.empty_book}</p>
@@ -22,12 +26,50 @@ pub view BookDialog() {
   </dialog.Dialog>
 }
 
+view AnyHouse() {
+  var entered = ""
+  var is_refused = false
+
+  fn go() {
+    number = house_numbered(@entered)
+    @is_refused = number is none
+    go_to(number else return)
+  }
+
+  <form on.submit={go()}>
+    <label>
+      "House number"
+      <input
+        inputmode="numeric"
+        autocomplete="off"
+        aria-invalid={@is_refused}
+        value={edit @entered}
+        on.input={@is_refused = false}
+      />
+    </label>
+    <button class="primary">"Go"</button>
+    if @is_refused {
+      <p role="alert">"Enter a number from 1 to {house_count}."</p>
+    }
+  </form>
+}
+
+fn house_numbered(text: Str) -> HouseNumber? { HouseNumber.of(try text.trim().to_int()) }
+
+action go_to(number: HouseNumber) {
+  skip if running
+
+  if not await panel.is_sure_to_leave() { return }
+  bookkeeper.close()
+  game.go_to(number)
+}
+
 view Bests(book: Book) {
   live columns = [
-    data_table.column("house", "House", sortable: false),
-    data_table.column("best.stars", "Stars", sortable: false),
-    data_table.column("best.leaves", "Leaves", sortable: false),
-    data_table.column("best.scuffs", "Scuffs", sortable: false),
+    data_table.column("house", "House", sortable: false, width: 64),
+    data_table.column("best.stars", "Stars", sortable: false, width: 64),
+    data_table.column("best.leaves", "Leaves", sortable: false, width: 64),
+    data_table.column("best.scuffs", "Scuffs", sortable: false, width: 64),
   ]
   live table = data_table.table(book.entries(), entry => "{entry.house}", @columns, is_paged: false)
 
@@ -37,6 +79,13 @@ view Bests(book: Book) {
   <data_table.Table table={@table} label="Each house’s best dinner" class="bests" cards={false}>
     view cell(entry, field) {
       match field {
+        "house" => <button
+          class="link row-link"
+          aria-label="Go to house {entry.house}"
+          on.click={go_to(entry.house)}
+        >
+          "{entry.house}"
+        </button>
         "best.stars" => "{entry.best.stars} of {entry.best.trips}"
         else => "{@table.cell_text(entry, field)}"
       }

@@ -1,4 +1,4 @@
-import test_tabs { BrowserTab, becomes_true, css, open_blank_tab, wait }
+import test_tabs { BrowserTab, becomes_true, css, open_blank_tab, open_tab, role, wait }
 import ./book { Dinner }
 import ./page_helpers {
   book_lines, carry_to_room, dine, figures, finish_trips, hold, open_at_dinner, open_house, player,
@@ -7,6 +7,7 @@ import ./page_helpers {
 
 with test_tabs
 
+const evening_key = "one-more-table-leaf/evening"
 const book_key = "one-more-table-leaf/book"
 
 const empty_line =
@@ -105,7 +106,11 @@ test "two tabs share the book without a reload, even while it's open" {
   dine(first)
   first.click("Book of houses")
   dine(second)
-  both: List<Text> = ["0 stars in all", "37 0 of 4 3 23", "60 0 of 5 4 16"]
+  both: List<Text> = [
+    "0 stars in all",
+    "37 0 of 4 3 23",
+    "60 0 of 5 4 16",
+  ]
   expect book_lines(first) == both and read_book(second) == both
 }
 
@@ -131,4 +136,161 @@ test "full storage leaves the old book, and a damaged one is replaced by the nex
   expect read_book(tab) == ["The book couldn’t be read. Your next dinner will begin a new one."]
   dine(tab)
   expect read_book(tab) == ["0 stars in all", "21 0 of 7 6 40"]
+}
+
+fn enter(tab: BrowserTab, text: Str) {
+  tab.type("House number", text)
+  tab.press_in("House number", "enter")
+}
+
+fn go_from_book(tab: BrowserTab, number: Int) {
+  tab.click("Book of houses")
+  enter(tab, "{number}")
+}
+
+test "a number from 1 to 999 leads to that house, after the question, and nothing else does" {
+  set_time_limit(2m)
+  tab = open_house(21)
+  finish_trips(tab, 1)
+  tab.click("Book of houses")
+  expect book_lines(tab) == [empty_line] and tab.count(role(:alert)) == 0
+  for text in ["0", "1000", "soup", "", "-5", "3.7", "3 7", "99999999999999999999"] {
+    enter(tab, text)
+    expect tab.texts(role(:alert)) == ["Enter a number from 1 to 999."]
+    expect tab.address() == "/?house=21" and not tab.is_visible("Leave before dinner?")
+  }
+
+  enter(tab, "37")
+  expect tab.is_visible("Leave before dinner?") and tab.count(role(:alert)) == 0
+  tab.click("Stay")
+  expect tab.address() == "/?house=21" and figures(tab) == "1, 6, 1.54 m, 0"
+  expect tab.stored_keys(:local).size == 1
+
+  enter(tab, "37")
+  tab.click("Leave")
+  expect tab.is_visible("Just the four of us.") and tab.is_visible("37 Crooked Lane")
+  expect tab.address() == "/?house=37" and tab.stored_keys(:local).is_empty()
+  expect tab.count(css(".book")) == 0 and read_book(tab) == [empty_line]
+}
+
+test "before the first doorbell there's no question, and the house is just as a visitor finds it" {
+  tab = open_house(21)
+  carry_to_room(tab)
+  (text, number) = each(("1", 1), (" 999 ", 999), ("21", 21))
+  tab.click("Book of houses")
+  tab.type("House number", text)
+  tab.click("Go")
+  wait(5s)
+  expect tab.screen() == open_house(number).screen()
+  start = player(tab)
+  tab.press("right")
+  expect player(tab) != start
+}
+
+test "another tab's kept evening is resumed from the book, and gets its own doorbell" {
+  set_time_limit(2m)
+  other = open_house(14)
+  carry_to_room(other)
+  kept = other.stored(:local, evening_key)
+  other.close()
+
+  // Both tables are down, and the other is the one that's kept.
+  tab = open_house(21)
+  carry_to_room(tab)
+  tab.store(:local, evening_key, kept)
+  go_from_book(tab, 14)
+  expect tab.is_visible("Your last evening was resumed.") and tab.is_visible("The table is down.")
+  wait(5s)
+  expect tab.address() == "/?house=14" and tab.is_visible("14 Crooked Lane")
+  expect figures(tab) == "1, 6, 1.54 m, 1" and requested(tab) == "conservatory"
+  expect figures(open_tab("/")) == "1, 6, 1.54 m, 1"
+}
+
+test "picking a listed house from another house brings back the dinner that's kept there" {
+  set_time_limit(5m)
+  tab = open_at_dinner(37)
+  shown = standing(tab)
+  tab.visit("/?house=5")
+  tab.click("Book of houses")
+  tab.click("Go to house 37")
+  expect tab.is_visible("Dinner is served.") and standing(tab) == shown
+
+  // From that dinner itself, it's the evening that's left.
+  tab.click("Book of houses")
+  tab.click("Go to house 37")
+  expect tab.is_visible("Just the four of us.") and tab.address() == "/?house=37"
+  expect tab.stored_keys(:local) == [book_key]
+}
+
+// A house's stars are its number's remainder by 8, and those add up to 3500.
+fn open_with_full_book() -> BrowserTab {
+  var book = Book()
+  for house in reverse 1..=999 {
+    _ = book.enter(house, Dinner {
+      stars: house % 8,
+      trips: 7,
+      leaves: 6,
+      scuffs: house,
+      stamp: "a",
+    })
+  }
+
+  tab = open_blank_tab()
+  tab.store(:local, book_key, book.text())
+  tab.visit("/")
+  tab
+}
+
+test "a book of all 999 houses fits a phone, and scrolls to its last house" {
+  set_time_limit(2m)
+  tab = open_with_full_book()
+  (width, height) = each((390, 800), (320, 568), (667, 375))
+  tab.resize(width, height)
+  tab.click("Book of houses")
+  expect book_lines(tab)[..3] == ["3,500 stars in all", "1 1 of 7 6 1", "2 2 of 7 6 2"]
+  expect not tab.overflows_horizontally(css(".book, .bests"))
+  for _ in 0..2 {
+    tab.scroll_by(css(".bests"), 0.0, 100_000.0)
+    wait(500ms)
+  }
+
+  expect book_lines(tab).last() == "999 7 of 7 6 999"
+  for target in ["Close", "House number", "Go", "Go to house 999"] {
+    box = tab.bounding_box(target)
+    expect 0.0 <= box.x and box.x + box.width <= F64(width)
+    expect 0.0 <= box.y and box.y + box.height <= F64(height)
+  }
+
+  tab.tap("Go to house 999")
+  expect tab.address() == "/?house=999"
+}
+
+test "the keyboard alone opens a full book, goes down its houses in order, and picks one" {
+  set_time_limit(2m)
+  tab = open_with_full_book()
+  tab.press_in("Book of houses", "enter")
+  for control in ["Close", "House number", "Go", css(".bests")] {
+    expect tab.is_focused(control)
+    tab.press("tab")
+  }
+
+  // That's well past the rows that were drawn at first.
+  for house in 1..=60 {
+    expect tab.is_focused("Go to house {house}")
+    tab.press("tab")
+    wait(50ms)
+  }
+
+  tab.press("enter")
+  expect tab.address() == "/?house=61"
+}
+
+test "in a full book, the End key reaches the last houses, and Escape closes it" {
+  set_time_limit(2m)
+  tab = open_with_full_book()
+  tab.press_in("Book of houses", "enter")
+  tab.press_in(css(".bests"), "end")
+  expect becomes_true(5s, () => tab.is_visible("Go to house 999"))
+  tab.press("escape")
+  expect tab.count(css(".book")) == 0 and tab.is_focused("Book of houses")
 }

@@ -19,7 +19,11 @@ import ./words { Advice }
 const first_house: HouseNumber = 21
 
 pub var advice = Advice.unasked
-pub var evening = first_evening()
+pub var evening = opened_evening(keeper.house_in_address() else first_house)
+
+// The book can lead from one evening straight to another at the same stage. This tells them apart.
+pub var evenings_left = 0
+
 pub live home = @evening.home
 pub live are_relatives_waiting = @evening.newcomers is not none and @evening.stage != :dining
 
@@ -28,9 +32,8 @@ tested claim if @advice == :thinking { ask_grandma.running }
 
 tested claim if bookkeeper.is_open { not steering.is_active and not ask_grandma.running }
 
-fn first_evening() -> Evening {
-  if keeper.opening is :resumed(resumed, _) { return resumed }
-  evening_at(keeper.house_in_address() else first_house)
+fn opened_evening(number: HouseNumber) -> Evening {
+  if keeper.opening is :resumed(resumed, _) { resumed } else { evening_at(number) }
 }
 
 task name_resumed_house {
@@ -150,12 +153,25 @@ pub fn restart_trip() {
   @evening.restart_trip()
 }
 
-fn start_at(number: HouseNumber) {
+fn leave_for(number: HouseNumber) {
   stand_still()
   commentary.hush()
   keeper.forget()
-  @evening = evening_at(number)
+  @evenings_left += 1
   router.replace("?house={number}")
+}
+
+fn start_at(number: HouseNumber) {
+  leave_for(number)
+  @evening = evening_at(number)
+}
+
+// This opens the house as its address would, so it resumes an evening that's kept there.
+pub fn go_to(number: HouseNumber) {
+  leave_for(number)
+  keeper.open(number)
+  @evening = opened_evening(number)
+  write_down_dinner(is_just_served: false)
 }
 
 pub fn play_again() { start_at(@home.number) }
@@ -178,6 +194,7 @@ task ask_before_leaving {
 // The next room is looked for while everyone gets their breath back.
 task listen_for_doorbell {
   run while @evening.stage == :set_down
+  restart on @evenings_left
 
   stand_still()
   started = Clock.monotonic()

@@ -11,7 +11,7 @@ const storage_key = "one-more-table-leaf/evening"
 pub var opening = kept.opening(stored_text(), house_in_address())
 
 // A stamp for each time that this evening's table was set down, the latest last.
-var stamps: List<Text> = if @opening is :resumed(_, stamp) { [stamp] } else { [] }
+var stamps = @opening.stamps()
 
 // Whether a reload would bring back every trip that this evening has finished.
 pub var is_kept = not @stamps.is_empty()
@@ -62,4 +62,11 @@ pub fn forget() {
   @stamps.clear()
   @is_kept = false
   @opening = :afresh
+}
+
+// Begins as the page does at this house's address.
+pub fn open(number: HouseNumber) {
+  @opening = kept.opening(stored_text(), number)
+  @stamps = @opening.stamps()
+  look_again()
 }

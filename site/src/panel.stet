@@ -15,7 +15,7 @@ pub view Request() {
   <section class="request paper" role="status">
     if game.evening.stage == :set_down {
       <h2>"The table is down."</h2>
-      <Pause/>
+      <Pause key={game.evenings_left}/>
       <Quote who={:otto}>"There. Nobody say a word."</Quote>
       if words.praise(game.evening.trip.outcome()) is some(praise) {
         <Quote who={:bea}>{praise}</Quote>
@@ -113,12 +113,15 @@ pub view Help() {
 action leave() {
   skip if running
 
-  is_sure = not game.are_relatives_waiting
+  if await is_sure_to_leave() { game.move_house() }
+}
+
+pub fn is_sure_to_leave() -> Bool {
+  not game.are_relatives_waiting
     or await dialog.confirm(
       "Leave before dinner?",
       detail: "You’ll start again in another house, with a table that has no leaves.",
       accept: "Leave",
       decline: "Stay",
     )
-  if is_sure { game.move_house() }
 }

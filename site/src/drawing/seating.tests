@@ -66,7 +66,7 @@ test "at dinner, the twelve chairs stand round the table, on the floor that was 
 
 test "the keyboard can find out who sits at the foot of the table" with test_tabs {
   tab = open_house(13)
-  for _ in 0..2 { tab.press("tab") }
+  for _ in 0..3 { tab.press("tab") }
   wait(1s)
   expect tab.texts(role(:tooltip)) == ["Uncle Otto"]
 }

@@ -18,12 +18,17 @@ const config = site.Config { base: "./" }
 // The device's date can be set back at any moment, so nothing is timed by it.
 claim never uses Clock.now
 
+// The kept evening and the book are each written in one place, which says what it may write.
+claim never uses Storage.set except [keeper.store, bookkeeper.enter]
+
 with sounds.Speaker = sounds.WebAudio {}, game.Pace = game.Brisk {}
 
 view Page() {
   <main
     class="game light"
-    on.keydown={if game.evening.stage != :dining and not bookkeeper.is_open { steering.press_key(event) }}
+    on.keydown={
+      if game.evening.stage != :dining and not bookkeeper.is_open { steering.press_key(event) }
+    }
     on.keyup={steering.release_key(event)}
   >
     <header>

@@ -48,6 +48,15 @@ pub action write_down(house: HouseNumber, dinner: Dinner, is_just_served: Bool) 
 
 // Another tab may have written at any time, so the book is read afresh before each change.
 fn enter(house: HouseNumber, dinner: Dinner, may_begin_anew: Bool = false) -> Standing {
+  // What's written can be read, and loses nothing of a readable book that was just read.
+  claim before Storage.set(_, key, text) {
+    key == storage_key
+      and Book.read(text) is some(written)
+      and written.bests.get(house) == dinner
+      and last Storage.get(_, key) returned stored
+      and if Book.read(stored) is some(earlier) { written.loses_nothing_of(earlier, house) }
+  }
+
   found = stored_book()
   if found is none and not may_begin_anew { return :unreadable }
   var latest = found else Book()

@@ -6,7 +6,7 @@ import ./family { Party, Relative }
 import ./house { House, Kind, Space }
 import ./obstacles { Scuff }
 import ./route
-import ./trip { Recipe, Trip, par_of }
+import ./trip { Recipe, Trip, a_recipe_settles_the_score, par_of, scuffs_once_down }
 import ./walking { Direction }
 
 pub type Stage = carrying | set_down | dining
@@ -53,6 +53,10 @@ pub type Evening {
   // The steering that's recorded accounts for every move and scuff of each trip.
   claim @trip.follows_its_steering(@home)
   claim every trip in @earlier_trips { trip.follows_its_steering(@home) }
+  // Each trip's par is what Grandma's way leaves from its start.
+  claim @home.names_each_room_once() and @trip.way == @request.way
+  claim @trip.is_scored_fairly(@home)
+  claim every trip in @earlier_trips { trip.is_scored_fairly(@home) }
   // Each trip begins where the one before it ended, with one more leaf.
   claim identical(some(@trip.start), start_after(@home, @earlier_trips))
   claim every i, trip in @earlier_trips {
@@ -64,7 +68,8 @@ spec fn start_after(home: House, trips: [Trip]) -> Table? {
   last.end().with_leaf()
 }
 
-// The recipes leave nothing out: they settle each trip's path and scuffs, and everyone's seat.
+// The recipes leave nothing out: they settle each trip's path, scuffs, par and help, and everyone's
+// seat.
 pub proof fn a_replay_changes_no_trip(played: Evening, replayed: Evening, number: Int) {
   require identical(replayed.home, played.home) and replayed.recipes() == played.recipes()
   require 0 <= number <= played.table.leaves
@@ -72,6 +77,10 @@ pub proof fn a_replay_changes_no_trip(played: Evening, replayed: Evening, number
   claim replayed.guests == played.guests
 
   if number > 0 { a_replay_changes_no_trip(played, replayed, number - 1) }
+  (original, again) = (played.trips()[number], replayed.trips()[number])
+  prove again.recipe() == original.recipe()
+  prove identical(again.start, original.start)
+  a_recipe_settles_the_score(played.home, original, again)
 }
 
 pub proof fn nobody_stands_or_shares(evening: Evening) {
@@ -92,6 +101,7 @@ pub proof fn nobody_has_two_seats(evening: Evening, earlier: Int, later: Int) {
 
 // This is none if the table can't be got to any room of the house.
 pub fn Evening.begin(take home: House) -> Evening? {
+  require home.names_each_room_once()
   claim (result is not none)
     == has_somewhere_to_go(home, Table { ..home.first_table, leaves: 0 }, [])
   claim if result is some(evening) { identical(evening.request.start, evening.table) }
@@ -121,9 +131,7 @@ pub fn Evening.replay(take home: House, recipes: [Recipe], is_served: Bool) -> E
   var evening = try Evening.begin(home)
   for i, recipe in recipes {
     if i > 0 { evening.ring_doorbell(try evening.request_in(recipe)) }
-    for direction in recipe.steering {
-      evening.step(direction, is_grandmas: not recipe.is_steered_alone)
-    }
+    evening.take_steps(recipe.steering, not recipe.is_steered_alone)
   }
 
   evening.restart_trip()
@@ -133,6 +141,38 @@ pub fn Evening.replay(take home: House, recipes: [Recipe], is_served: Bool) -> E
   }
 
   if evening.recipes() == recipes { evening } else { none }
+}
+
+fn Evening.take_steps(edit self, steps: [Direction], is_grandmas: Bool) {
+  claim identical(@home, old @home) and (@stage == :dining) == (old @stage == :dining)
+
+  // Par can always be met. Grandma's steps from a trip's start leave just that many scuffs, and a
+  // player who takes them alone gets a star.
+  spec is_her_way = old @stage == :carrying and old @trip.is_fresh() and steps == old @request.way
+  claim if is_her_way and not steps.is_empty() {
+    @stage == :set_down
+      and @trip.scuffs.size == old @trip.par
+      and @stars() == old @stars() + if is_grandmas { 0 } else { 1 }
+  }
+
+  for at, direction in steps {
+    invariant identical(@home, old @home) and identical(@request, old @request)
+    invariant (@stage == :dining) == (old @stage == :dining)
+    invariant identical(@earlier_trips, old @earlier_trips) and @trip.par == old @trip.par
+    invariant if is_her_way { @trip.is_helped == (is_grandmas and at > 0) }
+    invariant if is_her_way and not steps.is_empty() {
+      if @stage == :carrying {
+        at < steps.size
+          and route.is_way(@home, @table, @request.room, steps[at..])
+          and scuffs_once_down(@home, @table, @request.room, steps[at..], @trip.scuffs).size
+            == @trip.par
+      } else {
+        at > 0 and @stage == :set_down and @trip.scuffs.size == @trip.par
+      }
+    }
+
+    @step(direction, is_grandmas: is_grandmas)
+  }
 }
 
 // This is none unless the doorbell could ring now with the recipe's room and way.
@@ -162,6 +202,9 @@ pub fn Evening.scuffs(self) -> List<Scuff> {
 
 // A trip only earns its star once the table is down.
 pub fn Evening.stars(self) -> Size {
+  spec finished = if @stage == :carrying { @earlier_trips } else { @earlier_trips + [@trip] }
+  claim result == finished.count(trip => not trip.is_helped and trip.scuffs.size <= trip.par)
+
   has_new_star = @stage != :carrying and @trip.outcome().has_star
   @earlier_trips.count(trip => trip.outcome().has_star) + if has_new_star { 1 } else { 0 }
 }
@@ -174,7 +217,7 @@ pub fn Evening.is_nearly_there(self) -> Bool {
 // This is none if the search can't see how to get there from where the table is now.
 pub fn Evening.way_from_here(self) -> List<Direction>? {
   claim if result is some(steps) { route.leads_to(@home, @table, @request.room, steps) }
-  claim if identical(@table, @request.start) { result is not none }
+  claim if identical(@table, @request.start) { result == @request.way }
 
   if route.leads_to(@home, @table, @request.room, @request.way) { return @request.way }
   route.find(@home, @table, @request.room)
@@ -258,7 +301,7 @@ pub fn Evening.restart_trip(edit self) {
   // It wipes this trip's path and scuffs, and nothing else. Once the table is down, it's too late.
   claim if old @stage == :carrying { @trip.is_fresh() } else { identical(self, old self) }
   claim identical(@earlier_trips, old @earlier_trips) and identical(@request, old @request)
-  claim @stage == old @stage and @guests == old @guests
+  claim @stage == old @stage and @guests == old @guests and @trip.par == old @trip.par
 
   if @stage != :carrying { return }
   @table = @request.start

@@ -41,9 +41,7 @@ task name_resumed_house {
 }
 
 // A kept dinner may be from before there was a book, or from when storage was full.
-task write_down_resumed_dinner {
-  write_down_dinner(is_just_served: false)
-}
+task write_down_resumed_dinner { write_down_dinner(is_just_served: false) }
 
 fn write_down_dinner(is_just_served: Bool = true) {
   if @evening.stage != :dining { return }
@@ -105,6 +103,9 @@ task carry {
 // Grandma draws a way to the room, and if she's `to_steer` she takes the table along it too.
 pub action ask_grandma(to_steer: Bool = false) {
   restart if running
+
+  // None of her steps passes for the player's.
+  claim before Evening.step(_, _, is_grandmas) { is_grandmas }
 
   steering.let_go()
   now = @evening

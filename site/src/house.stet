@@ -54,6 +54,13 @@ pub spec fn House.has_room(self, room: Space) -> Bool {
   room.kind is not :hall | :closet and any space in @spaces { identical(space, room) }
 }
 
+// A trip and its recipe only have their room's name, so that has to settle which room it is.
+pub fn House.names_each_room_once(self) -> Bool {
+  every i, a in @spaces {
+    every j, b in @spaces { i == j or a.kind != b.kind or a.kind is :hall | :closet }
+  }
+}
+
 pub fn House.kind_at(self, point: Vector) -> Kind? {
   @spaces.first_where(space => space.contains(point))?.kind
 }

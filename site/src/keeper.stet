@@ -39,7 +39,11 @@ fn stored_text() -> Text? { Storage.get(:local, storage_key) }
 fn stored_stamp() -> Text? { kept.stamp_in(try stored_text()) }
 
 // If storage is full or refused, play goes on.
-fn store(text: Str?) { _ = Storage.set(:local, storage_key, text) }
+fn store(text: Str?) {
+  claim before Storage.set(_, key, _) { key == storage_key }
+
+  _ = Storage.set(:local, storage_key, text)
+}
 
 // The table has just been set down, so this evening takes the place of any other.
 pub fn keep(evening: Evening) {

@@ -43,7 +43,8 @@ test "a reload restarts the unfinished trip, and keeps the finished ones and the
     == "dining room, parlor, conservatory, bathroom, library, kitchen, music room"
   expect tab.texts(css(".trips small")).map(line => "{line.words().list()[2]}")
     == ["0", "1", "4", "5", "3", "7", "20"]
-  expect tab.texts(css(".caption"))[0].ends_with(" 40 scuffs · 0 of 7 stars") and news(tab).is_empty()
+  expect tab.texts(css(".caption"))[0].ends_with(" 40 scuffs · 0 of 7 stars")
+    and news(tab).is_empty()
 
   picture = saved_picture(tab)
   tab.reload()

@@ -11,7 +11,9 @@ Kept is Json { is_saved = true }
 
 pub type Opening = afresh | lost | resumed(evening: Evening, stamp: Text)
 
-pub fn Opening.stamps(self) -> List<Text> { if self is :resumed(_, stamp) { [stamp] } else { [] } }
+pub fn Opening.stamps(self) -> List<Text> {
+  if self is :resumed(_, stamp) { [stamp] } else { [] }
+}
 
 pub fn text_of(evening: Evening, stamp: Str) -> Text {
   sealed(json.encode(record_of(evening, stamp)))

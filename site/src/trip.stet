@@ -13,7 +13,8 @@ const scuff_reach = 40.0
 const standoff = 30.0
 
 // `way` is the one that was found for it, which leaves `par` scuffs. `steering` has each step that
-// moved the table, left a scuff or was Grandma's, and `path` has the table as it was after each move.
+// moved the table, left a scuff or was Grandma's, and `path` has the table as it was after each
+// move.
 pub data Trip {
   to: Kind,
   start: Table,
@@ -86,14 +87,51 @@ spec fn marked(scuffs: [Scuff], places: [Scuff], walls: [Segment]) -> [Scuff] {
 // How many scuffs a way leaves. The table may go down before its last step, and then the rest of it
 // doesn't count.
 pub fn par_of(home: House, start: Table, room: Space, way: [Direction]) -> Size {
+  claim result == scuffs_once_down(home, start, room, way, []).size
+
   var trial = Trip { to: room.kind, start }, table = start
-  for direction in way {
+  for at, direction in way {
+    invariant identical(
+      scuffs_once_down(home, table, room, way[at..], trial.scuffs),
+      scuffs_once_down(home, start, room, way, []),
+    )
+
     trial.mark(walking.scuffs_from_step(home.obstacles, table, direction), home.walls)
     table = walking.step(home.obstacles, table, direction) else break
     if home.can_set_down(table, room) { break }
   }
 
   trial.scuffs.size
+}
+
+// The scuffs that a trip ends with, if it has these so far and goes on by this way.
+pub spec fn scuffs_once_down(
+  home: House,
+  table: Table,
+  room: Space,
+  way: [Direction],
+  so_far: [Scuff],
+) -> [Scuff] {
+  direction = way.first() else return so_far
+  scuffs = marked(so_far, walking.scuffs_from_step(home.obstacles, table, direction), home.walls)
+  moved = walking.step(home.obstacles, table, direction) else return scuffs
+  if home.has_room_for_chairs(moved, room) { return scuffs }
+  scuffs_once_down(home, moved, room, way[1..], scuffs)
+}
+
+// Whether its par is what its way leaves, and it's only helped if a step has been taken.
+pub spec fn Trip.is_scored_fairly(self, home: House) -> Bool {
+  not (@is_helped and @steering.is_empty()) and any room in home.spaces {
+    home.has_room(room)
+      and room.kind == @to
+      and @par == scuffs_once_down(home, @start, room, @way, []).size
+  }
+}
+
+pub proof fn a_recipe_settles_the_score(home: House, a: Trip, b: Trip) {
+  require home.names_each_room_once() and a.is_scored_fairly(home) and b.is_scored_fairly(home)
+  require a.recipe() == b.recipe() and identical(a.start, b.start)
+  claim a.par == b.par and a.is_helped == b.is_helped
 }
 
 // Whether the path and the scuffs are just those that the steering gives.

@@ -97,8 +97,8 @@ pub fn standing(standing: Standing) -> Text {
   }
 }
 
-pub const empty_book = "No houses yet. Carry the table until dinner is served, "
-  + "and that house earns its place here."
+pub const empty_book =
+  "No houses yet. Carry the table until dinner is served, " + "and that house earns its place here."
 
 pub const unreadable_book = "The book couldn’t be read. Your next dinner will begin a new one."
 

@@ -78,7 +78,6 @@ pub proof fn a_replay_changes_no_trip(played: Evening, replayed: Evening, number
 
   if number > 0 { a_replay_changes_no_trip(played, replayed, number - 1) }
   (original, again) = (played.trips()[number], replayed.trips()[number])
-  prove again.recipe() == original.recipe()
   prove identical(again.start, original.start)
   a_recipe_settles_the_score(played.home, original, again)
 }

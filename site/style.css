@@ -26,7 +26,7 @@ html, body { margin: 0; background: var(--night) }
 }
 
 .game > header { grid-area: header; display: grid; grid-template: "title title mute" "address book book" / 1fr auto auto; gap: 0.15rem 0; align-items: center }
-.game > header .icon { grid-area: mute }
+.game > header > .icon { grid-area: mute }
 .open-book { grid-area: book }
 .game h1 { grid-area: title; margin: 0; color: var(--gold); font-size: 1.65rem; font-style: italic; line-height: 1.15 }
 .address { grid-area: address; margin: 0; color: #b9cbc5 }

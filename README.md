@@ -93,16 +93,27 @@ The proofs take the geometry as it's worked out: the gap between two shapes, whe
 - Proved: each trip records where it began and every move of the table, and no other. A doorbell keeps every trip whole, and a redo wipes only the present one. The evening's scuffs are those of all its trips.
 - Only tested: that the picture draws that record, at the table's full width, and can be saved.
 
+**Par can always be met, and a trip with any of Grandma's steps never has a star.**
+
+- Proved: each trip's par is the number of scuffs that its way leaves, and no step or redo changes it. That's the way that Grandma gives from the trip's start. If it has any steps, a player who takes them from there sets the table down at exactly par, and gains one star. Every step that "Grandma, steer" takes makes its trip helped, no later step or doorbell undoes that, and a redo wipes the path along with the help. The evening's stars are just its finished trips that are unhelped and at or under par.
+- Checked whenever an evening begins: that no two rooms of the house have the same name, which these proofs rely on. A test begins one in every house.
+- Only tested: that a way has at least one step, that the player's own steps aren't taken for Grandma's, and whether a star is called matching her or beating her.
+
+**A house's best in a readable book never gets worse, and no dinner changes another house's.**
+
+- Proved: a dinner becomes the best just when it's the house's first or is better, by stars, leaves and scuffs in that order. Whatever a tab writes as the book can be read, and has that dinner. If the book that it had just read was readable, that house's best is no worse and every other house's is the same. The only other write to storage is under the kept evening's key. The book's list has each of its houses once, in order, with its best.
+- Only tested: that a dinner is written down at all and with the right figures, that a damaged book is refused, the total of stars, going to a house, and that nobody steers while the book is open. So is all that happens between tabs. If two write within a few milliseconds, one dinner can be missing for a second, and is lost if its tab closes in that second. The book has no checksum, so damage that leaves a possible entry isn't noticed.
+
 **A reload never changes a finished trip, its scuffs or anyone's seat, and no kept data puts the table in a wall.**
 
-- Proved: if an evening is resumed from the text that was written for it, each trip has the same start, path and scuffs, everyone has the same seat, and dinner is served just if it was. Whatever the text, an evening that's resumed has its table and carriers clear, a way to its room and a seat for everyone, and any unfinished trip is at its start.
-- Only tested: that a good text is resumed at all, that a damaged one is refused and the page still opens, when the text is written and forgotten, all that happens between tabs, and when the browser asks. Storage that's refused, and not just full, was only tried by hand.
+- Proved: if an evening is resumed from the text that was written for it, each trip has the same start, path, scuffs, par and help, everyone has the same seat, and dinner is served just if it was. Whatever the text, an evening that's resumed has its table and carriers clear, a way to its room and a seat for everyone, and any unfinished trip is at its start and unhelped.
+- Only tested: that a good text is resumed at all, that one from before there were stars counts as helped, that a damaged one is refused and the page still opens, when the text is written and forgotten, all that happens between tabs, and when the browser asks. Storage that's refused, and not just full, was only tried by hand, and before there was a book.
 
 It's also proved that "Another house" never picks the present one. The floor plans, the controls, that Grandma keeps to her way, what people say, and all that the page counts and draws are only tested. So is the rule that Grandma is only "sizing it up" while she's really looking, which is checked throughout the page tests. Tests listen to which notes are sent to the speaker, but nothing checks that the browser sounds them, or how the garden and other decorations look.
 
 ## The code
 
-It's all in site/src, with each file's tests beside it.
+It's all in site/src, with each file's tests beside it. stars.tests follows par and stars through the page.
 
 | Part | Files |
 |-|-|
@@ -111,13 +122,14 @@ It's all in site/src, with each file's tests beside it.
 | Making a house | `blueprint`, `builder`, `furniture` |
 | Looking for a way | `search`, `distances` |
 | Keeping an evening | `kept` for its text, `keeper` for the browser's storage |
+| The book of houses | `book` for its rules and text, `bookkeeper` for the browser's storage |
 | What people say | `words`, `remarks` |
 | The page's state | `game`, `steering`, `commentary`, `sounds` |
-| Its views | `app`, `stage`, `panel`, `meal`, and the SVG in `drawing/` |
+| Its views | `app`, `stage`, `panel`, `meal`, `book_dialog`, and the SVG in `drawing/` |
 
-The page uses Stet's look, icons, dialog and tooltips. It leaves these parts:
+The page uses Stet's look, icons, dialog and tooltips, and extra/data_table for the book. It leaves these parts:
 
 - widgets/shortcuts runs a command when a key is pressed, and steering needs to know which keys are held.
 - extra/zoomable pans on a drag or an arrow key, and here both of those steer.
 - widgets/toasts floats its notices over the corner where the house is, and the news of a resumed evening is just a line under the address.
-- extra/data_table is for rows to sort and filter. The list of trips is the picture's color key, of seven buttons at most.
+- extra/data_table isn't used for the list of trips, which is the picture's color key, of seven buttons at most.

@@ -22,11 +22,20 @@ It's written in Stet, whose pages are experimental. It has only been tried in Ch
 
 A house's number, from 1 to 999, is its seed, so `?house=21` gives everyone the same evening for the same steering. That's why no furniture is moved, though in 63 houses a piece's corner is up to 9 cm into a wall.
 
+## Backing up
+
+- **"Back up a meter" takes back the table's last 20 moves on this trip.** A push that doesn't move it isn't a move. Backspace does the same, once for each press, except in a dialog.
+- **The table and both carriers go back to where they stood,** and the path and scuffs since they arrived there are wiped. A scuff from the step that brought them there stays. With 20 moves or fewer, they go back to the trip's start, with no scuffs.
+- **It can be repeated.** It's disabled while the trip has no step to take back, and once the table is down, and Backspace then does nothing. A push that only left a scuff is a step to take back.
+- **Steering stops, and waits for a new press.** Grandma stops too, and waits to be asked again, but a way that she has shown stays on the floor.
+- **It's free.** Par stays the same, and the trip can earn its star like any other.
+
 ## Par and stars
 
 - **A trip's par** is the number of scuffs that "Grandma, steer" leaves from that trip's start. It stays fixed throughout the trip, and is shown beside the trip's scuffs and the evening's stars.
-- **A trip is helped** once Grandma has taken any step of it. "Show me how" isn't help, and nor is asking her to steer if she never takes a step. A trip that starts again, by a redo or a reload, is unhelped again.
+- **A trip is helped** once Grandma has taken any step of it. "Show me how" isn't help, and nor is asking her to steer if she never takes a step. A trip that starts again, by a redo or a reload, is unhelped again. So is one that's backed up until none of her steps is left, but while even one is left it gets no star.
 - **An unhelped trip that ends at or under par earns a star.** When the table goes down, the page says whether it did, or else why not, and Grandma has one thing to say when she's matched and another when she's beaten. If a trip is both helped and over par, the reason given is the help.
+- **The score's line** suggests backing up or redoing while an unhelped trip is over par. Whenever a trip after the first has no step yet, it says what the last trip earned, or why it got no star. That includes after a redo, a reload, or backing up to the start.
 - **At dinner,** each trip's row has its par, and its star or that it was helped. The picture's caption counts the stars. Grandma's verdict still goes by the scuffs alone.
 
 ## The book of houses

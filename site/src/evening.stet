@@ -6,8 +6,10 @@ import ./family { Party, Relative }
 import ./house { House, Kind, Space }
 import ./obstacles { Scuff }
 import ./route
-import ./trip { Recipe, Trip, a_recipe_settles_the_score, par_of, scuffs_once_down }
+import ./trip { Bookmark, Recipe, Trip, a_recipe_settles_the_score, par_of, scuffs_once_down }
 import ./walking { Direction }
+
+const moves_in_a_meter = 20
 
 pub type Stage = carrying | set_down | dining
 pub data Guest { key relative: Relative, seat: Seat }
@@ -28,6 +30,8 @@ pub type Evening {
   pub readonly newcomers: Party? = none,
   pub readonly trip: Trip,
   pub readonly earlier_trips: List<Trip> = [],
+  // There's one from just after each move of this trip, until the table is down.
+  bookmarks: List<Bookmark> = [],
 }
   // There's a way to the room that's requested, for a table of just this length.
   claim route.leads_to(@home, @request.start, @request.room, @request.way)
@@ -289,7 +293,22 @@ pub fn Evening.step(edit self, direction: Direction, is_grandmas: Bool = false) 
 
   @table = next else return
   @trip.path.push(@table)
-  if @home.can_set_down(@table, @request.room) { @stage = :set_down }
+  if @home.can_set_down(@table, @request.room) {
+    @stage = :set_down
+    @bookmarks.clear()
+  } else {
+    @bookmarks.push(@trip.bookmark())
+  }
+}
+
+pub fn Evening.can_back_up(self) -> Bool { @stage == :carrying and @trip.has_begun() }
+
+// Takes back the last meter of this trip, or all of it if there's no more than that.
+pub fn Evening.back_up(edit self) {
+  if not @can_back_up() { return }
+  @bookmarks.truncate(max(@bookmarks.size - moves_in_a_meter, 0))
+  @trip.go_back_to(@bookmarks.last() else Bookmark {})
+  @table = @trip.end()
 }
 
 // Puts the table back where the way that was found begins, so nobody can be stuck for good.
@@ -305,6 +324,7 @@ pub fn Evening.restart_trip(edit self) {
   if @stage != :carrying { return }
   @table = @request.start
   @trip = @request.new_trip(@home)
+  @bookmarks.clear()
 }
 
 // Once the table is down, either the doorbell rings or the meal begins. It only rings if there's

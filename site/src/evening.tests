@@ -243,6 +243,101 @@ test "leaning on a wall is recorded for the scuff that it leaves, and not for as
   expect evening.stage == :set_down and evening.replayed() == evening
 }
 
+fn Evening.push(edit self, direction: Direction, times: Int) {
+  for _ in 0..times { @step(direction) }
+}
+
+fn after_going_east(number: Int, steps: Int) -> Evening {
+  var evening = evening_at(number)
+  evening.push(east, steps)
+  evening
+}
+
+test "backing up takes back 20 moves, or all of them if there are no more" {
+  (steps, left) = each((0, 0), (1, 0), (19, 0), (20, 0), (21, 1), (30, 10), (41, 21))
+  var evening = after_going_east(832, steps)
+  expect evening.can_back_up() == (steps > 0)
+  evening.back_up()
+  expect evening == after_going_east(832, left)
+}
+
+test "backing up wipes the scuff of a push that was made where the table goes back to" {
+  var evening = evening_at(9)
+  evening.push(east, 300)
+  stuck = evening
+  evening.push(west, 20)
+  expect evening.trip.path.size == stuck.trip.path.size + 20
+  evening.back_up()
+  expect evening.table == stuck.table and evening.trip.scuffs.size < stuck.trip.scuffs.size
+}
+
+test "a table that's down can't be backed up, and nor can a new trip go back into the last" {
+  var evening = after_going_east(14, 500)
+  down = evening
+  evening.back_up()
+  expect evening == down and evening.stage == :set_down and not evening.can_back_up()
+  evening.wait_for_doorbell()
+  rung = evening
+  evening.push(west, each(0, 5))
+  evening.back_up()
+  expect evening == rung and not evening.can_back_up()
+}
+
+test "a trip is helped for as long as one of Grandma's steps is left, in a replay too" {
+  var evening = after_going_east(24, 10)
+  evening.step(east, is_grandmas: true)
+  (steps_since, stars) = each((19, 1), (20, 0))
+  evening.push(east, steps_since)
+  evening.back_up()
+  evening.push(east, 500)
+  expect evening.stage == :set_down and evening.trip.scuffs.size == evening.trip.par
+  expect evening.stars() == stars and evening.replayed() == evening
+}
+
+type Deed = push(Direction, u8) | help(Direction) | back_up | redo
+
+// The model has a whole copy of the evening from the start, and from just after each move.
+test "backing up gives the evening as it was 20 moves ago, and the same steering brings it back" (
+  number: u8,
+  deeds: [Deed; 10],
+) {
+  set_time_limit(120s)
+  var evening = evening_at(number)
+  var earlier: List<(Evening, Int)> = [(evening, 0)], steering = List<Direction>()
+  for deed in deeds[..] + [Deed.back_up] {
+    if evening.stage != :carrying { return }
+    var steps = List<Direction>()
+    match deed {
+      :push(direction, times) => steps = List.filled(times % 64, direction)
+      :help(direction) => steps = [direction]
+      :redo => {
+        evening.restart_trip()
+        earlier.truncate(1)
+        steering.clear()
+      }
+      :back_up => {
+        before = evening.trip
+        evening.back_up()
+        earlier.truncate(max(earlier.size - 20, 1))
+        (expected, steps_left) = earlier[earlier.size - 1]
+        expect evening == expected
+
+        var again = copy evening
+        for direction in steering[steps_left..] { again.step(direction) }
+        expect again.trip.path == before.path and again.trip.scuffs == before.scuffs
+        steering.truncate(steps_left)
+      }
+    }
+
+    for direction in steps {
+      from = evening.table
+      evening.step(direction, is_grandmas: deed is :help(_))
+      steering.push(direction)
+      if evening.table != from { earlier.push((evening, steering.size)) }
+    }
+  }
+}
+
 type Breach =
   | no_trips
   | another_first_room

@@ -61,6 +61,22 @@ pub fn Trip.outcome(self) -> Outcome {
 
 pub fn Trip.meters(self) -> F64 { F64(@path.size) * walking.step_length / 100.0 }
 
+pub fn Trip.has_begun(self) -> Bool { not @steering.is_empty() }
+
+// How far a trip had got at some moment. A trip only grows, so that's enough to go back there.
+pub data Bookmark { steps: Size = 0, moves: Size = 0, scuffs: Size = 0, is_helped: Bool = false }
+
+pub fn Trip.bookmark(self) -> Bookmark {
+  Bookmark { steps: @steering.size, moves: @path.size, scuffs: @scuffs.size, is_helped: @is_helped }
+}
+
+pub fn Trip.go_back_to(edit self, bookmark: Bookmark) {
+  @steering.truncate(bookmark.steps)
+  @path.truncate(bookmark.moves)
+  @scuffs.truncate(bookmark.scuffs)
+  @is_helped = bookmark.is_helped
+}
+
 pub spec fn Trip.is_fresh(self) -> Bool {
   @steering.is_empty() and @path.is_empty() and @scuffs.is_empty() and not @is_helped
 }
@@ -155,7 +171,7 @@ spec fn scuffs_of(home: House, start: Table, steering: [Direction]) -> [Scuff] {
   marked(scuffs_of(home, start, earlier), places, home.walls)
 }
 
-pub spec fn Trip.end(self) -> Table { @path.last() else @start }
+pub fn Trip.end(self) -> Table { @path.last() else @start }
 
 // Whether a place has a scuff of its own, or one that covers it.
 pub spec fn Trip.shows(self, place: Scuff, walls: [Segment]) -> Bool {

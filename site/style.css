@@ -63,6 +63,7 @@ html, body { margin: 0; background: var(--night) }
 :is(.figures, .score) dt { color: #b9cbc5; font-size: 0.75rem }
 :is(.figures, .score) dd { margin: 0; font: 1.45rem var(--font-heading); font-variant-numeric: lining-nums; white-space: nowrap }
 
+.back-up { margin-bottom: -0.45rem; touch-action: manipulation }
 .buttons { display: grid; grid-template-columns: 1fr 1fr; gap: 0.45rem }
 :is(header, .panel) button { padding-inline: 0.5rem; border: 1px solid #4a6768; background: #223d41; color: var(--cream); box-shadow: none }
 :is(header, .panel) button:hover:enabled { background: #2f5156 }
@@ -105,11 +106,14 @@ html, body { margin: 0; background: var(--night) }
   .panel { display: contents }
   .game > header { order: -2 }
   .paper, .score { order: -1 }
-  .seating, .figures { order: 1 }
+  .tip, .buttons { order: 1 }
+  .seating, .figures { order: 2 }
   .seating { max-height: 9rem }
   .request { min-height: 12.4rem }
   .stage { position: static; height: 84vw; margin-inline: -0.8rem; overflow: hidden }
   .plan { overflow: visible }
+  /* It takes the stage's spare strip under the plan, so that the tip stays in view too. */
+  .back-up { position: relative; align-self: center; margin-block: -8.4vw 0 }
 }
 
 @media (max-width: 40rem), (max-height: 30rem) {

@@ -115,7 +115,7 @@ test "in a window of any shape, the whole house can be seen together with each b
   tab = open_house(13)
   (width, height) = each((360, 640), (768, 1024), (844, 390), (1280, 560), (1920, 1080))
   tab.resize(width, height)
-  for button in ["Show me how", "Grandma, steer", "Redo this trip"] {
+  for button in ["Back up a meter", "Show me how", "Grandma, steer", "Redo this trip"] {
     before = tab.bounding_box(button)
     tab.scroll_by(css(".plan"), 0.0, before.y + before.height - F64(height))
     wait(500ms)

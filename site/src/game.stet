@@ -94,10 +94,14 @@ fn walk(next: fn() -> Direction?, is_grandmas: Bool = false) {
 task carry {
   run while steering.is_active
 
-  // Whoever steers has taken over from Grandma, though what she has drawn stays on the floor.
+  take_over_from_grandma()
+  await walk(() => steering.direction_from(@evening.table.front))
+}
+
+// What she has drawn stays on the floor.
+fn take_over_from_grandma() {
   ask_grandma.stop()
   if @advice is not :shown(_, _) { @advice = :unasked }
-  await walk(() => steering.direction_from(@evening.table.front))
 }
 
 // Grandma draws a way to the room, and if she's `to_steer` she takes the table along it too.
@@ -146,6 +150,14 @@ pub fn open_book() {
   ask_grandma.stop()
   if @advice == :thinking { @advice = :unasked }
   bookkeeper.open()
+}
+
+pub fn back_up() {
+  if not @evening.can_back_up() { return }
+  steering.let_go()
+  take_over_from_grandma()
+  commentary.hush()
+  @evening.back_up()
 }
 
 pub fn restart_trip() {

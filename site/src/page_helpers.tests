@@ -98,6 +98,14 @@ pub fn requested(tab: BrowserTab) -> Text { tab.texts(css(".request strong"))[0]
 // This trip's scuffs, its par, and the evening's stars.
 pub fn score(tab: BrowserTab) -> Text { tab.texts(css(".score dd")).join(", ") }
 
+// The score's line.
+pub fn line(tab: BrowserTab) -> Text { tab.texts(css(".score p"))[0] }
+
+// Each tap is one step.
+pub fn tap_key(tab: BrowserTab, key: Str, times: Int) {
+  for _ in 0..times { tab.press(key) }
+}
+
 // Holds a key until the table is down.
 pub fn hold(tab: BrowserTab, key: Str) {
   tab.set_frame_rate(10)
@@ -117,5 +125,5 @@ pub fn standing(tab: BrowserTab) -> Text { tab.texts(css(".standing")).join("") 
 
 // The total and then each row of the open book, or else the line that it has in their place.
 pub fn book_lines(tab: BrowserTab) -> List<Text> {
-  tab.texts(css(".book :is(.total, .blank, tbody tr)")).filter(line => not line.is_empty())
+  tab.texts(css(".book :is(.total, .blank, tbody tr)")).filter(text => not text.is_empty())
 }

@@ -1,13 +1,13 @@
 // Par, help and stars, as the page shows them.
 import test_tabs { BrowserTab, css, open_blank_tab, wait }
-import ./page_helpers { carry_to_room, figures, finish_trips, hold, open_house, requested, score }
+import ./page_helpers {
+  carry_to_room, figures, finish_trips, hold, line, open_house, requested, score,
+}
 
 with test_tabs
 
 const unhelped_line = "Finish at or under Grandma’s par for a star."
 const helped_line = "Grandma has helped, so this trip gets no star."
-
-fn line(tab: BrowserTab) -> Text { tab.texts(css(".score p"))[0] }
 
 // Uncle Otto always speaks when the table goes down, and this is whatever follows.
 fn praise(tab: BrowserTab) -> List<Text> { tab.texts(css(".request .quote + .quote")) }
@@ -59,7 +59,7 @@ test "a trip that has gone over par says how to try again" {
   tab = open_house(24)
   tab.key_down("left")
   wait(1s)
-  expect line(tab) == "Over par. Redo this trip to try for a star."
+  expect line(tab) == "Over par. Back up, or redo this trip, for a star."
 }
 
 test "being shown the way isn't help, and nor is a Grandma who's stopped before her first step" {

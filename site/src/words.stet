@@ -41,7 +41,7 @@ pub fn tip(advice: Advice, is_nearly_there: Bool) -> Text {
 // What the trip can still earn, while the table is being carried.
 pub table prospect(outcome: Outcome) -> Str {
   :helped             => "Grandma has helped, so this trip gets no star."
-  :over_par           => "Over par. Redo this trip to try for a star."
+  :over_par           => "Over par. Back up, or redo this trip, for a star."
   :matched or :beaten => "Finish at or under Grandma’s par for a star."
 }
 

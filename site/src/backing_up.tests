@@ -1,0 +1,184 @@
+// Backing up a meter, as the page shows it.
+import test_tabs { BrowserTab, becomes_true, css, open_blank_tab, wait }
+import ./builder
+import ./evening { Evening }
+import ./geometry { Vector }
+import ./helpers { east }
+import ./page_helpers {
+  dine, expect_same_points, figures, hold, line, open_house, player, points_in, position, score,
+  tap_key, uncle,
+}
+
+with test_tabs
+
+const button = "Back up a meter"
+
+// Where the table and both carriers are drawn.
+fn places(tab: BrowserTab) -> List<Vector> {
+  [position(tab, css(".carried")), player(tab), uncle(tab)]
+}
+
+// Taps right, and says where that leaves everyone.
+fn go_right(tab: BrowserTab, taps: Int) -> List<Vector> {
+  tap_key(tab, "right", taps)
+  places(tab)
+}
+
+fn scuffs_on_plan(tab: BrowserTab) -> Int { tab.count(css(".scuff")) }
+
+test "backing up can be repeated as far as the start, and doesn't cost the star" {
+  set_time_limit(2m)
+  tab = open_house(832)
+  expect tab.is_disabled(button)
+  start = places(tab)
+  after_10 = go_right(tab, 10)
+  expect go_right(tab, 20) != after_10
+  tab.click(button)
+  expect places(tab) == after_10
+  tab.click(button)
+  expect places(tab) == start and tab.is_disabled(button)
+  hold(tab, "right")
+  expect score(tab) == "0, 1, 1" and tab.is_disabled(button)
+}
+
+test "backing up wipes a meter's scuffs, and the same steering leaves them again" {
+  set_time_limit(5m)
+  tab = open_house(14)
+  tap_key(tab, "right", 85)
+  expect score(tab) == "3, 1, 0" and scuffs_on_plan(tab) == 3
+  expect line(tab) == "Over par. Back up, or redo this trip, for a star."
+  tab.click(button)
+  expect score(tab) == "1, 1, 0" and scuffs_on_plan(tab) == 1
+  expect line(tab) == "Finish at or under Grandma’s par for a star."
+  tab.click(button)
+  expect score(tab) == "0, 1, 0" and scuffs_on_plan(tab) == 0
+  hold(tab, "right")
+  expect score(tab) == "3, 1, 0" and line(tab) == "No star: 2 scuffs over par."
+  dine(tab)
+  expect tab.texts(css(".trips small"))[0] == "6.1 m, 3 scuffs"
+}
+
+test "a scuff from the step that brought the table there stays, and one from the next goes" {
+  set_time_limit(2m)
+  tab = open_house(14)
+  tap_key(tab, "right", 70)
+  expect scuffs_on_plan(tab) == 1
+  tab.press("right")
+  expect scuffs_on_plan(tab) == 2
+  (taps, scuffs) = each((91, 2), (90, 1))
+  tap_key(tab, "right", taps - 71)
+  tab.click(button)
+  expect score(tab) == "{scuffs}, 1, 0" and scuffs_on_plan(tab) == scuffs
+}
+
+test "a push that doesn't move the table isn't one of the meter's moves" {
+  set_time_limit(2m)
+  tab = open_house(21)
+  after_126 = go_right(tab, 126)
+  after_146 = go_right(tab, 20)
+  expect go_right(tab, 30) == after_146 and scuffs_on_plan(tab) == 2
+  tab.click(button)
+  expect places(tab) == after_126 and scuffs_on_plan(tab) == 1
+}
+
+test "a way stays shown, and a detour that's taken back isn't in the score or the picture" {
+  set_time_limit(5m)
+  tab = open_house(24)
+  tab.click("Show me how")
+  wait(500ms)
+  way = points_in(tab, css(".way"))
+  after_20 = go_right(tab, 20)
+  tap_key(tab, "right", 10)
+  tap_key(tab, "up", 80)
+  expect score(tab) == "1, 0, 0"
+  tab.click(button)
+  expect places(tab) == after_20 and score(tab) == "0, 0, 0" and points_in(tab, css(".way")) == way
+  hold(tab, "right")
+  expect score(tab) == "0, 0, 1"
+  dine(tab)
+  expect tab.texts(css(".trips small"))[0] == "4.5 m, 0 scuffs"
+  expect tab.texts(css(".caption")) == ["6 leaves · 112 meters walked · 23 scuffs · 1 of 7 stars"]
+
+  var straight = Evening.begin(builder.build(24)) else panic("no room can be reached")
+  for _ in 0..500 { straight.step(east) }
+  spines = ([straight.trip.start] + straight.trip.path).map(table => table.top().spine)
+  expect_same_points(
+    points_in(tab, css(":nth-child(1 of .sweep) .swept")),
+    spines.flat_map(spine => [spine.from, spine.to]),
+  )
+}
+
+test "backing up stops Grandma, and her help only goes with the last of her steps" {
+  tab = open_house(24)
+  after_25 = go_right(tab, 25)
+  tab.click("Grandma, steer")
+  expect becomes_true(10s, () => player(tab).distance_to(after_25[1]) > 110.0)
+  tab.click(button)
+  stopped = places(tab)
+  wait(1s)
+  expect places(tab) == stopped and tab.count(css(".way")) == 1
+  expect line(tab) == "Grandma has helped, so this trip gets no star."
+  is_helped = each(true, false)
+  if not is_helped { tab.click(button) }
+  hold(tab, "right")
+  expect line(tab)
+    == if is_helped { "No star: Grandma helped." } else { "A star! You matched Grandma’s par." }
+}
+
+test "Grandma's answer is dropped if you back up while she's thinking" {
+  tab = open_house(24)
+  after_5 = go_right(tab, 5)
+  tap_key(tab, "right", 20)
+  tab.click("Grandma, steer")
+  expect tab.is_visible("Grandma is sizing it up…")
+  tab.click(button)
+  wait(1s)
+  expect not tab.is_visible("Grandma is sizing it up…")
+  expect places(tab) == after_5 and tab.count(css(".way")) == 0
+}
+
+test "a trip that was backed up comes back after a reload as it ended" {
+  tab = open_house(14)
+  tap_key(tab, "right", 85)
+  tab.click(button)
+  hold(tab, "right")
+  (down, shown) = (places(tab), figures(tab))
+  tab.reload()
+  expect places(tab) == down and figures(tab) == shown and score(tab) == "3, 1, 0"
+}
+
+fn expect_all_in_view(tab: BrowserTab) {
+  tab.scroll_by(css(".request"), 0.0, -800.0)
+  for target in [Text(button), css(".score"), css(".plan")] {
+    box = tab.bounding_box(target)
+    expect box.y >= 0.0 and box.y + box.height <= 800.0
+    expect box.x >= 0.0 and box.x + box.width <= 390.0
+  }
+
+  expect not tab.bounding_box(button).overlaps(tab.bounding_box(css(".plan")))
+}
+
+test "on a phone, the button is in view with the score and the plan, and a tap backs up once" {
+  set_time_limit(2m)
+  tab = open_blank_tab()
+  tab.add_touch_screen()
+  tab.resize(390, 800)
+  tab.visit("/?house=832")
+  expect_all_in_view(tab)
+
+  // The button doesn't push a new player's instructions off the screen.
+  tip = tab.bounding_box(css(".tip"))
+  expect tip.y + tip.height <= 800.0
+  after_25 = go_right(tab, 25)
+  tap_key(tab, "right", 20)
+  tab.tap(button)
+  wait(1s)
+  expect places(tab) == after_25
+  hold(tab, "right")
+  expect becomes_true(10s, () => tab.is_visible("Ding dong!"))
+  expect_all_in_view(tab)
+
+  // The news of a resumed evening takes one more line.
+  tab.reload()
+  expect_all_in_view(tab)
+}

@@ -136,9 +136,9 @@ It's all in site/src, with each file's tests beside it. stars.tests follows par 
 | The page's state | `game`, `steering`, `commentary`, `sounds` |
 | Its views | `app`, `stage`, `panel`, `meal`, `book_dialog`, and the SVG in `drawing/` |
 
-The page uses Stet's look, icons, dialog and tooltips, and extra/data_table for the book. It leaves these parts:
+The page uses Stet's look, icons, dialog, tooltips and shortcuts, and extra/data_table for the book. It leaves these parts:
 
-- widgets/shortcuts runs a command when a key is pressed, and steering needs to know which keys are held.
+- widgets/shortcuts only has Backspace. It runs a command when a key is pressed, and steering needs to know which keys are held.
 - extra/zoomable pans on a drag or an arrow key, and here both of those steer.
 - widgets/toasts floats its notices over the corner where the house is, and the news of a resumed evening is just a line under the address.
 - extra/data_table isn't used for the list of trips, which is the picture's color key, of seven buttons at most.

@@ -2,6 +2,7 @@
 import icons { Icon }
 import site
 import widgets/dialog
+import widgets/shortcuts
 import widgets/tooltips
 import ./book_dialog { BookDialog }
 import ./bookkeeper
@@ -23,12 +24,26 @@ claim never uses Storage.set except [keeper.store, bookkeeper.enter]
 
 with sounds.Speaker = sounds.WebAudio {}, game.Pace = game.Brisk {}
 
+type Action = back_up
+
+const commands = [
+  shortcuts.Command { id: Action.back_up, label: "Back up a meter", keys: "backspace" },
+]
+
 view Page() {
+  var listener = shortcuts.Listener()
+
+  fn press_key(event: KeyEvent) {
+    if game.evening.stage == :dining or bookkeeper.is_open { return }
+    steering.press_key(event)
+
+    // A key that's held goes on repeating, and that isn't a new press.
+    if @listener.press(event, commands) == :back_up and not event.repeat { game.back_up() }
+  }
+
   <main
     class="game light"
-    on.keydown={
-      if game.evening.stage != :dining and not bookkeeper.is_open { steering.press_key(event) }
-    }
+    on.keydown={press_key(event)}
     on.keyup={steering.release_key(event)}
   >
     <header>

@@ -147,6 +147,93 @@ test "a trip that was backed up comes back after a reload as it ended" {
   expect places(tab) == down and figures(tab) == shown and score(tab) == "3, 1, 0"
 }
 
+test "Backspace backs up once for each press, however long it's held" {
+  tab = open_house(832)
+  after_10 = go_right(tab, 10)
+  after_30 = go_right(tab, 20)
+  tap_key(tab, "right", 20)
+  tab.key_down("backspace")
+  for _ in 0..40 {
+    wait(50ms)
+    tab.key_repeat("backspace")
+  }
+
+  tab.key_up("backspace")
+  expect places(tab) == after_30
+  tab.press("backspace")
+  expect places(tab) == after_10
+}
+
+test "after Backspace, the table waits for a new press of the key that's held" {
+  tab = open_house(832)
+  tab.key_down("right")
+  wait(500ms)
+  reached = player(tab)
+  tab.press("backspace")
+  stopped = places(tab)
+  expect player(tab).x < reached.x - 50.0
+  for _ in 0..20 {
+    tab.key_repeat("right")
+    wait(50ms)
+  }
+
+  expect places(tab) == stopped
+  tab.key_up("right")
+  expect go_right(tab, 1) != stopped
+}
+
+test "after Backspace, the table waits for a new press of the mouse too" {
+  tab = open_house(832)
+  tab.point_at(css(".plan"), 900.0, player(tab).y)
+  tab.pointer_down()
+  wait(500ms)
+  tab.press("backspace")
+  stopped = places(tab)
+  tab.point_at(css(".plan"), 800.0, player(tab).y)
+  wait(1s)
+  expect places(tab) == stopped
+  tab.pointer_up()
+  tab.pointer_down()
+  expect places(tab) != stopped
+}
+
+test "Backspace does nothing while the button is disabled, and so doesn't stop Grandma thinking" {
+  tab = open_house(24)
+  tab.set_frame_rate(10)
+  tab.click("Grandma, steer")
+  tab.press("backspace")
+  expect becomes_true(60s, () => tab.is_visible("The table is down."))
+  down = places(tab)
+  tab.press("backspace")
+  expect places(tab) == down
+  expect becomes_true(10s, () => tab.is_visible("Ding dong!"))
+}
+
+test "Backspace doesn't back up behind the book, or behind the question about leaving" {
+  set_time_limit(2m)
+  tab = open_house(14)
+  hold(tab, "right")
+  wait(2s)
+  tap_key(tab, "left", 5)
+  moved = places(tab)
+  (opener, closer) = each(("Book of houses", "Close"), ("Another house", "Stay"))
+  tab.click(opener)
+  tab.press("backspace")
+  tab.click(closer)
+  expect places(tab) == moved
+  tab.press("backspace")
+  expect places(tab) != moved
+}
+
+test "Backspace still rubs out a digit in the book's field" {
+  tab = open_house(14)
+  moved = go_right(tab, 5)
+  tab.click("Book of houses")
+  tab.type(css(".book input"), "832")
+  tab.press("backspace")
+  expect tab.value(css(".book input")) == "83" and places(tab) == moved
+}
+
 fn expect_all_in_view(tab: BrowserTab) {
   tab.scroll_by(css(".request"), 0.0, -800.0)
   for target in [Text(button), css(".score"), css(".plan")] {

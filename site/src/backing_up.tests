@@ -108,6 +108,21 @@ test "a way stays shown, and a detour that's taken back isn't in the score or th
   )
 }
 
+test "a later trip backs up to where the doorbell found it, and to the line about the last trip" {
+  set_time_limit(2m)
+  tab = open_house(14)
+  hold(tab, "right")
+  expect becomes_true(10s, () => tab.is_visible("Ding dong!"))
+  last_line = "The last trip got no star: 2 scuffs over par."
+  expect line(tab) == last_line and tab.is_disabled(button)
+  start = places(tab)
+  tap_key(tab, "left", 5)
+  expect line(tab) == "Finish at or under Grandma’s par for a star." and places(tab) != start
+  tab.click(button)
+  expect places(tab) == start and figures(tab) == "1, 6, 1.54 m, 3" and scuffs_on_plan(tab) == 3
+  expect line(tab) == last_line and tab.is_disabled(button)
+}
+
 test "backing up stops Grandma, and her help only goes with the last of her steps" {
   tab = open_house(24)
   after_25 = go_right(tab, 25)

@@ -74,7 +74,13 @@ pub view Score() {
       </div>
     </dl>
     <p role="status" class.starred={@is_down and @trip.outcome().has_star}>
-      if @is_down { {words.award(@trip)} } else { {words.prospect(@trip.outcome())} }
+      if @is_down {
+        {words.award(@trip)}
+      } else if not @trip.has_begun() and game.evening.earlier_trips.last() is some(last) {
+        {words.last_award(last)}
+      } else {
+        {words.prospect(@trip.outcome())}
+      }
     </p>
   </section>
 }

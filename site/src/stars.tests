@@ -8,6 +8,8 @@ with test_tabs
 
 const unhelped_line = "Finish at or under Grandma’s par for a star."
 const helped_line = "Grandma has helped, so this trip gets no star."
+const after_help_line = "The last trip got no star: Grandma helped."
+const after_beating_line = "The last trip earned a star: you beat par."
 
 // Uncle Otto always speaks when the table goes down, and this is whatever follows.
 fn praise(tab: BrowserTab) -> List<Text> { tab.texts(css(".request .quote + .quote")) }
@@ -25,9 +27,10 @@ test "beating Grandma earns a star, and each trip that she steers leaves its par
   hold(tab, "right")
   expect score(tab) == "0, 1, 1" and line(tab) == "A star! You beat Grandma’s par."
   expect praise(tab) == ["Grandma Bea Well! Better than me."]
-  for par in [0, 1, 2, 18, 5, 11] {
+  for i, par in [0, 1, 2, 18, 5, 11] {
     wait(2s)
-    expect score(tab) == "0, {par}, 1" and line(tab) == unhelped_line
+    expect score(tab) == "0, {par}, 1"
+    expect line(tab) == if i == 0 { after_beating_line } else { after_help_line }
     carry_to_room(tab)
     expect score(tab) == "{par}, {par}, 1" and line(tab) == "No star: Grandma helped."
     expect praise(tab).is_empty()
@@ -88,7 +91,9 @@ test "half a second of Grandma's steering costs the star, also after a reload" {
 
   wait(2s)
   tab.reload()
-  expect score(tab).ends_with(", 0") and line(tab) == unhelped_line
+  expect score(tab).ends_with(", 0") and line(tab) == after_help_line
+  tab.press("left")
+  expect line(tab) == unhelped_line
 }
 
 test "a trip that starts again, by a redo or a reload, is unhelped again" {
@@ -100,6 +105,24 @@ test "a trip that starts again, by a redo or a reload, is unhelped again" {
   expect score(tab) == "0, 0, 1"
 }
 
+test "the line says what the last trip earned whenever this one has no step" {
+  set_time_limit(2m)
+  (number, last_line) =
+    each((832, after_beating_line), (24, "The last trip earned a star: you matched par."))
+  tab = open_house(number)
+  hold(tab, "right")
+  wait(2s)
+  tab.click("Show me how")
+  wait(10s)
+  expect line(tab) == last_line
+  for is_redone in [true, false] {
+    tab.press("left")
+    expect line(tab) == unhelped_line
+    if is_redone { tab.click("Redo this trip") } else { tab.reload() }
+    expect line(tab) == last_line
+  }
+}
+
 test "par and stars come back with a kept evening" {
   set_time_limit(2m)
   tab = open_house(832)
@@ -108,7 +131,10 @@ test "par and stars come back with a kept evening" {
   finish_trips(tab, 1)
   let_grandma_begin(tab)
   tab.reload()
-  expect score(tab) == "0, 1, 1" and requested(tab) == "conservatory" and line(tab) == unhelped_line
+  expect score(tab) == "0, 1, 1" and requested(tab) == "conservatory"
+  expect line(tab) == after_help_line
+  tab.press("left")
+  expect line(tab) == unhelped_line
 }
 
 // The last version without stars kept this in house 832, after holding right and the doorbell.
@@ -119,7 +145,9 @@ test "an evening from before there were stars resumes, and its finished trip has
   tab.store(:local, "one-more-table-leaf/evening", older_evening.utf8_lossy())
   tab.visit("/")
   expect figures(tab) == "1, 6, 1.54 m, 0" and requested(tab) == "kitchen"
-  expect score(tab) == "0, 0, 0" and line(tab) == unhelped_line
+  expect score(tab) == "0, 0, 0" and line(tab) == after_help_line
+  tab.press("left")
+  expect line(tab) == unhelped_line
 }
 
 // This doesn't change if a click scrolls the page.
@@ -135,6 +163,7 @@ test "on a phone, the score and the whole plan are in view, and help or a star d
   hold(tab, "right")
   expect top_of_plan(tab) == top
   wait(2s)
+  expect top_of_plan(tab) == top
   let_grandma_begin(tab)
   expect top_of_plan(tab) == top
 

@@ -49,11 +49,23 @@ pub table prospect(outcome: Outcome) -> Str {
 pub fn award(trip: Trip) -> Text {
   match trip.outcome() {
     :helped => "No star: Grandma helped."
-    :over_par => "No star: {(trip.scuffs.size - trip.par).with_noun("scuff", "scuffs")} over par."
+    :over_par => "No star: {excess(trip)} over par."
     :matched => "A star! You matched Grandma’s par."
     :beaten => "A star! You beat Grandma’s par."
   }
 }
+
+// What a trip earned, until the next one has a step.
+pub fn last_award(trip: Trip) -> Text {
+  match trip.outcome() {
+    :helped => "The last trip got no star: Grandma helped."
+    :over_par => "The last trip got no star: {excess(trip)} over par."
+    :matched => "The last trip earned a star: you matched par."
+    :beaten => "The last trip earned a star: you beat par."
+  }
+}
+
+fn excess(trip: Trip) -> Text { (trip.scuffs.size - trip.par).with_noun("scuff", "scuffs") }
 
 pub table praise(outcome: Outcome) -> Str? {
   :matched             => "Just as I’d have done it."

@@ -41,11 +41,7 @@ view Page() {
     if @listener.press(event, commands) == :back_up and not event.repeat { game.back_up() }
   }
 
-  <main
-    class="game light"
-    on.keydown={press_key(event)}
-    on.keyup={steering.release_key(event)}
-  >
+  <main class="game light" on.keydown={press_key(event)} on.keyup={steering.release_key(event)}>
     <header>
       <h1>"One More Table Leaf"</h1>
       <p class="address">"{game.home.number} Crooked Lane"</p>

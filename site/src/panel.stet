@@ -102,7 +102,12 @@ pub view Help() {
   live is_down = game.evening.stage != :carrying
 
   <p class="note tip">{words.tip(game.advice, game.evening.is_nearly_there())}</p>
-  <button class="back-up" aria-keyshortcuts="Backspace" disabled={not game.evening.can_back_up()} on.click={game.back_up()}>
+  <button
+    class="back-up"
+    aria-keyshortcuts="Backspace"
+    disabled={not game.evening.can_back_up()}
+    on.click={game.back_up()}
+  >
     <Icon name={icons.step_back}/>"Back up a meter"
   </button>
   <div class="buttons">

@@ -6,7 +6,9 @@ import ./family { Party, Relative }
 import ./house { House, Kind, Space }
 import ./obstacles { Scuff }
 import ./route
-import ./trip { Bookmark, Recipe, Trip, a_recipe_settles_the_score, par_of, scuffs_once_down }
+import ./trip {
+  Bookmark, Recipe, Trip, a_recipe_settles_the_score, par_of, path_of, scuffs_of, scuffs_once_down,
+}
 import ./walking { Direction }
 
 const moves_in_a_meter = 20
@@ -66,6 +68,33 @@ pub type Evening {
   claim every i, trip in @earlier_trips {
     identical(some(trip.start), start_after(@home, @earlier_trips[..i]))
   }
+  // While the table is carried, it can go back to wherever it has been, and carry on from there.
+  claim @bookmarks.size == if @stage == :carrying { @trip.path.size } else { 0 }
+  claim every i, bookmark in @bookmarks {
+    bookmark.moves == i + 1 and @trip.arrived_at(bookmark, @home)
+  }
+  claim every bookmark in @bookmarks { @trip.is_helped or not bookmark.is_helped }
+  claim every i, earlier in @bookmarks {
+    every j, later in @bookmarks {
+      if i < j {
+        earlier.steps < later.steps
+          and earlier.scuffs <= later.scuffs
+          and (later.is_helped or not earlier.is_helped)
+      }
+    }
+  }
+  claim every table in @trip.path {
+    @home.obstacles.allow(table)
+      and table.leaves == @table.leaves
+      and not (@stage == :carrying and @home.has_room_for_chairs(table, @request.room))
+  }
+
+// Whether the step with this number makes the trip helped, and will for as long as it's left.
+spec fn Evening.is_helped_by(self, step: Int) -> Bool {
+  0 <= step < @trip.steering.size
+    and @trip.is_helped
+    and every bookmark in @bookmarks { bookmark.steps <= step or bookmark.is_helped }
+}
 
 spec fn start_after(home: House, trips: [Trip]) -> Table? {
   last = trips.last() else return Table { ..home.first_table, leaves: 0 }
@@ -235,6 +264,10 @@ pub fn Evening.step(edit self, direction: Direction, is_grandmas: Bool = false) 
   // A trip is helped from Grandma's first step on, and its par stays as it is.
   claim @trip.is_helped == (old @trip.is_helped or (is_grandmas and old @stage == :carrying))
   claim @trip.par == old @trip.par
+  claim if is_grandmas and old @stage == :carrying { @is_helped_by(old @trip.steering.size) }
+  claim every step: Int {
+    if old @is_helped_by(step) { @is_helped_by(step) }
+  }
 
   // The table only ever moves by one step, in which the uncle follows by his rule.
   claim identical(@table, old @table) or any taken: Direction {
@@ -281,6 +314,10 @@ pub fn Evening.step(edit self, direction: Direction, is_grandmas: Bool = false) 
   }
 
   claim every i, scuff in old @trip.scuffs { identical(@trip.scuffs[i], scuff) }
+  claim if old @stage == :carrying {
+    places = walking.scuffs_from_step(@home.obstacles, old @table, direction)
+    identical(@trip.scuffs, trip.marked(old @trip.scuffs, places, @home.walls))
+  }
 
   if @stage != :carrying { return }
   scuffs_before = @trip.scuffs.size
@@ -305,10 +342,79 @@ pub fn Evening.can_back_up(self) -> Bool { @stage == :carrying and @trip.has_beg
 
 // Takes back the last meter of this trip, or all of it if there's no more than that.
 pub fn Evening.back_up(edit self) {
+  claim if old @stage != :carrying { identical(self, old self) }
+  claim identical(@home, old @home) and identical(@request, old @request)
+  claim identical(@earlier_trips, old @earlier_trips) and @guests == old @guests
+  claim @stage == old @stage and @trip.par == old @trip.par
+
+  // The trip loses 20 moves and all that came after the move before them, or else it starts again.
+  claim @trip.is_beginning_of(old @trip)
+  claim if @stage == :carrying and old @trip.path.size <= 20 { @trip.is_fresh() }
+  claim if @stage == :carrying and old @trip.path.size > 20 {
+    @trip.path.size == old @trip.path.size - 20 and @trip.arrived_at(@trip.bookmark(), @home)
+  }
+
+  // The table only goes where it has stood on this trip, and no scuff is added.
+  claim identical(@table, old @trip.start)
+    or any stood in old @trip.path { identical(@table, stood) }
+  claim @trip.scuffs.size <= old @trip.scuffs.size
+  claim every i, scuff in @trip.scuffs { identical(scuff, old @trip.scuffs[i]) }
+
+  // It never makes a trip helped, and never hides a step of Grandma's that's left.
+  claim if @trip.is_helped { old @trip.is_helped }
+  claim every step in 0..@trip.steering.size {
+    if old @is_helped_by(step) { @is_helped_by(step) }
+  }
+
   if not @can_back_up() { return }
   @bookmarks.truncate(max(@bookmarks.size - moves_in_a_meter, 0))
   @trip.go_back_to(@bookmarks.last() else Bookmark {})
   @table = @trip.end()
+}
+
+// Repeating the steering that was taken back gives the same path and scuffs again.
+pub proof fn backing_up_can_be_undone(evening: Evening) {
+  claim identical(backed_up_and_repeated(evening).trip.path, evening.trip.path)
+  claim identical(backed_up_and_repeated(evening).trip.scuffs, evening.trip.scuffs)
+}
+
+fn backed_up_and_repeated(evening: Evening) -> Evening {
+  claim identical(result.trip.path, evening.trip.path)
+  claim identical(result.trip.scuffs, evening.trip.scuffs)
+
+  Trip { start, steering, .. } = evening.trip
+  var again = evening
+  again.back_up()
+  if evening.stage != :carrying { return again }
+  for at in again.trip.steering.size..steering.size {
+    invariant identical(again.home, evening.home) and identical(again.request, evening.request)
+    invariant again.stage == :carrying
+    invariant identical(again.trip.path, path_of(evening.home, start, steering[..at]))
+    invariant identical(again.trip.scuffs, scuffs_of(evening.home, start, steering[..at]))
+
+    proof trip.a_path_only_grows(evening.home, start, steering, at + 1)
+    prove steering[..at + 1][..at] == steering[..at]
+    prove identical(again.trip.start, start)
+    prove identical(again.table, path_of(evening.home, start, steering[..at]).last() else start)
+    spec moved = walking.step_or_slide(evening.home.obstacles, again.table, steering[at])
+    spec before = again.trip.path
+    spec after = path_of(evening.home, start, steering[..at + 1])
+    prove if moved is some(table) {
+      identical(after, before + [table])
+    } else {
+      identical(after, before)
+    }
+
+    prove if moved is some(table) { identical(table, evening.trip.path[before.size]) }
+    spec places = walking.scuffs_from_step(evening.home.obstacles, again.table, steering[at])
+    spec scuffs = trip.marked(again.trip.scuffs, places, evening.home.walls)
+    prove identical(scuffs, scuffs_of(evening.home, start, steering[..at + 1]))
+    again.step(steering[at])
+    prove identical(again.trip.path, after)
+    prove identical(again.trip.scuffs, scuffs)
+  }
+
+  again
 }
 
 // Puts the table back where the way that was found begins, so nobody can be stuck for good.

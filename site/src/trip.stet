@@ -70,6 +70,27 @@ pub fn Trip.bookmark(self) -> Bookmark {
   Bookmark { steps: @steering.size, moves: @path.size, scuffs: @scuffs.size, is_helped: @is_helped }
 }
 
+// Whether the bookmark is from just after one of this trip's moves.
+pub spec fn Trip.arrived_at(self, bookmark: Bookmark, home: House) -> Bool {
+  0 < bookmark.steps <= @steering.size
+    and bookmark.moves <= @path.size
+    and bookmark.scuffs <= @scuffs.size
+    and identical(@path[..bookmark.moves], path_of(home, @start, @steering[..bookmark.steps]))
+    and identical(@scuffs[..bookmark.scuffs], scuffs_of(home, @start, @steering[..bookmark.steps]))
+    and path_of(home, @start, @steering[..bookmark.steps - 1]).size < bookmark.moves
+}
+
+// Whether this trip is the first part of another.
+pub spec fn Trip.is_beginning_of(self, whole: Trip) -> Bool {
+  @steering.size <= whole.steering.size
+    and @path.size <= whole.path.size
+    and @scuffs.size <= whole.scuffs.size
+    and identical(@start, whole.start)
+    and identical(@steering, whole.steering[..@steering.size])
+    and identical(@path, whole.path[..@path.size])
+    and identical(@scuffs, whole.scuffs[..@scuffs.size])
+}
+
 pub fn Trip.go_back_to(edit self, bookmark: Bookmark) {
   @steering.truncate(bookmark.steps)
   @path.truncate(bookmark.moves)
@@ -94,7 +115,7 @@ pub fn Trip.mark(edit self, places: [Scuff], walls: [Segment]) {
   }
 }
 
-spec fn marked(scuffs: [Scuff], places: [Scuff], walls: [Segment]) -> [Scuff] {
+pub spec fn marked(scuffs: [Scuff], places: [Scuff], walls: [Segment]) -> [Scuff] {
   place = places.last() else return scuffs
   so_far = marked(scuffs, places[..places.size - 1], walls)
   if so_far.any(earlier => covers(earlier, place, walls)) { so_far } else { so_far + [place] }
@@ -156,14 +177,26 @@ pub spec fn Trip.follows_its_steering(self, home: House) -> Bool {
     and identical(@scuffs, scuffs_of(home, @start, @steering))
 }
 
-spec fn path_of(home: House, start: Table, steering: [Direction]) -> [Table] {
+pub spec fn path_of(home: House, start: Table, steering: [Direction]) -> [Table] {
   direction = steering.last() else return []
   so_far = path_of(home, start, steering[..steering.size - 1])
   next = walking.step_or_slide(home.obstacles, so_far.last() else start, direction)
   if next is some(table) { so_far + [table] } else { so_far }
 }
 
-spec fn scuffs_of(home: House, start: Table, steering: [Direction]) -> [Scuff] {
+pub proof fn a_path_only_grows(home: House, start: Table, steering: [Direction], steps: Int) {
+  require 0 <= steps <= steering.size
+
+  spec part = path_of(home, start, steering[..steps])
+  spec whole = path_of(home, start, steering)
+  claim part.size <= whole.size and identical(part, whole[..part.size])
+
+  if steps < steering.size {
+    a_path_only_grows(home, start, steering[..steering.size - 1], steps)
+  }
+}
+
+pub spec fn scuffs_of(home: House, start: Table, steering: [Direction]) -> [Scuff] {
   direction = steering.last() else return []
   earlier = steering[..steering.size - 1]
   table = path_of(home, start, earlier).last() else start

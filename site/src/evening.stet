@@ -378,6 +378,7 @@ pub proof fn backing_up_can_be_undone(evening: Evening) {
   claim identical(backed_up_and_repeated(evening).trip.scuffs, evening.trip.scuffs)
 }
 
+// The page never calls this. It's here for the proof above.
 fn backed_up_and_repeated(evening: Evening) -> Evening {
   claim identical(result.trip.path, evening.trip.path)
   claim identical(result.trip.scuffs, evening.trip.scuffs)
@@ -387,14 +388,12 @@ fn backed_up_and_repeated(evening: Evening) -> Evening {
   again.back_up()
   if evening.stage != :carrying { return again }
   for at in again.trip.steering.size..steering.size {
-    invariant identical(again.home, evening.home) and identical(again.request, evening.request)
     invariant again.stage == :carrying
     invariant identical(again.trip.path, path_of(evening.home, start, steering[..at]))
     invariant identical(again.trip.scuffs, scuffs_of(evening.home, start, steering[..at]))
 
+    // Each step leads to a place on the old path, and the table didn't go down at any of those.
     proof trip.a_path_only_grows(evening.home, start, steering, at + 1)
-    prove steering[..at + 1][..at] == steering[..at]
-    prove identical(again.trip.start, start)
     prove identical(again.table, path_of(evening.home, start, steering[..at]).last() else start)
     spec moved = walking.step_or_slide(evening.home.obstacles, again.table, steering[at])
     spec before = again.trip.path
@@ -406,12 +405,7 @@ fn backed_up_and_repeated(evening: Evening) -> Evening {
     }
 
     prove if moved is some(table) { identical(table, evening.trip.path[before.size]) }
-    spec places = walking.scuffs_from_step(evening.home.obstacles, again.table, steering[at])
-    spec scuffs = trip.marked(again.trip.scuffs, places, evening.home.walls)
-    prove identical(scuffs, scuffs_of(evening.home, start, steering[..at + 1]))
     again.step(steering[at])
-    prove identical(again.trip.path, after)
-    prove identical(again.trip.scuffs, scuffs)
   }
 
   again

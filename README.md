@@ -99,14 +99,19 @@ The proofs take the geometry as it's worked out: the gap between two shapes, whe
 
 **The closing picture has the table's swept path and every scuff.**
 
-- Proved: each trip records where it began and every move of the table, and no other. A doorbell keeps every trip whole, and a redo wipes only the present one. The evening's scuffs are those of all its trips.
+- Proved: each trip records where it began and every move of the table, and no other. A doorbell keeps every trip whole, and a redo or backing up only wipes from the present one. The evening's scuffs are those of all its trips.
 - Only tested: that the picture draws that record, at the table's full width, and can be saved.
+
+**Backing up only puts the table where it has stood on this trip and never adds a scuff, and the same steering gives the same path and scuffs again.**
+
+- Proved: it leaves the trip's steering, path and scuffs just as they were when the table arrived where it stood 20 moves ago, or starts the trip again if it has no more than 20. The table is then at the end of that path. Par, the request, the guests and the earlier trips don't change, and nothing does once the table is down. Taking the recorded steps that were wiped gives the old path and scuffs again.
+- Only tested: the same for steering with pushes that weren't recorded because they did nothing, when the button is disabled, Backspace, that steering stops, and that a shown way stays.
 
 **Par can always be met, and a trip with any of Grandma's steps never has a star.**
 
-- Proved: each trip's par is the number of scuffs that its way leaves, and no step or redo changes it. That's the way that Grandma gives from the trip's start. If it has any steps, a player who takes them from there sets the table down at exactly par, and gains one star. Every step that "Grandma, steer" takes makes its trip helped, no later step or doorbell undoes that, and a redo wipes the path along with the help. The evening's stars are just its finished trips that are unhelped and at or under par.
+- Proved: each trip's par is the number of scuffs that its way leaves, and no step, redo or backing up changes it. That's the way that Grandma gives from the trip's start. If it has any steps, a player who takes them from there sets the table down at exactly par, and gains one star. Every step that "Grandma, steer" takes makes its trip helped, no later step or doorbell undoes that, and a redo wipes the path along with the help. Backing up never makes a trip helped, and leaves it helped if any step of hers is left. The evening's stars are just its finished trips that are unhelped and at or under par.
 - Checked whenever an evening begins: that no two rooms of the house have the same name, which these proofs rely on. A test begins one in every house.
-- Only tested: that a way has at least one step, that the player's own steps aren't taken for Grandma's, and whether a star is called matching her or beating her.
+- Only tested: that a way has at least one step, that the player's own steps aren't taken for Grandma's, that backing up past all of her steps ends the help even short of the trip's start, and whether a star is called matching her or beating her.
 
 **A house's best in a readable book never gets worse, and no dinner changes another house's.**
 
@@ -122,7 +127,7 @@ It's also proved that "Another house" never picks the present one. The floor pla
 
 ## The code
 
-It's all in site/src, with each file's tests beside it. stars.tests follows par and stars through the page.
+It's all in site/src, with each file's tests beside it. stars.tests follows par and stars through the page, and backing_up.tests does the same for backing up.
 
 | Part | Files |
 |-|-|

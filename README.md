@@ -14,7 +14,7 @@ It's written in Stet, whose pages are experimental. It has only been tried in Ch
 
 - **Steer** by holding the mouse button where you want to go, or with the arrow keys or W, A, S and D. A finger can drag from anywhere on the plan. Each trip waits for a new press.
 - **Otto trails behind** when you pull, and goes first when you push. A long table has to swing wide, or back into a closet to line up with a door. The plan names each closet, though the closing picture doesn't.
-- **The table goes down** once it's in the requested room with space for its chairs, which a dashed line shows.
+- **The table goes down** once it's in the requested room with space for its chairs and one more leaf. A dashed line shows how much that is.
 - **A scuff** is left wherever the table or a carrier meets a wall or furniture, however many places are met at once, and whoever steers. On one trip, a scuff covers 40 cm on its own side of the wall, so a bump counts once and a scrape leaves a row. A step that leaves several makes one knock. A wall that only blocks a slide gets none until it's steered into.
 - **If you're stuck,** Grandma can show you a way, or steer for you. She keeps to that way for as long as the table is on it. She always knows one from the start of a trip, but takes no second look from anywhere else. Redoing a trip wipes that trip's path and scuffs.
 - **Dinner is served** after the sixth leaf's trip, or sooner if no way is found to take a longer table anywhere else. With Grandma steering, 890 of the 999 houses use all six leaves, and none fewer than three.
@@ -65,65 +65,76 @@ What's kept is the house's number and each trip's room, way and steering, and wh
 
 ## Its rules, and what's proved
 
-The proofs take the geometry as it's worked out: the gap between two shapes, where they meet, whether a point is in a room, and the floor that the table, its carriers and its chairs take up. That's only tested, against measurements by hand and point by point. So "clear", "fit" and "meets" below all rest on those tests.
+Two things are only tested, and every rule below rests on them:
+
+- **The geometry:** the gap between two shapes, where they meet, whether a point is in a room, and the floor that the table, its carriers and its chairs take up. It's tested against measurements by hand and point by point. The proofs take "clear", "fit" and "meets" from it.
+- **The page round the rules:** that each key and button does what it says, and all that the page counts, draws and says.
 
 **A room is requested only after a way has been found to get the current table there.**
 
-- Proved: each request names one of the house's rooms, never the hall, a closet or the room just asked for. It comes with steps that take the table, at its present length and from where it stood when the room was named, to a place where it can be set down. Steering by the first step of such a way either sets the table down or leaves the rest of the way to go. Redoing a trip returns to the start of that way. All of this holds after a second look or a reload too. The second look's way is only used if the first look finds none.
-- Only tested: that the search ends, and finds a way, for the first request of all 999 houses and for whole evenings in a few. Both looks can miss a way that exists. Each way that they propose, or that a reload brings back, is checked as the page runs, and that check is proved. That the evenings stay the same from one version to the next is tested for twelve houses, in search.tests.
+- Proved: each request names one of the house's rooms, and never the hall, a closet or the room just asked for. It comes with a way, which is a list of steps. Whoever takes them from the trip's start, with the table at its present length, sets it down in that room. A redo returns to that start. All of this holds after a second look or a reload too, and the second look's way is only used if the first look finds none.
+- The search itself isn't proved, and can miss a way that exists. Each way that it proposes, or that a reload brings back, is checked as the page runs, and that check is proved.
+- Only tested: that the search ends and finds a way, for the first request of all 999 houses and for whole evenings in a few. For twelve houses, search.tests checks that the evening stays the same from one version to the next.
 
 **The uncle takes the clear step that strains his grip least.** The strain is how far his end is pulled from where he was holding it.
 
-- Proved: for each step of yours he has eleven, which are to go straight along with it or to shuffle 1, 2.5, 4.5, 7 or 10 cm to either side. The step he takes is one of these and is clear, no clear one has less strain, and he only refuses when none is clear.
+- Proved: for each step of yours he has eleven choices: to go straight along with it, or to shuffle 1, 2.5, 4.5, 7 or 10 cm to either side. He takes one that's clear, no clear one has less strain, and he only refuses when none is clear.
 - Only tested: the sums for where a shuffle leaves the table, and for the strain.
 
 **The table slides along a wall, and never goes into one.**
 
-- Proved: the table and both carriers are always clear of each of the house's obstacles. If there's no room to step the way that you steer, you take the nearest of the 32 directions that has room, up to six to either side. The table only stays put if none of those has room.
+- Proved: the table and both carriers are always clear of each of the house's obstacles. A step goes in one of 32 directions. If the one that you steer has no room, you take the nearest that has, up to six to either side. The table only stays put if none of those has room.
 - Only tested: that every wall and piece of furniture is made an obstacle, and that a step goes 5 cm in its direction, and so can't jump a wall.
 
-**The table goes down once its chairs fit, and dinner is served when it can go no further.**
+**The table goes down once it fits, and dinner is served when no way on is found.** To fit, it needs floor for its chairs and for one more leaf, even after the sixth.
 
-- Proved: a step that moves the table sets it down just when its chairs fit inside the requested room, clear of the walls and the furniture, and the meal only begins in such a place. The doorbell rings just when there's a leaf left, the longer table is clear where it stands, and either look finds it a way to another room. Otherwise dinner is served. A reload doesn't search again, so for a kept evening the choice of rooms after the first, and of an early dinner, rests on the checksum.
-- Only tested: that a table which is down has room for another leaf, that the leaf leaves its middle where it was, and that rooms which haven't been tried come first.
+- Proved: a step that moves the table sets it down just when it fits inside the requested room, clear of the walls and the furniture. The meal only begins in such a place. The doorbell rings just when there's a leaf left, the longer table is clear where it stands, and either look finds it a way to another room. Otherwise dinner is served.
+- A reload doesn't make those choices again. It trusts the kept text, which has a checksum, for the rooms after the first and for an early dinner.
+- Only tested: that the floor which fits is enough for the next leaf, that a leaf leaves the table's middle where it was, and that rooms which haven't been tried come first.
 
 **Each added leaf gives exactly two seats, and every relative gets one.**
 
 - Proved: a leaf keeps the old seats and adds two new ones, and a doorbell adds one leaf and seats the two who came. There are as many guests as seats, and nobody shares a seat, loses one or arrives twice.
-- Only tested: where each seat is drawn, and who is drawn in it.
 
 **Every place that's met gets a scuff, and no bump counts twice.** A step meets whatever the table or a carrier would run into by going 5 cm the way that you steer. Something that only leaves no room to slide or shuffle aside isn't met until you steer into it.
 
-- Proved: each place that a step meets gets a scuff or is covered by one from that trip, and a step adds no scuff anywhere else and removes none. No scuff is covered by an earlier one from its trip. A step makes at most one knock and one remark.
+- Proved: each place that a step meets gets a scuff, or is covered by one from that trip. A step adds no scuff anywhere else, and removes none. No scuff is covered by an earlier one from its trip. A step makes at most one knock and one remark.
 - Only tested: which places a scuff covers, and that a new scuff does make a knock.
 
 **The closing picture has the table's swept path and every scuff.**
 
-- Proved: each trip records where it began and every move of the table, and no other. A doorbell keeps every trip whole, and a redo or backing up only wipes from the present one. The evening's scuffs are those of all its trips.
-- Only tested: that the picture draws that record, at the table's full width, and can be saved.
+- Proved: a trip's path is just where it began and each move of the table since. A doorbell keeps every trip whole, and a redo or backing up only wipes from the present one. The evening's scuffs are those of all its trips.
+- Only tested: that the picture draws those paths and scuffs, at the table's full width, and can be saved.
 
-**Backing up only puts the table where it has stood on this trip and never adds a scuff, and the same steering gives the same path and scuffs again.**
+**Backing up only puts the table where it has stood on this trip, and never adds a scuff. Repeating the steering gives the same path and scuffs again.**
 
-- Proved: it leaves the trip's steering, path and scuffs just as they were when the table arrived where it stood 20 moves ago, or starts the trip again if it has no more than 20. The table is then at the end of that path. Par, the request, the guests and the earlier trips don't change, and nothing does once the table is down. Taking the recorded steps that were wiped gives the old path and scuffs again.
-- Only tested: the same for steering with pushes that weren't recorded because they did nothing, when the button is disabled, Backspace, that steering stops, and that a shown way stays.
+- Proved: the table goes back to where it stood 20 moves ago, and the trip's path and scuffs are just as they were when it arrived there. With 20 moves or fewer, the trip starts again. Par, the request, the guests and the earlier trips don't change, and nothing does once the table is down. Taking the wiped steps again gives the old path and scuffs.
+- Only tested: that the same holds if pushes that did nothing are repeated too, that steering stops, and that a shown way stays.
 
-**Par can always be met, and a trip with any of Grandma's steps never has a star.**
+**Par can always be met.**
 
-- Proved: each trip's par is the number of scuffs that its way leaves, and no step, redo or backing up changes it. That's the way that Grandma gives from the trip's start. If it has any steps, a player who takes them from there sets the table down at exactly par, and gains one star. Every step that "Grandma, steer" takes makes its trip helped, no later step or doorbell undoes that, and a redo wipes the path along with the help. Backing up never makes a trip helped, and leaves it helped if any step of hers is left. The evening's stars are just its finished trips that are unhelped and at or under par.
-- Checked whenever an evening begins: that no two rooms of the house have the same name, which these proofs rely on. A test begins one in every house.
-- Only tested: that a way has at least one step, that the player's own steps aren't taken for Grandma's, that backing up past all of her steps ends the help even short of the trip's start, and whether a star is called matching her or beating her.
+- Proved: a trip's par is the number of scuffs that its way leaves, and no step, redo or backing up changes it. A player who takes just the steps of that way, from the trip's start, sets the table down at exactly par and gains one star.
+- That doesn't promise that every control can take those steps. Mouse clicks can, but the keys can't begin with a diagonal step, since the first key that's pressed takes a straight one.
+- Only tested: that "Grandma, steer" takes just those steps, and that a way has at least one step, which the proof of the star needs.
+
+**A trip with any of Grandma's steps never has a star.**
+
+- Proved: every step that "Grandma, steer" takes makes its trip helped, and no later step or doorbell undoes that. A redo wipes the path along with the help. Backing up never makes a trip helped, and leaves it helped if any step of hers is left. The evening has a star for each finished trip that's unhelped and at or under par, and no other.
+- Only tested: that the player's own steps aren't taken for Grandma's, that backing up past all of her steps ends the help even short of the trip's start, and whether a star is called matching her or beating her.
 
 **A house's best in a readable book never gets worse, and no dinner changes another house's.**
 
-- Proved: a dinner becomes the best just when it's the house's first or is better, by stars, leaves and scuffs in that order. Whatever a tab writes as the book can be read, and has that dinner. If the book that it had just read was readable, that house's best is no worse and every other house's is the same. The only other write to storage is under the kept evening's key. The book's list has each of its houses once, in order, with its best.
-- Only tested: that a dinner is written down at all and with the right figures, that a damaged book is refused, the total of stars, going to a house, and that nobody steers while the book is open. So is all that happens between tabs. If two write within a few milliseconds, one dinner can be missing for a second, and is lost if its tab closes in that second. The book has no checksum, so damage that leaves a possible entry isn't noticed.
+- Proved: a dinner becomes the best just when it's the house's first or is better, by stars, leaves and scuffs in that order. When a tab writes a dinner down, the book that it writes can be read, and has that dinner. If the book that it had just read was readable, that house's best is no worse and every other house's is the same. Nothing else is written to storage but the kept evening. The book's list has each of its houses once, in order, with its best.
+- Only tested: that a dinner is written down at all and with the right figures, and that a damaged book is refused. The book has no checksum, so damage that leaves a possible entry isn't noticed.
+- The proof is about one tab. If two write within a few milliseconds, one dinner can be missing for a second, and is lost if its tab closes in that second.
 
 **A reload never changes a finished trip, its scuffs or anyone's seat, and no kept data puts the table in a wall.**
 
-- Proved: if an evening is resumed from the text that was written for it, each trip has the same start, path, scuffs, par and help, everyone has the same seat, and dinner is served just if it was. Whatever the text, an evening that's resumed has its table and carriers clear, a way to its room and a seat for everyone, and any unfinished trip is at its start and unhelped.
-- Only tested: that a good text is resumed at all, that one from before there were stars counts as helped, that a damaged one is refused and the page still opens, when the text is written and forgotten, all that happens between tabs, and when the browser asks. Storage that's refused, and not just full, was only tried by hand, and before there was a book.
+- Proved: if an evening is resumed from the text that this version of the game wrote for it, each trip has the same start, path, scuffs, par and help. Everyone has the same seat, and dinner is served just if it was. Whatever the text, an evening that's resumed has its table and carriers clear, a way to its room and a seat for everyone, and any unfinished trip is at its start and unhelped.
+- Checked whenever an evening begins: that no two rooms of the house have the same name. The proof that a reload keeps par relies on that. A test begins one in every house.
+- Only tested: that a good text is resumed at all, that one from before there were stars counts as helped, that a damaged one is refused and the page still opens, when the text is written and forgotten, and when the browser asks.
 
-It's also proved that "Another house" never picks the present one. The floor plans, the controls, that Grandma keeps to her way, what people say, and all that the page counts and draws are only tested. So is the rule that Grandma is only "sizing it up" while she's really looking, which is checked throughout the page tests. Tests listen to which notes are sent to the speaker, but nothing checks that the browser sounds them, or how the garden and other decorations look.
+It's also proved that "Another house" never picks the present one. The floor plans, all that happens between tabs, that Grandma keeps to her way, and that she's only "sizing it up" while she's really looking are only tested. Storage that's refused, and not just full, was only tried by hand. Tests listen to which notes are sent to the speaker, but nothing checks that the browser sounds them, or how the garden and other decorations look.
 
 ## The code
 

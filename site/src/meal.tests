@@ -1,6 +1,8 @@
 import test_tabs { BrowserTab, css, open_tab, wait }
 import ./geometry { Vector }
-import ./page_helpers { carry_to_room, expected_evening, open_at_dinner, point_in, position }
+import ./page_helpers {
+  carry_to_room, expected_evening, finish_trips, open_at_dinner, open_house, point_in, position,
+}
 
 with test_tabs
 
@@ -83,4 +85,34 @@ test "the list of trips and the picture have the scuffs that were made while som
   }
 
   expect tab.texts(css(".caption"))[0].ends_with(" {drawn.size} scuffs · 0 of 7 stars")
+}
+
+const ways_out = ["Play again", "Another house"]
+
+// This returns within 10 ms of its being served.
+fn wait_for_dinner(tab: BrowserTab) {
+  while not tab.is_visible("Dinner is served.") { wait(10ms) }
+}
+
+test "one click too many on Grandma's button doesn't throw the dinner away" {
+  set_time_limit(10m)
+  tab = open_house(21)
+  finish_trips(tab, 6)
+  carry_to_room(tab)
+  (button, page) = (tab.bounding_box("Grandma, steer"), tab.bounding_box(css(".game")))
+  wait_for_dinner(tab)
+  wait(500ms)
+  (x, y) = (button.x + button.width / 2.0, button.y + button.height / 2.0)
+  tab.point_at(css(".game"), x - page.x, y - page.y)
+  tab.pointer_down()
+  tab.pointer_up()
+  expect tab.texts(css(".caption")) == ["6 leaves · 118 meters walked · 40 scuffs · 0 of 7 stars"]
+  expect ways_out.all(label => tab.is_disabled(label)) and tab.is_enabled("Save picture")
+  wait(2s)
+  expect ways_out.all(label => tab.is_enabled(label))
+
+  tab.reload()
+  expect ways_out.all(label => tab.is_enabled(label))
+  tab.click("Another house")
+  expect tab.is_visible("Just the four of us.") and not tab.is_visible("21 Crooked Lane")
 }

@@ -87,7 +87,7 @@ test "the list of trips and the picture have the scuffs that were made while som
   expect tab.texts(css(".caption"))[0].ends_with(" {drawn.size} scuffs · 0 of 7 stars")
 }
 
-const ways_out = ["Play again", "Another house"]
+const ways_out: List<Text> = ["Play again", "Another house"]
 
 // This returns within 10 ms of its being served.
 fn wait_for_dinner(tab: BrowserTab) {
@@ -115,4 +115,44 @@ test "one click too many on Grandma's button doesn't throw the dinner away" {
   expect ways_out.all(label => tab.is_enabled(label))
   tab.click("Another house")
   expect tab.is_visible("Just the four of us.") and not tab.is_visible("21 Crooked Lane")
+}
+
+type Arrival = by_steering | after_reload | second_time
+
+// Dinner in this house comes after four trips.
+fn open_as_dinner_is_served(arrival: Arrival) -> BrowserTab {
+  tab = open_house(37)
+  if arrival == :second_time {
+    finish_trips(tab, 4)
+    wait(2s)
+    tab.click("Play again")
+  }
+
+  finish_trips(tab, 3)
+  carry_to_room(tab)
+  if arrival == :after_reload { tab.reload() }
+  wait_for_dinner(tab)
+  tab
+}
+
+test "however dinner comes, no button loses its picture for two seconds, and only two have to wait" {
+  set_time_limit(5m)
+  tab = open_as_dinner_is_served(each(Arrival.all))
+  caption = tab.texts(css(".caption"))
+
+  // Saving would move the test to Chromium, which is much slower.
+  labels = tab.texts(css(".panel button")).filter(label => label != "Save picture")
+  for pause in [0ms, 1950ms] {
+    wait(pause)
+    for label in labels {
+      button = css(".panel button", text: label)
+      if tab.is_enabled(button) { tab.click(button) }
+      expect tab.texts(css(".caption")) == caption
+    }
+
+    expect tab.texts(css("button:disabled")) == ways_out
+  }
+
+  wait(50ms)
+  expect tab.count(css("button:disabled")) == 0
 }

@@ -1,6 +1,7 @@
 import test_tabs { BrowserTab, becomes_true, css, open_tab, wait }
 import ./page_helpers {
-  carry_to_room, dine, figures, finish_trips, hold, open_at_dinner, open_house, standing,
+  carry_to_room, dine, figures, finish_trips, go_to_house, hold, open_at_dinner, open_house,
+  standing,
 }
 
 with test_tabs
@@ -23,6 +24,7 @@ fn stored_bests(tab: BrowserTab) -> List<Text> {
 }
 
 fn play_again(tab: BrowserTab, holding: Str? = none) -> Text {
+  wait(2s)
   tab.click("Play again")
   if holding is some(key) { hold(tab, key) }
   dine(tab)
@@ -100,7 +102,7 @@ test "a dinner is written down again if another tab wrote over it at the same in
   carry_to_room(tab)
   while not tab.is_visible("Dinner is served.") { wait(100ms) }
   tab.store(:local, storage_key, stored_text(tab).replace("[37,", "[5,"))
-  tab.click("Play again")
+  go_to_house(tab, 37)
   wait(2s)
   expect stored_bests(tab) == ["5: 0 of 4, 3, 23", "37: 0 of 4, 3, 23"]
 }

@@ -169,6 +169,7 @@ pub fn restart_trip() {
 fn leave_for(number: HouseNumber) {
   stand_still()
   commentary.hush()
+  take_seats.stop()
   keeper.forget()
   @evenings_left += 1
   router.replace("?house={number}")
@@ -221,6 +222,15 @@ task listen_for_doorbell {
   @evening = later
   keeper.update(@evening)
   write_down_dinner()
+  if @evening.stage == :dining { take_seats() }
+}
+
+// Dinner's buttons appear where others have just been. Those that lose its picture wait for this,
+// so that they don't get a click that was meant for the others.
+pub action take_seats() {
+  restart if running
+
+  await sleep(2s)
 }
 
 // A search takes no time on a test's clock, so a test puts its own provider here for a long pause.

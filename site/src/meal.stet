@@ -24,8 +24,10 @@ pub view Meal() {
     <Trips singled_out={edit @singled_out}/>
     <div class="buttons">
       <button on.click={save_picture()}><Icon name={icons.download}/>"Save picture"</button>
-      <button on.click={game.play_again()}><Icon name={icons.undo_2}/>"Play again"</button>
-      <button class="primary" on.click={game.move_house()}>
+      <button disabled={game.take_seats.running} on.click={game.play_again()}>
+        <Icon name={icons.undo_2}/>"Play again"
+      </button>
+      <button class="primary" disabled={game.take_seats.running} on.click={game.move_house()}>
         <Icon name={icons.house}/>"Another house"
       </button>
     </div>

@@ -1,7 +1,8 @@
 import test_tabs { BrowserTab, css, open_tab, wait }
 import ./geometry { Vector }
 import ./page_helpers {
-  carry_to_room, expected_evening, finish_trips, open_at_dinner, open_house, point_in, position,
+  carry_to_room, expected_evening, finish_trips, go_to_house, open_at_dinner, open_house, point_in,
+  position,
 }
 
 with test_tabs
@@ -63,6 +64,7 @@ test "a whole evening ends with a picture of every trip, scuff and diner, which 
     expect saved.split_text("class=\"{class}\"").list().size == count + 1
   }
 
+  wait(2s)
   tab.click("Play again")
   expect tab.is_visible("4 Crooked Lane")
   expect tab.texts(css(".figures dd")) == ["0", "4", "1.14 m", "0"]
@@ -155,4 +157,21 @@ test "however dinner comes, no button loses its picture for two seconds, and onl
 
   wait(50ms)
   expect tab.count(css("button:disabled")) == 0
+}
+
+test "a dinner that comes back already served has no wait, even straight after one that had" {
+  set_time_limit(10m)
+  (tab, other) = (open_house(37), open_house(37))
+  finish_trips(tab, 3)
+  finish_trips(other, 3)
+
+  // The other tab's table is set down just after this one's, so its evening is the kept one.
+  tab.click("Grandma, steer")
+  wait(300ms)
+  carry_to_room(other)
+  wait_for_dinner(other)
+  expect ways_out.all(label => tab.is_disabled(label))
+  if each(true, false) { tab.reload() } else { go_to_house(tab, 37) }
+  expect tab.is_visible("Your last evening was resumed.")
+  expect ways_out.all(label => tab.is_enabled(label))
 }

@@ -127,3 +127,9 @@ pub fn standing(tab: BrowserTab) -> Text { tab.texts(css(".standing")).join("") 
 pub fn book_lines(tab: BrowserTab) -> List<Text> {
   tab.texts(css(".book :is(.total, .blank, tbody tr)")).filter(text => not text.is_empty())
 }
+
+pub fn go_to_house(tab: BrowserTab, number: Int) {
+  tab.click("Book of houses")
+  tab.type("House number", "{number}")
+  tab.click("Go")
+}

@@ -1,6 +1,6 @@
 // The page in windows of every size, from the smallest that it supports.
-import test_tabs { BrowserTab, css, wait }
-import ./page_helpers { dine, open_house }
+import test_tabs { BrowserTab, css, open_blank_tab, wait }
+import ./page_helpers { dine, finish_trips, open_house }
 
 with test_tabs
 
@@ -27,4 +27,65 @@ test "the plan and the closing picture can be seen whole in a split screen" {
   for (width, height) in sizes { expect_whole_house(tab, width, height) }
   dine(tab)
   for (width, height) in sizes { expect_whole_house(tab, width, height) }
+}
+
+// These go by small steps where room is short, and fall on either side of each change of layout.
+const widths = [300, 320, 360, 420, 480, 560, 600, 639, 640, 660, 720, 896, 897, 1280, 2560]
+const heights = [240, 250, 280, 320, 400, 480, 640, 896, 1440]
+
+// A finger on the plan steers, so the page can only be scrolled from beside, above or below it.
+fn expect_room_to_scroll(tab: BrowserTab, width: Int, height: Int) {
+  plan = tab.bounding_box(css(".plan"))
+  expect F64(width) - plan.width >= 60.0 or F64(height) - plan.height >= 60.0
+}
+
+fn expect_every_button_clear(tab: BrowserTab, width: Int) {
+  boxes = tab.bounding_boxes(css("button, .stage > svg"))
+  for i, box in boxes {
+    expect box.x >= 0.0 and box.x + box.width <= F64(width)
+    expect not boxes[..i].any(other => other.overlaps(box))
+  }
+}
+
+test "any window of 300 by 240 or more has the whole house, every button, and room to scroll" {
+  set_time_limit(10m)
+  tab = open_house(37)
+  finish_trips(tab, 3)
+  for is_dining in [false, true] {
+    if is_dining { dine(tab) }
+    for width in widths {
+      for height in heights {
+        expect_whole_house(tab, width, height)
+        expect_every_button_clear(tab, width)
+        if not is_dining { expect_room_to_scroll(tab, width, height) }
+      }
+    }
+  }
+}
+
+test "in a low window, a finger can scroll past the plan, and use the buttons and dialogs" {
+  set_time_limit(10m)
+  (width, height) = each((300, 240), (360, 240), (640, 240))
+  tab = open_blank_tab()
+  tab.add_touch_screen()
+  tab.resize(width, height)
+  tab.visit("/?house=37")
+  scroll_to(tab, css(".plan"), height)
+  top = tab.bounding_box(css("html")).y
+  tab.finger_down(css("html"), 150.0, F64(height) - 15.0 - top)
+  tab.finger_move(css("html"), 150.0, 100.0 - top)
+  tab.finger_up()
+  expect tab.bounding_box(css("html")).y < top - 30.0 and tab.is_disabled("Back up a meter")
+
+  tab.press("right")
+  for label in ["Mute", "Show me how", "Back up a meter", "Redo this trip"] { tab.tap(label) }
+  finish_trips(tab, 1)
+  for label in ["Another house", "Stay", "Book of houses", "Close"] { tab.tap(label) }
+  dine(tab)
+  wait(2s)
+  for label in ["Save picture", "Play again", "Book of houses", "Go", "Go to house 37"] {
+    tab.tap(label)
+  }
+
+  expect tab.is_visible("Just the four of us.") and tab.count(css(".book")) == 0
 }

@@ -10,13 +10,16 @@
   --gold: #f2c66d;
   --font-heading: "Iowan Old Style", "Palatino Linotype", Georgia, serif;
   --radius: 10px;
+  /* The stage needs this much to draw the plan and the closing picture 260 pixels wide. */
+  --least-width: 261px;
+  --least-height: 211px;
 }
 
 html, body { margin: 0; background: var(--night) }
 
 .game {
   display: grid;
-  grid-template: "header stage" auto "panel stage" 1fr / 20rem minmax(0, 1fr);
+  grid-template: "header stage" auto "panel stage" 1fr / minmax(0, 20rem) minmax(var(--least-width), 1fr);
   gap: 0.9rem 1rem;
   box-sizing: border-box;
   min-height: 100dvh;
@@ -96,12 +99,12 @@ html, body { margin: 0; background: var(--night) }
 .bests .row-link { color: var(--red); font-weight: bold; text-decoration: underline }
 
 /* The pointer is located by the drawing's width, so the drawing has to fill its element. */
-.stage { grid-area: stage; position: sticky; top: 1.1rem; display: grid; place-items: center; height: calc(100dvh - 2.2rem); container-type: size }
+.stage { grid-area: stage; position: sticky; top: 1.1rem; display: grid; place-items: center; height: calc(100dvh - 2.2rem); min-height: var(--least-height); container-type: size }
 .stage > svg { display: block; width: min(100cqw, 100cqh * var(--shape)) }
 #keepsake { --shape: 1960 / 1580 }
 .plan { --shape: 2000 / 1344; cursor: crosshair; touch-action: none; user-select: none; -webkit-user-select: none }
 
-@media (max-width: 56rem) and (orientation: portrait) {
+@media (max-width: 56rem) and (orientation: portrait), (width < 40rem) {
   .game { display: flex; flex-direction: column; gap: 0.7rem; padding: 0.8rem }
   .panel { display: contents }
   .game > header { order: -2 }
@@ -114,6 +117,13 @@ html, body { margin: 0; background: var(--night) }
   .plan { overflow: visible }
   /* It takes the stage's spare strip under the plan, so that the tip stays in view too. */
   .back-up { position: relative; align-self: center; margin-block: -8.4vw 0 }
+}
+
+@media (width < 40rem) and (orientation: landscape) {
+  .stage { max-height: calc(100dvh - 2.2rem) }
+  /* A finger on the plan steers, so some of the window is always left to scroll from. */
+  .plan { max-width: calc((100dvh - 64px) * var(--shape)) }
+  .back-up { margin-top: 0 }
 }
 
 @media (max-width: 40rem), (max-height: 30rem) {

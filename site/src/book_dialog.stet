@@ -66,10 +66,10 @@ action go_to(number: HouseNumber) {
 
 view Bests(book: Book) {
   live columns = [
-    data_table.column("house", "House", sortable: false, width: 64),
-    data_table.column("best.stars", "Stars", sortable: false, width: 64),
-    data_table.column("best.leaves", "Leaves", sortable: false, width: 64),
-    data_table.column("best.scuffs", "Scuffs", sortable: false, width: 64),
+    data_table.column("house", "House", sortable: false, width: 48),
+    data_table.column("best.stars", "Stars", sortable: false, width: 48),
+    data_table.column("best.leaves", "Leaves", sortable: false, width: 48),
+    data_table.column("best.scuffs", "Scuffs", sortable: false, width: 48),
   ]
   live table = data_table.table(book.entries(), entry => "{entry.house}", @columns, is_paged: false)
 

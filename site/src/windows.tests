@@ -83,9 +83,8 @@ test "in a low window, a finger can scroll past the plan, and use the buttons an
   for label in ["Another house", "Stay", "Book of houses", "Close"] { tab.tap(label) }
   dine(tab)
   wait(2s)
-  for label in ["Save picture", "Play again", "Book of houses", "Go", "Go to house 37"] {
-    tab.tap(label)
-  }
-
+  for label in ["Save picture", "Play again", "Book of houses", "Go"] { tab.tap(label) }
+  expect not tab.overflows_horizontally(css(".book, .bests"))
+  tab.tap("Go to house 37")
   expect tab.is_visible("Just the four of us.") and tab.count(css(".book")) == 0
 }

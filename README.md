@@ -4,7 +4,7 @@ A game in a web page. You carry the front of a dining table through a crooked ho
 
     stet run --watch                  # serves it at http://127.0.0.1:8080
     stet prove --thorough             # proves the claims
-    stet test --thorough --scripts    # runs the tests, some of which need Chromium
+    stet test --thorough --scripts    # runs the tests, some of which need Chromium and node
     stet run slow/pauses.stet --js    # times each pause of houses 1 to 60
     stet release                      # writes the site to site/dist
 
@@ -20,7 +20,8 @@ It's written in Stet, whose pages are experimental. It has only been tried in Ch
 - **If you're stuck,** Grandma can show you a way, or steer for you. She keeps to that way for as long as the table is on it. She always knows one from the start of a trip, but takes no second look from anywhere else. Redoing a trip wipes that trip's path and scuffs.
 - **Dinner is served** after the sixth leaf's trip, or sooner if no way is found to take a longer table anywhere else. With Grandma steering, 890 of the 999 houses use all six leaves, and none fewer than three.
 - **For two seconds after dinner is served,** "Play again" and "Another house" are disabled, so that one click too many can't lose the picture. Everything else works at once, and a dinner that comes back already served has no such wait.
-- **Before an early dinner, the family looks once more,** more closely, and a way that's found then rings the doorbell like any other. This second look may miss a way too. It's limited by the work done and not by time, so a slow device gets the same evening, only later. After two seconds, the page says that the family is still deciding. In houses 1 to 60, with Grandma steering, no pause lasts over ten seconds on an ordinary computer, and the longest that was measured is about five. The search runs in a worker, and only holds up the page if the worker's script can't be loaded.
+- **Before an early dinner, the family looks once more,** more closely, and a way that's found then rings the doorbell like any other. This second look may miss a way too. It's limited by the work done and not by time, so a slow device gets the same evening, only later. After two seconds, the page says that the family is still deciding. In houses 1 to 60, with Grandma steering, no pause lasts over ten seconds on an ordinary computer, and the longest that was measured is about five.
+- **A stalled connection never stops an evening or changes it.** Each search, for the doorbell or for Grandma, runs in a worker. If the request for the worker's script fails, or isn't answered in four seconds, the page does the same search itself, and is held up meanwhile. It doesn't wait for the script again, but uses it once it has come. A search that's merely slow is never cut short.
 
 A house's number, from 1 to 999, is its seed, so `?house=21` gives everyone the same evening for the same steering. That's why no furniture is moved, though in 63 houses a piece's corner is up to 9 cm into a wall.
 
@@ -147,7 +148,7 @@ It's all in site/src, with each file's tests beside it. stars.tests follows par 
 | The rules | `evening`, `route`, `uncle`, `walking`, `dining_table` |
 | What they stand on | `geometry`, `obstacles`, `house`, `trip`, `family` |
 | Making a house | `blueprint`, `builder`, `furniture` |
-| Looking for a way | `search`, `distances` |
+| Looking for a way | `search`, `distances`, and `background` to run it in a worker |
 | Keeping an evening | `kept` for its text, `keeper` for the browser's storage |
 | The book of houses | `book` for its rules and text, `bookkeeper` for the browser's storage |
 | What people say | `words`, `remarks` |

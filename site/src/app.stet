@@ -1,9 +1,11 @@
 // One More Table Leaf: carry a table that keeps growing through a crooked house.
 import icons { Icon }
 import site
+import worker
 import widgets/dialog
 import widgets/shortcuts
 import widgets/tooltips
+import ./background
 import ./book_dialog { BookDialog }
 import ./bookkeeper
 import ./game
@@ -21,6 +23,9 @@ claim never uses Clock.now
 
 // The kept evening and the book are each written in one place, which says what it may write.
 claim never uses Storage.set except [keeper.store, bookkeeper.enter]
+
+// The request for a worker's script may never be answered, and only these allow for that.
+claim never uses worker.Workers except [background.run, background.wake_worker]
 
 with sounds.Speaker = sounds.WebAudio {}, game.Pace = game.Brisk {}
 

@@ -1,6 +1,6 @@
 // The evening that's being played.
 import router
-import worker
+import ./background
 import ./book { Dinner }
 import ./bookkeeper
 import ./builder { HouseNumber, house_count }
@@ -116,7 +116,7 @@ pub action ask_grandma(to_steer: Bool = false) {
   var found = rest_of_shown_way()
   if found is none {
     @advice = :thinking
-    found = await worker.run(() => now.way_from_here()) else now.way_from_here()
+    found = await background.run(() => now.way_from_here())
   }
 
   steps = found else {
@@ -213,7 +213,7 @@ task listen_for_doorbell {
   stand_still()
   started = Clock.monotonic()
   now = @evening
-  later = await worker.run(() => after_doorbell(now)) else after_doorbell(now)
+  later = await background.run(() => after_doorbell(now))
   await sleep(max(Pace.shortest_pause() - (Clock.monotonic() - started), 0s))
   if later.stage == :dining { sounds.dinner_bell() } else { sounds.doorbell() }
 

@@ -1,5 +1,7 @@
 import test_tabs { BrowserTab, becomes_true, css, open_blank_tab, open_tab, wait }
-import ./page_helpers { carry_to_room, facing, open_house, player, position, uncle }
+import ./page_helpers {
+  carry_to_room, facing, finish_trips, line, open_house, player, position, score, tap_key, uncle,
+}
 
 with test_tabs
 
@@ -245,4 +247,53 @@ test "after a button begins a trip, the table waits for a new press too" {
   wait(100ms)
   tab.click(each("Redo this trip", "Another house"))
   expect_to_wait_for_new_press(tab, :key)
+}
+
+fn open_on_phone(width: Int, height: Int) -> BrowserTab {
+  tab = open_blank_tab()
+  tab.add_touch_screen()
+  tab.resize(width, height)
+  tab.visit("/?house=14")
+  tab
+}
+
+// Puts a finger on the middle of the plan, and says where that is in the window.
+fn put_finger_down(tab: BrowserTab) -> Vector {
+  (plan, page) = (tab.bounding_box(css(".plan")), tab.bounding_box(css("html")))
+  spot = Vector(plan.x + plan.width / 2.0, plan.y + plan.height / 2.0)
+  tab.finger_down(css("html"), spot.x, spot.y - page.y)
+  spot
+}
+
+// Drags across the window in a fifth of a second, and holds still for a second.
+fn drag_finger(tab: BrowserTab, from: Vector, to: Vector) {
+  for part in 1..=5 {
+    spot = from.toward(to, F64(part) / 5.0)
+    tab.finger_move(css("html"), spot.x, spot.y - tab.bounding_box(css("html")).y)
+    wait(40ms)
+  }
+
+  wait(1s)
+}
+
+test "on a narrow phone, a trip's first step doesn't turn the table off the finger's line" {
+  set_time_limit(2m)
+  tab = open_on_phone(300, 700)
+  finish_trips(tab, 1)
+  tab.set_frame_rate(60)
+  tab.scroll_by(css("html"), 0.0, -700.0)
+  expect player(tab).distance_to(Vector(884.0, 768.0)) < 1.0
+  spot = put_finger_down(tab)
+  drag_finger(tab, spot, spot + Vector(-20.0, 0.0))
+  expect player(tab).distance_to(Vector(758.0, 768.0)) < 15.0 and score(tab).starts_with("0, ")
+}
+
+test "on a narrow phone, going over par doesn't turn the table off the finger's line" {
+  set_time_limit(2m)
+  tab = open_on_phone(312, 700)
+  tap_key(tab, "right", 70)
+  spot = put_finger_down(tab)
+  drag_finger(tab, spot, spot + Vector(20.0, 0.0))
+  expect line(tab).starts_with("Over par.")
+  expect player(tab).distance_to(Vector(726.0, 809.0)) < 15.0
 }

@@ -297,3 +297,37 @@ test "on a narrow phone, going over par doesn't turn the table off the finger's 
   expect line(tab).starts_with("Over par.")
   expect player(tab).distance_to(Vector(726.0, 809.0)) < 15.0
 }
+
+type Shift = scroll | resize
+
+test "in any window, and whatever shifts the plan, the front is led by the finger's moves alone" {
+  set_time_limit(5m)
+  (width, height, shift) = each(
+    (300, 700, Shift.scroll),
+    (390, 700, Shift.resize),
+    (360, 320, Shift.scroll),
+    (700, 390, Shift.resize),
+  )
+  tab = open_on_phone(width, height)
+  tab.set_frame_rate(10)
+  tab.scroll_by(css("html"), 0.0, max(tab.bounding_box(css(".plan")).y - 60.0, 0.0))
+  var spot = put_finger_down(tab)
+  var led_to = leash_end(tab)
+  for i, move in [Vector(8.0, 0.0), Vector(0.0, -6.0), Vector(-12.0, 3.0), Vector(0.0, 5.0)] {
+    plan = tab.bounding_box(css(".plan"))
+    match shift {
+      :scroll => tab.scroll_by(css("html"), 0.0, -10.0)
+      :resize => tab.resize(width + 10 * (i + 1), height)
+    }
+
+    expect tab.bounding_box(css(".plan")) != plan
+    drag_finger(tab, spot, spot + move)
+    spot += move
+
+    // The plan is 20 meters wide.
+    led_to += move * (2000.0 / tab.bounding_box(css(".plan")).width)
+    expect leash_end(tab).distance_to(led_to) < 1.0
+  }
+}
+
+fn leash_end(tab: BrowserTab) -> Vector { position(tab, css(".leash circle")) }

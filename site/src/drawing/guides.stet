@@ -53,7 +53,7 @@ pub view ElbowRoom(table: Table) {
 }
 
 pub view Leash(from: Vector, to: Vector) {
-  <g fill="none" stroke={ink} stroke-width="4" stroke-linecap="round" opacity="0.5">
+  <g class="leash" fill="none" stroke={ink} stroke-width="4" stroke-linecap="round" opacity="0.5">
     <path d={svg.polyline([to, from])} stroke-dasharray="0 14"/>
     <circle transform={svg.moved(to)} r="14"/>
   </g>

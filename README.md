@@ -12,7 +12,7 @@ It's written in Stet, whose pages are experimental. It has only been tried in Ch
 
 ## Playing
 
-- **Steer** by holding the mouse button where you want to go, or with the arrow keys or W, A, S and D. A finger can drag from anywhere on the plan. Each trip waits for a new press.
+- **Steer** by holding the mouse button where you want to go, or with the arrow keys or W, A, S and D. A finger can drag from anywhere on the plan, and the front copies only its own moves across the screen, even if the plan shifts under it. Each trip waits for a new press.
 - **The smallest window is 300 by 240** CSS pixels. In any window of that size or more, the plan and the closing picture are each at least 260 wide and fit whole, after scrolling if need be. Every button can be reached, by a finger too, and nothing scrolls sideways.
 - **Otto trails behind** when you pull, and goes first when you push. A long table has to swing wide, or back into a closet to line up with a door. The plan names each closet, though the closing picture doesn't.
 - **The table goes down** once it's in the requested room with space for its chairs and one more leaf. A dashed line shows how much that is.

@@ -10,8 +10,10 @@ import ./geometry { Vector }
 import ./steering
 
 // The event gives pixels on the screen, and the plan may be drawn at any size.
+fn centimeters_a_pixel(event: PointerEvent) -> F64 { size.x / event.width }
+
 fn spot_under(event: PointerEvent) -> Vector {
-  corner + Vector(event.x, event.y) * (size.x / event.width)
+  corner + Vector(event.x, event.y) * centimeters_a_pixel(event)
 }
 
 pub view Stage() {
@@ -23,7 +25,7 @@ pub view Stage() {
     role="img"
     aria-label="The floor plan"
     on.pointerdown={steering.press_pointer(event, spot_under(event), @table.front)}
-    on.pointermove={steering.move_pointer(event, spot_under(event))}
+    on.pointermove={steering.move_pointer(event, spot_under(event), centimeters_a_pixel(event))}
     on.pointerup={steering.release_pointer(event)}
     on.pointercancel={steering.release_pointer(event)}
   >

@@ -2,13 +2,13 @@
 import ./geometry { Vector }
 import ./walking { Direction }
 
-// The pointer that's held down. The player walks to the spot that's `offset` from it.
-data Grip { pointer_id: Int, at: Vector, offset: Vector, is_finger: Bool }
+// The pointer that's held down. It's at `in_window`, and leads the player to `target` on the plan.
+data Grip { pointer_id: Int, in_window: Vector, target: Vector, is_finger: Bool }
 
 var held_keys = Set<Text>()
 var grip: Grip? = none
 
-pub live target = @grip.map(held => held.at + held.offset)
+pub live target = @grip?.target
 pub live is_by_finger = @grip?.is_finger else false
 pub live is_active = @grip is not none or not @held_keys.is_empty()
 
@@ -45,14 +45,20 @@ pub fn press_pointer(event: PointerEvent, at: Vector, front: Vector) {
   if event.button != 0 or @grip is not none { return }
   @grip = Grip {
     pointer_id: event.id,
-    at,
-    offset: if event.touch { front - at } else { Vector {} },
+    in_window: Vector(event.client_x, event.client_y),
+    target: if event.touch { front } else { at },
     is_finger: event.touch,
   }
 }
 
-pub fn move_pointer(event: PointerEvent, at: Vector) {
-  if edit @grip is some(held) and held.pointer_id == event.id { held.at = at }
+// The plan can shift under a finger, so a finger's moves are measured in the window.
+pub fn move_pointer(event: PointerEvent, at: Vector, centimeters_a_pixel: F64) {
+  if edit @grip is some(held) and held.pointer_id == event.id {
+    in_window = Vector(event.client_x, event.client_y)
+    moved = (in_window - held.in_window) * centimeters_a_pixel
+    held.target = if held.is_finger { held.target + moved } else { at }
+    held.in_window = in_window
+  }
 }
 
 pub fn release_pointer(event: PointerEvent) {

@@ -1,7 +1,16 @@
 // Which of her ways Grandma remembers, as the page shows it.
 import test_tabs { BrowserTab, css, wait }
+import ./builder
+import ./dining_table { Table }
+import ./evening { Evening }
 import ./geometry { Vector }
-import ./page_helpers { carry_to_room, finish_trips, line, open_house, player, points_in, score }
+import ./helpers { east, north, south, west }
+import ./page_helpers {
+  carry_to_room, expect_same_points, finish_trips, line, open_house, player, points_in, score,
+  tap_key,
+}
+import ./route
+import ./walking { Direction }
 
 with test_tabs
 
@@ -34,4 +43,70 @@ test "Grandma still knows her way after she has been stumped beside it" {
   expect player(tab) == spot and not rest.is_empty() and rest == dots[dots.size - rest.size..]
   carry_to_room(tab)
   expect score(tab) == "11, 11, 0" and line(tab) == "No star: Grandma helped."
+}
+
+// A note is made of every spot on each way that's shown, with the steps that are left from there.
+data Model { evening: Evening, notes: List<(Table, List<Direction>)> = [] }
+
+fn Model.ask(edit self) -> List<Direction>? {
+  Evening { home, table, request, .. } = @evening
+  noted = @notes.last_where(note => note.0 == table).map(note => note.1)
+  steps = if table == request.start { request.way } else { noted else try @evening.way_from_here() }
+  for i, spot in route.tables_along(home, table, steps) { @notes.push((spot, steps[i..])) }
+  steps
+}
+
+table Arrow | direction: Direction {
+  up        | north
+  down      | south
+  left      | west
+  right     | east
+}
+
+// Grandma is asked after each of these.
+type Move = follow | stray(Arrow) | back_up | redo
+type Moves = List<Move> where it.size <= 8
+
+fn expect_to_agree_with_model(moves: [Move]) {
+  tab = open_house(37)
+  tab.set_frame_rate(10)
+  var model = Model { evening: Evening.begin(builder.build(37)) else panic("it has no way") }
+  for move in moves {
+    match move {
+      :follow => {
+        tab.click("Grandma, steer")
+        wait(1s)
+        if tab.is_visible("The table is down.") { return }
+        for direction in model.ask() else [] {
+          if model.evening.table.player().distance_to(player(tab)) < 0.1 { break }
+          model.evening.step(direction)
+        }
+      }
+      :stray(arrow) => {
+        tap_key(tab, arrow.name, 20)
+        for _ in 0..20 { model.evening.step(arrow.direction) }
+      }
+      :back_up => {
+        tab.press("backspace")
+        model.evening.back_up()
+      }
+      :redo => {
+        tab.click("Redo this trip")
+        model.evening.restart_trip()
+        model.notes.clear()
+      }
+    }
+
+    if model.evening.stage != :carrying { return }
+    tables =
+      model.ask().map(steps => route.tables_along(model.evening.home, model.evening.table, steps))
+    expect_same_points(ask(tab), (tables else []).map(table => table.front))
+  }
+}
+
+test "whatever the player does, Grandma gives the rest of the latest way that the table is on" (
+  moves: Moves,
+) {
+  set_time_limit(5m)
+  expect_to_agree_with_model([Move.follow, :stray(:up)] + moves + [Move.back_up, :back_up])
 }

@@ -5,9 +5,9 @@ import ./book { Dinner }
 import ./bookkeeper
 import ./builder { HouseNumber, house_count }
 import ./commentary
-import ./dining_table { Table }
 import ./evening { Evening }
 import ./keeper
+import ./memory { Memory, Way }
 import ./remarks
 import ./route
 import ./sounds
@@ -19,6 +19,7 @@ import ./words { Advice }
 const first_house: HouseNumber = 21
 
 pub var advice = Advice.unasked
+var shown_ways = Memory()
 pub var evening = opened_evening(keeper.house_in_address() else first_house)
 
 // The book can lead from one evening straight to another at the same stage. This tells them apart.
@@ -29,6 +30,8 @@ pub live are_relatives_waiting = @evening.newcomers is not none and @evening.sta
 
 // Grandma is only said to be thinking while she really is.
 tested claim if @advice == :thinking { ask_grandma.running }
+
+tested claim if @advice == :stumped { not @shown_ways.knows(@evening.table) }
 
 tested claim if bookkeeper.is_open { not steering.is_active and not ask_grandma.running }
 
@@ -101,7 +104,7 @@ task carry {
 // What she has drawn stays on the floor.
 fn take_over_from_grandma() {
   ask_grandma.stop()
-  if @advice is not :shown(_, _) { @advice = :unasked }
+  if @advice is not :shown(_) { @advice = :unasked }
 }
 
 // Grandma draws a way to the room, and if she's `to_steer` she takes the table along it too.
@@ -113,7 +116,7 @@ pub action ask_grandma(to_steer: Bool = false) {
 
   steering.let_go()
   now = @evening
-  var found = rest_of_shown_way()
+  var found = @shown_ways.way_from(now.table, now.request)
   if found is none {
     @advice = :thinking
     found = await background.run(() => now.way_from_here())
@@ -124,24 +127,21 @@ pub action ask_grandma(to_steer: Bool = false) {
     return
   }
 
-  @advice = :shown(steps, route.tables_along(now.home, now.table, steps))
+  tables = route.tables_along(now.home, now.table, steps)
+  @shown_ways.add(Way { steps, tables })
+  @advice = :shown(tables)
   if to_steer {
     var steps_left = steps.reversed()
     await walk(() => steps_left.pop(), is_grandmas: true)
   }
 }
 
-// A new search could miss it, so Grandma keeps to her way for as long as the table is on it.
-fn rest_of_shown_way() -> List<Direction>? {
-  :shown(steps, tables) = @advice else return none
-  steps_taken = try tables.find(@evening.table)
-  steps[steps_taken..]
-}
-
+// A trip is over or begins again, so Grandma forgets its ways.
 fn stand_still() {
   steering.let_go()
   ask_grandma.stop()
   @advice = :unasked
+  @shown_ways = Memory()
 }
 
 // Nobody steers while the book is open, though what Grandma has drawn stays on the floor.

@@ -58,7 +58,7 @@ view Scene() {
   if game.evening.newcomers is some(party) {
     <Callers key={party} home={game.home} party={party}/>
   }
-  if game.advice is :shown(_, tables) {
+  if game.advice is :shown(tables) {
     <Way tables={tables} has_ghost={not game.ask_grandma.running}/>
   }
   if game.evening.is_nearly_there() { <ElbowRoom table={@table}/> }

@@ -4,7 +4,6 @@ import ./dining_table { Table, most_leaves }
 import ./evening { Evening }
 import ./house { Kind }
 import ./trip { Outcome, Trip }
-import ./walking { Direction }
 
 // Why the table would be better off in a room that it hasn't yet been to.
 pub table reason_for(room: Kind) -> Str {
@@ -22,7 +21,7 @@ pub const second_thoughts = "You know, we had it right before."
 
 // How Grandma has answered, if she has been asked the way. `tables` has the table before each of
 // her steps, and after the last.
-pub type Advice = unasked | thinking | stumped | shown(steps: List<Direction>, tables: List<Table>)
+pub type Advice = unasked | thinking | stumped | shown(tables: List<Table>)
 
 pub fn tip(advice: Advice, is_nearly_there: Bool) -> Text {
   match advice {
@@ -31,7 +30,7 @@ pub fn tip(advice: Advice, is_nearly_there: Bool) -> Text {
       + "She knows one from where you set off, if you redo this trip."
     _ if is_nearly_there => "Nearly! The chairs need room too. "
       + "Get the dashed line inside the room, and clear of the furniture."
-    :shown(_, _) => "The purple dots are Grandma’s way for your end of the table. "
+    :shown(_) => "The purple dots are Grandma’s way for your end of the table. "
       + "You can steer for yourself at any time."
     :unasked => "You’re in red. Drag to lead the table, or use the arrow keys. "
       + "Uncle Otto follows, so swing wide, or back him into a closet."

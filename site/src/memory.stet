@@ -1,0 +1,44 @@
+// The ways that Grandma has shown on one trip. A new search could miss them, even from a spot on
+// one.
+import ./dining_table { Table }
+import ./evening { Request }
+import ./walking { Direction }
+
+// `tables` has the table before each of the steps, and after the last.
+pub data Way { steps: List<Direction>, tables: List<Table> } where tables.size <= steps.size + 1
+
+// The latest way is last.
+pub type Memory { ways: List<Way> = [] }
+
+pub fn Memory.new() -> Memory { Memory {} }
+
+pub fn Memory.knows(self, spot: Table) -> Bool { @ways.any(way => way.tables.has(spot)) }
+
+pub fn Memory.add(edit self, take way: Way) {
+  claim identical(@ways, old @ways + [old way])
+
+  // No way pushes another out.
+  claim every spot: Table {
+    @knows(spot) == (old @knows(spot) or (old way).tables.has(spot))
+  }
+
+  @ways.push(way)
+}
+
+pub fn Memory.way_from(self, spot: Table, request: Request) -> List<Direction>? {
+  // She's never at a loss on a way that she has shown.
+  claim (result is not none) == @knows(spot)
+
+  // It's the rest of the latest way through that spot, except that the start has the way for par.
+  claim if result is some(steps) and spot == request.start { steps == request.way }
+  claim every i, way in @ways {
+    is_latest = every j, later in @ways { j <= i or not later.tables.has(spot) }
+    if is_latest and spot != request.start and way.tables.find(spot) is some(steps_taken) {
+      result == way.steps[steps_taken..]
+    }
+  }
+
+  way = try @ways.last_where(way => way.tables.has(spot))
+  if spot == request.start { return request.way }
+  way.steps[try way.tables.find(spot)..]
+}

@@ -1,4 +1,5 @@
 // Which of her ways Grandma remembers, as the page shows it.
+import random
 import test_tabs { BrowserTab, css, wait }
 import ./builder
 import ./dining_table { Table }
@@ -65,7 +66,6 @@ table Arrow | direction: Direction {
 
 // Grandma is asked after each of these.
 type Move = follow | stray(Arrow) | back_up | redo
-type Moves = List<Move> where it.size <= 8
 
 fn expect_to_agree_with_model(moves: [Move]) {
   tab = open_house(37)
@@ -104,9 +104,13 @@ fn expect_to_agree_with_model(moves: [Move]) {
   }
 }
 
-test "whatever the player does, Grandma gives the rest of the latest way that the table is on" (
-  moves: Moves,
-) {
+test "whatever the player does, Grandma gives the rest of the latest way that the table is on" {
   set_time_limit(5m)
+
+  // She only has to remember after backing up, so that comes oftenest.
+  choices = Arrow.all.map(arrow => Move.stray(arrow))
+    + [Move.follow, :follow, :redo, :back_up, :back_up, :back_up, :back_up]
+  var rng = random.new(each(1..=16))
+  moves = List.filled_by(8, _ => choices[rng.below(choices.size)])
   expect_to_agree_with_model([Move.follow, :stray(:up)] + moves + [Move.back_up, :back_up])
 }

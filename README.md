@@ -17,7 +17,8 @@ It's written in Stet, whose pages are experimental. It has only been tried in Ch
 - **Otto trails behind** when you pull, and goes first when you push. A long table has to swing wide, or back into a closet to line up with a door. The plan names each closet, though the closing picture doesn't.
 - **The table goes down** once it's in the requested room with space for its chairs and one more leaf. A dashed line shows how much that is.
 - **A scuff** is left wherever the table or a carrier meets a wall or furniture, however many places are met at once, and whoever steers. On one trip, a scuff covers 40 cm on its own side of the wall, so a bump counts once and a scrape leaves a row. A step that leaves several makes one knock. A wall that only blocks a slide gets none until it's steered into.
-- **If you're stuck,** Grandma can show you a way, or steer for you. She keeps to that way for as long as the table is on it. She always knows one from the start of a trip, but takes no second look from anywhere else. Redoing a trip wipes that trip's path and scuffs.
+- **If you're stuck,** Grandma can show you a way, or steer for you. From the start of a trip she always takes the way that sets par. From anywhere else she may have to search, and takes no second look. Redoing a trip wipes that trip's path and scuffs.
+- **Grandma remembers every way that she has shown on this trip,** until a redo, a reload or the doorbell. From a spot on any of them she gives the rest of it, or of the latest if there are several. A way that she gives again is then the latest. The table is on a way when it stands and faces exactly as it would there, as it does after backing up onto it.
 - **Dinner is served** after the sixth leaf's trip, or sooner if no way is found to take a longer table anywhere else. With Grandma steering, 890 of the 999 houses use all six leaves, and none fewer than three.
 - **For two seconds after dinner is served,** "Play again" and "Another house" are disabled, so that one click too many can't lose the picture. Everything else works at once, and a dinner that comes back already served has no such wait.
 - **Before an early dinner, the family looks once more,** more closely, and a way that's found then rings the doorbell like any other. This second look may miss a way too. It's limited by the work done and not by time, so a slow device gets the same evening, only later. After two seconds, the page says that the family is still deciding. In houses 1 to 60, with Grandma steering, no pause lasts over ten seconds on an ordinary computer, and the longest that was measured is about five.
@@ -120,6 +121,11 @@ Two things are only tested, and every rule below rests on them:
 - That doesn't promise that every control can take those steps. Mouse clicks can, but the keys can't begin with a diagonal step, since the first key that's pressed takes a straight one.
 - Only tested: that "Grandma, steer" takes just those steps, and that a way has at least one step, which the proof of the star needs.
 
+**Grandma is never stumped at a spot on a way that she should remember.**
+
+- Proved: her memory has an answer for just the spots on the ways that were put in it, and adding a way loses none. The answer is the rest of the latest way through that spot. From the trip's start it's the way that sets par, whether she remembers it or looks afresh.
+- Only tested: that the page puts each shown way in her memory with the right spots, asks it before searching, and empties it at the right times.
+
 **A trip with any of Grandma's steps never has a star.**
 
 - Proved: every step that "Grandma, steer" takes makes its trip helped, and no later step or doorbell undoes that. A redo wipes the path along with the help. Backing up never makes a trip helped, and leaves it helped if any step of hers is left. The evening has a star for each finished trip that's unhelped and at or under par, and no other.
@@ -137,15 +143,15 @@ Two things are only tested, and every rule below rests on them:
 - Checked whenever an evening begins: that no two rooms of the house have the same name. The proof that a reload keeps par relies on that. A test begins one in every house.
 - Only tested: that a good text is resumed at all, that one from before there were stars counts as helped, that a damaged one is refused and the page still opens, when the text is written and forgotten, and when the browser asks.
 
-It's also proved that "Another house" never picks the present one. The floor plans, all that happens between tabs, that Grandma keeps to her way, and that she's only "sizing it up" while she's really looking are only tested. Storage that's refused, and not just full, was only tried by hand. Tests listen to which notes are sent to the speaker, but nothing checks that the browser sounds them, or how the garden and other decorations look.
+It's also proved that "Another house" never picks the present one. The floor plans, all that happens between tabs, the wait after dinner, following a finger, and that Grandma is only "sizing it up" while she's really looking are only tested. So is the layout, in 135 sizes of window, and so is going on after a stalled connection, though the compiler checks that only background.stet uses a worker. Storage that's refused, and not just full, was only tried by hand. Tests listen to which notes are sent to the speaker, but nothing checks that the browser sounds them, or how the garden and other decorations look.
 
 ## The code
 
-It's all in site/src, with each file's tests beside it. stars.tests follows par and stars through the page, and backing_up.tests does the same for backing up.
+It's all in site/src, with each file's tests beside it. stars.tests follows par and stars through the page, and backing_up.tests, remembering.tests and windows.tests do the same for backing up, Grandma's memory and small windows. A page test has no real worker, so test/worker_script.mjs drives the built site in Chromium while the request for the worker's script goes wrong.
 
 | Part | Files |
 |-|-|
-| The rules | `evening`, `route`, `uncle`, `walking`, `dining_table` |
+| The rules | `evening`, `route`, `uncle`, `walking`, `dining_table`, and `memory` for Grandma's ways |
 | What they stand on | `geometry`, `obstacles`, `house`, `trip`, `family` |
 | Making a house | `blueprint`, `builder`, `furniture` |
 | Looking for a way | `search`, `distances`, and `background` to run it in a worker |

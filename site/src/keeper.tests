@@ -84,6 +84,7 @@ test "an early dinner follows a table that was down, and once it's served it com
   tab.reload()
   wait(2s)
   expect tab.is_visible("Dinner for 10 at 37 Crooked Lane")
+  wait(2s)
   shown = tab.screen()
   tab.reload()
   expect tab.screen() == shown

@@ -89,6 +89,26 @@ test "the list of trips and the picture have the scuffs that were made while som
   expect tab.texts(css(".caption"))[0].ends_with(" {drawn.size} scuffs · 0 of 7 stars")
 }
 
+test "a trip that's picked is saved as it's shown, with every scuff, and a reload unpicks it" {
+  set_time_limit(5m)
+  tab = open_at_dinner(37)
+  second = css(".trips button:nth-of-type(2)")
+  expect tab.texts(second)[0].starts_with("kitchen 18.4 m, 2 scuffs")
+  tab.click(second)
+  expect tab.count(css(".sweep[opacity='0.08']")) == 3
+  tab.click("Save picture")
+  sweeps = tab.downloads()[0]
+    .text()
+    .split_text(`class="sweep"`)
+    .list()[1..]
+    .map(sweep => sweep.cut('>').0.contains(`opacity="0.08"`))
+  expect sweeps == [true, false, true, true]
+  expect tab.downloads()[0].text().split_text(`class="scuff"`).list().size == 23 + 1
+  tab.reload()
+  expect tab.count(css(".sweep[opacity='1']")) == 4
+  expect tab.count(css(".trips [aria-pressed='false']")) == 4
+}
+
 const ways_out: List<Text> = ["Play again", "Another house"]
 
 // This returns within 10 ms of its being served.

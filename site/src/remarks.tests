@@ -1,7 +1,7 @@
 import test_tabs { becomes_true, css, open_tab, wait }
 import ./builder
 import ./geometry { Vector }
-import ./page_helpers { carry_to_room, open_house, position, uncle }
+import ./page_helpers { carry_to_room, open_house, position, tap_key, uncle }
 
 fn with_uncle_at(x: F64, y: F64, facing: Vector) -> Table {
   Table { front: Vector(x, y) + facing * 130.0, facing }
@@ -48,4 +48,22 @@ test "he doesn't go on about a scuff once you're in another house" with test_tab
   tab.key_up("left")
   tab.click("Another house")
   expect tab.texts(css(".bubble")) == ["This is you. Drag to lead!"]
+}
+
+test "backing up and a redo hush him, the book doesn't, and he goes on to his next line"
+    with test_tabs {
+  set_time_limit(2m)
+  tab = open_house(14)
+  tap_key(tab, "right", 70)
+  expect tab.count(css(".scuff")) == 1 and tab.texts(css(".bubble")) == ["Mind the paint!"]
+  tab.click("Book of houses")
+  tab.click("Close")
+  expect tab.texts(css(".bubble")) == ["Mind the paint!"]
+  tab.press("backspace")
+  expect tab.count(css(".scuff")) == 0 and tab.count(css(".bubble")) == 0
+  tap_key(tab, "right", 20)
+  expect tab.texts(css(".bubble")) == ["That’ll buff out."]
+  tab.click("Redo this trip")
+  tap_key(tab, "right", 70)
+  expect tab.texts(css(".bubble")) == ["Oof."]
 }

@@ -23,7 +23,22 @@ fn ask(tab: BrowserTab) -> List<Vector> {
   if is_stumped { [] } else { points_in(tab, css(".way")) }
 }
 
-test "Grandma still knows her way after she has been stumped beside it" {
+test "Grandma keeps to her way though the book has been opened, and forgets it at a redo" {
+  set_time_limit(2m)
+  tab = open_house(22)
+  expect not ask(tab).is_empty()
+  (buttons, expected) = each<(List<Text>, Text)>(
+    ([], "7, 7, 0"),
+    (["Book of houses", "Close"], "7, 7, 0"),
+    (["Redo this trip"], "1, 7, 0"),
+  )
+  for button in buttons { tab.click(button) }
+  tap_key(tab, "right", 7)
+  carry_to_room(tab)
+  expect score(tab) == expected
+}
+
+test "Grandma stays stumped beside her way until you back up, and then she still knows it" {
   set_time_limit(5m)
   tab = open_house(14)
   finish_trips(tab, 5)
@@ -39,7 +54,11 @@ test "Grandma still knows her way after she has been stumped beside it" {
   }
 
   expect ask(tab).is_empty()
+  tab.click("Book of houses")
+  tab.click("Close")
+  expect tab.has_text(css(".tip"), "Grandma can’t see a way")
   tab.press("backspace")
+  expect tab.texts(css(".tip"))[0].starts_with("You’re in red") and tab.count(css(".way")) == 0
   rest = ask(tab)
   expect player(tab) == spot and not rest.is_empty() and rest == dots[dots.size - rest.size..]
   carry_to_room(tab)

@@ -67,6 +67,20 @@ test "the player walks to the pointer only while it's held down" {
   expect player(tab) == arrived
 }
 
+test "a key outranks the pointer, which takes over with no new press once the key is let go" {
+  tab = open_house(832)
+  start = player(tab)
+  tab.point_at(css(".plan"), 900.0, start.y)
+  tab.key_down("left")
+  tab.pointer_down()
+  wait(200ms)
+  turned_at = player(tab)
+  expect turned_at.x < start.x - 10.0
+  tab.key_up("left")
+  wait(500ms)
+  expect player(tab).x > turned_at.x + 50.0
+}
+
 test "the player comes to rest when the pointer is just out of reach, beside a wall" {
   set_time_limit(2m)
   tab = open_house(11)

@@ -26,3 +26,13 @@ test "only an evening with no scuffs is told that it left no mark" {
     expect verdict(scuffs).starts_with("Not a single mark.") == (scuffs == 0)
   }
 }
+
+test "Grandma's verdict changes after 10, 30 and 70 scuffs" {
+  for scuffs in [1, 10] { expect verdict(scuffs).starts_with("Hardly a scratch") }
+  for scuffs in [11, 30] { expect verdict(scuffs).starts_with("We can hang pictures") }
+  for scuffs in [31, 70] {
+    expect verdict(scuffs).starts_with("I was meaning to repaint")
+  }
+
+  expect verdict(71).starts_with("Well. The house is still standing")
+}

@@ -1,9 +1,7 @@
 // Backing up a meter, as the page shows it.
 import test_tabs { BrowserTab, becomes_true, css, open_blank_tab, wait }
-import ./builder
-import ./evening { Evening }
 import ./geometry { Vector }
-import ./helpers { east }
+import ./helpers { east, evening_at, keep_pushing }
 import ./page_helpers {
   dine, expect_same_points, figures, hold, line, open_house, player, points_in, position, score,
   tap_key, uncle,
@@ -99,8 +97,8 @@ test "a way stays shown, and a detour that's taken back isn't in the score or th
   expect tab.texts(css(".trips small"))[0] == "4.5 m, 0 scuffs"
   expect tab.texts(css(".caption")) == ["6 leaves · 112 meters walked · 23 scuffs · 1 of 7 stars"]
 
-  var straight = Evening.begin(builder.build(24)) else panic("no room can be reached")
-  for _ in 0..500 { straight.step(east) }
+  var straight = evening_at(24)
+  keep_pushing(edit straight, east, times: 500)
   spines = ([straight.trip.start] + straight.trip.path).map(table => table.top().spine)
   expect_same_points(
     points_in(tab, css(":nth-child(1 of .sweep) .swept")),

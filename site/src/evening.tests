@@ -1,15 +1,10 @@
 import ./builder
 import ./geometry { Segment }
-import ./helpers { east, west }
+import ./helpers {
+  dinner_at, east, evening_at, evening_with_one_room, finish_trip, follow, follow_her_way,
+  keep_pushing, west,
+}
 import ./trip { Outcome }
-
-fn evening_at(number: Int) -> Evening {
-  Evening.begin(builder.build(number)) else panic("no room can be reached")
-}
-
-fn Evening.follow_the_way(edit self) {
-  for direction in copy @request.way { @step(direction) }
-}
 
 test "every request can be met, and every doorbell brings a leaf and two new relatives" {
   set_time_limit(120s)
@@ -18,7 +13,7 @@ test "every request can be met, and every doorbell brings a leaf and two new rel
   for doorbells in 0..=6 {
     expect evening.stage == :carrying and evening.table.leaves == doorbells
     expect Set.of(evening.guests.map(guest => guest.relative)).size == 4 + 2 * doorbells
-    evening.follow_the_way()
+    follow_her_way(edit evening)
     expect evening.stage == :set_down
     expect evening.home.kind_at(evening.table.uncle()) == evening.request.room.kind
     expect evening.home.kind_at(evening.table.player()) == evening.request.room.kind
@@ -29,11 +24,8 @@ test "every request can be met, and every doorbell brings a leaf and two new rel
 }
 
 test "the meal begins early if there's no other room to go to" {
-  var home = builder.build(1)
-  home.spaces.retain(space => space.kind == :dining_room)
-  var evening = Evening.begin(home) else panic("the dining room can be reached")
-  evening.follow_the_way()
-  evening.wait_for_doorbell()
+  var evening = evening_with_one_room()
+  finish_trip(edit evening)
   expect evening.stage == :dining and evening.table.leaves == 0 and evening.guests.size == 4
 }
 
@@ -58,13 +50,13 @@ test "backing the uncle into the front door scuffs it, and starting the trip ove
 
 test "starting a trip over keeps the scuffs of earlier trips" {
   var evening = evening_at(1)
-  for _ in 0..25 { evening.step(west) }
-  for _ in 0..25 { evening.step(east) }
+  keep_pushing(edit evening, west, times: 25)
+  keep_pushing(edit evening, east, times: 25)
   way = route.find(evening.home, evening.table, evening.request.room) else panic("there's a way")
-  for direction in way { evening.step(direction) }
+  follow(edit evening, way)
   evening.wait_for_doorbell()
   before = evening
-  for _ in 0..200 { evening.step(west) }
+  keep_pushing(edit evening, west, times: 200)
   evening.restart_trip()
   expect evening == before and evening.scuffs().size > 0
 }
@@ -110,14 +102,13 @@ test "a doorbell goes back to a room only if no way is found to a new one" {
       }
     }
 
-    evening.follow_the_way()
-    evening.wait_for_doorbell()
+    finish_trip(edit evening)
   }
 }
 
 test "a table that's down can't be moved, and its trip can't be redone" {
   var evening = evening_at(1)
-  evening.follow_the_way()
+  follow_her_way(edit evening)
   down = evening
   evening.step(west)
   evening.restart_trip()
@@ -129,7 +120,7 @@ test "each trip's par is what Grandma's steps leave from its start" {
   var evening = evening_at(each(14, 37, 832))
   while evening.stage == :carrying {
     par = evening.trip.par
-    for direction in evening.way_from_here() else [] { evening.step(direction) }
+    follow(edit evening, evening.way_from_here() else [])
     expect evening.stage == :set_down and evening.trip.scuffs.size == par
     evening.wait_for_doorbell()
   }
@@ -137,15 +128,14 @@ test "each trip's par is what Grandma's steps leave from its start" {
 
 test "par stays fixed through a trip and a redo, and depends on where the last trip ended" {
   var evening = evening_at(14)
-  for _ in 0..40 { evening.step(west) }
+  keep_pushing(edit evening, west, times: 40)
   expect evening.trip.par == 1
   evening.restart_trip()
   expect evening.trip.par == 1
 
   var by_grandma = copy evening
-  by_grandma.follow_the_way()
-  by_grandma.wait_for_doorbell()
-  for _ in 0..500 { evening.step(east) }
+  finish_trip(edit by_grandma)
+  keep_pushing(edit evening, east, times: 500)
   expect evening.trip.scuffs.size == 3 and evening.trip.par == 1
   evening.wait_for_doorbell()
   expect by_grandma.trip.par == 0 and evening.trip.par == 1 and evening.table.leaves == 1
@@ -162,7 +152,7 @@ test "whoever takes Grandma's steps alone gets a star for each trip, once its ta
   var evening = evening_at(37)
   for stars in 0..4 {
     expect evening.stars() == stars
-    evening.follow_the_way()
+    follow_her_way(edit evening)
     expect evening.trip.outcome() == :matched and evening.stars() == stars + 1
     evening.wait_for_doorbell()
   }
@@ -174,10 +164,10 @@ test "any one step of Grandma's costs the star, in a replay too, unless the trip
   var evening = evening_at(24)
   way = evening.request.way
   hers = each(0, 1, 50)
-  for direction in way[..hers] { evening.step(direction) }
+  follow(edit evening, way[..hers])
   evening.step(way[hers], is_grandmas: true)
   var redone = copy evening
-  for direction in way[hers + 1..] { evening.step(direction) }
+  follow(edit evening, way[hers + 1..])
   expect evening.stage == :set_down and evening.trip.scuffs.size == evening.trip.par
   expect evening.trip.outcome() == :helped and evening.stars() == 0
   expect evening.replayed() == evening
@@ -185,7 +175,7 @@ test "any one step of Grandma's costs the star, in a replay too, unless the trip
   expect evening.replayed() == evening and not evening.trip.is_helped
 
   redone.restart_trip()
-  redone.follow_the_way()
+  follow_her_way(edit redone)
   redone.step(east, is_grandmas: true)  // This comes too late to be a step.
   expect redone.stars() == 1 and redone.replayed() == redone
 }
@@ -193,7 +183,7 @@ test "any one step of Grandma's costs the star, in a replay too, unless the trip
 test "holding right beats par in one house, matches it in another, and is over it in a third" {
   (number, outcome, stars) = each((832, Outcome.beaten, 1), (24, :matched, 1), (14, :over_par, 0))
   var evening = evening_at(number)
-  for _ in 0..500 { evening.step(east) }
+  keep_pushing(edit evening, east, times: 500)
   expect evening.stage == :set_down
   expect evening.trip.outcome() == outcome and evening.stars() == stars
 }
@@ -205,7 +195,7 @@ test "an evening is replayed exactly, at each doorbell, each time that it's down
   var evening = evening_at(each(21, 37, 416))
   while evening.stage == :carrying {
     expect evening.replayed() == evening
-    evening.follow_the_way()
+    follow_her_way(edit evening)
     expect evening.replayed() == evening
     evening.wait_for_doorbell()
   }
@@ -219,11 +209,9 @@ test "however the player barges about, a finished trip is replayed with all of i
 ) {
   set_time_limit(120s)
   var evening = evening_at(number)
-  for (direction, steps) in pushes {
-    for _ in 0..steps { evening.step(direction) }
-  }
+  for (direction, steps) in pushes { keep_pushing(edit evening, direction, times: steps) }
 
-  for direction in evening.way_from_here() else [] { evening.step(direction) }
+  follow(edit evening, evening.way_from_here() else [])
   if evening.stage == :carrying {
     // Grandma is stumped, and the trip can't be finished.
     evening.restart_trip()
@@ -234,22 +222,18 @@ test "however the player barges about, a finished trip is replayed with all of i
 
 test "leaning on a wall is recorded for the scuff that it leaves, and not for as long as it lasts" {
   var evening = evening_at(9)
-  for _ in 0..300 { evening.step(east) }
+  keep_pushing(edit evening, east, times: 300)
   recorded = evening.trip.steering.size
   expect recorded > evening.trip.path.size
-  for _ in 0..300 { evening.step(east) }
+  keep_pushing(edit evening, east, times: 300)
   expect evening.trip.steering.size == recorded
-  for direction in evening.way_from_here() else [] { evening.step(direction) }
+  follow(edit evening, evening.way_from_here() else [])
   expect evening.stage == :set_down and evening.replayed() == evening
-}
-
-fn Evening.push(edit self, direction: Direction, times: Int) {
-  for _ in 0..times { @step(direction) }
 }
 
 fn after_going_east(number: Int, steps: Int) -> Evening {
   var evening = evening_at(number)
-  evening.push(east, steps)
+  keep_pushing(edit evening, east, times: steps)
   evening
 }
 
@@ -263,9 +247,9 @@ test "backing up takes back 20 moves, or all of them if there are no more" {
 
 test "backing up wipes the scuff of a push that was made where the table goes back to" {
   var evening = evening_at(9)
-  evening.push(east, 300)
+  keep_pushing(edit evening, east, times: 300)
   stuck = evening
-  evening.push(west, 20)
+  keep_pushing(edit evening, west, times: 20)
   expect evening.trip.path.size == stuck.trip.path.size + 20
   evening.back_up()
   expect evening.table == stuck.table and evening.trip.scuffs.size < stuck.trip.scuffs.size
@@ -278,7 +262,7 @@ test "a table that's down can't be backed up, and nor can a new trip go back int
   expect evening == down and evening.stage == :set_down and not evening.can_back_up()
   evening.wait_for_doorbell()
   rung = evening
-  evening.push(west, each(0, 5))
+  keep_pushing(edit evening, west, times: each(0, 5))
   evening.back_up()
   expect evening == rung and not evening.can_back_up()
 }
@@ -287,9 +271,9 @@ test "a trip is helped for as long as one of Grandma's steps is left, in a repla
   var evening = after_going_east(24, 10)
   evening.step(east, is_grandmas: true)
   (steps_since, stars) = each((19, 1), (20, 0))
-  evening.push(east, steps_since)
+  keep_pushing(edit evening, east, times: steps_since)
   evening.back_up()
-  evening.push(east, 500)
+  keep_pushing(edit evening, east, times: 500)
   expect evening.stage == :set_down and evening.trip.scuffs.size == evening.trip.par
   expect evening.stars() == stars and evening.replayed() == evening
 }
@@ -323,7 +307,7 @@ test "backing up gives the evening as it was 20 moves ago, and the same steering
         expect evening == expected
 
         var again = copy evening
-        for direction in steering[steps_left..] { again.step(direction) }
+        follow(edit again, steering[steps_left..])
         expect again.trip.path == before.path and again.trip.scuffs == before.scuffs
         steering.truncate(steps_left)
       }
@@ -353,11 +337,7 @@ type Breach =
 
 test "recipes that break a rule aren't replayed" {
   var evening = evening_at(14)
-  for _ in 0..2 {
-    evening.follow_the_way()
-    evening.wait_for_doorbell()
-  }
-
+  for _ in 0..2 { finish_trip(edit evening) }
   var recipes = evening.recipes()
   expect Evening.replay(evening.home, recipes, false) == evening
   breach = each(Breach.all)
@@ -380,12 +360,7 @@ test "recipes that break a rule aren't replayed" {
 
 test "no trip is replayed after the sixth leaf's" {
   set_time_limit(120s)
-  var evening = evening_at(6)
-  while evening.stage == :carrying {
-    evening.follow_the_way()
-    evening.wait_for_doorbell()
-  }
-
+  evening = dinner_at(6)
   one_more = Recipe { ..evening.earlier_trips[0].recipe(), steering: [] }
   expect Evening.replay(evening.home, evening.recipes() + [one_more], false) is none
 }

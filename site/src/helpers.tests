@@ -1,6 +1,11 @@
+// What the tests of the rules share. Those of the page share page_helpers.tests too.
+import ./builder
 import ./dining_table { Leaves, Table }
+import ./evening { Evening }
 import ./furniture { Piece }
 import ./geometry { Capsule, Segment, Vector }
+import ./house { House }
+import ./walking { Direction }
 
 pub const east = 0
 pub const south = 8
@@ -33,4 +38,41 @@ pub fn inset_in(piece: Piece, point: Vector) -> F64 {
   along = offset.dot(piece.along).abs() - item.width / 2.0 + item.rounding
   across = offset.dot(piece.along.turned_right()).abs() - item.depth / 2.0 + item.rounding
   item.rounding - Vector(max(along, 0.0), max(across, 0.0)).length()
+}
+
+pub fn evening_in(home: House) -> Evening {
+  Evening.begin(home) else panic("no room can be reached")
+}
+
+pub fn evening_at(number: Int) -> Evening { evening_in(builder.build(number)) }
+
+// The table has nowhere to go after its first trip.
+pub fn evening_with_one_room() -> Evening {
+  var home = builder.build(1)
+  home.spaces.retain(space => space.kind == :dining_room)
+  evening_in(home)
+}
+
+pub fn keep_pushing(edit played: Evening, direction: Direction, times: Int = 300) {
+  for _ in 0..times { played.step(direction) }
+}
+
+pub fn follow(edit played: Evening, way: [Direction]) {
+  for direction in way { played.step(direction) }
+}
+
+// The player copies Grandma, so the table goes down at par and the trip isn't helped.
+pub fn follow_her_way(edit played: Evening) { follow(edit played, copy played.request.way) }
+
+// The doorbell or dinner follows.
+pub fn finish_trip(edit played: Evening) {
+  follow_her_way(edit played)
+  played.wait_for_doorbell()
+}
+
+// The evening that Grandma's ways lead to, worked out without the page.
+pub fn dinner_at(number: Int) -> Evening {
+  var played = evening_at(number)
+  while played.stage == :carrying { finish_trip(edit played) }
+  played
 }

@@ -1,14 +1,12 @@
+import ./helpers { evening_at, finish_trip, follow_her_way }
 import ./route
 import ./walking { Direction }
 
 // House 14, with its table down for the second time.
 fn sample() -> Evening {
-  var played = Evening.begin(builder.build(14)) else panic("no room can be reached")
-  for _ in 0..2 {
-    played.wait_for_doorbell()
-    for direction in copy played.request.way { played.step(direction) }
-  }
-
+  var played = evening_at(14)
+  finish_trip(edit played)
+  follow_her_way(edit played)
   played
 }
 

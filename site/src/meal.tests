@@ -1,8 +1,8 @@
 import test_tabs { BrowserTab, css, open_tab, wait }
 import ./geometry { Vector }
+import ./helpers { dinner_at }
 import ./page_helpers {
-  carry_to_room, expected_evening, finish_trips, go_to_house, open_at_dinner, open_house, point_in,
-  position,
+  carry_to_room, finish_trips, go_to_house, open_at_dinner, open_house, point_in, position,
 }
 
 with test_tabs
@@ -25,7 +25,7 @@ test "a whole evening ends with a picture of every trip, scuff and diner, which 
   expect tab.is_visible("Dinner is served.") and tab.is_visible("Dinner for 16 at 4 Crooked Lane")
   expect tab.count(css("#keepsake .diner")) == 16 and tab.count(css("#keepsake .leaf")) == 6
 
-  played = expected_evening(4)
+  played = dinner_at(4)
   expect position(tab, css(".feast")).distance_to(played.table.middle()) < 0.1
   var step_count = 0, scuff_count = 0
   for i, trip in played.trips() {

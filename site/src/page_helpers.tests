@@ -1,6 +1,4 @@
 import test_tabs { BrowserTab, becomes_true, css, open_tab, wait }
-import ./builder
-import ./evening { Evening }
 import ./geometry { Vector }
 
 // With the sound off, a test can stay in the simulated browser, which is much quicker.
@@ -68,17 +66,6 @@ pub fn open_at_dinner(number: Int) -> BrowserTab {
   }
 
   tab
-}
-
-// The evening that Grandma's steering should give, worked out without the page.
-pub fn expected_evening(number: Int) -> Evening {
-  var played = Evening.begin(builder.build(number)) else panic("no room can be reached")
-  while played.stage == :carrying {
-    for direction in copy played.request.way { played.step(direction) }
-    played.wait_for_doorbell()
-  }
-
-  played
 }
 
 // Grandma steers this many trips, and each time the doorbell or dinner follows.

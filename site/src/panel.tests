@@ -1,9 +1,8 @@
 import test_tabs { BrowserTab, becomes_true, css, open_tab, wait }
 import ./builder
 import ./geometry { Vector }
-import ./page_helpers {
-  carry_to_room, expected_evening, open_house, player, point_in, points_in, position, uncle,
-}
+import ./helpers { dinner_at }
+import ./page_helpers { carry_to_room, open_house, player, point_in, points_in, position, uncle }
 
 with test_tabs
 
@@ -141,7 +140,7 @@ test "Grandma's answer is dropped if you steer, redo the trip or leave while she
 
 test "each doorbell names the two who are seated, and second thoughts are only for a room that's been tried" {
   set_time_limit(5m)
-  played = expected_evening(1)
+  played = dinner_at(1)
   rooms = played.trips().map(trip => trip.to)
   expect 1 < Set.of(rooms).size < rooms.size
   tab = open_house(1)

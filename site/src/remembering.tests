@@ -1,11 +1,10 @@
 // Which of her ways Grandma remembers, as the page shows it.
 import random
 import test_tabs { BrowserTab, css, wait }
-import ./builder
 import ./dining_table { Table }
 import ./evening { Evening }
 import ./geometry { Vector }
-import ./helpers { east, north, south, west }
+import ./helpers { east, evening_at, keep_pushing, north, south, west }
 import ./page_helpers {
   carry_to_room, expect_same_points, finish_trips, line, open_house, player, points_in, score,
   tap_key,
@@ -89,7 +88,7 @@ type Move = follow | stray(Arrow) | back_up | redo
 fn expect_to_agree_with_model(moves: [Move]) {
   tab = open_house(37)
   tab.set_frame_rate(10)
-  var model = Model { evening: Evening.begin(builder.build(37)) else panic("it has no way") }
+  var model = Model { evening: evening_at(37) }
   for move in moves {
     match move {
       :follow => {
@@ -103,7 +102,7 @@ fn expect_to_agree_with_model(moves: [Move]) {
       }
       :stray(arrow) => {
         tap_key(tab, arrow.name, 20)
-        for _ in 0..20 { model.evening.step(arrow.direction) }
+        keep_pushing(edit model.evening, arrow.direction, times: 20)
       }
       :back_up => {
         tab.press("backspace")

@@ -1,21 +1,13 @@
 // A house's number gives everyone the same evening for the same steering, so these evenings are
 // written out. A change to the search that alters one of them needs the owner's say.
 import crc
-import ./builder
 import ./evening { Evening }
+import ./helpers { dinner_at }
 import ./house { Kind }
 
-// The evening that Grandma's steering gives, and a checksum of each request's way.
-fn steered_by_grandma(number: Int) -> (Evening, List<u32>) {
-  var played = Evening.begin(builder.build(number)) else panic("no room can be reached")
-  var ways = List<u32>()
-  while played.stage == :carrying {
-    ways.push(crc.crc32(0, played.request.way.map(direction => u8(direction))))
-    for direction in copy played.request.way { played.step(direction) }
-    played.wait_for_doorbell()
-  }
-
-  (played, ways)
+// A checksum of each trip's way.
+fn ways_of(played: Evening) -> List<u32> {
+  played.trips().map(trip => crc.crc32(0, trip.way.map(direction => u8(direction))))
 }
 
 fn rooms_of(played: Evening) -> List<Kind> { played.trips().map(trip => trip.to) }
@@ -23,11 +15,12 @@ fn scuff_counts(played: Evening) -> List<Int> { played.trips().map(trip => trip.
 
 test "the first house always has the same rooms, ways and scuffs" {
   set_time_limit(2m)
-  (played, ways) = steered_by_grandma(21)
+  played = dinner_at(21)
   expect rooms_of(played)
     == [:dining_room, :parlor, :conservatory, :bathroom, :library, :kitchen, :music_room]
   expect scuff_counts(played) == [0, 1, 4, 5, 3, 7, 20]
-  expect ways == [3415767855, 852609810, 1497469903, 1234757571, 1254608696, 373757981, 36416411]
+  expect ways_of(played)
+    == [3415767855, 852609810, 1497469903, 1234757571, 1254608696, 373757981, 36416411]
 }
 
 test "a last way that takes the search a long time to find is always the same one" {
@@ -37,17 +30,17 @@ test "a last way that takes the search a long time to find is always the same on
     (57, Kind.bathroom, 2196778399),
     (59, Kind.conservatory, 2417820492),
   )
-  (played, ways) = steered_by_grandma(number)
-  expect played.table.leaves == 6 and played.request.room.kind == room and ways[6] == way
+  played = dinner_at(number)
+  expect played.table.leaves == 6 and played.request.room.kind == room and ways_of(played)[6] == way
 }
 
 test "a second look takes house 14 past its five trips, which are as they were" {
   set_time_limit(2m)
-  (played, ways) = steered_by_grandma(14)
+  played = dinner_at(14)
   expect rooms_of(played)[..5] == [:dining_room, :conservatory, :bathroom, :parlor, :kitchen]
   expect scuff_counts(played)[..5] == [1, 0, 4, 10, 3]
-  expect ways[..5] == [2872298871, 167776394, 2187906378, 54354913, 2232642116]
-  expect ways[5..] == [3189171606, 2143266750]
+  expect ways_of(played)[..5] == [2872298871, 167776394, 2187906378, 54354913, 2232642116]
+  expect ways_of(played)[5..] == [3189171606, 2143266750]
 }
 
 test "a second look finds a sixth leaf's way where the first look ends the evening early" {
@@ -61,12 +54,12 @@ test "a second look finds a sixth leaf's way where the first look ends the eveni
     (53, 1204465284),
     (416, 3867597072),
   )
-  (played, ways) = steered_by_grandma(number)
-  expect played.table.leaves == 6 and ways[6] == last_way
+  played = dinner_at(number)
+  expect played.table.leaves == 6 and ways_of(played)[6] == last_way
 }
 
 test "dinner is still early if the second look finds nothing either" {
   set_time_limit(2m)
-  (played, _) = steered_by_grandma(37)
+  played = dinner_at(37)
   expect played.stage == :dining and played.table.leaves == 3
 }

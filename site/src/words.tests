@@ -1,5 +1,4 @@
-import ./builder
-import ./page_helpers { expected_evening }
+import ./helpers { dinner_at, evening_with_one_room, finish_trip }
 
 expect tip(:unasked, true).starts_with("Nearly!")
 
@@ -7,18 +6,15 @@ expect tip(:unasked, true).starts_with("Nearly!")
 expect tip(:stumped, true).contains("redo this trip")
 
 test "a meal that begins with leaves to spare says why" {
-  var home = builder.build(1)
-  home.spaces.retain(space => space.kind == :dining_room)
-  var played = Evening.begin(home) else panic("the dining room can be reached")
-  for direction in copy played.request.way { played.step(direction) }
-  played.wait_for_doorbell()
+  var played = evening_with_one_room()
+  finish_trip(edit played)
   expect ending(played)
     == "Nobody can see where a longer table would go, so all 4 of you sit down in the dining room."
 }
 
 test "a meal that begins after the last leaf says so" {
   set_time_limit(120s)
-  expect ending(expected_evening(4)).starts_with("There are no more leaves, so all 16 of you sit")
+  expect ending(dinner_at(4)).starts_with("There are no more leaves, so all 16 of you sit")
 }
 
 test "only an evening with no scuffs is told that it left no mark" {

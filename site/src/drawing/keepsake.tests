@@ -2,9 +2,8 @@ import codec
 import test_tabs { css }
 import ../builder
 import ../geometry { Vector }
-import ../page_helpers {
-  expect_same_points, expected_evening, facing, number_in, open_at_dinner, points_in,
-}
+import ../helpers { dinner_at }
+import ../page_helpers { expect_same_points, facing, number_in, open_at_dinner, points_in }
 
 with test_tabs
 
@@ -14,7 +13,7 @@ test "the swept path is the table's whole top, at the start of each trip and aft
   set_time_limit(5m)
   tab = open_at_dinner(14)
   expect tab.count(css(".swept")) == 7
-  for i, trip in expected_evening(14).trips() {
+  for i, trip in dinner_at(14).trips() {
     // A line that's 74 cm wide, with round ends, has the shape of the top if it stops 37 cm short.
     swept = css("{sweep(i)} > [stroke-linecap='round'] > .swept")
     expect number_in(tab, swept, "stroke-width") == 74.0 and number_in(tab, swept, "opacity") >= 0.1
@@ -56,7 +55,7 @@ test "each trip has a color of its own, which is the same in the list and in the
 test "the picture has the house's walls, with the table and each scuff turned as they were left" {
   set_time_limit(5m)
   tab = open_at_dinner(14)
-  played = expected_evening(14)
+  played = dinner_at(14)
   expect_same_points(
     points_in(tab, css("#keepsake .walls")),
     played.home.walls.flat_map(wall => [wall.from, wall.to]),

@@ -1,8 +1,8 @@
 import test_tabs { css, role, wait }
 import ../dining_table { most_leaves, seats }
 import ../family { Relative }
-import ../helpers { facing_east }
-import ../page_helpers { expected_evening, facing, number_in, open_at_dinner, open_house, position }
+import ../helpers { dinner_at, facing_east }
+import ../page_helpers { facing, number_in, open_at_dinner, open_house, position }
 
 test "every seat is just off the table's edge, faces it, and has 40 cm to itself" {
   leaves = Leaves(each(0..=most_leaves))
@@ -48,7 +48,7 @@ test "at dinner, the twelve chairs stand round the table, on the floor that was 
     expected.extend([(Vector(x, -51.0), Vector(0.0, 1.0)), (Vector(x, 51.0), Vector(0.0, -1.0))])
   }
 
-  guests = expected_evening(60).guests
+  guests = dinner_at(60).guests
   expect tab.count(css(".diner")) == 12
   for i, (place, toward_table) in expected {
     diner = ".feast > :nth-child({i + 1} of .diner)"

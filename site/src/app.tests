@@ -153,9 +153,7 @@ test "after a redo or a move, the page shows just what a new visitor to that hou
 test "Tab shows every tooltip that the mouse can" {
   set_time_limit(2m)
   tab = open_house(13)
-  tab.set_frame_rate(10)
-  carry_to_room(tab)
-  wait(2s)
+  finish_trips(tab, 1)
   tab.focus("Unmute")
   var tips = Set<Text>()
   for _ in 0..tab.count(css("button, [data-tip]")) {

@@ -1,10 +1,10 @@
 // Backing up a meter, as the page shows it.
-import test_tabs { BrowserTab, becomes_true, css, open_blank_tab, wait }
+import test_tabs { BrowserTab, becomes_true, css, wait }
 import ./geometry { Vector }
 import ./helpers { east, evening_at, keep_pushing }
 import ./page_helpers {
-  dine, expect_same_points, figures, hold, line, open_house, player, points_in, position, score,
-  tap_key, uncle,
+  dine, expect_same_points, figures, hold_until_down, line, open_house, open_on_touch_screen,
+  player, points_in, position, score, tap_key, uncle,
 }
 
 with test_tabs
@@ -35,7 +35,7 @@ test "backing up can be repeated as far as the start, and doesn't cost the star"
   expect places(tab) == after_10
   tab.click(button)
   expect places(tab) == start and tab.is_disabled(button)
-  hold(tab, "right")
+  hold_until_down(tab, "right")
   expect score(tab) == "0, 1, 1" and tab.is_disabled(button)
 }
 
@@ -50,7 +50,7 @@ test "backing up wipes a meter's scuffs, and the same steering leaves them again
   expect line(tab) == "Finish at or under Grandma’s par for a star."
   tab.click(button)
   expect score(tab) == "0, 1, 0" and scuffs_on_plan(tab) == 0
-  hold(tab, "right")
+  hold_until_down(tab, "right")
   expect score(tab) == "3, 1, 0" and line(tab) == "No star: 2 scuffs over par."
   dine(tab)
   expect tab.texts(css(".trips small"))[0] == "6.1 m, 3 scuffs"
@@ -91,7 +91,7 @@ test "a way stays shown, and a detour that's taken back isn't in the score or th
   expect score(tab) == "1, 0, 0"
   tab.click(button)
   expect places(tab) == after_20 and score(tab) == "0, 0, 0" and points_in(tab, css(".way")) == way
-  hold(tab, "right")
+  hold_until_down(tab, "right")
   expect score(tab) == "0, 0, 1"
   dine(tab)
   expect tab.texts(css(".trips small"))[0] == "4.5 m, 0 scuffs"
@@ -109,7 +109,7 @@ test "a way stays shown, and a detour that's taken back isn't in the score or th
 test "a later trip backs up to where the doorbell found it, and to the line about the last trip" {
   set_time_limit(2m)
   tab = open_house(14)
-  hold(tab, "right")
+  hold_until_down(tab, "right")
   expect becomes_true(10s, () => tab.is_visible("Ding dong!"))
   last_line = "The last trip got no star: 2 scuffs over par."
   expect line(tab) == last_line and tab.is_disabled(button)
@@ -133,7 +133,7 @@ test "backing up stops Grandma, and her help only goes with the last of her step
   expect line(tab) == "Grandma has helped, so this trip gets no star."
   is_helped = each(true, false)
   if not is_helped { tab.click(button) }
-  hold(tab, "right")
+  hold_until_down(tab, "right")
   expect line(tab)
     == if is_helped { "No star: Grandma helped." } else { "A star! You matched Grandma’s par." }
 }
@@ -154,7 +154,7 @@ test "a trip that was backed up comes back after a reload as it ended" {
   tab = open_house(14)
   tap_key(tab, "right", 85)
   tab.click(button)
-  hold(tab, "right")
+  hold_until_down(tab, "right")
   (down, shown) = (places(tab), figures(tab))
   tab.reload()
   expect places(tab) == down and figures(tab) == shown and score(tab) == "3, 1, 0"
@@ -225,7 +225,7 @@ test "Backspace does nothing while the button is disabled, and so doesn't stop G
 test "Backspace doesn't back up behind the book, or behind the question about leaving" {
   set_time_limit(2m)
   tab = open_house(14)
-  hold(tab, "right")
+  hold_until_down(tab, "right")
   wait(2s)
   tap_key(tab, "left", 5)
   moved = places(tab)
@@ -260,10 +260,7 @@ fn expect_all_in_view(tab: BrowserTab) {
 
 test "on a phone, the button is in view with the score and the plan, and a tap backs up once" {
   set_time_limit(2m)
-  tab = open_blank_tab()
-  tab.add_touch_screen()
-  tab.resize(390, 800)
-  tab.visit("/?house=832")
+  tab = open_on_touch_screen(832, width: 390, height: 800)
   expect_all_in_view(tab)
 
   // The button doesn't push a new player's instructions off the screen.
@@ -274,7 +271,7 @@ test "on a phone, the button is in view with the score and the plan, and a tap b
   tab.tap(button)
   wait(1s)
   expect places(tab) == after_25
-  hold(tab, "right")
+  hold_until_down(tab, "right")
   expect becomes_true(10s, () => tab.is_visible("Ding dong!"))
   expect_all_in_view(tab)
 

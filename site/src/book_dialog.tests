@@ -1,13 +1,12 @@
 import test_tabs { BrowserTab, becomes_true, css, open_blank_tab, open_tab, role, wait }
 import ./book { Dinner }
 import ./page_helpers {
-  book_lines, carry_to_room, dine, figures, finish_trips, hold, open_at_dinner, open_house, player,
-  requested, score, standing,
+  book_lines, carry_to_room, dine, evening_key, figures, finish_trips, go_to_house, hold_until_down,
+  open_at_dinner, open_house, player, requested, saved_picture, score, standing,
 }
 
 with test_tabs
 
-const evening_key = "one-more-table-leaf/evening"
 const book_key = "one-more-table-leaf/book"
 
 const empty_line =
@@ -20,15 +19,10 @@ fn read_book(tab: BrowserTab) -> List<Text> {
   lines
 }
 
-fn saved_picture(tab: BrowserTab) -> Text {
-  tab.click("Save picture")
-  tab.downloads().last()?.text() else panic("nothing was downloaded")
-}
-
 test "an evening that's reloaded on the way and at dinner has one picture, and one line in the book" {
   set_time_limit(10m)
   tab = open_house(832)
-  hold(tab, "right")
+  hold_until_down(tab, "right")
   wait(2s)
   finish_trips(tab, 1)
   expect read_book(tab) == [empty_line]
@@ -143,11 +137,6 @@ fn enter(tab: BrowserTab, text: Str) {
   tab.press_in("House number", "enter")
 }
 
-fn go_from_book(tab: BrowserTab, number: Int) {
-  tab.click("Book of houses")
-  enter(tab, "{number}")
-}
-
 test "a number from 1 to 999 leads to that house, after the question, and nothing else does" {
   set_time_limit(2m)
   tab = open_house(21)
@@ -198,7 +187,7 @@ test "another tab's kept evening is resumed from the book, and gets its own door
   tab = open_house(21)
   carry_to_room(tab)
   tab.store(:local, evening_key, kept)
-  go_from_book(tab, 14)
+  go_to_house(tab, 14)
   expect tab.is_visible("Your last evening was resumed.") and tab.is_visible("The table is down.")
   wait(5s)
   expect tab.address() == "/?house=14" and tab.is_visible("14 Crooked Lane")

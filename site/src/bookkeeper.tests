@@ -1,7 +1,7 @@
 import test_tabs { BrowserTab, becomes_true, css, open_tab, wait }
 import ./page_helpers {
-  carry_to_room, dine, figures, finish_trips, go_to_house, hold, open_at_dinner, open_house,
-  standing,
+  carry_to_room, dine, evening_key, figures, finish_trips, go_to_house, hold_until_down,
+  open_at_dinner, open_house, standing,
 }
 
 with test_tabs
@@ -26,7 +26,7 @@ fn stored_bests(tab: BrowserTab) -> List<Text> {
 fn play_again(tab: BrowserTab, holding: Str? = none) -> Text {
   wait(2s)
   tab.click("Play again")
-  if holding is some(key) { hold(tab, key) }
+  if holding is some(key) { hold_until_down(tab, key) }
   dine(tab)
   standing(tab)
 }
@@ -140,7 +140,7 @@ test "a served dinner that comes back goes in a book that lacks it, but replaces
 test "damage to the kept evening doesn't cost the book" {
   set_time_limit(5m)
   tab = open_at_dinner(37)
-  tab.store(:local, "one-more-table-leaf/evening", "soup")
+  tab.store(:local, evening_key, "soup")
   tab.reload()
   expect tab.is_visible("Your last evening couldn’t be brought back.")
   finish_trips(tab, 1)

@@ -17,11 +17,11 @@ test "each doorbell adds a leaf and two places, and names another room" with tes
   plan = builder.build(13)
   var last_room = ""
   for leaves, meters in ["1.14 m", "1.54 m", "1.94 m"] {
-    expect tab.texts(css(".figures dd"))[..3] == ["{leaves}", "{4 + 2 * leaves}", meters]
+    expect figures(tab).starts_with("{leaves}, {4 + 2 * leaves}, {meters}, ")
     expect tab.count(css(".seating [role=listitem]")) == 4 + 2 * leaves
     expect tab.count(css(".carried .leaf")) == leaves
     expect player(tab).distance_to(uncle(tab)).is_near(146.0 + 40.0 * F64(leaves), 0.2)
-    room = tab.texts(css(".request strong"))[0]
+    room = requested(tab)
     expect room != last_room
     expect plan.kind_at(position(tab, css(".signpost")))?.title == room
     carry_to_room(tab)
@@ -43,14 +43,14 @@ test "the two who are announced sit on either side of the new leaf" with test_ta
 
 test "the count of scuffs is the number that are on the walls" with test_tabs {
   tab = open_house(13)
-  expect tab.texts(css(".figures dd"))[3] == "0"
+  expect figures(tab) == "0, 4, 1.14 m, 0"
   tab.key_down("left")
   wait(600ms)
-  expect tab.texts(css(".figures dd"))[3] == "1"
+  expect figures(tab) == "0, 4, 1.14 m, 1"
   carry_to_room(tab)
   wait(3s)
   expect tab.count(css(".scuff")) > 0
-  expect tab.texts(css(".figures dd"))[3] == "{tab.count(css(".scuff"))}"
+  expect figures(tab) == "1, 6, 1.54 m, {tab.count(css(".scuff"))}"
 }
 
 test "the wall that stops the player is marked and counted once, and again after a redo"
@@ -62,14 +62,14 @@ test "the wall that stops the player is marked and counted once, and again after
     tab.key_down("right")
     for pushing in [3s, 5s] {
       wait(pushing)
-      expect tab.texts(css(".figures dd"))[3] == "2" and tab.count(css(".scuff")) == 2
+      expect figures(tab) == "0, 4, 1.14 m, 2" and tab.count(css(".scuff")) == 2
     }
 
     tab.key_up("right")
     expect position(tab, css(":nth-child(1 of .scuff)")).distance_to(Vector(786.0, 703.0)) < 10.0
     expect position(tab, css(":nth-child(2 of .scuff)")).distance_to(Vector(881.0, 739.0)) < 10.0
     tab.click("Redo this trip")
-    expect tab.texts(css(".figures dd"))[3] == "0" and tab.count(css(".scuff")) == 0
+    expect figures(tab) == "0, 4, 1.14 m, 0" and tab.count(css(".scuff")) == 0
   }
 }
 

@@ -1,12 +1,9 @@
 import test_tabs { BrowserTab, css, open_tab, wait }
-import ./page_helpers { carry_to_room, figures, finish_trips, open_house, player, requested, uncle }
-import ./sounds { Speaker }
-
-type Listener { notes: Size = 0 }
-
-Listener is Speaker {
-  fn play(edit self, _pitch: F64, _seconds: F64, _after: F64) { @notes += 1 }
+import ./page_helpers {
+  Listener, carry_to_room, figures, finish_trips, open_house, player, requested, saved_picture,
+  uncle,
 }
+import ./sounds { Speaker }
 
 with test_tabs, Speaker = Listener {}
 
@@ -17,11 +14,6 @@ fn news(tab: BrowserTab) -> List<Text> { tab.texts(css(".news")) }
 
 fn is_afresh(tab: BrowserTab, number: Int) -> Bool {
   tab.is_visible("Just the four of us.") and tab.is_visible("{number} Crooked Lane")
-}
-
-fn saved_picture(tab: BrowserTab) -> Text {
-  tab.click("Save picture")
-  tab.downloads().last()?.text() else panic("nothing was downloaded")
 }
 
 test "a reload restarts the unfinished trip, and keeps the finished ones and the dinner's picture" {
@@ -64,7 +56,7 @@ test "a table that was down gets one doorbell, and looking at other houses doesn
   tab.reload()
   expect tab.is_visible("The table is down.")
   wait(10s)
-  expect Speaker.notes == 2 and figures(tab) == "1, 6, 1.54 m, 1"
+  expect Speaker.pitches.size == 2 and figures(tab) == "1, 6, 1.54 m, 1"
 
   tab.visit("/?house=7")
   expect is_afresh(tab, 7) and news(tab).is_empty()
@@ -73,7 +65,7 @@ test "a table that was down gets one doorbell, and looking at other houses doesn
   expect tab.address() == "/?house=14" and tab.is_visible("14 Crooked Lane")
   expect figures(tab) == "1, 6, 1.54 m, 1" and requested(tab) == "conservatory"
   wait(10s)
-  expect Speaker.notes == 2 and news(tab) == [resumed_line]
+  expect Speaker.pitches.size == 2 and news(tab) == [resumed_line]
 }
 
 test "an early dinner follows a table that was down, and once it's served it comes back at once" {

@@ -2,7 +2,8 @@ import test_tabs { BrowserTab, css, open_tab, wait }
 import ./geometry { Vector }
 import ./helpers { dinner_at }
 import ./page_helpers {
-  carry_to_room, finish_trips, go_to_house, open_at_dinner, open_house, point_in, position,
+  carry_to_room, figures, finish_trips, go_to_house, open_at_dinner, open_house, point_in, position,
+  saved_picture,
 }
 
 with test_tabs
@@ -16,12 +17,7 @@ fn swept_fronts(tab: BrowserTab, trip_number: Int) -> List<Vector> {
 test "a whole evening ends with a picture of every trip, scuff and diner, which can be saved" {
   set_time_limit(10m)
   tab = open_tab("/?house=4")
-  tab.set_frame_rate(10)
-  for _ in 0..7 {
-    carry_to_room(tab)
-    wait(2s)
-  }
-
+  finish_trips(tab, 7)
   expect tab.is_visible("Dinner is served.") and tab.is_visible("Dinner for 16 at 4 Crooked Lane")
   expect tab.count(css("#keepsake .diner")) == 16 and tab.count(css("#keepsake .leaf")) == 6
 
@@ -67,7 +63,7 @@ test "a whole evening ends with a picture of every trip, scuff and diner, which 
   wait(2s)
   tab.click("Play again")
   expect tab.is_visible("4 Crooked Lane")
-  expect tab.texts(css(".figures dd")) == ["0", "4", "1.14 m", "0"]
+  expect figures(tab) == "0, 4, 1.14 m, 0"
 }
 
 test "the list of trips and the picture have the scuffs that were made while something else was met" {
@@ -96,14 +92,11 @@ test "a trip that's picked is saved as it's shown, with every scuff, and a reloa
   expect tab.texts(second)[0].starts_with("kitchen 18.4 m, 2 scuffs")
   tab.click(second)
   expect tab.count(css(".sweep[opacity='0.08']")) == 3
-  tab.click("Save picture")
-  sweeps = tab.downloads()[0]
-    .text()
-    .split_text(`class="sweep"`)
-    .list()[1..]
-    .map(sweep => sweep.cut('>').0.contains(`opacity="0.08"`))
-  expect sweeps == [true, false, true, true]
-  expect tab.downloads()[0].text().split_text(`class="scuff"`).list().size == 23 + 1
+  saved = saved_picture(tab)
+  sweeps = saved.split_text(`class="sweep"`).list()[1..]
+  expect sweeps.map(sweep => sweep.cut('>').0.contains(`opacity="0.08"`))
+    == [true, false, true, true]
+  expect saved.split_text(`class="scuff"`).list().size == 23 + 1
   tab.reload()
   expect tab.count(css(".sweep[opacity='1']")) == 4
   expect tab.count(css(".trips [aria-pressed='false']")) == 4

@@ -1,10 +1,23 @@
-import test_tabs { BrowserTab, becomes_true, css, open_tab, wait }
+// What the tests of the page share.
+import test_tabs { BrowserTab, becomes_true, css, open_blank_tab, open_tab, wait }
 import ./geometry { Vector }
+import ./sounds { Speaker }
+
+pub const evening_key = "one-more-table-leaf/evening"
 
 // With the sound off, a test can stay in the simulated browser, which is much quicker.
 pub fn open_house(number: Int) -> BrowserTab {
   tab = open_tab("/?house={number}")
   tab.click("Mute")
+  tab
+}
+
+// The window has the same size as any other test's, unless it's given one.
+pub fn open_on_touch_screen(number: Int, width: Int = 1280, height: Int = 800) -> BrowserTab {
+  tab = open_blank_tab()
+  tab.add_touch_screen()
+  tab.resize(width, height)
+  tab.visit("/?house={number}")
   tab
 }
 
@@ -59,12 +72,7 @@ pub fn carry_to_room(tab: BrowserTab) {
 // Grandma steers every trip.
 pub fn open_at_dinner(number: Int) -> BrowserTab {
   tab = open_house(number)
-  tab.set_frame_rate(10)
-  while not tab.is_visible("Dinner is served.") {
-    carry_to_room(tab)
-    wait(2s)
-  }
-
+  while not tab.is_visible("Dinner is served.") { finish_trips(tab, 1) }
   tab
 }
 
@@ -88,13 +96,14 @@ pub fn score(tab: BrowserTab) -> Text { tab.texts(css(".score dd")).join(", ") }
 // The score's line.
 pub fn line(tab: BrowserTab) -> Text { tab.texts(css(".score p"))[0] }
 
+pub fn tip(tab: BrowserTab) -> Text { tab.texts(css(".tip"))[0] }
+
 // Each tap is one step.
 pub fn tap_key(tab: BrowserTab, key: Str, times: Int) {
   for _ in 0..times { tab.press(key) }
 }
 
-// Holds a key until the table is down.
-pub fn hold(tab: BrowserTab, key: Str) {
+pub fn hold_until_down(tab: BrowserTab, key: Str) {
   tab.set_frame_rate(10)
   tab.key_down(key)
   expect becomes_true(60s, () => tab.is_visible("The table is down."))
@@ -119,4 +128,16 @@ pub fn go_to_house(tab: BrowserTab, number: Int) {
   tab.click("Book of houses")
   tab.type("House number", "{number}")
   tab.click("Go")
+}
+
+pub fn saved_picture(tab: BrowserTab) -> Text {
+  tab.click("Save picture")
+  tab.downloads().last()?.text() else panic("nothing was downloaded")
+}
+
+// It takes the speaker's place, and notes what's played.
+pub data Listener { pitches: List<F64> = [] }
+
+pub Listener is Speaker {
+  fn play(edit self, pitch: F64, _seconds: F64, _after: F64) { @pitches.push(pitch) }
 }

@@ -2,7 +2,9 @@ import test_tabs { BrowserTab, becomes_true, css, open_tab, wait }
 import ./builder
 import ./geometry { Vector }
 import ./helpers { dinner_at }
-import ./page_helpers { carry_to_room, open_house, player, point_in, points_in, position, uncle }
+import ./page_helpers {
+  carry_to_room, finish_trips, open_house, player, point_in, points_in, position, tip, uncle,
+}
 
 with test_tabs
 
@@ -73,14 +75,10 @@ test "the evening opens with Grandma asking for the dining room" {
     == ["We’ll eat in the dining room, dears. Like civilized people."]
 }
 
-fn tip(tab: BrowserTab) -> Text { tab.texts(css(".tip"))[0] }
-
 // The search finds no way on from the corner where this leaves the table.
 fn open_with_table_wedged() -> BrowserTab {
   tab = open_house(19)
-  tab.set_frame_rate(10)
-  carry_to_room(tab)
-  wait(2s)
+  finish_trips(tab, 1)
   tab.key_down("up")
   tab.key_down("right")
   wait(5s)
@@ -174,11 +172,7 @@ test "a ghost of the table goes along Grandma's dots" {
 test "Grandma isn't stumped where she has steered the table herself" {
   set_time_limit(5m)
   tab = open_house(15)
-  tab.set_frame_rate(10)
-  for _ in 0..5 {
-    carry_to_room(tab)
-    wait(2s)
-  }
+  finish_trips(tab, 5)
 
   // The search finds nothing from several places on this trip's way.
   while not tab.is_visible("The table is down.") {

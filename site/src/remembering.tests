@@ -7,7 +7,7 @@ import ./geometry { Vector }
 import ./helpers { east, evening_at, keep_pushing, north, south, west }
 import ./page_helpers {
   carry_to_room, expect_same_points, finish_trips, line, open_house, player, points_in, score,
-  tap_key,
+  tap_key, tip,
 }
 import ./route
 import ./walking { Direction }
@@ -18,7 +18,7 @@ with test_tabs
 fn ask(tab: BrowserTab) -> List<Vector> {
   tab.click("Show me how")
   wait(100ms)
-  is_stumped = tab.has_text(css(".tip"), "Grandma can’t see a way")
+  is_stumped = tip(tab).starts_with("Grandma can’t see a way")
   if is_stumped { [] } else { points_in(tab, css(".way")) }
 }
 
@@ -55,9 +55,9 @@ test "Grandma stays stumped beside her way until you back up, and then she still
   expect ask(tab).is_empty()
   tab.click("Book of houses")
   tab.click("Close")
-  expect tab.has_text(css(".tip"), "Grandma can’t see a way")
+  expect tip(tab).starts_with("Grandma can’t see a way")
   tab.press("backspace")
-  expect tab.texts(css(".tip"))[0].starts_with("You’re in red") and tab.count(css(".way")) == 0
+  expect tip(tab).starts_with("You’re in red") and tab.count(css(".way")) == 0
   rest = ask(tab)
   expect player(tab) == spot and not rest.is_empty() and rest == dots[dots.size - rest.size..]
   carry_to_room(tab)

@@ -1,11 +1,5 @@
 import test_tabs { css, open_tab, wait }
-import ./page_helpers { carry_to_room }
-
-type Listener { pitches: List<F64> = [] }
-
-Listener is Speaker {
-  fn play(edit self, pitch: F64, _seconds: F64, _after: F64) { @pitches.push(pitch) }
-}
+import ./page_helpers { Listener, carry_to_room }
 
 with test_tabs, Speaker = Listener {}
 

@@ -3,7 +3,7 @@ import test_tabs { BrowserTab, becomes_true, css, wait }
 import ./builder
 import ./page_helpers {
   carry_to_room, expect_same_points, facing, number_in, open_house, player, points_in, position,
-  uncle,
+  requested, uncle,
 }
 
 test "a house fits in the part of the world that's drawn" (number: u16) {
@@ -99,7 +99,7 @@ test "the floor that's lit up is the requested room's" with test_tabs {
   expect tab.count(css("#destination")) == 0
   wait(2s)
   expect tab.count(css("#destination")) == 1
-  title = tab.texts(css(".request strong"))[0]
+  title = requested(tab)
   room = builder.build(13).rooms().first_where(each => each.kind.title == title)
     else panic("the house has no such room")
   expect_same_points(

@@ -1,7 +1,8 @@
 // Par, help and stars, as the page shows them.
 import test_tabs { BrowserTab, css, open_blank_tab, wait }
 import ./page_helpers {
-  carry_to_room, figures, finish_trips, hold, line, open_house, requested, score,
+  carry_to_room, evening_key, figures, finish_trips, hold_until_down, line, open_house, requested,
+  score,
 }
 
 with test_tabs
@@ -24,7 +25,7 @@ test "beating Grandma earns a star, and each trip that she steers leaves its par
   set_time_limit(5m)
   tab = open_house(832)
   expect score(tab) == "0, 1, 0" and line(tab) == unhelped_line
-  hold(tab, "right")
+  hold_until_down(tab, "right")
   expect score(tab) == "0, 1, 1" and line(tab) == "A star! You beat Grandma’s par."
   expect praise(tab) == ["Grandma Bea Well! Better than me."]
   for i, par in [0, 1, 2, 18, 5, 11] {
@@ -48,7 +49,7 @@ test "beating Grandma earns a star, and each trip that she steers leaves its par
 test "a trip that's over par earns no star, and the next par depends on where it ended" {
   set_time_limit(5m)
   tab = open_house(14)
-  hold(tab, "right")
+  hold_until_down(tab, "right")
   expect score(tab) == "3, 1, 0" and line(tab) == "No star: 2 scuffs over par."
   expect praise(tab).is_empty()
   wait(2s)
@@ -75,7 +76,7 @@ test "being shown the way isn't help, and nor is a Grandma who's stopped before 
     tab.click("Grandma, steer")
   }
 
-  hold(tab, "right")
+  hold_until_down(tab, "right")
   expect score(tab) == "0, 0, 1" and line(tab) == "A star! You matched Grandma’s par."
   expect praise(tab) == ["Grandma Bea Just as I’d have done it."]
 }
@@ -83,7 +84,7 @@ test "being shown the way isn't help, and nor is a Grandma who's stopped before 
 test "half a second of Grandma's steering costs the star, also after a reload" {
   tab = open_house(24)
   let_grandma_begin(tab)
-  hold(tab, "right")
+  hold_until_down(tab, "right")
   for _ in 0..2 {
     expect score(tab) == "0, 0, 0" and line(tab) == "No star: Grandma helped."
     tab.reload()
@@ -101,7 +102,7 @@ test "a trip that starts again, by a redo or a reload, is unhelped again" {
   let_grandma_begin(tab)
   if each(true, false) { tab.click("Redo this trip") } else { tab.reload() }
   expect line(tab) == unhelped_line
-  hold(tab, "right")
+  hold_until_down(tab, "right")
   expect score(tab) == "0, 0, 1"
 }
 
@@ -110,7 +111,7 @@ test "the line says what the last trip earned whenever this one has no step" {
   (number, last_line) =
     each((832, after_beating_line), (24, "The last trip earned a star: you matched par."))
   tab = open_house(number)
-  hold(tab, "right")
+  hold_until_down(tab, "right")
   wait(2s)
   tab.click("Show me how")
   wait(10s)
@@ -126,7 +127,7 @@ test "the line says what the last trip earned whenever this one has no step" {
 test "par and stars come back with a kept evening" {
   set_time_limit(2m)
   tab = open_house(832)
-  hold(tab, "right")
+  hold_until_down(tab, "right")
   wait(2s)
   finish_trips(tab, 1)
   let_grandma_begin(tab)
@@ -142,7 +143,7 @@ const older_evening: [u8] = embed "older_evening.txt"
 
 test "an evening from before there were stars resumes, and its finished trip has none" {
   tab = open_blank_tab()
-  tab.store(:local, "one-more-table-leaf/evening", older_evening.utf8_lossy())
+  tab.store(:local, evening_key, older_evening.utf8_lossy())
   tab.visit("/")
   expect figures(tab) == "1, 6, 1.54 m, 0" and requested(tab) == "kitchen"
   expect score(tab) == "0, 0, 0" and line(tab) == after_help_line
@@ -160,7 +161,7 @@ test "on a phone, the score and the whole plan are in view, and help or a star d
   tab = open_house(832)
   tab.resize(390, 800)
   top = top_of_plan(tab)
-  hold(tab, "right")
+  hold_until_down(tab, "right")
   expect top_of_plan(tab) == top
   wait(2s)
   expect top_of_plan(tab) == top

@@ -1,6 +1,7 @@
-import test_tabs { BrowserTab, becomes_true, css, open_blank_tab, open_tab, wait }
+import test_tabs { BrowserTab, becomes_true, css, open_tab, wait }
 import ./page_helpers {
-  carry_to_room, facing, finish_trips, line, open_house, player, position, score, tap_key, uncle,
+  carry_to_room, facing, finish_trips, line, open_house, open_on_touch_screen, player, position,
+  score, tap_key, uncle,
 }
 
 with test_tabs
@@ -120,9 +121,7 @@ test "a key that's still held when the doorbell rings doesn't barge off, though 
 }
 
 test "a finger steers from wherever it's put down" {
-  tab = open_blank_tab()
-  tab.add_touch_screen()
-  tab.visit("/?house=13")
+  tab = open_on_touch_screen(13)
   start = player(tab)
   tab.finger_down(css(".plan"), 1200.0, 1000.0)
   wait(1s)
@@ -186,9 +185,7 @@ test "switching to another tab lets go of the keys" {
 }
 
 test "a second finger neither steers nor lets go for the first, and a canceled touch stops" {
-  tab = open_blank_tab()
-  tab.add_touch_screen()
-  tab.visit("/?house=13")
+  tab = open_on_touch_screen(13)
   start = player(tab)
   tab.finger_down(css(".plan"), 1200.0, 1000.0)
   tab.finger_down(css(".plan"), 600.0, 200.0, finger: 2)
@@ -219,7 +216,7 @@ test "Grandma doesn't make up for the time that the tab was hidden" {
 
 type Hold = key | mouse
 
-fn hold(tab: BrowserTab, how: Hold) {
+fn begin_holding(tab: BrowserTab, how: Hold) {
   match how {
     :key => tab.key_down("down")
     :mouse => {
@@ -239,7 +236,7 @@ fn expect_to_wait_for_new_press(tab: BrowserTab, how: Hold) {
 
   expect player(tab) == start
   if how == :key { tab.key_up("down") } else { tab.pointer_up() }
-  hold(tab, how)
+  begin_holding(tab, how)
   wait(100ms)
   expect player(tab) != start
 }
@@ -250,25 +247,17 @@ test "after a doorbell the table waits for a new press, whatever was held, and s
   how = each(Hold.key, Hold.mouse)
   is_pressed_during_pause = each(false, true)
   if is_pressed_during_pause { carry_to_room(tab) }
-  hold(tab, how)
+  begin_holding(tab, how)
   expect becomes_true(10s, () => tab.is_visible("Ding dong!"))
   expect_to_wait_for_new_press(tab, how)
 }
 
 test "after a button begins a trip, the table waits for a new press too" {
   tab = open_house(13)
-  hold(tab, :key)
+  begin_holding(tab, :key)
   wait(100ms)
   tab.click(each("Redo this trip", "Another house"))
   expect_to_wait_for_new_press(tab, :key)
-}
-
-fn open_on_phone(width: Int, height: Int) -> BrowserTab {
-  tab = open_blank_tab()
-  tab.add_touch_screen()
-  tab.resize(width, height)
-  tab.visit("/?house=14")
-  tab
 }
 
 // Puts a finger on the middle of the plan, and says where that is in the window.
@@ -292,7 +281,7 @@ fn drag_finger(tab: BrowserTab, from: Vector, to: Vector) {
 
 test "on a narrow phone, a trip's first step doesn't turn the table off the finger's line" {
   set_time_limit(2m)
-  tab = open_on_phone(300, 700)
+  tab = open_on_touch_screen(14, width: 300, height: 700)
   finish_trips(tab, 1)
   tab.set_frame_rate(60)
   tab.scroll_by(css("html"), 0.0, -700.0)
@@ -304,7 +293,7 @@ test "on a narrow phone, a trip's first step doesn't turn the table off the fing
 
 test "on a narrow phone, going over par doesn't turn the table off the finger's line" {
   set_time_limit(2m)
-  tab = open_on_phone(312, 700)
+  tab = open_on_touch_screen(14, width: 312, height: 700)
   tap_key(tab, "right", 70)
   spot = put_finger_down(tab)
   drag_finger(tab, spot, spot + Vector(20.0, 0.0))
@@ -322,7 +311,7 @@ test "in any window, and whatever shifts the plan, the front is led by the finge
     (360, 320, Shift.scroll),
     (700, 390, Shift.resize),
   )
-  tab = open_on_phone(width, height)
+  tab = open_on_touch_screen(14, width: width, height: height)
   tab.set_frame_rate(10)
   tab.scroll_by(css("html"), 0.0, max(tab.bounding_box(css(".plan")).y - 60.0, 0.0))
   var spot = put_finger_down(tab)

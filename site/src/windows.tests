@@ -1,6 +1,6 @@
 // The page in windows of every size, from the smallest that it supports.
-import test_tabs { BrowserTab, css, open_blank_tab, wait }
-import ./page_helpers { dine, finish_trips, open_house }
+import test_tabs { BrowserTab, css, wait }
+import ./page_helpers { dine, finish_trips, open_house, open_on_touch_screen }
 
 with test_tabs
 
@@ -66,10 +66,7 @@ test "any window of 300 by 240 or more has the whole house, every button, and ro
 test "in a low window, a finger can scroll past the plan, and use the buttons and dialogs" {
   set_time_limit(10m)
   (width, height) = each((300, 240), (360, 240), (640, 240))
-  tab = open_blank_tab()
-  tab.add_touch_screen()
-  tab.resize(width, height)
-  tab.visit("/?house=37")
+  tab = open_on_touch_screen(37, width: width, height: height)
   scroll_to(tab, css(".plan"), height)
   top = tab.bounding_box(css("html")).y
   tab.finger_down(css("html"), 150.0, F64(height) - 15.0 - top)

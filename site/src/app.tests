@@ -95,39 +95,6 @@ test "the sound can be turned off and on" {
   expect tab.is_visible("Mute")
 }
 
-test "on a phone, the request and the whole house fit on the screen" {
-  tab = open_tab("/")
-  tab.resize(390, 700)
-  expect not tab.overflows_horizontally(css("html"))
-  plan = tab.bounding_box(css(".plan"))
-  expect plan.width > 360.0 and plan.y + plan.height < 700.0
-}
-
-test "on a phone that's held sideways, the house stays in view when you ask Grandma" {
-  tab = open_house(13)
-  tab.resize(667, 375)
-  tab.click("Show me how")
-  expect tab.bounding_box(css(".plan")).y >= 0.0
-}
-
-test "in a window of any shape, the whole house can be seen together with each button" {
-  set_time_limit(2m)
-  tab = open_house(13)
-  (width, height) = each((360, 640), (768, 1024), (844, 390), (1280, 560), (1920, 1080))
-  tab.resize(width, height)
-  for button in ["Back up a meter", "Show me how", "Grandma, steer", "Redo this trip"] {
-    before = tab.bounding_box(button)
-    tab.scroll_by(css(".plan"), 0.0, before.y + before.height - F64(height))
-    wait(500ms)
-    (plan, control) = (tab.bounding_box(css(".plan")), tab.bounding_box(button))
-    expect not plan.overlaps(control)
-    for box in [plan, control] {
-      expect box.y > -1.0 and box.y + box.height < F64(height) + 1.0
-      expect box.x > -1.0 and box.x + box.width < F64(width) + 1.0
-    }
-  }
-}
-
 test "pressing things at random breaks nothing" {
   set_time_limit(3m)
   open_tab("/").run_random_steps(40)

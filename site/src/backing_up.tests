@@ -3,24 +3,13 @@ import test_tabs { BrowserTab, becomes_true, css, wait }
 import ./geometry { Vector }
 import ./helpers { east, evening_at, keep_pushing }
 import ./page_helpers {
-  dine, expect_same_points, figures, hold_until_down, line, open_house, open_on_touch_screen,
-  player, points_in, position, score, tap_key, uncle,
+  dine, expect_same_points, figures, go_right, hold_until_down, line, open_house,
+  open_on_touch_screen, places, player, points_in, position, score, tap_key, uncle,
 }
 
 with test_tabs
 
 const button = "Back up a meter"
-
-// Where the table and both carriers are drawn.
-fn places(tab: BrowserTab) -> List<Vector> {
-  [position(tab, css(".carried")), player(tab), uncle(tab)]
-}
-
-// Taps right, and says where that leaves everyone.
-fn go_right(tab: BrowserTab, taps: Int) -> List<Vector> {
-  tap_key(tab, "right", taps)
-  places(tab)
-}
 
 fn scuffs_on_plan(tab: BrowserTab) -> Int { tab.count(css(".scuff")) }
 
@@ -245,37 +234,4 @@ test "Backspace still rubs out a digit in the book's field" {
   tab.type(css(".book input"), "832")
   tab.press("backspace")
   expect tab.value(css(".book input")) == "83" and places(tab) == moved
-}
-
-fn expect_all_in_view(tab: BrowserTab) {
-  tab.scroll_by(css(".request"), 0.0, -800.0)
-  for target in [Text(button), css(".score"), css(".plan")] {
-    box = tab.bounding_box(target)
-    expect box.y >= 0.0 and box.y + box.height <= 800.0
-    expect box.x >= 0.0 and box.x + box.width <= 390.0
-  }
-
-  expect not tab.bounding_box(button).overlaps(tab.bounding_box(css(".plan")))
-}
-
-test "on a phone, the button is in view with the score and the plan, and a tap backs up once" {
-  set_time_limit(2m)
-  tab = open_on_touch_screen(832, width: 390, height: 800)
-  expect_all_in_view(tab)
-
-  // The button doesn't push a new player's instructions off the screen.
-  tip = tab.bounding_box(css(".tip"))
-  expect tip.y + tip.height <= 800.0
-  after_25 = go_right(tab, 25)
-  tap_key(tab, "right", 20)
-  tab.tap(button)
-  wait(1s)
-  expect places(tab) == after_25
-  hold_until_down(tab, "right")
-  expect becomes_true(10s, () => tab.is_visible("Ding dong!"))
-  expect_all_in_view(tab)
-
-  // The news of a resumed evening takes one more line.
-  tab.reload()
-  expect_all_in_view(tab)
 }

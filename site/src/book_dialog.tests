@@ -1,13 +1,11 @@
 import test_tabs { BrowserTab, becomes_true, css, open_blank_tab, open_tab, role, wait }
-import ./book { Dinner }
 import ./page_helpers {
-  book_lines, carry_to_room, dine, evening_key, figures, finish_trips, go_to_house, hold_until_down,
-  open_at_dinner, open_house, player, requested, saved_picture, score, standing,
+  book_key, book_lines, carry_to_room, dine, evening_key, figures, finish_trips, go_to_house,
+  hold_until_down, open_at_dinner, open_house, open_with_full_book, player, requested,
+  saved_picture, score, standing,
 }
 
 with test_tabs
-
-const book_key = "one-more-table-leaf/book"
 
 const empty_line =
   "No houses yet. Carry the table until dinner is served, and that house earns its place here."
@@ -209,49 +207,6 @@ test "picking a listed house from another house brings back the dinner that's ke
   tab.click("Go to house 37")
   expect tab.is_visible("Just the four of us.") and tab.address() == "/?house=37"
   expect tab.stored_keys(:local) == [book_key]
-}
-
-// A house's stars are its number's remainder by 8, and those add up to 3500.
-fn open_with_full_book() -> BrowserTab {
-  var book = Book()
-  for house in reverse 1..=999 {
-    _ = book.enter(house, Dinner {
-      stars: house % 8,
-      trips: 7,
-      leaves: 6,
-      scuffs: house,
-      stamp: "a",
-    })
-  }
-
-  tab = open_blank_tab()
-  tab.store(:local, book_key, book.text())
-  tab.visit("/")
-  tab
-}
-
-test "a book of all 999 houses fits a phone, and scrolls to its last house" {
-  set_time_limit(2m)
-  tab = open_with_full_book()
-  (width, height) = each((390, 800), (320, 568), (667, 375))
-  tab.resize(width, height)
-  tab.click("Book of houses")
-  expect book_lines(tab)[..3] == ["3,500 stars in all", "1 1 of 7 6 1", "2 2 of 7 6 2"]
-  expect not tab.overflows_horizontally(css(".book, .bests"))
-  for _ in 0..2 {
-    tab.scroll_by(css(".bests"), 0.0, 100_000.0)
-    wait(500ms)
-  }
-
-  expect book_lines(tab).last() == "999 7 of 7 6 999"
-  for target in ["Close", "House number", "Go", "Go to house 999"] {
-    box = tab.bounding_box(target)
-    expect 0.0 <= box.x and box.x + box.width <= F64(width)
-    expect 0.0 <= box.y and box.y + box.height <= F64(height)
-  }
-
-  tab.tap("Go to house 999")
-  expect tab.address() == "/?house=999"
 }
 
 test "the keyboard alone opens a full book, goes down its houses in order, and picks one" {

@@ -1,9 +1,11 @@
 // What the tests of the page share.
 import test_tabs { BrowserTab, becomes_true, css, open_blank_tab, open_tab, wait }
+import ./book { Book, Dinner }
 import ./geometry { Vector }
 import ./sounds { Speaker }
 
 pub const evening_key = "one-more-table-leaf/evening"
+pub const book_key = "one-more-table-leaf/book"
 
 // With the sound off, a test can stay in the simulated browser, which is much quicker.
 pub fn open_house(number: Int) -> BrowserTab {
@@ -140,4 +142,40 @@ pub data Listener { pitches: List<F64> = [] }
 
 pub Listener is Speaker {
   fn play(edit self, pitch: F64, _seconds: F64, _after: F64) { @pitches.push(pitch) }
+}
+
+pub fn let_grandma_begin(tab: BrowserTab) {
+  tab.click("Grandma, steer")
+  wait(500ms)
+  expect line(tab) == "Grandma has helped, so this trip gets no star."
+}
+
+// Where the table and both carriers are drawn.
+pub fn places(tab: BrowserTab) -> List<Vector> {
+  [position(tab, css(".carried")), player(tab), uncle(tab)]
+}
+
+// Taps right, and says where that leaves everyone.
+pub fn go_right(tab: BrowserTab, taps: Int) -> List<Vector> {
+  tap_key(tab, "right", taps)
+  places(tab)
+}
+
+// A house's stars are its number's remainder by 8, and those add up to 3500.
+pub fn open_with_full_book() -> BrowserTab {
+  var book = Book()
+  for house in reverse 1..=999 {
+    _ = book.enter(house, Dinner {
+      stars: house % 8,
+      trips: 7,
+      leaves: 6,
+      scuffs: house,
+      stamp: "a",
+    })
+  }
+
+  tab = open_blank_tab()
+  tab.store(:local, book_key, book.text())
+  tab.visit("/")
+  tab
 }

@@ -1,25 +1,18 @@
 // Par, help and stars, as the page shows them.
 import test_tabs { BrowserTab, css, open_blank_tab, wait }
 import ./page_helpers {
-  carry_to_room, evening_key, figures, finish_trips, hold_until_down, line, open_house, requested,
-  score,
+  carry_to_room, evening_key, figures, finish_trips, hold_until_down, let_grandma_begin, line,
+  open_house, requested, score,
 }
 
 with test_tabs
 
 const unhelped_line = "Finish at or under Grandma’s par for a star."
-const helped_line = "Grandma has helped, so this trip gets no star."
 const after_help_line = "The last trip got no star: Grandma helped."
 const after_beating_line = "The last trip earned a star: you beat par."
 
 // Uncle Otto always speaks when the table goes down, and this is whatever follows.
 fn praise(tab: BrowserTab) -> List<Text> { tab.texts(css(".request .quote + .quote")) }
-
-fn let_grandma_begin(tab: BrowserTab) {
-  tab.click("Grandma, steer")
-  wait(500ms)
-  expect line(tab) == helped_line
-}
 
 test "beating Grandma earns a star, and each trip that she steers leaves its par and earns none" {
   set_time_limit(5m)
@@ -149,32 +142,4 @@ test "an evening from before there were stars resumes, and its finished trip has
   expect score(tab) == "0, 0, 0" and line(tab) == after_help_line
   tab.press("left")
   expect line(tab) == unhelped_line
-}
-
-// This doesn't change if a click scrolls the page.
-fn top_of_plan(tab: BrowserTab) -> F64 {
-  tab.bounding_box(css(".plan")).y - tab.bounding_box(css(".game")).y
-}
-
-test "on a phone, the score and the whole plan are in view, and help or a star doesn't move the plan" {
-  set_time_limit(2m)
-  tab = open_house(832)
-  tab.resize(390, 800)
-  top = top_of_plan(tab)
-  hold_until_down(tab, "right")
-  expect top_of_plan(tab) == top
-  wait(2s)
-  expect top_of_plan(tab) == top
-  let_grandma_begin(tab)
-  expect top_of_plan(tab) == top
-
-  // The news of a resumed evening takes one more line.
-  tab.reload()
-  tab.scroll_by(css(".request"), 0.0, -800.0)
-  for box in [tab.bounding_box(css(".score")), tab.bounding_box(css(".plan"))] {
-    expect box.y >= 0.0
-      and box.y + box.height <= 800.0
-      and box.x >= 0.0
-      and box.x + box.width <= 390.0
-  }
 }

@@ -7,7 +7,7 @@ fn main() -> u8 {
   var longest = 0s
   for number in 1..=60 {
     var played = Evening.begin(builder.build(number)) else panic("no room can be reached")
-    while played.stage == :carrying {
+    while played.phase == :carrying {
       for direction in copy played.request.way { played.step(direction) }
       started = Clock.monotonic()
       played.wait_for_doorbell()

@@ -11,7 +11,7 @@ import ./bookkeeper
 import ./game
 import ./keeper
 import ./meal { Meal }
-import ./panel { Help, Progress, Request, Score }
+import ./panel { Announcement, Help, Progress, Score }
 import ./sounds
 import ./stage { Stage }
 import ./steering
@@ -39,7 +39,7 @@ view Page() {
   var listener = shortcuts.Listener()
 
   fn press_key(event: KeyEvent) {
-    if game.evening.stage == :dining or bookkeeper.is_open { return }
+    if game.evening.phase == :dining or bookkeeper.is_open { return }
     steering.press_key(event)
 
     // A key that's held goes on repeating, and that isn't a new press.
@@ -66,11 +66,11 @@ view Page() {
         :afresh => {}
       }
     </header>
-    if game.evening.stage == :dining {
-      <Meal key={game.evenings_left}/>
+    if game.evening.phase == :dining {
+      <Meal key={game.evening_number}/>
     } else {
       <div class="stage"><Stage/></div>
-      <div class="panel"><Request/><Score/><Progress/><Help/></div>
+      <div class="panel"><Announcement/><Score/><Progress/><Help/></div>
     }
     if bookkeeper.is_open { <BookDialog/> }
     <dialog.ConfirmDialog/>

@@ -13,7 +13,7 @@ import ./walking { Direction }
 
 const moves_in_a_meter = 20
 
-pub type Stage = carrying | set_down | dining
+pub type Phase = carrying | set_down | dining
 pub data Guest { key relative: Relative, seat: Seat }
 
 // A room that the family has asked for, and a way to get there from where the table then was.
@@ -26,7 +26,7 @@ fn Request.new_trip(self, home: House) -> Trip {
 pub type Evening {
   pub readonly home: House,
   pub readonly table: Table,
-  pub readonly stage: Stage = :carrying,
+  pub readonly phase: Phase = :carrying,
   pub readonly request: Request,
   pub readonly guests: List<Guest>,
   pub readonly newcomers: Party? = none,
@@ -48,7 +48,7 @@ pub type Evening {
   // The guests are the hosts, and then everyone who has come.
   claim every i, guest in @guests { guest.relative == family.guest_numbered(@home.number, i) }
   // Nobody is asked to eat with their chair in a wall, in the furniture or in the hall.
-  claim @stage == :carrying or @home.has_room_for_chairs(@table, @request.room)
+  claim @phase == :carrying or @home.has_room_for_chairs(@table, @request.room)
   // No scuff is covered by an earlier one of its trip, even from the same step.
   claim @trip.counts_no_bump_twice(@home.walls)
   claim every trip in @earlier_trips { trip.counts_no_bump_twice(@home.walls) }
@@ -69,7 +69,7 @@ pub type Evening {
     identical(some(trip.start), start_after(@home, @earlier_trips[..i]))
   }
   // While the table is carried, it can go back to wherever it has been, and carry on from there.
-  claim @bookmarks.size == if @stage == :carrying { @trip.path.size } else { 0 }
+  claim @bookmarks.size == if @phase == :carrying { @trip.path.size } else { 0 }
   claim every i, bookmark in @bookmarks {
     bookmark.moves == i + 1 and @trip.arrived_at(bookmark, @home)
   }
@@ -86,7 +86,7 @@ pub type Evening {
   claim every table in @trip.path {
     @home.obstacles.allow(table)
       and table.leaves == @table.leaves
-      and not (@stage == :carrying and @home.has_room_for_chairs(table, @request.room))
+      and not (@phase == :carrying and @home.has_room_for_chairs(table, @request.room))
   }
 
 // Whether the step with this number makes the trip helped, and will for as long as it's left.
@@ -138,7 +138,7 @@ pub fn Evening.begin(take home: House) -> Evening? {
     == has_somewhere_to_go(home, Table { ..home.first_table, leaves: 0 }, [])
   claim if result is some(evening) { identical(evening.request.start, evening.table) }
   claim if result is some(evening) {
-    evening.stage == :carrying and evening.table.leaves == 0 and evening.trip.is_fresh()
+    evening.phase == :carrying and evening.table.leaves == 0 and evening.trip.is_fresh()
   }
 
   table = Table { ..home.first_table, leaves: 0 }
@@ -154,11 +154,11 @@ pub fn Evening.replay(take home: House, recipes: [Recipe], is_served: Bool) -> E
   claim if result is some(evening) {
     identical(evening.home, old home)
       and evening.recipes() == recipes
-      and (evening.stage == :dining) == is_served
+      and (evening.phase == :dining) == is_served
   }
 
   // An unfinished trip starts again, as after a redo.
-  claim if result is some(evening) and evening.stage == :carrying { evening.trip.is_fresh() }
+  claim if result is some(evening) and evening.phase == :carrying { evening.trip.is_fresh() }
 
   var evening = try Evening.begin(home)
   for i, recipe in recipes {
@@ -168,38 +168,38 @@ pub fn Evening.replay(take home: House, recipes: [Recipe], is_served: Bool) -> E
 
   evening.restart_trip()
   if is_served {
-    if evening.stage != :set_down { return none }
-    evening.stage = :dining
+    if evening.phase != :set_down { return none }
+    evening.phase = :dining
   }
 
   if evening.recipes() == recipes { evening } else { none }
 }
 
 fn Evening.take_steps(edit self, steps: [Direction], is_grandmas: Bool) {
-  claim identical(@home, old @home) and (@stage == :dining) == (old @stage == :dining)
+  claim identical(@home, old @home) and (@phase == :dining) == (old @phase == :dining)
 
   // Par can always be met. Grandma's steps from a trip's start leave just that many scuffs, and a
   // player who takes them alone gets a star.
-  spec is_her_way = old @stage == :carrying and old @trip.is_fresh() and steps == old @request.way
+  spec is_her_way = old @phase == :carrying and old @trip.is_fresh() and steps == old @request.way
   claim if is_her_way and not steps.is_empty() {
-    @stage == :set_down
+    @phase == :set_down
       and @trip.scuffs.size == old @trip.par
       and @stars() == old @stars() + if is_grandmas { 0 } else { 1 }
   }
 
   for at, direction in steps {
     invariant identical(@home, old @home) and identical(@request, old @request)
-    invariant (@stage == :dining) == (old @stage == :dining)
+    invariant (@phase == :dining) == (old @phase == :dining)
     invariant identical(@earlier_trips, old @earlier_trips) and @trip.par == old @trip.par
     invariant if is_her_way { @trip.is_helped == (is_grandmas and at > 0) }
     invariant if is_her_way and not steps.is_empty() {
-      if @stage == :carrying {
+      if @phase == :carrying {
         at < steps.size
           and route.is_way(@home, @table, @request.room, steps[at..])
           and scuffs_once_down(@home, @table, @request.room, steps[at..], @trip.scuffs).size
             == @trip.par
       } else {
-        at > 0 and @stage == :set_down and @trip.scuffs.size == @trip.par
+        at > 0 and @phase == :set_down and @trip.scuffs.size == @trip.par
       }
     }
 
@@ -209,7 +209,7 @@ fn Evening.take_steps(edit self, steps: [Direction], is_grandmas: Bool) {
 
 // This is none unless the doorbell could ring now with the recipe's room and way.
 fn Evening.request_in(self, recipe: Recipe) -> Request? {
-  if @stage != :set_down or recipe.to == @request.room.kind { return none }
+  if @phase != :set_down or recipe.to == @request.room.kind { return none }
   longer = try @table.with_leaf()
   room = try @home.rooms().first_where(room => room.kind == recipe.to)
   if not @home.obstacles.allow(longer) { return none }
@@ -234,16 +234,16 @@ pub fn Evening.scuffs(self) -> List<Scuff> {
 
 // A trip only earns its star once the table is down.
 pub fn Evening.stars(self) -> Size {
-  spec finished = if @stage == :carrying { @earlier_trips } else { @earlier_trips + [@trip] }
+  spec finished = if @phase == :carrying { @earlier_trips } else { @earlier_trips + [@trip] }
   claim result == finished.count(trip => not trip.is_helped and trip.scuffs.size <= trip.par)
 
-  has_new_star = @stage != :carrying and @trip.outcome().has_star
+  has_new_star = @phase != :carrying and @trip.outcome().has_star
   @earlier_trips.count(trip => trip.outcome().has_star) + if has_new_star { 1 } else { 0 }
 }
 
 // The table is in the right room, but hasn't yet got space for its chairs.
 pub fn Evening.is_nearly_there(self) -> Bool {
-  @stage == :carrying and @request.room.contains(@table.middle())
+  @phase == :carrying and @request.room.contains(@table.middle())
 }
 
 // This is none if the search can't see how to get there from where the table is now.
@@ -259,12 +259,12 @@ pub fn Evening.way_from_here(self) -> List<Direction>? {
 pub fn Evening.step(edit self, direction: Direction, is_grandmas: Bool = false) {
   claim @table.leaves == old @table.leaves and @guests == old @guests
   claim identical(@home, old @home) and identical(@request, old @request)
-  claim if old @stage != :carrying { identical(self, old self) }
+  claim if old @phase != :carrying { identical(self, old self) }
 
   // A trip is helped from Grandma's first step on, and its par stays as it is.
-  claim @trip.is_helped == (old @trip.is_helped or (is_grandmas and old @stage == :carrying))
+  claim @trip.is_helped == (old @trip.is_helped or (is_grandmas and old @phase == :carrying))
   claim @trip.par == old @trip.par
-  claim if is_grandmas and old @stage == :carrying { @is_helped_by(old @trip.steering.size) }
+  claim if is_grandmas and old @phase == :carrying { @is_helped_by(old @trip.steering.size) }
   claim every step: Int {
     if old @is_helped_by(step) { @is_helped_by(step) }
   }
@@ -276,17 +276,17 @@ pub fn Evening.step(edit self, direction: Direction, is_grandmas: Bool = false) 
 
   // It moves whenever there's room to step or slide, and goes down as soon as its chairs fit.
   spec moved = walking.step_or_slide(old @home.obstacles, old @table, direction)
-  claim if old @stage == :carrying and moved is some(table) {
+  claim if old @phase == :carrying and moved is some(table) {
     identical(@table, table)
-      and @stage
+      and @phase
         == if @home.has_room_for_chairs(table, @request.room) { :set_down } else { :carrying }
   } else {
-    identical(@table, old @table) and @stage == old @stage
+    identical(@table, old @table) and @phase == old @phase
   }
 
   // The path gains the place that the table has moved to, and nothing else.
   claim identical(@earlier_trips, old @earlier_trips)
-  claim if old @stage == :carrying and moved is not none {
+  claim if old @phase == :carrying and moved is not none {
     identical(@trip.path, old @trip.path + [@table])
   } else {
     identical(@trip.path, old @trip.path)
@@ -294,16 +294,16 @@ pub fn Evening.step(edit self, direction: Direction, is_grandmas: Bool = false) 
 
   // Whoever steers by a way arrives: each step leaves the rest of it, until the table is down.
   claim every way: List<Direction> {
-    if old @stage == :carrying
+    if old @phase == :carrying
         and way.first() == direction
         and route.is_way(@home, old @table, @request.room, way) {
-      @stage == :set_down or (way.size > 1 and route.is_way(@home, @table, @request.room, way[1..]))
+      @phase == :set_down or (way.size > 1 and route.is_way(@home, @table, @request.room, way[1..]))
     }
   }
 
   // Every place that the step meets is scuffed, no other is, and the scuffs that there were stay.
   spec attempt = walking.attempt(old @table, direction)
-  claim if old @stage == :carrying {
+  claim if old @phase == :carrying {
     every place: Scuff {
       if @home.obstacles.are_met_at(attempt, place) { @trip.shows(place, @home.walls) }
     }
@@ -314,12 +314,12 @@ pub fn Evening.step(edit self, direction: Direction, is_grandmas: Bool = false) 
   }
 
   claim every i, scuff in old @trip.scuffs { identical(@trip.scuffs[i], scuff) }
-  claim if old @stage == :carrying {
+  claim if old @phase == :carrying {
     places = walking.scuffs_from_step(@home.obstacles, old @table, direction)
     identical(@trip.scuffs, trip.marked(old @trip.scuffs, places, @home.walls))
   }
 
-  if @stage != :carrying { return }
+  if @phase != :carrying { return }
   scuffs_before = @trip.scuffs.size
   @trip.mark(walking.scuffs_from_step(@home.obstacles, @table, direction), @home.walls)
   next = walking.step_or_slide(@home.obstacles, @table, direction)
@@ -331,26 +331,26 @@ pub fn Evening.step(edit self, direction: Direction, is_grandmas: Bool = false) 
   @table = next else return
   @trip.path.push(@table)
   if @home.can_set_down(@table, @request.room) {
-    @stage = :set_down
+    @phase = :set_down
     @bookmarks.clear()
   } else {
     @bookmarks.push(@trip.bookmark())
   }
 }
 
-pub fn Evening.can_back_up(self) -> Bool { @stage == :carrying and @trip.has_begun() }
+pub fn Evening.can_back_up(self) -> Bool { @phase == :carrying and @trip.has_begun() }
 
 // Takes back the last meter of this trip, or all of it if there's no more than that.
 pub fn Evening.back_up(edit self) {
-  claim if old @stage != :carrying { identical(self, old self) }
+  claim if old @phase != :carrying { identical(self, old self) }
   claim identical(@home, old @home) and identical(@request, old @request)
   claim identical(@earlier_trips, old @earlier_trips) and @guests == old @guests
-  claim @stage == old @stage and @trip.par == old @trip.par
+  claim @phase == old @phase and @trip.par == old @trip.par
 
   // The trip loses 20 moves and all that came after the move before them, or else it starts again.
   claim @trip.is_beginning_of(old @trip)
-  claim if @stage == :carrying and old @trip.path.size <= 20 { @trip.is_fresh() }
-  claim if @stage == :carrying and old @trip.path.size > 20 {
+  claim if @phase == :carrying and old @trip.path.size <= 20 { @trip.is_fresh() }
+  claim if @phase == :carrying and old @trip.path.size > 20 {
     @trip.path.size == old @trip.path.size - 20 and @trip.arrived_at(@trip.bookmark(), @home)
   }
 
@@ -386,9 +386,9 @@ fn backed_up_and_repeated(evening: Evening) -> Evening {
   Trip { start, steering, .. } = evening.trip
   var again = evening
   again.back_up()
-  if evening.stage != :carrying { return again }
+  if evening.phase != :carrying { return again }
   for at in again.trip.steering.size..steering.size {
-    invariant again.stage == :carrying
+    invariant again.phase == :carrying
     invariant identical(again.trip.path, path_of(evening.home, start, steering[..at]))
     invariant identical(again.trip.scuffs, scuffs_of(evening.home, start, steering[..at]))
 
@@ -413,15 +413,15 @@ fn backed_up_and_repeated(evening: Evening) -> Evening {
 
 // Puts the table back where the way that was found begins, so nobody can be stuck for good.
 pub fn Evening.restart_trip(edit self) {
-  claim if @stage == :carrying { identical(@table, old @request.start) }
-  claim if @stage == :carrying { route.leads_to(@home, @table, @request.room, @request.way) }
+  claim if @phase == :carrying { identical(@table, old @request.start) }
+  claim if @phase == :carrying { route.leads_to(@home, @table, @request.room, @request.way) }
 
   // It wipes this trip's path and scuffs, and nothing else. Once the table is down, it's too late.
-  claim if old @stage == :carrying { @trip.is_fresh() } else { identical(self, old self) }
+  claim if old @phase == :carrying { @trip.is_fresh() } else { identical(self, old self) }
   claim identical(@earlier_trips, old @earlier_trips) and identical(@request, old @request)
-  claim @stage == old @stage and @guests == old @guests and @trip.par == old @trip.par
+  claim @phase == old @phase and @guests == old @guests and @trip.par == old @trip.par
 
-  if @stage != :carrying { return }
+  if @phase != :carrying { return }
   @table = @request.start
   @trip = @request.new_trip(@home)
   @bookmarks.clear()
@@ -430,7 +430,7 @@ pub fn Evening.restart_trip(edit self) {
 // Once the table is down, either the doorbell rings or the meal begins. It only rings if there's
 // another leaf, and another room that the longer table can be got to.
 pub fn Evening.wait_for_doorbell(edit self) {
-  claim if old @stage == :set_down and @stage == :carrying {
+  claim if old @phase == :set_down and @phase == :carrying {
     @table.leaves == old @table.leaves + 1
       and identical(some(@table), old @table.with_leaf())
       and identical(@request.start, @table)
@@ -444,14 +444,14 @@ pub fn Evening.wait_for_doorbell(edit self) {
   }
 
   // The meal begins just when there's no leaf left, or no way is found to any other room.
-  claim if old @stage == :set_down {
-    @stage == if old @could_go_on() { :carrying } else { :dining }
+  claim if old @phase == :set_down {
+    @phase == if old @could_go_on() { :carrying } else { :dining }
   } else {
     identical(self, old self)
   }
 
   // The trips so far are kept whole for the picture, and a doorbell begins a new one.
-  claim if old @stage == :set_down and @stage == :carrying {
+  claim if old @phase == :set_down and @phase == :carrying {
     identical(@earlier_trips, old @trips()) and @trip.is_fresh()
   } else {
     identical(@earlier_trips, old @earlier_trips) and identical(@trip, old @trip)
@@ -460,18 +460,18 @@ pub fn Evening.wait_for_doorbell(edit self) {
   // Nobody loses their seat to a newcomer.
   claim every i, guest in old @guests { @guests[i] == guest }
 
-  if @stage != :set_down { return }
+  if @phase != :set_down { return }
   tried = @rooms_tried()
   if @table.with_leaf() is some(longer) and next_request(@home, longer, tried) is some(request) {
     @ring_doorbell(request)
   } else {
-    @stage = :dining
+    @phase = :dining
   }
 }
 
 // Seats two more at the request's table, which is one leaf longer, and begins its trip.
 fn Evening.ring_doorbell(edit self, take request: Request) {
-  proved require @stage == :set_down and identical(some(request.start), @table.with_leaf())
+  proved require @phase == :set_down and identical(some(request.start), @table.with_leaf())
   proved require @home.has_room(request.room) and request.room.kind != @request.room.kind
   proved require @home.obstacles.allow(request.start)
   proved require route.leads_to(@home, request.start, request.room, request.way)
@@ -483,7 +483,7 @@ fn Evening.ring_doorbell(edit self, take request: Request) {
   @earlier_trips.push(replace(edit @trip, request.new_trip(@home)))
   @table = request.start
   @request = request
-  @stage = :carrying
+  @phase = :carrying
 }
 
 fn Evening.rooms_tried(self) -> List<Kind> {

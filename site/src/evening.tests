@@ -11,22 +11,22 @@ test "every request can be met, and every doorbell brings a leaf and two new rel
   var evening = evening_at(each(1, 4, 6))
   expect evening.request.room.kind == :dining_room
   for doorbells in 0..=6 {
-    expect evening.stage == :carrying and evening.table.leaves == doorbells
+    expect evening.phase == :carrying and evening.table.leaves == doorbells
     expect Set.of(evening.guests.map(guest => guest.relative)).size == 4 + 2 * doorbells
     follow_her_way(edit evening)
-    expect evening.stage == :set_down
+    expect evening.phase == :set_down
     expect evening.home.kind_at(evening.table.uncle()) == evening.request.room.kind
     expect evening.home.kind_at(evening.table.player()) == evening.request.room.kind
     evening.wait_for_doorbell()
   }
 
-  expect evening.stage == :dining and evening.trips().size == 7
+  expect evening.phase == :dining and evening.trips().size == 7
 }
 
 test "the meal begins early if there's no other room to go to" {
   var evening = evening_with_one_room()
   finish_trip(edit evening)
-  expect evening.stage == :dining and evening.table.leaves == 0 and evening.guests.size == 4
+  expect evening.phase == :dining and evening.table.leaves == 0 and evening.guests.size == 4
 }
 
 test "the doorbell doesn't ring while the table is being carried" {
@@ -94,7 +94,7 @@ test "the family asks for a room that it hasn't tried, and goes back only once i
 test "a doorbell goes back to a room only if no way is found to a new one" {
   set_time_limit(120s)
   var evening = evening_at(each(1, 14))
-  while evening.stage == :carrying {
+  while evening.phase == :carrying {
     tried = evening.earlier_trips.map(trip => trip.to)
     if tried.has(evening.request.room.kind) {
       for room in evening.home.rooms() {
@@ -112,16 +112,16 @@ test "a table that's down can't be moved, and its trip can't be redone" {
   down = evening
   evening.step(west)
   evening.restart_trip()
-  expect evening == down and evening.stage == :set_down
+  expect evening == down and evening.phase == :set_down
 }
 
 test "each trip's par is what Grandma's steps leave from its start" {
   set_time_limit(120s)
   var evening = evening_at(each(14, 37, 832))
-  while evening.stage == :carrying {
+  while evening.phase == :carrying {
     par = evening.trip.par
     follow(edit evening, evening.way_from_here() else [])
-    expect evening.stage == :set_down and evening.trip.scuffs.size == par
+    expect evening.phase == :set_down and evening.trip.scuffs.size == par
     evening.wait_for_doorbell()
   }
 }
@@ -157,7 +157,7 @@ test "whoever takes Grandma's steps alone gets a star for each trip, once its ta
     evening.wait_for_doorbell()
   }
 
-  expect evening.stage == :dining and evening.stars() == 4
+  expect evening.phase == :dining and evening.stars() == 4
 }
 
 test "any one step of Grandma's costs the star, in a replay too, unless the trip is redone" {
@@ -168,7 +168,7 @@ test "any one step of Grandma's costs the star, in a replay too, unless the trip
   evening.step(way[hers], is_grandmas: true)
   var redone = copy evening
   follow(edit evening, way[hers + 1..])
-  expect evening.stage == :set_down and evening.trip.scuffs.size == evening.trip.par
+  expect evening.phase == :set_down and evening.trip.scuffs.size == evening.trip.par
   expect evening.trip.outcome() == :helped and evening.stars() == 0
   expect evening.replayed() == evening
   evening.wait_for_doorbell()
@@ -184,16 +184,16 @@ test "holding right beats par in one house, matches it in another, and is over i
   (number, outcome, stars) = each((832, Outcome.beaten, 1), (24, :matched, 1), (14, :over_par, 0))
   var evening = evening_at(number)
   keep_pushing(edit evening, east, times: 500)
-  expect evening.stage == :set_down
+  expect evening.phase == :set_down
   expect evening.trip.outcome() == outcome and evening.stars() == stars
 }
 
-fn Evening.replayed(self) -> Evening? { Evening.replay(@home, @recipes(), @stage == :dining) }
+fn Evening.replayed(self) -> Evening? { Evening.replay(@home, @recipes(), @phase == :dining) }
 
 test "an evening is replayed exactly, at each doorbell, each time that it's down, and at dinner" {
   set_time_limit(120s)
   var evening = evening_at(each(21, 37, 416))
-  while evening.stage == :carrying {
+  while evening.phase == :carrying {
     expect evening.replayed() == evening
     follow_her_way(edit evening)
     expect evening.replayed() == evening
@@ -212,7 +212,7 @@ test "however the player barges about, a finished trip is replayed with all of i
   for (direction, steps) in pushes { keep_pushing(edit evening, direction, times: steps) }
 
   follow(edit evening, evening.way_from_here() else [])
-  if evening.stage == :carrying {
+  if evening.phase == :carrying {
     // Grandma is stumped, and the trip can't be finished.
     evening.restart_trip()
   }
@@ -228,7 +228,7 @@ test "leaning on a wall is recorded for the scuff that it leaves, and not for as
   keep_pushing(edit evening, east, times: 300)
   expect evening.trip.steering.size == recorded
   follow(edit evening, evening.way_from_here() else [])
-  expect evening.stage == :set_down and evening.replayed() == evening
+  expect evening.phase == :set_down and evening.replayed() == evening
 }
 
 fn after_going_east(number: Int, steps: Int) -> Evening {
@@ -259,7 +259,7 @@ test "a table that's down can't be backed up, and nor can a new trip go back int
   var evening = after_going_east(14, 500)
   down = evening
   evening.back_up()
-  expect evening == down and evening.stage == :set_down and not evening.can_back_up()
+  expect evening == down and evening.phase == :set_down and not evening.can_back_up()
   evening.wait_for_doorbell()
   rung = evening
   keep_pushing(edit evening, west, times: each(0, 5))
@@ -274,7 +274,7 @@ test "a trip is helped for as long as one of Grandma's steps is left, in a repla
   keep_pushing(edit evening, east, times: steps_since)
   evening.back_up()
   keep_pushing(edit evening, east, times: 500)
-  expect evening.stage == :set_down and evening.trip.scuffs.size == evening.trip.par
+  expect evening.phase == :set_down and evening.trip.scuffs.size == evening.trip.par
   expect evening.stars() == stars and evening.replayed() == evening
 }
 
@@ -289,7 +289,7 @@ test "backing up gives the evening as it was 20 moves ago, and the same steering
   var evening = evening_at(number)
   var earlier: List<(Evening, Int)> = [(evening, 0)], steering = List<Direction>()
   for deed in deeds[..] + [Deed.back_up] {
-    if evening.stage != :carrying { return }
+    if evening.phase != :carrying { return }
     var steps = List<Direction>()
     match deed {
       :push(direction, times) => steps = List.filled(times % 64, direction)

@@ -22,11 +22,12 @@ pub var advice = Advice.unasked
 var shown_ways = Memory()
 pub var evening = opened_evening(keeper.house_in_address() else first_house)
 
-// The book can lead from one evening straight to another at the same stage. This tells them apart.
-pub var evenings_left = 0
+// Which of this tab's evenings it is. The book can lead from one straight to another that's in the
+// same phase, and this tells them apart.
+pub var evening_number = 1
 
 pub live home = @evening.home
-pub live are_relatives_waiting = @evening.newcomers is not none and @evening.stage != :dining
+pub live are_relatives_waiting = @evening.newcomers is not none and @evening.phase != :dining
 
 // Grandma is only said to be thinking while she really is.
 tested claim if @advice == :thinking { ask_grandma.running }
@@ -47,7 +48,7 @@ task name_resumed_house {
 task write_down_resumed_dinner { write_down_dinner(is_just_served: false) }
 
 fn write_down_dinner(is_just_served: Bool = true) {
-  if @evening.stage != :dining { return }
+  if @evening.phase != :dining { return }
   bookkeeper.write_down(@home.number, Dinner.of(@evening, keeper.latest_stamp()), is_just_served)
 }
 
@@ -62,7 +63,7 @@ fn take_step(direction: Direction, is_grandmas: Bool) {
   before = @evening.table
   scuffs_before = @evening.trip.scuffs.size
   @evening.step(direction, is_grandmas: is_grandmas)
-  if @evening.stage == :set_down { keeper.keep(@evening) }
+  if @evening.phase == :set_down { keeper.keep(@evening) }
   if @evening.trip.scuffs.size > scuffs_before {
     sounds.knock()
     commentary.remark_on(:scuff)
@@ -79,7 +80,7 @@ fn walk(next: fn() -> Direction?, is_grandmas: Bool = false) {
   // A tap may be over before the next frame, so the first step doesn't wait for one.
   var steps_due = 1.0, seconds_walking = 0.0
   var last_frame: F64? = none
-  while @evening.stage == :carrying {
+  while @evening.phase == :carrying {
     if steps_due >= 1.0 {
       steps_due -= 1.0
       if next() is some(direction) { take_step(direction, is_grandmas) }
@@ -169,9 +170,9 @@ pub fn restart_trip() {
 fn leave_for(number: HouseNumber) {
   stand_still()
   commentary.hush()
-  take_seats.stop()
+  wait_after_dinner.stop()
   keeper.forget()
-  @evenings_left += 1
+  @evening_number += 1
   router.replace("?house={number}")
 }
 
@@ -207,27 +208,27 @@ task ask_before_leaving {
 
 // The next room is looked for while everyone gets their breath back.
 task listen_for_doorbell {
-  run while @evening.stage == :set_down
-  restart on @evenings_left
+  run while @evening.phase == :set_down
+  restart on @evening_number
 
   stand_still()
   started = Clock.monotonic()
   now = @evening
   later = await background.run(() => after_doorbell(now))
   await sleep(max(Pace.shortest_pause() - (Clock.monotonic() - started), 0s))
-  if later.stage == :dining { sounds.dinner_bell() } else { sounds.doorbell() }
+  if later.phase == :dining { sounds.dinner_bell() } else { sounds.doorbell() }
 
   // Whatever was pressed during the pause wasn't meant for the next trip.
   steering.let_go()
   @evening = later
   keeper.update(@evening)
   write_down_dinner()
-  if @evening.stage == :dining { take_seats() }
+  if @evening.phase == :dining { wait_after_dinner() }
 }
 
 // Dinner's buttons appear where others have just been. Those that lose its picture wait for this,
 // so that they don't get a click that was meant for the others.
-pub action take_seats() {
+pub action wait_after_dinner() {
   restart if running
 
   await sleep(2s)

@@ -73,6 +73,6 @@ pub fn finish_trip(edit played: Evening) {
 // The evening that Grandma's ways lead to, worked out without the page.
 pub fn dinner_at(number: Int) -> Evening {
   var played = evening_at(number)
-  while played.stage == :carrying { finish_trip(edit played) }
+  while played.phase == :carrying { finish_trip(edit played) }
   played
 }

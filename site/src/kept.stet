@@ -20,7 +20,7 @@ pub fn text_of(evening: Evening, stamp: Str) -> Text {
 }
 
 fn record_of(evening: Evening, stamp: Str) -> Kept {
-  is_served = evening.stage == :dining
+  is_served = evening.phase == :dining
   Kept { stamp, house: evening.home.number, trips: evening.recipes(), is_served }
 }
 
@@ -52,7 +52,7 @@ pub proof fn a_reload_changes_nothing(
   claim if opening(text_of(played, stamp), named) is :resumed(resumed, _) {
     identical(resumed.trips()[trip], played.trips()[trip])
       and resumed.guests == played.guests
-      and (resumed.stage == :dining) == (played.stage == :dining)
+      and (resumed.phase == :dining) == (played.phase == :dining)
   }
 
   reads_back(record_of(played, stamp))

@@ -24,10 +24,14 @@ pub view Meal() {
     <Trips singled_out={edit @singled_out}/>
     <div class="buttons">
       <button on.click={save_picture()}><Icon name={icons.download}/>"Save picture"</button>
-      <button disabled={game.take_seats.running} on.click={game.play_again()}>
+      <button disabled={game.wait_after_dinner.running} on.click={game.play_again()}>
         <Icon name={icons.undo_2}/>"Play again"
       </button>
-      <button class="primary" disabled={game.take_seats.running} on.click={game.move_house()}>
+      <button
+        class="primary"
+        disabled={game.wait_after_dinner.running}
+        on.click={game.move_house()}
+      >
         <Icon name={icons.house}/>"Another house"
       </button>
     </div>

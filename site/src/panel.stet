@@ -7,15 +7,15 @@ import ./family { Relative }
 import ./game
 import ./words
 
-pub view Request() {
+pub view Announcement() {
   live room = game.evening.request.room.kind
   live was_tried = game.evening.earlier_trips.any(trip => trip.to == @room)
   live reason = if @was_tried { words.second_thoughts } else { words.reason_for(@room) }
 
   <section class="request paper" role="status">
-    if game.evening.stage == :set_down {
+    if game.evening.phase == :set_down {
       <h2>"The table is down."</h2>
-      <Pause key={game.evenings_left}/>
+      <Pause key={game.evening_number}/>
       <Quote who={:otto}>"There. Nobody say a word."</Quote>
       if words.praise(game.evening.trip.outcome()) is some(praise) {
         <Quote who={:bea}>{praise}</Quote>
@@ -62,7 +62,7 @@ pub view Quote(who: Relative, children: view()) {
 pub view Score() {
   live trip = game.evening.trip
   live stars = game.evening.stars()
-  live is_down = game.evening.stage != :carrying
+  live is_down = game.evening.phase != :carrying
 
   <section class="score" aria-label="Score">
     <dl>
@@ -99,7 +99,7 @@ pub view Progress() {
 }
 
 pub view Help() {
-  live is_down = game.evening.stage != :carrying
+  live is_down = game.evening.phase != :carrying
 
   <p class="note tip">{words.tip(game.advice, game.evening.is_nearly_there())}</p>
   <button

@@ -115,7 +115,7 @@ fn expect_to_agree_with_model(moves: [Move]) {
       }
     }
 
-    if model.evening.stage != :carrying { return }
+    if model.evening.phase != :carrying { return }
     tables =
       model.ask().map(steps => route.tables_along(model.evening.home, model.evening.table, steps))
     expect_same_points(ask(tab), (tables else []).map(table => table.front))

@@ -135,7 +135,7 @@ test "however the player barges about, each place that's met is scuffed once, an
   var played = evening_at(number)
   for (direction, steps) in pushes {
     for _ in 0..steps {
-      if played.stage != :carrying { return }
+      if played.phase != :carrying { return }
       before = played.table
       step_and_check(edit played, direction)
       if played.table == before {

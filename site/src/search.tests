@@ -61,5 +61,5 @@ test "a second look finds a sixth leaf's way where the first look ends the eveni
 test "dinner is still early if the second look finds nothing either" {
   set_time_limit(2m)
   played = dinner_at(37)
-  expect played.stage == :dining and played.table.leaves == 3
+  expect played.phase == :dining and played.table.leaves == 3
 }

@@ -2,7 +2,7 @@
 import ./commentary
 import ./drawing/floor_plan { Contents, Floors, RoomNames, Walls }
 import ./drawing/grounds { Callers, Garden, Porch, corner, size }
-import ./drawing/guides { Bubble, Destination, ElbowRoom, Leash, Way }
+import ./drawing/guides { Bubble, Destination, Dots, ElbowRoom, Leash }
 import ./drawing/table_top { Carried }
 import ./drawing/traces { Scuffs }
 import ./game
@@ -43,7 +43,7 @@ pub view Stage() {
 view Scene() {
   live table = game.evening.table
   live room = game.evening.request.room
-  live is_carrying = game.evening.stage == :carrying
+  live is_carrying = game.evening.phase == :carrying
   live scuffs = game.evening.scuffs()
 
   <Garden home={game.home}/>
@@ -59,7 +59,7 @@ view Scene() {
     <Callers key={party} home={game.home} party={party}/>
   }
   if game.advice is :shown(tables) {
-    <Way tables={tables} has_ghost={not game.ask_grandma.running}/>
+    <Dots tables={tables} has_ghost={not game.ask_grandma.running}/>
   }
   if game.evening.is_nearly_there() { <ElbowRoom table={@table}/> }
   if @is_carrying and steering.target is some(target) { <Leash from={@table.front} to={target}/> }

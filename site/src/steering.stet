@@ -3,14 +3,14 @@ import ./geometry { Vector }
 import ./walking { Direction }
 
 // The pointer that's held down. It's at `in_window`, and leads the player to `target` on the plan.
-data Grip { pointer_id: Int, in_window: Vector, target: Vector, is_finger: Bool }
+data Pointer { pointer_id: Int, in_window: Vector, target: Vector, is_finger: Bool }
 
 var held_keys = Set<Text>()
-var grip: Grip? = none
+var pointer: Pointer? = none
 
-pub live target = @grip?.target
-pub live is_by_finger = @grip?.is_finger else false
-pub live is_active = @grip is not none or not @held_keys.is_empty()
+pub live target = @pointer?.target
+pub live is_by_finger = @pointer?.is_finger else false
+pub live is_active = @pointer is not none or not @held_keys.is_empty()
 
 // Keys go by their position, so W, A, S and D make the same shape on any keyboard.
 table push_of(code: Str) -> Vector? {
@@ -42,8 +42,8 @@ pub fn release_key(event: KeyEvent) { @held_keys.swap_remove(event.code) }
 
 // A finger would hide the table, so it can be put down anywhere, and the front copies its moves.
 pub fn press_pointer(event: PointerEvent, at: Vector, front: Vector) {
-  if event.button != 0 or @grip is not none { return }
-  @grip = Grip {
+  if event.button != 0 or @pointer is not none { return }
+  @pointer = Pointer {
     pointer_id: event.id,
     in_window: Vector(event.client_x, event.client_y),
     target: if event.touch { front } else { at },
@@ -53,7 +53,7 @@ pub fn press_pointer(event: PointerEvent, at: Vector, front: Vector) {
 
 // The plan can shift under a finger, so a finger's moves are measured in the window.
 pub fn move_pointer(event: PointerEvent, at: Vector, centimeters_a_pixel: F64) {
-  if edit @grip is some(held) and held.pointer_id == event.id {
+  if edit @pointer is some(held) and held.pointer_id == event.id {
     in_window = Vector(event.client_x, event.client_y)
     moved = (in_window - held.in_window) * centimeters_a_pixel
     held.target = if held.is_finger { held.target + moved } else { at }
@@ -62,12 +62,12 @@ pub fn move_pointer(event: PointerEvent, at: Vector, centimeters_a_pixel: F64) {
 }
 
 pub fn release_pointer(event: PointerEvent) {
-  if @grip?.pointer_id == event.id { @grip = none }
+  if @pointer?.pointer_id == event.id { @pointer = none }
 }
 
 pub fn let_go() {
   @held_keys.clear()
-  @grip = none
+  @pointer = none
 }
 
 // A key that's let go while another window has the focus is never reported.

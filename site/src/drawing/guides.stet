@@ -60,7 +60,7 @@ pub view Leash(from: Vector, to: Vector) {
 }
 
 // A dotted line for the front of the table to follow, and a ghost that keeps acting it out.
-pub view Way(tables: List<Table>, has_ghost: Bool) {
+pub view Dots(tables: List<Table>, has_ghost: Bool) {
   var moment = 0
 
   task act_out {

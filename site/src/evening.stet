@@ -49,16 +49,16 @@ pub type Evening {
   claim every i, guest in @guests { guest.relative == family.guest_numbered(@home.number, i) }
   // Nobody is asked to eat with their chair in a wall, in the furniture or in the hall.
   claim @phase == :carrying or @home.has_room_for_chairs(@table, @request.room)
-  // No scuff is covered by an earlier one of its trip, even from the same step.
+  // No scuff is covered by an earlier one of its trip, even from the same push.
   claim @trip.counts_no_bump_twice(@home.walls)
   claim every trip in @earlier_trips { trip.counts_no_bump_twice(@home.walls) }
   // A trip came before each leaf, and this one runs from the request to where the table is now.
   claim @earlier_trips.size == @table.leaves
   claim @trip.to == @request.room.kind and identical(@trip.start, @request.start)
   claim identical(@trip.end(), @table)
-  // The steering that's recorded accounts for every move and scuff of each trip.
-  claim @trip.follows_its_steering(@home)
-  claim every trip in @earlier_trips { trip.follows_its_steering(@home) }
+  // The steps account for every move and scuff of each trip.
+  claim @trip.follows_its_steps(@home)
+  claim every trip in @earlier_trips { trip.follows_its_steps(@home) }
   // Each trip's par is what Grandma's way leaves from its start.
   claim @home.names_each_room_once() and @trip.way == @request.way
   claim @trip.is_scored_fairly(@home)
@@ -91,7 +91,7 @@ pub type Evening {
 
 // Whether the step with this number makes the trip helped, and will for as long as it's left.
 spec fn Evening.is_helped_by(self, step: Int) -> Bool {
-  0 <= step < @trip.steering.size
+  0 <= step < @trip.steps.size
     and @trip.is_helped
     and every bookmark in @bookmarks { bookmark.steps <= step or bookmark.is_helped }
 }
@@ -163,7 +163,7 @@ pub fn Evening.replay(take home: House, recipes: [Recipe], is_served: Bool) -> E
   var evening = try Evening.begin(home)
   for i, recipe in recipes {
     if i > 0 { evening.ring_doorbell(try evening.request_in(recipe)) }
-    evening.take_steps(recipe.steering, not recipe.is_steered_alone)
+    evening.push_along(recipe.steps, not recipe.is_steered_alone)
   }
 
   evening.restart_trip()
@@ -175,35 +175,35 @@ pub fn Evening.replay(take home: House, recipes: [Recipe], is_served: Bool) -> E
   if evening.recipes() == recipes { evening } else { none }
 }
 
-fn Evening.take_steps(edit self, steps: [Direction], is_grandmas: Bool) {
+fn Evening.push_along(edit self, pushes: [Direction], is_grandmas: Bool) {
   claim identical(@home, old @home) and (@phase == :dining) == (old @phase == :dining)
 
-  // Par can always be met. Grandma's steps from a trip's start leave just that many scuffs, and a
-  // player who takes them alone gets a star.
-  spec is_her_way = old @phase == :carrying and old @trip.is_fresh() and steps == old @request.way
-  claim if is_her_way and not steps.is_empty() {
+  // Par can always be met. Grandma's pushes from a trip's start leave just that many scuffs, and a
+  // player who makes them alone gets a star.
+  spec is_her_way = old @phase == :carrying and old @trip.is_fresh() and pushes == old @request.way
+  claim if is_her_way and not pushes.is_empty() {
     @phase == :set_down
       and @trip.scuffs.size == old @trip.par
       and @stars() == old @stars() + if is_grandmas { 0 } else { 1 }
   }
 
-  for at, direction in steps {
+  for at, direction in pushes {
     invariant identical(@home, old @home) and identical(@request, old @request)
     invariant (@phase == :dining) == (old @phase == :dining)
     invariant identical(@earlier_trips, old @earlier_trips) and @trip.par == old @trip.par
     invariant if is_her_way { @trip.is_helped == (is_grandmas and at > 0) }
-    invariant if is_her_way and not steps.is_empty() {
+    invariant if is_her_way and not pushes.is_empty() {
       if @phase == :carrying {
-        at < steps.size
-          and route.is_way(@home, @table, @request.room, steps[at..])
-          and scuffs_once_down(@home, @table, @request.room, steps[at..], @trip.scuffs).size
+        at < pushes.size
+          and route.is_way(@home, @table, @request.room, pushes[at..])
+          and scuffs_once_down(@home, @table, @request.room, pushes[at..], @trip.scuffs).size
             == @trip.par
       } else {
         at > 0 and @phase == :set_down and @trip.scuffs.size == @trip.par
       }
     }
 
-    @step(direction, is_grandmas: is_grandmas)
+    @push(direction, is_grandmas: is_grandmas)
   }
 }
 
@@ -248,15 +248,15 @@ pub fn Evening.is_nearly_there(self) -> Bool {
 
 // This is none if the search can't see how to get there from where the table is now.
 pub fn Evening.way_from_here(self) -> List<Direction>? {
-  claim if result is some(steps) { route.leads_to(@home, @table, @request.room, steps) }
+  claim if result is some(way) { route.leads_to(@home, @table, @request.room, way) }
   claim if identical(@table, @request.start) { result == @request.way }
 
   if route.leads_to(@home, @table, @request.room, @request.way) { return @request.way }
   route.find(@home, @table, @request.room)
 }
 
-// The player or Grandma takes a step, and the table is set down if that has brought it to its room.
-pub fn Evening.step(edit self, direction: Direction, is_grandmas: Bool = false) {
+// The player or Grandma pushes, and the table is set down if that has brought it to its room.
+pub fn Evening.push(edit self, direction: Direction, is_grandmas: Bool = false) {
   claim @table.leaves == old @table.leaves and @guests == old @guests
   claim identical(@home, old @home) and identical(@request, old @request)
   claim if old @phase != :carrying { identical(self, old self) }
@@ -264,18 +264,18 @@ pub fn Evening.step(edit self, direction: Direction, is_grandmas: Bool = false) 
   // A trip is helped from Grandma's first step on, and its par stays as it is.
   claim @trip.is_helped == (old @trip.is_helped or (is_grandmas and old @phase == :carrying))
   claim @trip.par == old @trip.par
-  claim if is_grandmas and old @phase == :carrying { @is_helped_by(old @trip.steering.size) }
+  claim if is_grandmas and old @phase == :carrying { @is_helped_by(old @trip.steps.size) }
   claim every step: Int {
     if old @is_helped_by(step) { @is_helped_by(step) }
   }
 
-  // The table only ever moves by one step, in which the uncle follows by his rule.
+  // The table only ever makes one move, in which the uncle follows by his rule.
   claim identical(@table, old @table) or any taken: Direction {
-    identical(some(@table), walking.step(@home.obstacles, old @table, taken))
+    identical(some(@table), walking.move(@home.obstacles, old @table, taken))
   }
 
-  // It moves whenever there's room to step or slide, and goes down as soon as its chairs fit.
-  spec moved = walking.step_or_slide(old @home.obstacles, old @table, direction)
+  // It moves whenever there's room to go on or slide, and goes down as soon as its chairs fit.
+  spec moved = walking.move_or_slide(old @home.obstacles, old @table, direction)
   claim if old @phase == :carrying and moved is some(table) {
     identical(@table, table)
       and @phase
@@ -292,7 +292,7 @@ pub fn Evening.step(edit self, direction: Direction, is_grandmas: Bool = false) 
     identical(@trip.path, old @trip.path)
   }
 
-  // Whoever steers by a way arrives: each step leaves the rest of it, until the table is down.
+  // Whoever steers by a way arrives: each push leaves the rest of it, until the table is down.
   claim every way: List<Direction> {
     if old @phase == :carrying
         and way.first() == direction
@@ -301,7 +301,7 @@ pub fn Evening.step(edit self, direction: Direction, is_grandmas: Bool = false) 
     }
   }
 
-  // Every place that the step meets is scuffed, no other is, and the scuffs that there were stay.
+  // Every place that the push meets is scuffed, no other is, and the scuffs that there were stay.
   spec attempt = walking.attempt(old @table, direction)
   claim if old @phase == :carrying {
     every place: Scuff {
@@ -315,17 +315,17 @@ pub fn Evening.step(edit self, direction: Direction, is_grandmas: Bool = false) 
 
   claim every i, scuff in old @trip.scuffs { identical(@trip.scuffs[i], scuff) }
   claim if old @phase == :carrying {
-    places = walking.scuffs_from_step(@home.obstacles, old @table, direction)
+    places = walking.scuffs_from_push(@home.obstacles, old @table, direction)
     identical(@trip.scuffs, trip.marked(old @trip.scuffs, places, @home.walls))
   }
 
   if @phase != :carrying { return }
   scuffs_before = @trip.scuffs.size
-  @trip.mark(walking.scuffs_from_step(@home.obstacles, @table, direction), @home.walls)
-  next = walking.step_or_slide(@home.obstacles, @table, direction)
+  @trip.mark(walking.scuffs_from_push(@home.obstacles, @table, direction), @home.walls)
+  next = walking.move_or_slide(@home.obstacles, @table, direction)
   if is_grandmas { @trip.is_helped = true }
   if is_grandmas or next is not none or @trip.scuffs.size > scuffs_before {
-    @trip.steering.push(direction)
+    @trip.steps.push(direction)
   }
 
   @table = next else return
@@ -362,7 +362,7 @@ pub fn Evening.back_up(edit self) {
 
   // It never makes a trip helped, and never hides a step of Grandma's that's left.
   claim if @trip.is_helped { old @trip.is_helped }
-  claim every step in 0..@trip.steering.size {
+  claim every step in 0..@trip.steps.size {
     if old @is_helped_by(step) { @is_helped_by(step) }
   }
 
@@ -372,7 +372,7 @@ pub fn Evening.back_up(edit self) {
   @table = @trip.end()
 }
 
-// Repeating the steering that was taken back gives the same path and scuffs again.
+// Repeating the steps that were taken back gives the same path and scuffs again.
 pub proof fn backing_up_can_be_undone(evening: Evening) {
   claim identical(backed_up_and_repeated(evening).trip.path, evening.trip.path)
   claim identical(backed_up_and_repeated(evening).trip.scuffs, evening.trip.scuffs)
@@ -383,21 +383,21 @@ fn backed_up_and_repeated(evening: Evening) -> Evening {
   claim identical(result.trip.path, evening.trip.path)
   claim identical(result.trip.scuffs, evening.trip.scuffs)
 
-  Trip { start, steering, .. } = evening.trip
+  Trip { start, steps, .. } = evening.trip
   var again = evening
   again.back_up()
   if evening.phase != :carrying { return again }
-  for at in again.trip.steering.size..steering.size {
+  for at in again.trip.steps.size..steps.size {
     invariant again.phase == :carrying
-    invariant identical(again.trip.path, path_of(evening.home, start, steering[..at]))
-    invariant identical(again.trip.scuffs, scuffs_of(evening.home, start, steering[..at]))
+    invariant identical(again.trip.path, path_of(evening.home, start, steps[..at]))
+    invariant identical(again.trip.scuffs, scuffs_of(evening.home, start, steps[..at]))
 
     // Each step leads to a place on the old path, and the table didn't go down at any of those.
-    proof trip.a_path_only_grows(evening.home, start, steering, at + 1)
-    prove identical(again.table, path_of(evening.home, start, steering[..at]).last() else start)
-    spec moved = walking.step_or_slide(evening.home.obstacles, again.table, steering[at])
+    proof trip.a_path_only_grows(evening.home, start, steps, at + 1)
+    prove identical(again.table, path_of(evening.home, start, steps[..at]).last() else start)
+    spec moved = walking.move_or_slide(evening.home.obstacles, again.table, steps[at])
     spec before = again.trip.path
-    spec after = path_of(evening.home, start, steering[..at + 1])
+    spec after = path_of(evening.home, start, steps[..at + 1])
     prove if moved is some(table) {
       identical(after, before + [table])
     } else {
@@ -405,7 +405,7 @@ fn backed_up_and_repeated(evening: Evening) -> Evening {
     }
 
     prove if moved is some(table) { identical(table, evening.trip.path[before.size]) }
-    again.step(steering[at])
+    again.push(steps[at])
   }
 
   again

@@ -38,7 +38,7 @@ test "the doorbell doesn't ring while the table is being carried" {
 test "backing the uncle into the front door scuffs it, and starting the trip over wipes that" {
   var evening = evening_at(1)
   for _ in 0..40 {
-    evening.step(walking.direction_of(evening.table.facing * -1.0))
+    evening.push(walking.direction_of(evening.table.facing * -1.0))
   }
 
   // The door is aslant, so he slides along it and meets the side wall too.
@@ -67,10 +67,10 @@ test "however the player barges about, nothing jumps or goes through a wall" (
 ) {
   set_time_limit(120s)
   var evening = evening_at(number)
-  for (direction, steps) in pushes {
-    for _ in 0..steps {
+  for (direction, times) in pushes {
+    for _ in 0..times {
       before = evening.table
-      evening.step(direction)
+      evening.push(direction)
       expect before.front.distance_to(evening.table.front) < 5.01
       expect before.back().distance_to(evening.table.back()) < 12.0
       line = Segment(evening.table.uncle(), evening.table.player())
@@ -110,12 +110,12 @@ test "a table that's down can't be moved, and its trip can't be redone" {
   var evening = evening_at(1)
   follow_her_way(edit evening)
   down = evening
-  evening.step(west)
+  evening.push(west)
   evening.restart_trip()
   expect evening == down and evening.phase == :set_down
 }
 
-test "each trip's par is what Grandma's steps leave from its start" {
+test "each trip's par is what Grandma's pushes leave from its start" {
   set_time_limit(120s)
   var evening = evening_at(each(14, 37, 832))
   while evening.phase == :carrying {
@@ -141,13 +141,13 @@ test "par stays fixed through a trip and a redo, and depends on where the last t
   expect by_grandma.trip.par == 0 and evening.trip.par == 1 and evening.table.leaves == 1
 }
 
-test "steps of a way that come after the table is down add nothing to par" {
+test "pushes of a way that come after the table is down add nothing to par" {
   evening = evening_at(14)
   Request { room, start, way } = evening.request
   expect par_of(evening.home, start, room, way + List.filled(200, east)) == 1
 }
 
-test "whoever takes Grandma's steps alone gets a star for each trip, once its table is down" {
+test "whoever makes Grandma's pushes alone gets a star for each trip, once its table is down" {
   set_time_limit(120s)
   var evening = evening_at(37)
   for stars in 0..4 {
@@ -165,7 +165,7 @@ test "any one step of Grandma's costs the star, in a replay too, unless the trip
   way = evening.request.way
   hers = each(0, 1, 50)
   follow(edit evening, way[..hers])
-  evening.step(way[hers], is_grandmas: true)
+  evening.push(way[hers], is_grandmas: true)
   var redone = copy evening
   follow(edit evening, way[hers + 1..])
   expect evening.phase == :set_down and evening.trip.scuffs.size == evening.trip.par
@@ -176,7 +176,7 @@ test "any one step of Grandma's costs the star, in a replay too, unless the trip
 
   redone.restart_trip()
   follow_her_way(edit redone)
-  redone.step(east, is_grandmas: true)  // This comes too late to be a step.
+  redone.push(east, is_grandmas: true)  // This comes too late to be a step.
   expect redone.stars() == 1 and redone.replayed() == redone
 }
 
@@ -209,7 +209,7 @@ test "however the player barges about, a finished trip is replayed with all of i
 ) {
   set_time_limit(120s)
   var evening = evening_at(number)
-  for (direction, steps) in pushes { keep_pushing(edit evening, direction, times: steps) }
+  for (direction, times) in pushes { keep_pushing(edit evening, direction, times: times) }
 
   follow(edit evening, evening.way_from_here() else [])
   if evening.phase == :carrying {
@@ -223,24 +223,24 @@ test "however the player barges about, a finished trip is replayed with all of i
 test "leaning on a wall is recorded for the scuff that it leaves, and not for as long as it lasts" {
   var evening = evening_at(9)
   keep_pushing(edit evening, east, times: 300)
-  recorded = evening.trip.steering.size
+  recorded = evening.trip.steps.size
   expect recorded > evening.trip.path.size
   keep_pushing(edit evening, east, times: 300)
-  expect evening.trip.steering.size == recorded
+  expect evening.trip.steps.size == recorded
   follow(edit evening, evening.way_from_here() else [])
   expect evening.phase == :set_down and evening.replayed() == evening
 }
 
-fn after_going_east(number: Int, steps: Int) -> Evening {
+fn after_going_east(number: Int, times: Int) -> Evening {
   var evening = evening_at(number)
-  keep_pushing(edit evening, east, times: steps)
+  keep_pushing(edit evening, east, times: times)
   evening
 }
 
 test "backing up takes back 20 moves, or all of them if there are no more" {
-  (steps, left) = each((0, 0), (1, 0), (19, 0), (20, 0), (21, 1), (30, 10), (41, 21))
-  var evening = after_going_east(832, steps)
-  expect evening.can_back_up() == (steps > 0)
+  (moves, left) = each((0, 0), (1, 0), (19, 0), (20, 0), (21, 1), (30, 10), (41, 21))
+  var evening = after_going_east(832, moves)
+  expect evening.can_back_up() == (moves > 0)
   evening.back_up()
   expect evening == after_going_east(832, left)
 }
@@ -269,9 +269,9 @@ test "a table that's down can't be backed up, and nor can a new trip go back int
 
 test "a trip is helped for as long as one of Grandma's steps is left, in a replay too" {
   var evening = after_going_east(24, 10)
-  evening.step(east, is_grandmas: true)
-  (steps_since, stars) = each((19, 1), (20, 0))
-  keep_pushing(edit evening, east, times: steps_since)
+  evening.push(east, is_grandmas: true)
+  (moves_since, stars) = each((19, 1), (20, 0))
+  keep_pushing(edit evening, east, times: moves_since)
   evening.back_up()
   keep_pushing(edit evening, east, times: 500)
   expect evening.phase == :set_down and evening.trip.scuffs.size == evening.trip.par
@@ -287,37 +287,37 @@ test "backing up gives the evening as it was 20 moves ago, and the same steering
 ) {
   set_time_limit(120s)
   var evening = evening_at(number)
-  var earlier: List<(Evening, Int)> = [(evening, 0)], steering = List<Direction>()
+  var earlier: List<(Evening, Int)> = [(evening, 0)], made = List<Direction>()
   for deed in deeds[..] + [Deed.back_up] {
     if evening.phase != :carrying { return }
-    var steps = List<Direction>()
+    var pushes = List<Direction>()
     match deed {
-      :push(direction, times) => steps = List.filled(times % 64, direction)
-      :help(direction) => steps = [direction]
+      :push(direction, times) => pushes = List.filled(times % 64, direction)
+      :help(direction) => pushes = [direction]
       :redo => {
         evening.restart_trip()
         earlier.truncate(1)
-        steering.clear()
+        made.clear()
       }
       :back_up => {
         before = evening.trip
         evening.back_up()
         earlier.truncate(max(earlier.size - 20, 1))
-        (expected, steps_left) = earlier[earlier.size - 1]
+        (expected, pushes_left) = earlier[earlier.size - 1]
         expect evening == expected
 
         var again = copy evening
-        follow(edit again, steering[steps_left..])
+        follow(edit again, made[pushes_left..])
         expect again.trip.path == before.path and again.trip.scuffs == before.scuffs
-        steering.truncate(steps_left)
+        made.truncate(pushes_left)
       }
     }
 
-    for direction in steps {
+    for direction in pushes {
       from = evening.table
-      evening.step(direction, is_grandmas: deed is :help(_))
-      steering.push(direction)
-      if evening.table != from { earlier.push((evening, steering.size)) }
+      evening.push(direction, is_grandmas: deed is :help(_))
+      made.push(direction)
+      if evening.table != from { earlier.push((evening, made.size)) }
     }
   }
 }
@@ -344,14 +344,14 @@ test "recipes that break a rule aren't replayed" {
   match breach {
     :no_trips => recipes.clear()
     :another_first_room => recipes[0].to = :kitchen
-    :stops_short => _ = recipes[1].steering.pop()
-    :goes_on_once_down => recipes[1].steering.push(east)
+    :stops_short => _ = recipes[1].steps.pop()
+    :goes_on_once_down => recipes[1].steps.push(east)
     :no_way => recipes[2].way.truncate(10)
     :way_to_another_room => recipes[2].to = :kitchen
-    :same_room_twice => recipes[2] = Recipe { ..recipes[1], way: [], steering: [] }
+    :same_room_twice => recipes[2] = Recipe { ..recipes[1], way: [], steps: [] }
     :hall => recipes[2].to = :hall
     :room_of_another_house => recipes[2].to = :music_room
-    :half_a_trip => recipes[2].steering = recipes[2].way[..10]
+    :half_a_trip => recipes[2].steps = recipes[2].way[..10]
     :served_while_carrying => {}
   }
 
@@ -361,6 +361,6 @@ test "recipes that break a rule aren't replayed" {
 test "no trip is replayed after the sixth leaf's" {
   set_time_limit(120s)
   evening = dinner_at(6)
-  one_more = Recipe { ..evening.earlier_trips[0].recipe(), steering: [] }
+  one_more = Recipe { ..evening.earlier_trips[0].recipe(), steps: [] }
   expect Evening.replay(evening.home, evening.recipes() + [one_more], false) is none
 }

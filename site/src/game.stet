@@ -56,13 +56,13 @@ fn evening_at(number: HouseNumber) -> Evening {
   Evening.begin(builder.build(number)) else panic("a test checks that every house can be played")
 }
 
-fn take_step(direction: Direction, is_grandmas: Bool) {
-  // However many scuffs a step leaves, it makes at most one knock and one remark.
+fn push(direction: Direction, is_grandmas: Bool) {
+  // However many scuffs a push leaves, it makes at most one knock and one remark.
   claim sounds.knock.calls.size <= 1 and commentary.remark_on.calls.size <= 1
 
   before = @evening.table
   scuffs_before = @evening.trip.scuffs.size
-  @evening.step(direction, is_grandmas: is_grandmas)
+  @evening.push(direction, is_grandmas: is_grandmas)
   if @evening.phase == :set_down { keeper.keep(@evening) }
   if @evening.trip.scuffs.size > scuffs_before {
     sounds.knock()
@@ -73,23 +73,23 @@ fn take_step(direction: Direction, is_grandmas: Bool) {
 }
 
 // The pace builds up from a shuffle, so that a tap on a key makes a small adjustment.
-fn steps_a_second(seconds_walking: F64) -> F64 { min(20.0 + 80.0 * seconds_walking, 60.0) }
+fn pushes_a_second(seconds_walking: F64) -> F64 { min(20.0 + 80.0 * seconds_walking, 60.0) }
 
-// Takes steps at a walking pace until the table is set down. `next` says which way each one goes.
+// Pushes at a walking pace until the table is set down. `next` says which way each one goes.
 fn walk(next: fn() -> Direction?, is_grandmas: Bool = false) {
-  // A tap may be over before the next frame, so the first step doesn't wait for one.
-  var steps_due = 1.0, seconds_walking = 0.0
+  // A tap may be over before the next frame, so the first push doesn't wait for one.
+  var pushes_due = 1.0, seconds_walking = 0.0
   var last_frame: F64? = none
   while @evening.phase == :carrying {
-    if steps_due >= 1.0 {
-      steps_due -= 1.0
-      if next() is some(direction) { take_step(direction, is_grandmas) }
+    if pushes_due >= 1.0 {
+      pushes_due -= 1.0
+      if next() is some(direction) { push(direction, is_grandmas) }
     } else {
       // A hidden tab gets no frames, so a long gap counts as a short one.
       now = await Window.next_frame()
       seconds = min(now - (last_frame else now), 100.0) / 1000.0
       seconds_walking += seconds
-      steps_due += seconds * steps_a_second(seconds_walking)
+      pushes_due += seconds * pushes_a_second(seconds_walking)
       last_frame = now
     }
   }
@@ -112,8 +112,8 @@ fn take_over_from_grandma() {
 pub action ask_grandma(to_steer: Bool = false) {
   restart if running
 
-  // None of her steps passes for the player's.
-  claim before Evening.step(_, _, is_grandmas) { is_grandmas }
+  // None of her pushes passes for the player's.
+  claim before Evening.push(_, _, is_grandmas) { is_grandmas }
 
   steering.let_go()
   now = @evening
@@ -123,17 +123,17 @@ pub action ask_grandma(to_steer: Bool = false) {
     found = await background.run(() => now.way_from_here())
   }
 
-  steps = found else {
+  pushes = found else {
     @advice = :stumped
     return
   }
 
-  tables = route.tables_along(now.home, now.table, steps)
-  @shown_ways.add(Way { steps, tables })
+  tables = route.tables_along(now.home, now.table, pushes)
+  @shown_ways.add(Way { pushes, tables })
   @advice = :shown(tables)
   if to_steer {
-    var steps_left = steps.reversed()
-    await walk(() => steps_left.pop(), is_grandmas: true)
+    var pushes_left = pushes.reversed()
+    await walk(() => pushes_left.pop(), is_grandmas: true)
   }
 }
 

@@ -54,11 +54,11 @@ pub fn evening_with_one_room() -> Evening {
 }
 
 pub fn keep_pushing(edit played: Evening, direction: Direction, times: Int = 300) {
-  for _ in 0..times { played.step(direction) }
+  for _ in 0..times { played.push(direction) }
 }
 
 pub fn follow(edit played: Evening, way: [Direction]) {
-  for direction in way { played.step(direction) }
+  for direction in way { played.push(direction) }
 }
 
 // The player copies Grandma, so the table goes down at par and the trip isn't helped.

@@ -21,6 +21,9 @@ test "an evening is resumed at its own house's address or at none, and not at an
   expect opening(text, 7) == :afresh and stamp_in(text) == "a"
 }
 
+// The checksum covers every name and number in the text. Browsers hold texts in this form.
+expect text_of(sample(), "a").starts_with(`3514856295 {"stamp":"a","house":14,`)
+
 test "in a text from before there were stars, just the finished trips count as helped" {
   var played = sample()
   is_down = each(true, false)
@@ -62,14 +65,14 @@ test "an evening that breaks the rules is lost, even with a checksum that's righ
   expect opening(sealed(body.replace(right, wrong)), none) == :lost
 }
 
-test "whatever steps are forged, a resumed table is clear and has a way to its room" (
+test "whatever ways and steps are forged, a resumed table is clear and has a way to its room" (
   changes: [(Bool, u16, Direction); 2],
 ) {
   set_time_limit(2m)
   var forged = sample_record()
   for (is_way, at, direction) in changes {
-    edit steps = if is_way { forged.trips[1].way } else { forged.trips[1].steering }
-    steps[at % steps.size] = direction
+    edit pushes = if is_way { forged.trips[1].way } else { forged.trips[1].steps }
+    pushes[at % pushes.size] = direction
   }
 
   if opening(sealed(json.encode(forged)), none) is :resumed(played, _) {

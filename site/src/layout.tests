@@ -37,7 +37,7 @@ test "the plan and the closing picture can be seen whole in a split screen" {
   for (width, height) in sizes { expect_whole_house(tab, width, height) }
 }
 
-// These go by small steps where room is short, and fall on either side of each change of layout.
+// These are close together where room is short, and fall on either side of each change of layout.
 const widths = [300, 320, 360, 420, 480, 560, 600, 639, 640, 660, 720, 896, 897, 1280, 2560]
 const heights = [240, 250, 280, 320, 400, 480, 640, 896, 1440]
 

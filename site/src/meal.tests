@@ -23,18 +23,18 @@ test "a whole evening ends with a picture of every trip, scuff and diner, which 
 
   played = dinner_at(4)
   expect position(tab, css(".feast")).distance_to(played.table.middle()) < 0.1
-  var step_count = 0, scuff_count = 0
+  var move_count = 0, scuff_count = 0
   for i, trip in played.trips() {
     expect tab.texts(css(".trips b"))[i] == trip.to.title
     meters = (F64(trip.path.size) / 20.0).to_fixed(1)
     expect tab.texts(css(".trips small"))[i].starts_with("{meters} m, {trip.scuffs.size} scuff")
     fronts = swept_fronts(tab, i)
     expect fronts.size == trip.path.size + 1
-    for step, table in trip.path {
-      expect fronts[step + 1].distance_to(table.front - table.facing * 37.0) < 0.1
+    for move, table in trip.path {
+      expect fronts[move + 1].distance_to(table.front - table.facing * 37.0) < 0.1
     }
 
-    step_count += trip.path.size
+    move_count += trip.path.size
     for scuff in trip.scuffs {
       scuff_count += 1
       expect position(tab, css(":nth-child({scuff_count} of .scuff)")).distance_to(scuff.at) < 0.1
@@ -43,7 +43,7 @@ test "a whole evening ends with a picture of every trip, scuff and diner, which 
 
   expect tab.count(css(".scuff")) == scuff_count
   expect tab.texts(css(".caption"))
-    == ["6 leaves · {(step_count + 10) / 20} meters walked · {scuff_count} scuffs · 0 of 7 stars"]
+    == ["6 leaves · {(move_count + 10) / 20} meters walked · {scuff_count} scuffs · 0 of 7 stars"]
 
   tab.click(css(".trips button:nth-of-type(3)"))
   expect tab.count(css(".sweep[opacity='1']")) == 1

@@ -4,8 +4,8 @@ import ./dining_table { Table }
 import ./evening { Request }
 import ./walking { Direction }
 
-// `tables` has the table before each of the steps, and after the last.
-pub data Way { steps: List<Direction>, tables: List<Table> } where tables.size <= steps.size + 1
+// `tables` has the table before each of the pushes, and after the last.
+pub data Way { pushes: List<Direction>, tables: List<Table> } where tables.size <= pushes.size + 1
 
 // The latest way is last.
 pub type Memory { ways: List<Way> = [] }
@@ -30,15 +30,15 @@ pub fn Memory.way_from(self, spot: Table, request: Request) -> List<Direction>? 
   claim (result is not none) == @knows(spot)
 
   // It's the rest of the latest way through that spot, except that the start has the way for par.
-  claim if result is some(steps) and spot == request.start { steps == request.way }
+  claim if result is some(pushes) and spot == request.start { pushes == request.way }
   claim every i, way in @ways {
     is_latest = every j, later in @ways { j <= i or not later.tables.has(spot) }
-    if is_latest and spot != request.start and way.tables.find(spot) is some(steps_taken) {
-      result == way.steps[steps_taken..]
+    if is_latest and spot != request.start and way.tables.find(spot) is some(made) {
+      result == way.pushes[made..]
     }
   }
 
   way = try @ways.last_where(way => way.tables.has(spot))
   if spot == request.start { return request.way }
-  way.steps[try way.tables.find(spot)..]
+  way.pushes[try way.tables.find(spot)..]
 }

@@ -9,8 +9,8 @@ fn request_from(start: Table) -> Request {
 
 test "where two ways cross, she gives the rest of the later, and elsewhere that of either" {
   var memory = Memory()
-  memory.add(Way { steps: [east, north], tables: [at(1.0), at(2.0), at(3.0)] })
-  memory.add(Way { steps: [south, west], tables: [at(4.0), at(2.0), at(5.0)] })
+  memory.add(Way { pushes: [east, north], tables: [at(1.0), at(2.0), at(3.0)] })
+  memory.add(Way { pushes: [south, west], tables: [at(4.0), at(2.0), at(5.0)] })
   request = request_from(at(0.0))
   expect memory.way_from(at(2.0), request) == [west]
   expect memory.way_from(at(1.0), request) == [east, north]
@@ -21,7 +21,7 @@ test "where two ways cross, she gives the rest of the later, and elsewhere that 
 test "from the trip's start she gives the way that sets par, though a later one passes through it" {
   var memory = Memory()
   request = request_from(at(0.0))
-  memory.add(Way { steps: request.way, tables: [at(0.0), at(1.0), at(2.0)] })
-  memory.add(Way { steps: [east, north], tables: [at(-1.0), at(0.0), at(3.0)] })
+  memory.add(Way { pushes: request.way, tables: [at(0.0), at(1.0), at(2.0)] })
+  memory.add(Way { pushes: [east, north], tables: [at(-1.0), at(0.0), at(3.0)] })
   expect memory.way_from(at(0.0), request) == [south, south]
 }

@@ -100,7 +100,7 @@ pub fn line(tab: BrowserTab) -> Text { tab.texts(css(".score p"))[0] }
 
 pub fn tip(tab: BrowserTab) -> Text { tab.texts(css(".tip"))[0] }
 
-// Each tap is one step.
+// Each tap is one push.
 pub fn tap_key(tab: BrowserTab, key: Str, times: Int) {
   for _ in 0..times { tab.press(key) }
 }

@@ -15,7 +15,7 @@ pub fn remark(occasion: Occasion, times_before: Size) -> Text {
   lines(occasion)[times_before % lines(occasion).size]
 }
 
-// What there is to say about a step that has taken him over a threshold.
+// What there is to say about a move that has taken him over a threshold.
 pub fn on_crossing(home: House, before: Table, after: Table) -> Occasion? {
   place = try home.kind_at(after.uncle())
   if place == :hall or home.kind_at(before.uncle()) == place { return none }

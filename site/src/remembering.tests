@@ -64,15 +64,20 @@ test "Grandma stays stumped beside her way until you back up, and then she still
   expect score(tab) == "11, 11, 0" and line(tab) == "No star: Grandma helped."
 }
 
-// A note is made of every spot on each way that's shown, with the steps that are left from there.
+// A note is made of every spot on each way that's shown, with the pushes that are left from there.
 data Model { evening: Evening, notes: List<(Table, List<Direction>)> = [] }
 
 fn Model.ask(edit self) -> List<Direction>? {
   Evening { home, table, request, .. } = @evening
   noted = @notes.last_where(note => note.0 == table).map(note => note.1)
-  steps = if table == request.start { request.way } else { noted else try @evening.way_from_here() }
-  for i, spot in route.tables_along(home, table, steps) { @notes.push((spot, steps[i..])) }
-  steps
+  pushes = if table == request.start {
+    request.way
+  } else {
+    noted else try @evening.way_from_here()
+  }
+
+  for i, spot in route.tables_along(home, table, pushes) { @notes.push((spot, pushes[i..])) }
+  pushes
 }
 
 table Arrow | direction: Direction {
@@ -83,21 +88,21 @@ table Arrow | direction: Direction {
 }
 
 // Grandma is asked after each of these.
-type Move = follow | stray(Arrow) | back_up | redo
+type Deed = follow | stray(Arrow) | back_up | redo
 
-fn expect_to_agree_with_model(moves: [Move]) {
+fn expect_to_agree_with_model(deeds: [Deed]) {
   tab = open_house(37)
   tab.set_frame_rate(10)
   var model = Model { evening: evening_at(37) }
-  for move in moves {
-    match move {
+  for deed in deeds {
+    match deed {
       :follow => {
         tab.click("Grandma, steer")
         wait(1s)
         if tab.is_visible("The table is down.") { return }
         for direction in model.ask() else [] {
           if model.evening.table.player().distance_to(player(tab)) < 0.1 { break }
-          model.evening.step(direction)
+          model.evening.push(direction)
         }
       }
       :stray(arrow) => {
@@ -117,7 +122,7 @@ fn expect_to_agree_with_model(moves: [Move]) {
 
     if model.evening.phase != :carrying { return }
     tables =
-      model.ask().map(steps => route.tables_along(model.evening.home, model.evening.table, steps))
+      model.ask().map(pushes => route.tables_along(model.evening.home, model.evening.table, pushes))
     expect_same_points(ask(tab), (tables else []).map(table => table.front))
   }
 }
@@ -126,9 +131,9 @@ test "whatever the player does, Grandma gives the rest of the latest way that th
   set_time_limit(5m)
 
   // She only has to remember after backing up, so that comes oftenest.
-  choices = Arrow.all.map(arrow => Move.stray(arrow))
-    + [Move.follow, :follow, :redo, :back_up, :back_up, :back_up, :back_up]
+  choices = Arrow.all.map(arrow => Deed.stray(arrow))
+    + [Deed.follow, :follow, :redo, :back_up, :back_up, :back_up, :back_up]
   var rng = random.new(each(1..=16))
-  moves = List.filled_by(8, _ => choices[rng.below(choices.size)])
-  expect_to_agree_with_model([Move.follow, :stray(:up)] + moves + [Move.back_up, :back_up])
+  deeds = List.filled_by(8, _ => choices[rng.below(choices.size)])
+  expect_to_agree_with_model([Deed.follow, :stray(:up)] + deeds + [Deed.back_up, :back_up])
 }

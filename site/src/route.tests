@@ -37,16 +37,16 @@ test "a turn that a short table makes is too tight for a long one, unless there'
   expect find(house_with_closet(), long, room) is not none
 }
 
-test "steps don't lead to a room if they stop short, hit a wall, or were meant for a shorter table" {
+test "pushes don't lead to a room if they stop short, hit a wall, or were meant for a shorter table" {
   home = plain_house()
   room = home.spaces[0]
   start = facing_east(450.0, 85.0)
-  steps = find(home, start, room) else panic("a short table can make the turn")
-  expect leads_to(home, start, room, steps)
+  way = find(home, start, room) else panic("a short table can make the turn")
+  expect leads_to(home, start, room, way)
   expect not leads_to(home, start, room, [])
-  expect not leads_to(home, start, room, steps[..steps.size / 2])
-  expect not leads_to(home, start, room, steps + List.filled(200, Direction(east)))
-  expect not leads_to(home, Table { ..start, leaves: 6 }, room, steps)
+  expect not leads_to(home, start, room, way[..way.size / 2])
+  expect not leads_to(home, start, room, way + List.filled(200, Direction(east)))
+  expect not leads_to(home, Table { ..start, leaves: 6 }, room, way)
 }
 
 test "the table can get to every room before it has any leaves" {
@@ -54,7 +54,7 @@ test "the table can get to every room before it has any leaves" {
   for room in home.rooms() { expect find(home, home.first_table, room) is not none }
 }
 
-test "the tables along a way begin at its start, and follow each step" {
+test "the tables along a way begin at its start, and follow each push" {
   start = facing_east(450.0, 85.0)
   expect tables_along(plain_house(), start, []) == [start]
   expect tables_along(plain_house(), start, [east, east])
@@ -64,10 +64,10 @@ test "the tables along a way begin at its start, and follow each step" {
 test "a way uses just the arrow keys' directions, and ends with 8 cm to spare" {
   home = builder.build(each(1..=4))
   for room in home.rooms() {
-    steps = find(home, home.first_table, room) else panic("a short table goes anywhere")
-    expect steps.all(direction => direction % 4 == 0)
-    tables = tables_along(home, home.first_table, steps)
-    expect home.can_set_down(tables[steps.size], room, spare: 8.0)
+    way = find(home, home.first_table, room) else panic("a short table goes anywhere")
+    expect way.all(direction => direction % 4 == 0)
+    tables = tables_along(home, home.first_table, way)
+    expect home.can_set_down(tables[way.size], room, spare: 8.0)
   }
 }
 
@@ -75,10 +75,10 @@ test "a closer look prefers an earlier room to a nearer one, and its way is as e
   set_time_limit(2m)
   home = builder.build(each(1..=4))
   for rooms in [home.rooms(), home.rooms().reversed()] {
-    (room, steps) = find_closely(home, home.first_table, rooms) else panic("it goes anywhere")
-    expect room == rooms[0] and steps.all(direction => direction % 4 == 0)
-    tables = tables_along(home, home.first_table, steps)
-    expect home.can_set_down(tables[steps.size], room, spare: 8.0)
+    (room, way) = find_closely(home, home.first_table, rooms) else panic("it goes anywhere")
+    expect room == rooms[0] and way.all(direction => direction % 4 == 0)
+    tables = tables_along(home, home.first_table, way)
+    expect home.can_set_down(tables[way.size], room, spare: 8.0)
   }
 }
 

@@ -110,11 +110,11 @@ fn is_marked(played: Evening, place: Scuff) -> Bool {
   })
 }
 
-fn step_and_check(edit played: Evening, direction: Direction) {
+fn push_and_check(edit played: Evening, direction: Direction) {
   attempt = walking.attempt(played.table, direction)
   met = if played.home.obstacles.allow(attempt) { [] } else { places_met(played.home, attempt) }
   count_before = played.trip.scuffs.size
-  played.step(direction)
+  played.push(direction)
   for place in met { expect is_marked(played, place) }
   scuffs = played.trip.scuffs
   for i in count_before..scuffs.size {
@@ -133,14 +133,14 @@ test "however the player barges about, each place that's met is scuffed once, an
 ) {
   set_time_limit(120s)
   var played = evening_at(number)
-  for (direction, steps) in pushes {
-    for _ in 0..steps {
+  for (direction, times) in pushes {
+    for _ in 0..times {
       if played.phase != :carrying { return }
       before = played.table
-      step_and_check(edit played, direction)
+      push_and_check(edit played, direction)
       if played.table == before {
         scuffs = played.trip.scuffs
-        played.step(direction)
+        played.push(direction)
         expect played.trip.scuffs == scuffs  // Leaning on it adds no more.
         break
       }

@@ -8,7 +8,7 @@ import ./walking { Direction }
 
 // It tries short strides in the eight directions that the arrow keys give.
 const directions: List<Direction> = [0, 4, 8, 12, 16, 20, 24, 28]
-const stride_steps = 5
+const stride_pushes = 5
 
 // In one stride, the table can't touch anything that's further than this from its center line.
 const stride_reach = 150.0
@@ -32,13 +32,13 @@ const turn_cost = 10.0
 // Overrating the distance that's left finds a fair way much sooner than the best one.
 const haste = 3.0
 
-// A place that the table has reached, by `step_count` steps from the place numbered `parent`.
+// A place that the table has reached, by `push_count` pushes from the place numbered `parent`.
 data Place {
   table: Table,
   grain: Int,
   parent: Int? = none,
   direction: Direction = 0,
-  step_count: Int = 0,
+  push_count: Int = 0,
   cost: F64 = 0.0,
 }
 
@@ -51,9 +51,7 @@ pub fn propose(home: House, start: Table, room: Space) -> List<Direction>? {
     (_, number) = try frontier.pop(is_more_promising)
     place = places[number]
     if not visited.add(place.rough_position()) { continue }
-    if home.can_set_down(place.table, room, spare: parking_slack) {
-      return steps_to(number, places)
-    }
+    if home.can_set_down(place.table, room, spare: parking_slack) { return way_to(number, places) }
 
     nearby = home.obstacles.near(place.table, stride_reach)
     for direction in directions {
@@ -85,7 +83,7 @@ pub fn propose_closely(home: House, start: Table, rooms: [Space]) -> (Int, List<
     )
     if reached is some(index) {
       // From here on, only an earlier room would be better.
-      best = (index, steps_to(number, places))
+      best = (index, way_to(number, places))
       to_wanted.truncate(index)
     }
 
@@ -127,24 +125,24 @@ fn Place.position(self, centimeters: F64, degrees: F64) -> Int {
 }
 
 fn stride(home: House, nearby: Obstacles, from: Place, parent: Int, direction: Direction) -> Place {
-  var table = from.table, step_count = 0
-  while step_count < stride_steps * from.grain {
-    table = walking.step(nearby, table, direction) else break
-    step_count += 1
+  var table = from.table, push_count = 0
+  while push_count < stride_pushes * from.grain {
+    table = walking.move(nearby, table, direction) else break
+    push_count += 1
   }
 
-  var cost = from.cost + F64(step_count) * walking.step_length
+  var cost = from.cost + F64(push_count) * walking.move_length
   if direction != from.direction { cost += turn_cost }
   if not nearby.allow(walking.attempt(table, direction)) { cost += scuff_cost }
-  Place { table, grain: grain_at(home, table), parent, direction, step_count, cost }
+  Place { table, grain: grain_at(home, table), parent, direction, push_count, cost }
 }
 
-fn steps_to(last: Int, places: [Place]) -> List<Direction> {
-  var steps = List<Direction>(), next = some(last)
+fn way_to(last: Int, places: [Place]) -> List<Direction> {
+  var way = List<Direction>(), next = some(last)
   while next is some(number) {
-    steps.grow_by(places[number].step_count, places[number].direction)
+    way.grow_by(places[number].push_count, places[number].direction)
     next = places[number].parent
   }
 
-  steps.reversed()
+  way.reversed()
 }

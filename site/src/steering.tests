@@ -20,7 +20,7 @@ test "the table moves while a key is held, with the uncle at its other end" {
   expect player(tab) == stopped
 }
 
-test "a tap that's over before the next frame still takes a step" {
+test "a tap that's over before the next frame still makes a push" {
   tab = open_house(13)
   start = front(tab)
   tab.press("right")
@@ -28,15 +28,15 @@ test "a tap that's over before the next frame still takes a step" {
   expect front(tab).distance_to(start + Vector(5.0, 0.0)) < 0.2
 }
 
-test "each tap takes one step, wherever it falls between frames" {
+test "each tap makes one push, wherever it falls between frames" {
   tab = open_house(13)
   tab.set_frame_rate(each(4, 60))
   for pause in [0ms, 0ms, 5ms, 16ms, 40ms, 300ms] {
-    for (key, step) in [("right", Vector(5.0, 0.0)), ("s", Vector(0.0, 5.0))] {
+    for (key, move) in [("right", Vector(5.0, 0.0)), ("s", Vector(0.0, 5.0))] {
       start = front(tab)
       tab.press(key)
       wait(pause)
-      expect front(tab).distance_to(start + step) < 0.2
+      expect front(tab).distance_to(start + move) < 0.2
     }
   }
 }
@@ -149,7 +149,7 @@ test "each key steers its own way, and two together steer between them" {
   for (keys, x, y) in pushes {
     for key in keys.words() { tab.key_down(key) }
 
-    // The first key has a step to itself before the second goes down.
+    // The first key has a push to itself before the second goes down.
     start = front(tab)
     wait(100ms)
     for key in keys.words() { tab.key_up(key) }

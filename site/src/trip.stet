@@ -12,7 +12,7 @@ const scuff_reach = 40.0
 // Whatever left a scuff reached further out from it than this, so that far out there's open floor.
 const standoff = 30.0
 
-// `way` is the one that was found for it, which leaves `par` scuffs. `steering` has each step that
+// `way` is the one that was found for it, which leaves `par` scuffs. `steps` has each push that
 // moved the table, left a scuff or was Grandma's, and `path` has the table as it was after each
 // move.
 pub data Trip {
@@ -20,27 +20,28 @@ pub data Trip {
   start: Table,
   way: List<Direction> = [],
   par: Size = 0,
-  steering: List<Direction> = [],
+  steps: List<Direction> = [],
   path: List<Table> = [],
   scuffs: List<Scuff> = [],
   is_helped: Bool = false,
 }
 
-// All that's needed to make a trip again, since the same steering has the same result.
+// All that's needed to make a trip again, since the same steps have the same result.
 pub data Recipe {
   to: Kind,
   way: List<Direction>,
-  steering: List<Direction>,
+  steps: List<Direction>,
   // The player has steered, and Grandma hasn't. Recipes from before there were stars don't say, so
   // the trips that they had finished count as helped.
   is_steered_alone: Bool = false,
 }
 
-pub Recipe is Json
+// Kept evenings have always called the steps "steering".
+pub Recipe is Json { steps as "steering" }
 
 pub fn Trip.recipe(self) -> Recipe {
-  is_steered_alone = not @steering.is_empty() and not @is_helped
-  Recipe { to: @to, way: @way, steering: @steering, is_steered_alone }
+  is_steered_alone = not @steps.is_empty() and not @is_helped
+  Recipe { to: @to, way: @way, steps: @steps, is_steered_alone }
 }
 
 // How a trip stands against Grandma's, which is final once the table is down.
@@ -59,47 +60,47 @@ pub fn Trip.outcome(self) -> Outcome {
   if @scuffs.size == @par { :matched } else { :beaten }
 }
 
-pub fn Trip.meters(self) -> F64 { F64(@path.size) * walking.step_length / 100.0 }
+pub fn Trip.meters(self) -> F64 { F64(@path.size) * walking.move_length / 100.0 }
 
-pub fn Trip.has_begun(self) -> Bool { not @steering.is_empty() }
+pub fn Trip.has_begun(self) -> Bool { not @steps.is_empty() }
 
 // How far a trip had got at some moment. A trip only grows, so that's enough to go back there.
 pub data Bookmark { steps: Size = 0, moves: Size = 0, scuffs: Size = 0, is_helped: Bool = false }
 
 pub fn Trip.bookmark(self) -> Bookmark {
-  Bookmark { steps: @steering.size, moves: @path.size, scuffs: @scuffs.size, is_helped: @is_helped }
+  Bookmark { steps: @steps.size, moves: @path.size, scuffs: @scuffs.size, is_helped: @is_helped }
 }
 
 // Whether the bookmark is from just after one of this trip's moves.
 pub spec fn Trip.arrived_at(self, bookmark: Bookmark, home: House) -> Bool {
-  0 < bookmark.steps <= @steering.size
+  0 < bookmark.steps <= @steps.size
     and bookmark.moves <= @path.size
     and bookmark.scuffs <= @scuffs.size
-    and identical(@path[..bookmark.moves], path_of(home, @start, @steering[..bookmark.steps]))
-    and identical(@scuffs[..bookmark.scuffs], scuffs_of(home, @start, @steering[..bookmark.steps]))
-    and path_of(home, @start, @steering[..bookmark.steps - 1]).size < bookmark.moves
+    and identical(@path[..bookmark.moves], path_of(home, @start, @steps[..bookmark.steps]))
+    and identical(@scuffs[..bookmark.scuffs], scuffs_of(home, @start, @steps[..bookmark.steps]))
+    and path_of(home, @start, @steps[..bookmark.steps - 1]).size < bookmark.moves
 }
 
 // Whether this trip is the first part of another.
 pub spec fn Trip.is_beginning_of(self, whole: Trip) -> Bool {
-  @steering.size <= whole.steering.size
+  @steps.size <= whole.steps.size
     and @path.size <= whole.path.size
     and @scuffs.size <= whole.scuffs.size
     and identical(@start, whole.start)
-    and identical(@steering, whole.steering[..@steering.size])
+    and identical(@steps, whole.steps[..@steps.size])
     and identical(@path, whole.path[..@path.size])
     and identical(@scuffs, whole.scuffs[..@scuffs.size])
 }
 
 pub fn Trip.go_back_to(edit self, bookmark: Bookmark) {
-  @steering.truncate(bookmark.steps)
+  @steps.truncate(bookmark.steps)
   @path.truncate(bookmark.moves)
   @scuffs.truncate(bookmark.scuffs)
   @is_helped = bookmark.is_helped
 }
 
 pub spec fn Trip.is_fresh(self) -> Bool {
-  @steering.is_empty() and @path.is_empty() and @scuffs.is_empty() and not @is_helped
+  @steps.is_empty() and @path.is_empty() and @scuffs.is_empty() and not @is_helped
 }
 
 // Scuffs each of these places, unless a scuff covers it by then.
@@ -121,7 +122,7 @@ pub spec fn marked(scuffs: [Scuff], places: [Scuff], walls: [Segment]) -> [Scuff
   if so_far.any(earlier => covers(earlier, place, walls)) { so_far } else { so_far + [place] }
 }
 
-// How many scuffs a way leaves. The table may go down before its last step, and then the rest of it
+// How many scuffs a way leaves. The table may go down before its last push, and then the rest of it
 // doesn't count.
 pub fn par_of(home: House, start: Table, room: Space, way: [Direction]) -> Size {
   claim result == scuffs_once_down(home, start, room, way, []).size
@@ -133,8 +134,8 @@ pub fn par_of(home: House, start: Table, room: Space, way: [Direction]) -> Size 
       scuffs_once_down(home, start, room, way, []),
     )
 
-    trial.mark(walking.scuffs_from_step(home.obstacles, table, direction), home.walls)
-    table = walking.step(home.obstacles, table, direction) else break
+    trial.mark(walking.scuffs_from_push(home.obstacles, table, direction), home.walls)
+    table = walking.move(home.obstacles, table, direction) else break
     if home.can_set_down(table, room) { break }
   }
 
@@ -150,15 +151,15 @@ pub spec fn scuffs_once_down(
   so_far: [Scuff],
 ) -> [Scuff] {
   direction = way.first() else return so_far
-  scuffs = marked(so_far, walking.scuffs_from_step(home.obstacles, table, direction), home.walls)
-  moved = walking.step(home.obstacles, table, direction) else return scuffs
+  scuffs = marked(so_far, walking.scuffs_from_push(home.obstacles, table, direction), home.walls)
+  moved = walking.move(home.obstacles, table, direction) else return scuffs
   if home.has_room_for_chairs(moved, room) { return scuffs }
   scuffs_once_down(home, moved, room, way[1..], scuffs)
 }
 
 // Whether its par is what its way leaves, and it's only helped if a step has been taken.
 pub spec fn Trip.is_scored_fairly(self, home: House) -> Bool {
-  not (@is_helped and @steering.is_empty()) and any room in home.spaces {
+  not (@is_helped and @steps.is_empty()) and any room in home.spaces {
     home.has_room(room)
       and room.kind == @to
       and @par == scuffs_once_down(home, @start, room, @way, []).size
@@ -171,36 +172,36 @@ pub proof fn a_recipe_settles_the_score(home: House, a: Trip, b: Trip) {
   claim a.par == b.par and a.is_helped == b.is_helped
 }
 
-// Whether the path and the scuffs are just those that the steering gives.
-pub spec fn Trip.follows_its_steering(self, home: House) -> Bool {
-  identical(@path, path_of(home, @start, @steering))
-    and identical(@scuffs, scuffs_of(home, @start, @steering))
+// Whether the path and the scuffs are just those that the steps give.
+pub spec fn Trip.follows_its_steps(self, home: House) -> Bool {
+  identical(@path, path_of(home, @start, @steps))
+    and identical(@scuffs, scuffs_of(home, @start, @steps))
 }
 
-pub spec fn path_of(home: House, start: Table, steering: [Direction]) -> [Table] {
-  direction = steering.last() else return []
-  so_far = path_of(home, start, steering[..steering.size - 1])
-  next = walking.step_or_slide(home.obstacles, so_far.last() else start, direction)
+pub spec fn path_of(home: House, start: Table, steps: [Direction]) -> [Table] {
+  direction = steps.last() else return []
+  so_far = path_of(home, start, steps[..steps.size - 1])
+  next = walking.move_or_slide(home.obstacles, so_far.last() else start, direction)
   if next is some(table) { so_far + [table] } else { so_far }
 }
 
-pub proof fn a_path_only_grows(home: House, start: Table, steering: [Direction], steps: Int) {
-  require 0 <= steps <= steering.size
+pub proof fn a_path_only_grows(home: House, start: Table, steps: [Direction], count: Int) {
+  require 0 <= count <= steps.size
 
-  spec part = path_of(home, start, steering[..steps])
-  spec whole = path_of(home, start, steering)
+  spec part = path_of(home, start, steps[..count])
+  spec whole = path_of(home, start, steps)
   claim part.size <= whole.size and identical(part, whole[..part.size])
 
-  if steps < steering.size {
-    a_path_only_grows(home, start, steering[..steering.size - 1], steps)
+  if count < steps.size {
+    a_path_only_grows(home, start, steps[..steps.size - 1], count)
   }
 }
 
-pub spec fn scuffs_of(home: House, start: Table, steering: [Direction]) -> [Scuff] {
-  direction = steering.last() else return []
-  earlier = steering[..steering.size - 1]
+pub spec fn scuffs_of(home: House, start: Table, steps: [Direction]) -> [Scuff] {
+  direction = steps.last() else return []
+  earlier = steps[..steps.size - 1]
   table = path_of(home, start, earlier).last() else start
-  places = walking.scuffs_from_step(home.obstacles, table, direction)
+  places = walking.scuffs_from_push(home.obstacles, table, direction)
   marked(scuffs_of(home, start, earlier), places, home.walls)
 }
 

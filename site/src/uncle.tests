@@ -11,7 +11,7 @@ test "in the open he trails behind, and stands nearly still while the player wal
   expect turned.back().distance_to(table.back()) < 0.2
 }
 
-test "backed into a slanting wall, he sidesteps no further than he has to" {
+test "backed into a slanting wall, he shuffles aside no further than he has to" {
   // The wall is a hair's breadth behind him and slants at 45 degrees, so he needs 5 cm of sideways
   // room. He stands beyond the table's end, so he gets that by moving the end 4.5 cm.
   obstacles = Obstacles([wall(-265.5, 100.0, -65.5, -100.0)])
@@ -19,7 +19,7 @@ test "backed into a slanting wall, he sidesteps no further than he has to" {
   expect moved.back().y.is_near(4.7, 0.1)
 }
 
-test "backed squarely into a wall, he has no step to take" {
+test "backed squarely into a wall, he has no move to make" {
   obstacles = Obstacles([wall(-156.0, -100.0, -156.0, 100.0)])
   expect follow(obstacles, facing_east(0.0, 0.0), Vector(-5.0, 0.0)) is none
 }
@@ -49,8 +49,8 @@ fn post_at_elbow(side: F64, overlap: F64) -> Obstacles {
   Obstacles([circle(Vector(-130.0, side * (21.0 - overlap)), 1.0)])
 }
 
-// A plain model of his eleven steps, which goes by angles.
-fn model_steps(table: Table, front: Vector) -> List<Table> {
+// A plain model of his eleven moves, which goes by angles.
+fn model_moves(table: Table, front: Vector) -> List<Table> {
   angle = table.facing.y.atan2(table.facing.x)
   [-10.0, -7.0, -4.5, -2.5, -1.0, 0.0, 1.0, 2.5, 4.5, 7.0, 10.0].map(shuffle => {
     x = table.back().x - shuffle * angle.sin()
@@ -60,7 +60,7 @@ fn model_steps(table: Table, front: Vector) -> List<Table> {
   })
 }
 
-test "wherever a post stands beside him, his end moves as little as a clear step allows" (
+test "wherever a post stands beside him, his end moves as little as a clear move allows" (
   leaves: Leaves,
   facing: Degrees,
 ) {
@@ -69,8 +69,8 @@ test "wherever a post stands beside him, his end moves as little as a clear step
     obstacles = Obstacles([circle(table.uncle() + heading(bearing) * 25.5, 5.0)])
     for push in 0..360 by 30 {
       front = heading(push) * 5.0
-      clear = model_steps(table, front).filter(step => obstacles.allow(step))
-      least = clear.map(step => step.back().distance_to(table.back())).min()
+      clear = model_moves(table, front).filter(move => obstacles.allow(move))
+      least = clear.map(move => move.back().distance_to(table.back())).min()
       match follow(obstacles, table, front) {
         some(taken) => expect least?.is_near(taken.back().distance_to(table.back()), 0.001) == true
         none => expect least is none

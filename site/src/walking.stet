@@ -1,20 +1,23 @@
-// The player's steps. The page looks for routes with these same steps, so any that it finds can be
-// walked.
+// How a push moves the table. The page looks for ways with these same pushes, so any that it finds
+// can be walked.
+//
+// A *push* is one try at going in a direction, by the player or by Grandma. A *move* is the table's
+// going somewhere, which a push may or may not bring about. A *step* is a push that a trip records.
 import math { tau }
 import ./dining_table { Table }
 import ./geometry { Vector }
 import ./obstacles { Obstacles, Scuff }
 import ./uncle
 
-pub const step_length = 5.0
+pub const move_length = 5.0
 
-// A step goes in one of 32 directions, which are counted clockwise from east.
+// A push goes in one of 32 directions, which are counted clockwise from east.
 const direction_count = 32
 pub type Direction = Int where 0 <= it < direction_count
 
-const step_vectors: List<Vector> = List.filled_by(direction_count, direction => {
+const push_vectors: List<Vector> = List.filled_by(direction_count, direction => {
   angle = tau * F64(direction) / F64(direction_count)
-  Vector(angle.cos(), angle.sin()) * step_length
+  Vector(angle.cos(), angle.sin()) * move_length
 })
 
 pub fn direction_of(vector: Vector) -> Direction {
@@ -31,23 +34,23 @@ pub fn direction_toward(front: Vector, target: Vector) -> Direction? {
   if front.distance_to(target) > near_enough { direction_of(target - front) } else { none }
 }
 
-// The table after one step, or none if there's no room to take it.
-pub fn step(obstacles: Obstacles, table: Table, direction: Direction) -> Table? {
+// The table after a push, or none if there's no room to go just that way.
+pub fn move(obstacles: Obstacles, table: Table, direction: Direction) -> Table? {
   claim if result is some(moved) { obstacles.allow(moved) and moved.leaves == table.leaves }
-  claim identical(result, uncle.follow(obstacles, table, table.front + step_vectors[direction]))
+  claim identical(result, uncle.follow(obstacles, table, table.front + push_vectors[direction]))
 
-  uncle.follow(obstacles, table, table.front + step_vectors[direction])
+  uncle.follow(obstacles, table, table.front + push_vectors[direction])
 }
 
 // A player who can't go straight on veers by this many directions, and so slides along the wall.
 // Each is less than a quarter turn, so that pushing into a corner comes to a stop.
 const veers = [0, 1, -1, 2, -2, 3, -3, 4, -4, 5, -5, 6, -6]
 
-pub fn step_or_slide(obstacles: Obstacles, table: Table, direction: Direction) -> Table? {
+pub fn move_or_slide(obstacles: Obstacles, table: Table, direction: Direction) -> Table? {
   claim if result is some(moved) { obstacles.allow(moved) and moved.leaves == table.leaves }
-  claim result is none or any taken: Direction { identical(result, step(obstacles, table, taken)) }
-  claim if step(obstacles, table, direction) is not none {
-    identical(result, step(obstacles, table, direction))
+  claim result is none or any taken: Direction { identical(result, move(obstacles, table, taken)) }
+  claim if move(obstacles, table, direction) is not none {
+    identical(result, move(obstacles, table, direction))
   }
 
   // A slide goes up to six directions to either side, and no further aside than it has to.
@@ -59,7 +62,7 @@ pub fn step_or_slide(obstacles: Obstacles, table: Table, direction: Direction) -
   }
 
   for veer in veers {
-    moved = step(obstacles, table, (direction + veer).floor_mod(direction_count))
+    moved = move(obstacles, table, (direction + veer).floor_mod(direction_count))
     prove is_blocked_within(obstacles, table, direction, veer)
     prove identical(moved, veered(obstacles, table, direction, veer))
     if moved is not none { return moved }
@@ -69,10 +72,10 @@ pub fn step_or_slide(obstacles: Obstacles, table: Table, direction: Direction) -
 }
 
 spec fn veered(obstacles: Obstacles, table: Table, direction: Direction, veer: Int) -> Table? {
-  step(obstacles, table, (direction + veer).floor_mod(32))
+  move(obstacles, table, (direction + veer).floor_mod(32))
 }
 
-// Whether there's no room for any step that veers less than this, to either side.
+// Whether there's no room for any move that veers less than this, to either side.
 spec fn is_blocked_within(
   obstacles: Obstacles,
   table: Table,
@@ -84,13 +87,13 @@ spec fn is_blocked_within(
   }
 }
 
-// Where a step would take the table if nothing were in the way.
+// Where a push would take the table if nothing were in the way.
 pub fn attempt(table: Table, direction: Direction) -> Table {
-  front = table.front + step_vectors[direction]
+  front = table.front + push_vectors[direction]
   Table { front, facing: (front - table.back()).unit(), leaves: table.leaves }
 }
 
-// A step leaves a scuff on whatever makes either carrier stop or step aside.
-pub fn scuffs_from_step(obstacles: Obstacles, table: Table, direction: Direction) -> List<Scuff> {
+// A push leaves a scuff on whatever makes either carrier stop or move aside.
+pub fn scuffs_from_push(obstacles: Obstacles, table: Table, direction: Direction) -> List<Scuff> {
   obstacles.scuffs_from(attempt(table, direction))
 }

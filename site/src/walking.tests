@@ -5,25 +5,25 @@ expect direction_of(Vector(9.0, 0.0)) == east and direction_of(Vector(0.0, 9.0))
 expect direction_of(Vector(-9.0, 0.0)) == west and direction_of(Vector(0.0, -9.0)) == north
 expect direction_of(Vector(9.0, -9.0)) == 28
 
-test "a step in the open leaves no mark" {
+test "a push in the open leaves no mark" {
   obstacles = Obstacles([wall(47.0, -500.0, 47.0, 500.0)])
-  expect step_or_slide(obstacles, facing_east(0.0, 0.0), east) == facing_east(5.0, 0.0)
-  expect scuffs_from_step(obstacles, facing_east(0.0, 0.0), east).is_empty()
+  expect move_or_slide(obstacles, facing_east(0.0, 0.0), east) == facing_east(5.0, 0.0)
+  expect scuffs_from_push(obstacles, facing_east(0.0, 0.0), east).is_empty()
 }
 
 test "walking into a wall at a slant slides along it, and scuffs it" {
   obstacles = Obstacles([wall(41.5, -500.0, 41.5, 500.0)])
   table = facing_east(0.0, 0.0)
-  expect step(obstacles, table, south_east) is none
-  moved = step_or_slide(obstacles, table, south_east) else panic("there's room to slide")
+  expect move(obstacles, table, south_east) is none
+  moved = move_or_slide(obstacles, table, south_east) else panic("there's room to slide")
   expect moved.front.distance_to(Vector(0.0, 5.0)) < 0.001
-  expect scuffs_from_step(obstacles, table, south_east).map(scuff => scuff.at.x) == [36.5]
+  expect scuffs_from_push(obstacles, table, south_east).map(scuff => scuff.at.x) == [36.5]
 }
 
 test "walking squarely into a wall goes nowhere, and scuffs it" {
   obstacles = Obstacles([wall(41.5, -500.0, 41.5, 500.0)])
-  expect step_or_slide(obstacles, facing_east(0.0, 0.0), east) is none
-  expect scuffs_from_step(obstacles, facing_east(0.0, 0.0), east).map(scuff => scuff.at)
+  expect move_or_slide(obstacles, facing_east(0.0, 0.0), east) is none
+  expect scuffs_from_push(obstacles, facing_east(0.0, 0.0), east).map(scuff => scuff.at)
     == [Vector(36.5, 0.0)]
 }
 
@@ -33,12 +33,12 @@ fn bearing(directions: Int) -> Vector {
   Vector(angle.cos(), angle.sin())
 }
 
-test "a step in the open goes 5 cm the way that it's steered, with the uncle straight behind" {
+test "a push in the open goes 5 cm the way that it's steered, with the uncle straight behind" {
   table = facing_east(0.0, 0.0, leaves: 3)
   for number in 0..32 {
     direction = direction_of(bearing(number))
     expect direction == number
-    moved = step(Obstacles([]), table, direction) else panic("nothing is in the way")
+    moved = move(Obstacles([]), table, direction) else panic("nothing is in the way")
     expect moved.front.distance_to(bearing(number) * 5.0) < 0.001
     expect attempt(table, direction) == moved
   }
@@ -57,7 +57,7 @@ test "whichever way a wall faces, a slanting push slides to its own side, and a 
     obstacles = Obstacles([Capsule { spine, radius: 5.0 }])
     table = Table { front: Vector {}, facing: ahead }
     for slant in 0..=8 {
-      moved = step_or_slide(obstacles, table, (toward_wall + side * slant).floor_mod(32))
+      moved = move_or_slide(obstacles, table, (toward_wall + side * slant).floor_mod(32))
       if slant < 2 {
         expect moved is none
       } else {
@@ -67,7 +67,7 @@ test "whichever way a wall faces, a slanting push slides to its own side, and a 
   }
 }
 
-test "every step or slide toward a target gets nearer to it, so the walk there ends" {
+test "every move or slide toward a target gets nearer to it, so the walk there ends" {
   table = facing_east(0.0, 0.0)
   obstacles = Obstacles([wall(41.5, -500.0, 41.5, 500.0)])
   for degrees in 0..360 {
@@ -78,7 +78,7 @@ test "every step or slide toward a target gets nearer to it, so the walk there e
         continue
       }
 
-      moved = step_or_slide(obstacles, table, direction) else continue
+      moved = move_or_slide(obstacles, table, direction) else continue
       expect moved.front.distance_to(target) < target.length()
     }
   }

@@ -20,7 +20,7 @@ pub table reason_for(room: Kind) -> Str {
 pub const second_thoughts = "You know, we had it right before."
 
 // How Grandma has answered, if she has been asked the way. `tables` has the table before each of
-// her steps, and after the last.
+// her pushes, and after the last.
 pub type Advice = unasked | thinking | stumped | shown(tables: List<Table>)
 
 pub fn tip(advice: Advice, is_nearly_there: Bool) -> Text {

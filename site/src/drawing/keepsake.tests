@@ -9,7 +9,7 @@ with test_tabs
 
 fn sweep(trip_number: Int) -> Text { ":nth-child({trip_number + 1} of .sweep)" }
 
-test "the swept path is the table's whole top, at the start of each trip and after every step" {
+test "the swept path is the table's whole top, at the start of each trip and after every move" {
   set_time_limit(5m)
   tab = open_at_dinner(14)
   expect tab.count(css(".swept")) == 7
@@ -28,9 +28,9 @@ test "the swept path is the table's whole top, at the start of each trip and aft
 
     // Every sixth is outlined too, clockwise from its back left corner.
     var corners = List<Vector>()
-    for step in 0..tables.size by 6 {
-      spine = tables[step].top().spine
-      right = tables[step].facing.turned_right() * 37.0
+    for move in 0..tables.size by 6 {
+      spine = tables[move].top().spine
+      right = tables[move].facing.turned_right() * 37.0
       corners.extend([spine.from - right, spine.to - right, spine.to + right, spine.from + right])
       corners.push(spine.from - right)
     }

@@ -23,7 +23,7 @@ pub view Scuffs(scuffs: [Scuff]) {
   }
 }
 
-// All the floor that the top passed over, and its outline at every sixth step.
+// All the floor that the top passed over, and its outline at every sixth move.
 pub view Sweep(trip: Trip, color: Literal) {
   live tops = ([trip.start] + trip.path).map(table => table.top())
 

@@ -8,6 +8,7 @@ import widgets/tooltips
 import ./background
 import ./book_dialog { BookDialog }
 import ./bookkeeper
+import ./controls
 import ./game
 import ./keeper
 import ./meal { Meal }
@@ -43,7 +44,7 @@ view Page() {
     steering.press_key(event)
 
     // A key that's held goes on repeating, and that isn't a new press.
-    if @listener.press(event, commands) == :back_up and not event.repeat { game.back_up() }
+    if @listener.press(event, commands) == :back_up and not event.repeat { controls.back_up() }
   }
 
   <main class="game light" on.keydown={press_key(event)} on.keyup={steering.release_key(event)}>
@@ -57,7 +58,7 @@ view Page() {
       >
         <Icon name={if sounds.is_on { icons.volume_2 } else { icons.volume_x }}/>
       </button>
-      <button class="open-book small" on.click={game.open_book()}>
+      <button class="open-book small" on.click={controls.open_book()}>
         <Icon name={icons.book_open}/>"Book of houses"
       </button>
       match keeper.opening {

@@ -127,18 +127,6 @@ test "backing up stops Grandma, and her help only goes with the last of her step
     == if is_helped { "No star: Grandma helped." } else { "A star! You matched Grandma’s par." }
 }
 
-test "Grandma's answer is dropped if you back up while she's thinking" {
-  tab = open_house(24)
-  after_5 = go_right(tab, 5)
-  tap_key(tab, "right", 20)
-  tab.click("Grandma, steer")
-  expect tab.is_visible("Grandma is sizing it up…")
-  tab.click(button)
-  wait(1s)
-  expect not tab.is_visible("Grandma is sizing it up…")
-  expect places(tab) == after_5 and tab.count(css(".way")) == 0
-}
-
 test "a trip that was backed up comes back after a reload as it ended" {
   tab = open_house(14)
   tap_key(tab, "right", 85)

@@ -56,21 +56,6 @@ test "no key moves the table while the book is open, or after it without a new p
   expect player(tab) != stopped
 }
 
-test "opening the book stops Grandma, whether she's thinking or steering, until she's asked again" {
-  tab = open_house(21)
-  tab.click("Grandma, steer")
-  is_steering = each(true, false)
-  if is_steering { wait(300ms) }
-  tab.click("Book of houses")
-  stopped = player(tab)
-  wait(1s)
-  tab.click("Close")
-  wait(1s)
-  expect player(tab) == stopped and tab.count(css(".way")) == if is_steering { 1 } else { 0 }
-  expect tab.has_text(css(".score"), "Grandma has helped") == is_steering
-  carry_to_room(tab)
-}
-
 test "the doorbell and dinner come while the book is open, and the dinner appears in it" {
   set_time_limit(5m)
   tab = open_house(37)

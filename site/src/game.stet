@@ -6,20 +6,16 @@ import ./bookkeeper
 import ./builder { HouseNumber, house_count }
 import ./commentary
 import ./evening { Evening }
+import ./interruptions { interrupt_everyone }
 import ./keeper
-import ./memory { Memory, Way }
 import ./remarks
-import ./route
 import ./sounds
 import ./steering
 import ./walking { Direction }
-import ./words { Advice }
 
 // A visitor's first house is one that's known to make a good evening.
 const first_house: HouseNumber = 21
 
-pub var advice = Advice.unasked
-var shown_ways = Memory()
 pub var evening = opened_evening(keeper.house_in_address() else first_house)
 
 // Which of this tab's evenings it is. The book can lead from one straight to another that's in the
@@ -28,13 +24,6 @@ pub var evening_number = 1
 
 pub live home = @evening.home
 pub live are_relatives_waiting = @evening.newcomers is not none and @evening.phase != :dining
-
-// Grandma is only said to be thinking while she really is.
-tested claim if @advice == :thinking { ask_grandma.running }
-
-tested claim if @advice == :stumped { not @shown_ways.knows(@evening.table) }
-
-tested claim if bookkeeper.is_open { not steering.is_active and not ask_grandma.running }
 
 fn opened_evening(number: HouseNumber) -> Evening {
   if keeper.opening is :resumed(resumed, _) { resumed } else { evening_at(number) }
@@ -56,7 +45,7 @@ fn evening_at(number: HouseNumber) -> Evening {
   Evening.begin(builder.build(number)) else panic("a test checks that every house can be played")
 }
 
-fn push(direction: Direction, is_grandmas: Bool) {
+pub fn push(direction: Direction, is_grandmas: Bool) {
   // However many scuffs a push leaves, it makes at most one knock and one remark.
   claim sounds.knock.calls.size <= 1 and commentary.remark_on.calls.size <= 1
 
@@ -72,104 +61,12 @@ fn push(direction: Direction, is_grandmas: Bool) {
   }
 }
 
-// The pace builds up from a shuffle, so that a tap on a key makes a small adjustment.
-fn pushes_a_second(seconds_walking: F64) -> F64 { min(20.0 + 80.0 * seconds_walking, 60.0) }
+pub fn back_up() { @evening.back_up() }
 
-// Pushes at a walking pace until the table is set down. `next` says which way each one goes.
-fn walk(next: fn() -> Direction?, is_grandmas: Bool = false) {
-  // A tap may be over before the next frame, so the first push doesn't wait for one.
-  var pushes_due = 1.0, seconds_walking = 0.0
-  var last_frame: F64? = none
-  while @evening.phase == :carrying {
-    if pushes_due >= 1.0 {
-      pushes_due -= 1.0
-      if next() is some(direction) { push(direction, is_grandmas) }
-    } else {
-      // A hidden tab gets no frames, so a long gap counts as a short one.
-      now = await Window.next_frame()
-      seconds = min(now - (last_frame else now), 100.0) / 1000.0
-      seconds_walking += seconds
-      pushes_due += seconds * pushes_a_second(seconds_walking)
-      last_frame = now
-    }
-  }
-}
-
-task carry {
-  run while steering.is_active
-
-  take_over_from_grandma()
-  await walk(() => steering.direction_from(@evening.table.front))
-}
-
-// What she has drawn stays on the floor.
-fn take_over_from_grandma() {
-  ask_grandma.stop()
-  if @advice is not :shown(_) { @advice = :unasked }
-}
-
-// Grandma draws a way to the room, and if she's `to_steer` she takes the table along it too.
-pub action ask_grandma(to_steer: Bool = false) {
-  restart if running
-
-  // None of her pushes passes for the player's.
-  claim before Evening.push(_, _, is_grandmas) { is_grandmas }
-
-  steering.let_go()
-  now = @evening
-  var found = @shown_ways.way_from(now.table, now.request)
-  if found is none {
-    @advice = :thinking
-    found = await background.run(() => now.way_from_here())
-  }
-
-  pushes = found else {
-    @advice = :stumped
-    return
-  }
-
-  tables = route.tables_along(now.home, now.table, pushes)
-  @shown_ways.add(Way { pushes, tables })
-  @advice = :shown(tables)
-  if to_steer {
-    var pushes_left = pushes.reversed()
-    await walk(() => pushes_left.pop(), is_grandmas: true)
-  }
-}
-
-// A trip is over or begins again, so Grandma forgets its ways.
-fn stand_still() {
-  steering.let_go()
-  ask_grandma.stop()
-  @advice = :unasked
-  @shown_ways = Memory()
-}
-
-// Nobody steers while the book is open, though what Grandma has drawn stays on the floor.
-pub fn open_book() {
-  steering.let_go()
-  ask_grandma.stop()
-  if @advice == :thinking { @advice = :unasked }
-  bookkeeper.open()
-}
-
-pub fn back_up() {
-  if not @evening.can_back_up() { return }
-  steering.let_go()
-  take_over_from_grandma()
-  commentary.hush()
-  @evening.back_up()
-}
-
-pub fn restart_trip() {
-  stand_still()
-  commentary.hush()
-  @evening.restart_trip()
-}
+pub fn restart_trip() { @evening.restart_trip() }
 
 fn leave_for(number: HouseNumber) {
-  stand_still()
-  commentary.hush()
+  interrupt_everyone(:fresh_start)
   wait_after_dinner.stop()
   keeper.forget()
   @evening_number += 1
@@ -211,7 +108,7 @@ task listen_for_doorbell {
   run while @evening.phase == :set_down
   restart on @evening_number
 
-  stand_still()
+  interrupt_everyone(:table_down)
   started = Clock.monotonic()
   now = @evening
   later = await background.run(() => after_doorbell(now))

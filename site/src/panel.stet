@@ -1,10 +1,12 @@
 // What's beside the house while the table is being carried.
 import icons { Icon }
 import widgets/dialog
+import ./controls
 import ./drawing/people { Face }
 import ./drawing/seating { SeatingChart }
 import ./family { Relative }
 import ./game
+import ./grandma
 import ./words
 
 pub view Announcement() {
@@ -101,23 +103,23 @@ pub view Progress() {
 pub view Help() {
   live is_down = game.evening.phase != :carrying
 
-  <p class="note tip">{words.tip(game.advice, game.evening.is_nearly_there())}</p>
+  <p class="note tip">{words.tip(grandma.advice, game.evening.is_nearly_there())}</p>
   <button
     class="back-up"
     aria-keyshortcuts="Backspace"
     disabled={not game.evening.can_back_up()}
-    on.click={game.back_up()}
+    on.click={controls.back_up()}
   >
     <Icon name={icons.step_back}/>"Back up a meter"
   </button>
   <div class="buttons">
-    <button disabled={@is_down} on.click={game.ask_grandma()}>
+    <button disabled={@is_down} on.click={grandma.ask()}>
       <Icon name={icons.route}/>"Show me how"
     </button>
-    <button disabled={@is_down} on.click={game.ask_grandma(to_steer: true)}>
+    <button disabled={@is_down} on.click={grandma.ask(to_steer: true)}>
       <Icon name={icons.play}/>"Grandma, steer"
     </button>
-    <button disabled={@is_down} on.click={game.restart_trip()}>
+    <button disabled={@is_down} on.click={controls.redo_trip()}>
       <Icon name={icons.undo_2}/>"Redo this trip"
     </button>
     <button on.click={leave()}><Icon name={icons.house}/>"Another house"</button>

@@ -7,6 +7,7 @@ import ./drawing/table_top { Carried }
 import ./drawing/traces { Scuffs }
 import ./game
 import ./geometry { Vector }
+import ./grandma
 import ./steering
 
 // The event gives pixels on the screen, and the plan may be drawn at any size.
@@ -58,8 +59,8 @@ view Scene() {
   if game.evening.newcomers is some(party) {
     <Callers key={party} home={game.home} party={party}/>
   }
-  if game.advice is :shown(tables) {
-    <Dots tables={tables} has_ghost={not game.ask_grandma.running}/>
+  if grandma.advice is :shown(way) {
+    <Dots tables={way.tables} has_ghost={not grandma.ask.running}/>
   }
   if game.evening.is_nearly_there() { <ElbowRoom table={@table}/> }
   if @is_carrying and steering.target is some(target) { <Leash from={@table.front} to={target}/> }

@@ -1,6 +1,7 @@
 // What the family says.
+import ./advice { Advice }
 import ./book { Dinner, Standing }
-import ./dining_table { Table, most_leaves }
+import ./dining_table { most_leaves }
 import ./evening { Evening }
 import ./house { Kind }
 import ./trip { Outcome, Trip }
@@ -18,10 +19,6 @@ pub table reason_for(room: Kind) -> Str {
 }
 
 pub const second_thoughts = "You know, we had it right before."
-
-// How Grandma has answered, if she has been asked the way. `tables` has the table before each of
-// her pushes, and after the last.
-pub type Advice = unasked | thinking | stumped | shown(tables: List<Table>)
 
 pub fn tip(advice: Advice, is_nearly_there: Bool) -> Text {
   match advice {

@@ -1,5 +1,5 @@
-// The ways that Grandma has shown on one trip. A new search could miss them, even from a spot on
-// one.
+// What Grandma says when she's asked the way, and what she remembers of it. grandma.stet has her
+// state.
 import ./dining_table { Table }
 import ./evening { Request }
 import ./walking { Direction }
@@ -7,7 +7,11 @@ import ./walking { Direction }
 // `tables` has the table before each of the pushes, and after the last.
 pub data Way { pushes: List<Direction>, tables: List<Table> } where tables.size <= pushes.size + 1
 
-// The latest way is last.
+// How she has answered, if she has been asked.
+pub type Advice = unasked | thinking | stumped | shown(Way)
+
+// The ways that she has shown on one trip, the latest last. A new search could miss them, even from
+// a spot on one.
 pub type Memory { ways: List<Way> = [] }
 
 pub fn Memory.new() -> Memory { Memory {} }

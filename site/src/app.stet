@@ -9,6 +9,7 @@ import ./background
 import ./book_dialog { BookDialog }
 import ./bookkeeper
 import ./controls
+import ./doorbell
 import ./game
 import ./keeper
 import ./meal { Meal }
@@ -28,7 +29,7 @@ claim never uses Storage.set except [keeper.store, bookkeeper.enter]
 // The request for a worker's script may never be answered, and only these allow for that.
 claim never uses worker.Workers except [background.run, background.wake_worker]
 
-with sounds.Speaker = sounds.WebAudio {}, game.Pace = game.Brisk {}
+with sounds.Speaker = sounds.WebAudio {}, doorbell.Timing = doorbell.Brisk {}
 
 type Action = back_up
 

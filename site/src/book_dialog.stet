@@ -5,8 +5,7 @@ import widgets/dialog
 import ./book { Book }
 import ./bookkeeper
 import ./builder { HouseNumber, house_count }
-import ./game
-import ./panel
+import ./leaving
 import ./words
 
 pub view BookDialog() {
@@ -59,9 +58,9 @@ fn house_numbered(text: Str) -> HouseNumber? { HouseNumber.of(try text.trim().to
 action go_to(number: HouseNumber) {
   skip if running
 
-  if not await panel.is_sure_to_leave() { return }
+  if not await leaving.is_sure() { return }
   bookkeeper.close()
-  game.go_to(number)
+  leaving.go_to(number)
 }
 
 view Bests(book: Book) {

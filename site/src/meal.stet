@@ -2,9 +2,11 @@
 import browser
 import icons { Icon }
 import ./bookkeeper
+import ./dinner
 import ./drawing/keepsake { Keepsake }
 import ./drawing/traces { trip_colors }
 import ./game
+import ./leaving
 import ./panel { Quote }
 import ./words
 
@@ -24,13 +26,13 @@ pub view Meal() {
     <Trips singled_out={edit @singled_out}/>
     <div class="buttons">
       <button on.click={save_picture()}><Icon name={icons.download}/>"Save picture"</button>
-      <button disabled={game.wait_after_dinner.running} on.click={game.play_again()}>
+      <button disabled={dinner.wait_after_serving.running} on.click={leaving.play_again()}>
         <Icon name={icons.undo_2}/>"Play again"
       </button>
       <button
         class="primary"
-        disabled={game.wait_after_dinner.running}
-        on.click={game.move_house()}
+        disabled={dinner.wait_after_serving.running}
+        on.click={leaving.move_house()}
       >
         <Icon name={icons.house}/>"Another house"
       </button>

@@ -1,12 +1,12 @@
 // What's beside the house while the table is being carried.
 import icons { Icon }
-import widgets/dialog
 import ./controls
 import ./drawing/people { Face }
 import ./drawing/seating { SeatingChart }
 import ./family { Relative }
 import ./game
 import ./grandma
+import ./leaving
 import ./words
 
 pub view Announcement() {
@@ -129,15 +129,5 @@ pub view Help() {
 action leave() {
   skip if running
 
-  if await is_sure_to_leave() { game.move_house() }
-}
-
-pub fn is_sure_to_leave() -> Bool {
-  not game.are_relatives_waiting
-    or await dialog.confirm(
-      "Leave before dinner?",
-      detail: "You’ll start again in another house, with a table that has no leaves.",
-      accept: "Leave",
-      decline: "Stay",
-    )
+  if await leaving.is_sure() { leaving.move_house() }
 }

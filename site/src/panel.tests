@@ -42,25 +42,3 @@ test "each doorbell names the two who are seated, and second thoughts are only f
       == rooms[..leaves].has(rooms[leaves])
   }
 }
-
-data Slow {}
-
-Slow is game.Pace {
-  fn shortest_pause(self) -> Duration { 5s }
-}
-
-test "after two seconds of each long pause, the family is said to be still deciding"
-    with game.Pace = Slow {} {
-  set_time_limit(2m)
-  tab = open_house(21)
-  tab.set_frame_rate(10)
-  for room in ["parlor", "conservatory"] {
-    carry_to_room(tab)
-    wait(1800ms)
-    expect tab.texts(css(".request > p")) == ["Everybody listens for the door."]
-    wait(300ms)
-    expect tab.texts(css(".request > p")) == ["The family is still deciding…"]
-    wait(3s)
-    expect tab.texts(css(".request strong")) == [room]
-  }
-}

@@ -5,10 +5,10 @@ import ./dining_table { Seat, Table, seat_numbered, seats }
 import ./family { Party, Relative }
 import ./house { House, Kind, Space }
 import ./obstacles { Scuff }
+import ./par { par_of, scuffs_once_down }
 import ./route
-import ./trip {
-  Bookmark, Recipe, Trip, a_recipe_settles_the_score, par_of, path_of, scuffs_of, scuffs_once_down,
-}
+import ./scuffs { has_no_bump_twice, is_shown, mark, marked }
+import ./trip { Bookmark, Recipe, Trip, a_recipe_settles_the_score, path_of, scuffs_of }
 import ./walking { Direction }
 
 const moves_in_a_meter = 20
@@ -50,8 +50,8 @@ pub type Evening {
   // Nobody is asked to eat with their chair in a wall, in the furniture or in the hall.
   claim @phase == :carrying or @home.has_room_for_chairs(@table, @request.room)
   // No scuff is covered by an earlier one of its trip, even from the same push.
-  claim @trip.counts_no_bump_twice(@home.walls)
-  claim every trip in @earlier_trips { trip.counts_no_bump_twice(@home.walls) }
+  claim has_no_bump_twice(@trip.scuffs, @home.walls)
+  claim every trip in @earlier_trips { has_no_bump_twice(trip.scuffs, @home.walls) }
   // A trip came before each leaf, and this one runs from the request to where the table is now.
   claim @earlier_trips.size == @table.leaves
   claim @trip.to == @request.room.kind and identical(@trip.start, @request.start)
@@ -305,7 +305,7 @@ pub fn Evening.push(edit self, direction: Direction, is_grandmas: Bool = false) 
   spec attempt = walking.attempt(old @table, direction)
   claim if old @phase == :carrying {
     every place: Scuff {
-      if @home.obstacles.are_met_at(attempt, place) { @trip.shows(place, @home.walls) }
+      if @home.obstacles.are_met_at(attempt, place) { is_shown(@trip.scuffs, place, @home.walls) }
     }
   }
 
@@ -316,12 +316,12 @@ pub fn Evening.push(edit self, direction: Direction, is_grandmas: Bool = false) 
   claim every i, scuff in old @trip.scuffs { identical(@trip.scuffs[i], scuff) }
   claim if old @phase == :carrying {
     places = walking.scuffs_from_push(@home.obstacles, old @table, direction)
-    identical(@trip.scuffs, trip.marked(old @trip.scuffs, places, @home.walls))
+    identical(@trip.scuffs, marked(old @trip.scuffs, places, @home.walls))
   }
 
   if @phase != :carrying { return }
   scuffs_before = @trip.scuffs.size
-  @trip.mark(walking.scuffs_from_push(@home.obstacles, @table, direction), @home.walls)
+  mark(edit @trip.scuffs, walking.scuffs_from_push(@home.obstacles, @table, direction), @home.walls)
   next = walking.move_or_slide(@home.obstacles, @table, direction)
   if is_grandmas { @trip.is_helped = true }
   if is_grandmas or next is not none or @trip.scuffs.size > scuffs_before {

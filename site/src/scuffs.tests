@@ -1,4 +1,4 @@
-// Where the scuffs of a trip end up, in real houses.
+// Where the scuffs of a trip end up, beside a few walls and then in real houses.
 import ./builder
 import ./dining_table { Table }
 import ./evening { Evening }
@@ -8,9 +8,33 @@ import ./helpers {
   south_west,
 }
 import ./house { House, wall_radius }
-import ./obstacles { Scuff }
 import ./trip { Trip }
 import ./walking { Direction }
+
+test "a scrape leaves a row of scuffs, and the far side of the wall gets its own" {
+  walls = [Segment(Vector(-100.0, 0.0), Vector(200.0, 0.0))]
+  var scuffs = List<Scuff>()
+  for x in 0..=100 by 5 {
+    mark(edit scuffs, [Scuff { at: Vector(F64(x), 7.0), outward: Vector(0.0, 1.0) }], walls)
+  }
+
+  mark(edit scuffs, [Scuff { at: Vector(1.0, -7.0), outward: Vector(0.0, -1.0) }], walls)
+  expect scuffs.map(scuff => scuff.at.x) == [0.0, 40.0, 80.0, 1.0]
+}
+
+test "a bump that rolls round a door frame or a corner is one scuff" {
+  jamb = Segment(Vector(-100.0, 0.0), Vector(0.0, 0.0))
+  on_face = Scuff { at: Vector(-20.0, 7.0), outward: Vector(0.0, 1.0) }
+  var scuffs = List<Scuff>()
+  mark(
+    edit scuffs,
+    [on_face, Scuff { at: Vector(6.72, -1.96), outward: Vector(0.96, -0.28) }],
+    [jamb],
+  )
+  corner = [jamb, Segment(Vector(0.0, 0.0), Vector(0.0, -100.0))]
+  mark(edit scuffs, [Scuff { at: Vector(7.0, -20.0), outward: Vector(1.0, 0.0) }], corner)
+  expect scuffs == [on_face]
+}
 
 fn has_one_at(carried: Trip, x: F64, y: F64) -> Bool {
   carried.scuffs.count(scuff => scuff.at.distance_to(Vector(x, y)) <= 10.0) == 1
@@ -174,13 +198,13 @@ test "anywhere in a house, a scuff covers 40 cm on its own side of the walls, an
   for first in places {
     for second in places {
       if first.at.distance_to(second.at) >= 40.0 { continue }
-      var carried = Trip { to: :parlor, start: home.first_table }
-      carried.mark([first, second], home.walls)
+      var scuffs = List<Scuff>()
+      mark(edit scuffs, [first, second], home.walls)
       if not are_on_same_side(home, first, second) {
-        expect carried.scuffs.size == 2
+        expect scuffs.size == 2
       } else if space_at(home, first) == space_at(home, second)
           and first.outward.dot(second.outward) > -0.5 {
-        expect carried.scuffs.size == 1
+        expect scuffs.size == 1
       }
     }
   }

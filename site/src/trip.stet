@@ -1,16 +1,11 @@
 // The record of carrying the table to one room.
 import json { Json }
 import ./dining_table { Table }
-import ./geometry { Segment }
-import ./house { House, Kind, Space }
+import ./house { House, Kind }
 import ./obstacles { Scuff }
+import ./par { scuffs_once_down }
+import ./scuffs { marked }
 import ./walking { Direction }
-
-// One scuff covers this much wall each way, so a scrape leaves a row of them.
-const scuff_reach = 40.0
-
-// Whatever left a scuff reached further out from it than this, so that far out there's open floor.
-const standoff = 30.0
 
 // `way` is the one that was found for it, which leaves `par` scuffs. `steps` has each push that
 // moved the table, left a scuff or was Grandma's, and `path` has the table as it was after each
@@ -103,60 +98,6 @@ pub spec fn Trip.is_fresh(self) -> Bool {
   @steps.is_empty() and @path.is_empty() and @scuffs.is_empty() and not @is_helped
 }
 
-// Scuffs each of these places, unless a scuff covers it by then.
-pub fn Trip.mark(edit self, places: [Scuff], walls: [Segment]) {
-  claim identical(@scuffs, marked(old @scuffs, places, walls))
-  claim every place in places { @shows(place, walls) }
-  claim every i, scuff in @scuffs {
-    i < old @scuffs.size or any place in places { identical(place, scuff) }
-  }
-
-  for place in places {
-    if not @scuffs.any(earlier => covers(earlier, place, walls)) { @scuffs.push(place) }
-  }
-}
-
-pub spec fn marked(scuffs: [Scuff], places: [Scuff], walls: [Segment]) -> [Scuff] {
-  place = places.last() else return scuffs
-  so_far = marked(scuffs, places[..places.size - 1], walls)
-  if so_far.any(earlier => covers(earlier, place, walls)) { so_far } else { so_far + [place] }
-}
-
-// How many scuffs a way leaves. The table may go down before its last push, and then the rest of it
-// doesn't count.
-pub fn par_of(home: House, start: Table, room: Space, way: [Direction]) -> Size {
-  claim result == scuffs_once_down(home, start, room, way, []).size
-
-  var trial = Trip { to: room.kind, start }, table = start
-  for at, direction in way {
-    invariant identical(
-      scuffs_once_down(home, table, room, way[at..], trial.scuffs),
-      scuffs_once_down(home, start, room, way, []),
-    )
-
-    trial.mark(walking.scuffs_from_push(home.obstacles, table, direction), home.walls)
-    table = walking.move(home.obstacles, table, direction) else break
-    if home.can_set_down(table, room) { break }
-  }
-
-  trial.scuffs.size
-}
-
-// The scuffs that a trip ends with, if it has these so far and goes on by this way.
-pub spec fn scuffs_once_down(
-  home: House,
-  table: Table,
-  room: Space,
-  way: [Direction],
-  so_far: [Scuff],
-) -> [Scuff] {
-  direction = way.first() else return so_far
-  scuffs = marked(so_far, walking.scuffs_from_push(home.obstacles, table, direction), home.walls)
-  moved = walking.move(home.obstacles, table, direction) else return scuffs
-  if home.has_room_for_chairs(moved, room) { return scuffs }
-  scuffs_once_down(home, moved, room, way[1..], scuffs)
-}
-
 // Whether its par is what its way leaves, and it's only helped if a step has been taken.
 pub spec fn Trip.is_scored_fairly(self, home: House) -> Bool {
   not (@is_helped and @steps.is_empty()) and any room in home.spaces {
@@ -206,27 +147,3 @@ pub spec fn scuffs_of(home: House, start: Table, steps: [Direction]) -> [Scuff] 
 }
 
 pub fn Trip.end(self) -> Table { @path.last() else @start }
-
-// Whether a place has a scuff of its own, or one that covers it.
-pub spec fn Trip.shows(self, place: Scuff, walls: [Segment]) -> Bool {
-  any scuff in @scuffs { identical(scuff, place) or covers(scuff, place, walls) }
-}
-
-pub spec fn Trip.counts_no_bump_twice(self, walls: [Segment]) -> Bool {
-  every i, earlier in @scuffs {
-    every j, later in @scuffs { i >= j or not covers(earlier, later, walls) }
-  }
-}
-
-// A scuff doesn't cover one that's on the other side of a wall.
-fn covers(earlier: Scuff, later: Scuff, walls: [Segment]) -> Bool {
-  earlier.at.distance_to(later.at) < scuff_reach
-    and earlier.outward.dot(later.outward) > -0.5
-    and not is_wall_between(earlier, later, walls)
-}
-
-// This looks from in front of each scuff, so that it sees round a corner or a door frame.
-fn is_wall_between(a: Scuff, b: Scuff, walls: [Segment]) -> Bool {
-  line = Segment(a.at + a.outward * standoff, b.at + b.outward * standoff)
-  walls.any(wall => wall.crosses(line))
-}

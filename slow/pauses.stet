@@ -8,7 +8,7 @@ fn main() -> u8 {
   for number in 1..=60 {
     var played = Evening.begin(builder.build(number)) else panic("no room can be reached")
     while played.phase == :carrying {
-      for direction in copy played.request.way { played.push(direction) }
+      for direction in copy played.trip.request.way { played.push(direction) }
       started = Clock.monotonic()
       played.wait_for_doorbell()
       pause = Clock.monotonic() - started

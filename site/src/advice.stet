@@ -1,7 +1,7 @@
 // What Grandma says when she's asked the way, and what she remembers of it. grandma.stet has her
 // state.
 import ./dining_table { Table }
-import ./evening { Request }
+import ./requests { Request }
 import ./walking { Direction }
 
 // `tables` has the table before each of the pushes, and after the last.

@@ -88,7 +88,7 @@ test "a way stays shown, and a detour that's taken back isn't in the score or th
 
   var straight = evening_at(24)
   keep_pushing(edit straight, east, times: 500)
-  spines = ([straight.trip.start] + straight.trip.path).map(table => table.top().spine)
+  spines = ([straight.trip.request.start] + straight.trip.path).map(table => table.top().spine)
   expect_same_points(
     points_in(tab, css(":nth-child(1 of .sweep) .swept")),
     spines.flat_map(spine => [spine.from, spine.to]),

@@ -1,11 +1,11 @@
 // The course of one evening, from the first request to the meal. Only this file can change an
 // Evening, so its claims hold whatever the page does.
-import random
 import ./dining_table { Seat, Table, seat_numbered, seats }
 import ./family { Party, Relative }
-import ./house { House, Kind, Space }
+import ./house { House, Kind }
 import ./obstacles { Scuff }
-import ./par { par_of, scuffs_once_down }
+import ./par { scuffs_once_down }
+import ./requests { Request, has_somewhere_to_go, next_request }
 import ./route
 import ./scuffs { has_no_bump_twice, is_shown, mark, marked }
 import ./trip { Bookmark, Recipe, Trip, a_recipe_settles_the_score, path_of, scuffs_of }
@@ -16,18 +16,10 @@ const moves_in_a_meter = 20
 pub type Phase = carrying | set_down | dining
 pub data Guest { key relative: Relative, seat: Seat }
 
-// A room that the family has asked for, and a way to get there from where the table then was.
-pub data Request { room: Space, start: Table, way: List<Direction> }
-
-fn Request.new_trip(self, home: House) -> Trip {
-  Trip { to: @room.kind, start: @start, way: @way, par: par_of(home, @start, @room, @way) }
-}
-
 pub type Evening {
   pub readonly home: House,
   pub readonly table: Table,
   pub readonly phase: Phase = :carrying,
-  pub readonly request: Request,
   pub readonly guests: List<Guest>,
   pub readonly newcomers: Party? = none,
   pub readonly trip: Trip,
@@ -36,37 +28,36 @@ pub type Evening {
   bookmarks: List<Bookmark> = [],
 }
   // There's a way to the room that's requested, for a table of just this length.
-  claim route.leads_to(@home, @request.start, @request.room, @request.way)
-  claim @request.start.leaves == @table.leaves
+  claim route.leads_to(@home, @trip.request.start, @trip.request.room, @trip.request.way)
+  claim @trip.request.start.leaves == @table.leaves
   // That room is in this house, and isn't the hall or a closet.
-  claim @home.has_room(@request.room)
+  claim @home.has_room(@trip.request.room)
   // Neither the table nor a carrier is ever in a wall.
-  claim @home.obstacles.allow(@table) and @home.obstacles.allow(@request.start)
+  claim @home.obstacles.allow(@table) and @home.obstacles.allow(@trip.request.start)
   // The table's seats are given out in order, one each, until there are none left.
   claim @guests.size == 4 + 2 * @table.leaves
   claim every i, guest in @guests { guest.seat == seat_numbered(i) }
   // The guests are the hosts, and then everyone who has come.
   claim every i, guest in @guests { guest.relative == family.guest_numbered(@home.number, i) }
   // Nobody is asked to eat with their chair in a wall, in the furniture or in the hall.
-  claim @phase == :carrying or @home.has_room_for_chairs(@table, @request.room)
+  claim @phase == :carrying or @home.has_room_for_chairs(@table, @trip.request.room)
   // No scuff is covered by an earlier one of its trip, even from the same push.
   claim has_no_bump_twice(@trip.scuffs, @home.walls)
   claim every trip in @earlier_trips { has_no_bump_twice(trip.scuffs, @home.walls) }
   // A trip came before each leaf, and this one runs from the request to where the table is now.
   claim @earlier_trips.size == @table.leaves
-  claim @trip.to == @request.room.kind and identical(@trip.start, @request.start)
   claim identical(@trip.end(), @table)
   // The steps account for every move and scuff of each trip.
   claim @trip.follows_its_steps(@home)
   claim every trip in @earlier_trips { trip.follows_its_steps(@home) }
   // Each trip's par is what Grandma's way leaves from its start.
-  claim @home.names_each_room_once() and @trip.way == @request.way
+  claim @home.names_each_room_once()
   claim @trip.is_scored_fairly(@home)
   claim every trip in @earlier_trips { trip.is_scored_fairly(@home) }
   // Each trip begins where the one before it ended, with one more leaf.
-  claim identical(some(@trip.start), start_after(@home, @earlier_trips))
+  claim identical(some(@trip.request.start), start_after(@home, @earlier_trips))
   claim every i, trip in @earlier_trips {
-    identical(some(trip.start), start_after(@home, @earlier_trips[..i]))
+    identical(some(trip.request.start), start_after(@home, @earlier_trips[..i]))
   }
   // While the table is carried, it can go back to wherever it has been, and carry on from there.
   claim @bookmarks.size == if @phase == :carrying { @trip.path.size } else { 0 }
@@ -86,7 +77,7 @@ pub type Evening {
   claim every table in @trip.path {
     @home.obstacles.allow(table)
       and table.leaves == @table.leaves
-      and not (@phase == :carrying and @home.has_room_for_chairs(table, @request.room))
+      and not (@phase == :carrying and @home.has_room_for_chairs(table, @trip.request.room))
   }
 
 // Whether the step with this number makes the trip helped, and will for as long as it's left.
@@ -111,7 +102,7 @@ pub proof fn a_replay_changes_no_trip(played: Evening, replayed: Evening, number
 
   if number > 0 { a_replay_changes_no_trip(played, replayed, number - 1) }
   (original, again) = (played.trips()[number], replayed.trips()[number])
-  prove identical(again.start, original.start)
+  prove identical(again.request.start, original.request.start)
   a_recipe_settles_the_score(played.home, original, again)
 }
 
@@ -136,7 +127,7 @@ pub fn Evening.begin(take home: House) -> Evening? {
   require home.names_each_room_once()
   claim (result is not none)
     == has_somewhere_to_go(home, Table { ..home.first_table, leaves: 0 }, [])
-  claim if result is some(evening) { identical(evening.request.start, evening.table) }
+  claim if result is some(evening) { identical(evening.trip.request.start, evening.table) }
   claim if result is some(evening) {
     evening.phase == :carrying and evening.table.leaves == 0 and evening.trip.is_fresh()
   }
@@ -144,8 +135,8 @@ pub fn Evening.begin(take home: House) -> Evening? {
   table = Table { ..home.first_table, leaves: 0 }
   request = try next_request(home, table, [])
   guests = List.filled_by(4, i => Guest { relative: family.hosts[i], seat: seat_numbered(i) })
-  trip = request.new_trip(home)
-  Evening { home, table, request, guests, trip }
+  trip = Trip(home, request)
+  Evening { home, table, guests, trip }
 }
 
 // Plays an evening again from its recipes, by the same rules, and checks each way in place of
@@ -180,7 +171,8 @@ fn Evening.push_along(edit self, pushes: [Direction], is_grandmas: Bool) {
 
   // Par can always be met. Grandma's pushes from a trip's start leave just that many scuffs, and a
   // player who makes them alone gets a star.
-  spec is_her_way = old @phase == :carrying and old @trip.is_fresh() and pushes == old @request.way
+  spec is_her_way =
+    old @phase == :carrying and old @trip.is_fresh() and pushes == old @trip.request.way
   claim if is_her_way and not pushes.is_empty() {
     @phase == :set_down
       and @trip.scuffs.size == old @trip.par
@@ -188,15 +180,15 @@ fn Evening.push_along(edit self, pushes: [Direction], is_grandmas: Bool) {
   }
 
   for at, direction in pushes {
-    invariant identical(@home, old @home) and identical(@request, old @request)
+    invariant identical(@home, old @home) and identical(@trip.request, old @trip.request)
     invariant (@phase == :dining) == (old @phase == :dining)
     invariant identical(@earlier_trips, old @earlier_trips) and @trip.par == old @trip.par
     invariant if is_her_way { @trip.is_helped == (is_grandmas and at > 0) }
     invariant if is_her_way and not pushes.is_empty() {
       if @phase == :carrying {
         at < pushes.size
-          and route.is_way(@home, @table, @request.room, pushes[at..])
-          and scuffs_once_down(@home, @table, @request.room, pushes[at..], @trip.scuffs).size
+          and route.is_way(@home, @table, @trip.request.room, pushes[at..])
+          and scuffs_once_down(@home, @table, @trip.request.room, pushes[at..], @trip.scuffs).size
             == @trip.par
       } else {
         at > 0 and @phase == :set_down and @trip.scuffs.size == @trip.par
@@ -209,7 +201,7 @@ fn Evening.push_along(edit self, pushes: [Direction], is_grandmas: Bool) {
 
 // This is none unless the doorbell could ring now with the recipe's room and way.
 fn Evening.request_in(self, recipe: Recipe) -> Request? {
-  if @phase != :set_down or recipe.to == @request.room.kind { return none }
+  if @phase != :set_down or recipe.to == @trip.room() { return none }
   longer = try @table.with_leaf()
   room = try @home.rooms().first_where(room => room.kind == recipe.to)
   if not @home.obstacles.allow(longer) { return none }
@@ -243,22 +235,25 @@ pub fn Evening.stars(self) -> Size {
 
 // The table is in the right room, but hasn't yet got space for its chairs.
 pub fn Evening.is_nearly_there(self) -> Bool {
-  @phase == :carrying and @request.room.contains(@table.middle())
+  @phase == :carrying and @trip.request.room.contains(@table.middle())
 }
 
 // This is none if the search can't see how to get there from where the table is now.
 pub fn Evening.way_from_here(self) -> List<Direction>? {
-  claim if result is some(way) { route.leads_to(@home, @table, @request.room, way) }
-  claim if identical(@table, @request.start) { result == @request.way }
+  claim if result is some(way) { route.leads_to(@home, @table, @trip.request.room, way) }
+  claim if identical(@table, @trip.request.start) { result == @trip.request.way }
 
-  if route.leads_to(@home, @table, @request.room, @request.way) { return @request.way }
-  route.find(@home, @table, @request.room)
+  if route.leads_to(@home, @table, @trip.request.room, @trip.request.way) {
+    return @trip.request.way
+  }
+
+  route.find(@home, @table, @trip.request.room)
 }
 
 // The player or Grandma pushes, and the table is set down if that has brought it to its room.
 pub fn Evening.push(edit self, direction: Direction, is_grandmas: Bool = false) {
   claim @table.leaves == old @table.leaves and @guests == old @guests
-  claim identical(@home, old @home) and identical(@request, old @request)
+  claim identical(@home, old @home) and identical(@trip.request, old @trip.request)
   claim if old @phase != :carrying { identical(self, old self) }
 
   // A trip is helped from Grandma's first step on, and its par stays as it is.
@@ -279,7 +274,7 @@ pub fn Evening.push(edit self, direction: Direction, is_grandmas: Bool = false) 
   claim if old @phase == :carrying and moved is some(table) {
     identical(@table, table)
       and @phase
-        == if @home.has_room_for_chairs(table, @request.room) { :set_down } else { :carrying }
+        == if @home.has_room_for_chairs(table, @trip.request.room) { :set_down } else { :carrying }
   } else {
     identical(@table, old @table) and @phase == old @phase
   }
@@ -296,8 +291,9 @@ pub fn Evening.push(edit self, direction: Direction, is_grandmas: Bool = false) 
   claim every way: List<Direction> {
     if old @phase == :carrying
         and way.first() == direction
-        and route.is_way(@home, old @table, @request.room, way) {
-      @phase == :set_down or (way.size > 1 and route.is_way(@home, @table, @request.room, way[1..]))
+        and route.is_way(@home, old @table, @trip.request.room, way) {
+      @phase == :set_down
+        or (way.size > 1 and route.is_way(@home, @table, @trip.request.room, way[1..]))
     }
   }
 
@@ -330,7 +326,7 @@ pub fn Evening.push(edit self, direction: Direction, is_grandmas: Bool = false) 
 
   @table = next else return
   @trip.path.push(@table)
-  if @home.can_set_down(@table, @request.room) {
+  if @home.can_set_down(@table, @trip.request.room) {
     @phase = :set_down
     @bookmarks.clear()
   } else {
@@ -343,7 +339,7 @@ pub fn Evening.can_back_up(self) -> Bool { @phase == :carrying and @trip.has_beg
 // Takes back the last meter of this trip, or all of it if there's no more than that.
 pub fn Evening.back_up(edit self) {
   claim if old @phase != :carrying { identical(self, old self) }
-  claim identical(@home, old @home) and identical(@request, old @request)
+  claim identical(@home, old @home) and identical(@trip.request, old @trip.request)
   claim identical(@earlier_trips, old @earlier_trips) and @guests == old @guests
   claim @phase == old @phase and @trip.par == old @trip.par
 
@@ -355,7 +351,7 @@ pub fn Evening.back_up(edit self) {
   }
 
   // The table only goes where it has stood on this trip, and no scuff is added.
-  claim identical(@table, old @trip.start)
+  claim identical(@table, old @trip.request.start)
     or any stood in old @trip.path { identical(@table, stood) }
   claim @trip.scuffs.size <= old @trip.scuffs.size
   claim every i, scuff in @trip.scuffs { identical(scuff, old @trip.scuffs[i]) }
@@ -383,7 +379,7 @@ fn backed_up_and_repeated(evening: Evening) -> Evening {
   claim identical(result.trip.path, evening.trip.path)
   claim identical(result.trip.scuffs, evening.trip.scuffs)
 
-  Trip { start, steps, .. } = evening.trip
+  (start, steps) = (evening.trip.request.start, evening.trip.steps)
   var again = evening
   again.back_up()
   if evening.phase != :carrying { return again }
@@ -413,17 +409,20 @@ fn backed_up_and_repeated(evening: Evening) -> Evening {
 
 // Puts the table back where the way that was found begins, so nobody can be stuck for good.
 pub fn Evening.restart_trip(edit self) {
-  claim if @phase == :carrying { identical(@table, old @request.start) }
-  claim if @phase == :carrying { route.leads_to(@home, @table, @request.room, @request.way) }
+  claim if @phase == :carrying { identical(@table, old @trip.request.start) }
+  claim if @phase == :carrying {
+    route.leads_to(@home, @table, @trip.request.room, @trip.request.way)
+  }
 
   // It wipes this trip's path and scuffs, and nothing else. Once the table is down, it's too late.
   claim if old @phase == :carrying { @trip.is_fresh() } else { identical(self, old self) }
-  claim identical(@earlier_trips, old @earlier_trips) and identical(@request, old @request)
+  claim identical(@earlier_trips, old @earlier_trips)
+    and identical(@trip.request, old @trip.request)
   claim @phase == old @phase and @guests == old @guests and @trip.par == old @trip.par
 
   if @phase != :carrying { return }
-  @table = @request.start
-  @trip = @request.new_trip(@home)
+  @trip.go_back_to(Bookmark {})
+  @table = @trip.end()
   @bookmarks.clear()
 }
 
@@ -433,8 +432,8 @@ pub fn Evening.wait_for_doorbell(edit self) {
   claim if old @phase == :set_down and @phase == :carrying {
     @table.leaves == old @table.leaves + 1
       and identical(some(@table), old @table.with_leaf())
-      and identical(@request.start, @table)
-      and @request.room.kind != old @request.room.kind
+      and identical(@trip.request.start, @table)
+      and @trip.room() != old @trip.room()
       and @guests.size == old @guests.size + 2
       and @newcomers is some(party)
       and @guests[old @guests.size].relative == party.first
@@ -472,7 +471,7 @@ pub fn Evening.wait_for_doorbell(edit self) {
 // Seats two more at the request's table, which is one leaf longer, and begins its trip.
 fn Evening.ring_doorbell(edit self, take request: Request) {
   proved require @phase == :set_down and identical(some(request.start), @table.with_leaf())
-  proved require @home.has_room(request.room) and request.room.kind != @request.room.kind
+  proved require @home.has_room(request.room) and request.room.kind != @trip.room()
   proved require @home.obstacles.allow(request.start)
   proved require route.leads_to(@home, request.start, request.room, request.way)
 
@@ -480,69 +479,17 @@ fn Evening.ring_doorbell(edit self, take request: Request) {
   @guests.push(Guest { relative: party.first, seat: :left(request.start.leaves) })
   @guests.push(Guest { relative: party.second, seat: :right(request.start.leaves) })
   @newcomers = party
-  @earlier_trips.push(replace(edit @trip, request.new_trip(@home)))
   @table = request.start
-  @request = request
+  @earlier_trips.push(replace(edit @trip, Trip(@home, request)))
   @phase = :carrying
 }
 
 fn Evening.rooms_tried(self) -> List<Kind> {
-  claim result.last() == @request.room.kind
+  claim result.last() == @trip.room()
 
-  @earlier_trips.map(trip => trip.to) + [@request.room.kind]
+  @earlier_trips.map(trip => trip.room()) + [@trip.room()]
 }
 
 spec fn Evening.could_go_on(self) -> Bool {
   @table.with_leaf() is some(longer) and has_somewhere_to_go(@home, longer, @rooms_tried())
-}
-
-spec fn has_somewhere_to_go(home: House, table: Table, tried: [Kind]) -> Bool {
-  home.obstacles.allow(table)
-    and (is_seen_at_first_look(home, table, tried.last())
-      or route.find_closely(home, table, wishes(home, tried)) is not none)
-}
-
-spec fn is_seen_at_first_look(home: House, table: Table, last_room: Kind?) -> Bool {
-  any room in home.rooms() {
-    last_room != room.kind and route.find(home, table, room) is not none
-  }
-}
-
-// The family would rather have a room that they haven't tried, and never name the last one again.
-fn next_request(home: House, table: Table, tried: [Kind]) -> Request? {
-  claim (result is not none) == has_somewhere_to_go(home, table, tried)
-  claim if result is some(request) {
-    identical(request.start, table)
-      and home.has_room(request.room)
-      and home.obstacles.allow(table)
-      and route.leads_to(home, table, request.room, request.way)
-      and tried.last() != request.room.kind
-  }
-
-  // The second look never takes the place of a way that the first one finds.
-  claim if result is some(request) and is_seen_at_first_look(home, table, tried.last()) {
-    route.find(home, table, request.room) == request.way
-  }
-
-  if not home.obstacles.allow(table) { return none }
-  rooms = wishes(home, tried)
-  for room in rooms {
-    if route.find(home, table, room) is some(way) { return Request { room, start: table, way } }
-  }
-
-  (room, way) = try route.find_closely(home, table, rooms)
-  Request { room, start: table, way }
-}
-
-// The evening starts sensibly, with the dining room.
-fn wishes(home: House, tried: [Kind]) -> List<Space> {
-  claim every wish in result { home.has_room(wish) and tried.last() != wish.kind }
-  claim every room in home.rooms() {
-    tried.last() == room.kind or any wish in result { identical(wish, room) }
-  }
-
-  var rooms = home.rooms(), rng = random.stream(home.number, 2 + tried.size)
-  rng.shuffle(edit rooms)
-  rooms.retain(room => tried.last() != room.kind)
-  rooms.sorted_by(room => (tried.has(room.kind), room.kind != :dining_room))
 }

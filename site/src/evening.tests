@@ -9,14 +9,14 @@ import ./trip { Outcome }
 test "every request can be met, and every doorbell brings a leaf and two new relatives" {
   set_time_limit(120s)
   var evening = evening_at(each(1, 4, 6))
-  expect evening.request.room.kind == :dining_room
+  expect evening.trip.room() == :dining_room
   for doorbells in 0..=6 {
     expect evening.phase == :carrying and evening.table.leaves == doorbells
     expect Set.of(evening.guests.map(guest => guest.relative)).size == 4 + 2 * doorbells
     follow_her_way(edit evening)
     expect evening.phase == :set_down
-    expect evening.home.kind_at(evening.table.uncle()) == evening.request.room.kind
-    expect evening.home.kind_at(evening.table.player()) == evening.request.room.kind
+    expect evening.home.kind_at(evening.table.uncle()) == evening.trip.room()
+    expect evening.home.kind_at(evening.table.player()) == evening.trip.room()
     evening.wait_for_doorbell()
   }
 
@@ -52,7 +52,8 @@ test "starting a trip over keeps the scuffs of earlier trips" {
   var evening = evening_at(1)
   keep_pushing(edit evening, west, times: 25)
   keep_pushing(edit evening, east, times: 25)
-  way = route.find(evening.home, evening.table, evening.request.room) else panic("there's a way")
+  way = route.find(evening.home, evening.table, evening.trip.request.room)
+    else panic("there's a way")
   follow(edit evening, way)
   evening.wait_for_doorbell()
   before = evening
@@ -81,31 +82,6 @@ test "however the player barges about, nothing jumps or goes through a wall" (
   }
 }
 
-test "the family asks for a room that it hasn't tried, and goes back only once it has tried them all" {
-  home = builder.build(each(1, 13))
-  var tried = List<Kind>()
-  for _ in 0..=home.rooms().size {
-    request = next_request(home, home.first_table, tried) else panic("a short table goes anywhere")
-    expect tried.has(request.room.kind) == (tried.size == home.rooms().size)
-    tried.push(request.room.kind)
-  }
-}
-
-test "a doorbell goes back to a room only if no way is found to a new one" {
-  set_time_limit(120s)
-  var evening = evening_at(each(1, 14))
-  while evening.phase == :carrying {
-    tried = evening.earlier_trips.map(trip => trip.to)
-    if tried.has(evening.request.room.kind) {
-      for room in evening.home.rooms() {
-        expect tried.has(room.kind) or route.find(evening.home, evening.table, room) is none
-      }
-    }
-
-    finish_trip(edit evening)
-  }
-}
-
 test "a table that's down can't be moved, and its trip can't be redone" {
   var evening = evening_at(1)
   follow_her_way(edit evening)
@@ -113,38 +89,6 @@ test "a table that's down can't be moved, and its trip can't be redone" {
   evening.push(west)
   evening.restart_trip()
   expect evening == down and evening.phase == :set_down
-}
-
-test "each trip's par is what Grandma's pushes leave from its start" {
-  set_time_limit(120s)
-  var evening = evening_at(each(14, 37, 832))
-  while evening.phase == :carrying {
-    par = evening.trip.par
-    follow(edit evening, evening.way_from_here() else [])
-    expect evening.phase == :set_down and evening.trip.scuffs.size == par
-    evening.wait_for_doorbell()
-  }
-}
-
-test "par stays fixed through a trip and a redo, and depends on where the last trip ended" {
-  var evening = evening_at(14)
-  keep_pushing(edit evening, west, times: 40)
-  expect evening.trip.par == 1
-  evening.restart_trip()
-  expect evening.trip.par == 1
-
-  var by_grandma = copy evening
-  finish_trip(edit by_grandma)
-  keep_pushing(edit evening, east, times: 500)
-  expect evening.trip.scuffs.size == 3 and evening.trip.par == 1
-  evening.wait_for_doorbell()
-  expect by_grandma.trip.par == 0 and evening.trip.par == 1 and evening.table.leaves == 1
-}
-
-test "pushes of a way that come after the table is down add nothing to par" {
-  evening = evening_at(14)
-  Request { room, start, way } = evening.request
-  expect par_of(evening.home, start, room, way + List.filled(200, east)) == 1
 }
 
 test "whoever makes Grandma's pushes alone gets a star for each trip, once its table is down" {
@@ -162,7 +106,7 @@ test "whoever makes Grandma's pushes alone gets a star for each trip, once its t
 
 test "any one step of Grandma's costs the star, in a replay too, unless the trip is redone" {
   var evening = evening_at(24)
-  way = evening.request.way
+  way = evening.trip.request.way
   hers = each(0, 1, 50)
   follow(edit evening, way[..hers])
   evening.push(way[hers], is_grandmas: true)

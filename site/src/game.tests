@@ -7,7 +7,7 @@ import ./page_helpers {
 test "every house on the street has a way to its dining room" {
   set_time_limit(10m)
   for number in 1..=builder.house_count {
-    expect evening_at(number).request.room.kind == :dining_room
+    expect evening_at(number).trip.room() == :dining_room
   }
 }
 

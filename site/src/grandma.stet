@@ -24,7 +24,7 @@ pub action ask(to_steer: Bool = false) {
 
   steering.let_go()
   now = game.evening
-  var found = @memory.way_from(now.table, now.request)
+  var found = @memory.way_from(now.table, now.trip.request)
   if found is none {
     @advice = :thinking
     found = await background.run(() => now.way_from_here())

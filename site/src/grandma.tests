@@ -259,7 +259,7 @@ test "Grandma stays stumped beside her way until you back up, and then she still
 data Model { evening: Evening, notes: List<(Table, List<Direction>)> = [] }
 
 fn Model.ask(edit self) -> List<Direction>? {
-  Evening { home, table, request, .. } = @evening
+  (home, table, request) = (@evening.home, @evening.table, @evening.trip.request)
   noted = @notes.last_where(note => note.0 == table).map(note => note.1)
   pushes = if table == request.start {
     request.way

@@ -62,7 +62,7 @@ pub fn follow(edit played: Evening, way: [Direction]) {
 }
 
 // The player copies Grandma, so the table goes down at par and the trip isn't helped.
-pub fn follow_her_way(edit played: Evening) { follow(edit played, copy played.request.way) }
+pub fn follow_her_way(edit played: Evening) { follow(edit played, copy played.trip.request.way) }
 
 // The doorbell or dinner follows.
 pub fn finish_trip(edit played: Evening) {

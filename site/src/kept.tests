@@ -78,7 +78,7 @@ test "whatever ways and steps are forged, a resumed table is clear and has a way
   if opening(sealed(json.encode(forged)), none) is :resumed(played, _) {
     expect played.home.obstacles.allow(played.table)
     expect route.leads_to(
-      played.home, played.request.start, played.request.room, played.request.way,
+      played.home, played.trip.request.start, played.trip.request.room, played.trip.request.way,
     )
   }
 }

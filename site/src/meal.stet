@@ -49,7 +49,7 @@ view Trips(edit singled_out: Int?) {
         on.click={@singled_out = if @singled_out == i { none } else { i }}
       >
         <span class="swatch" style.background-color={trip_colors[i]}></span>
-        <b>{trip.to.title}</b>
+        <b>{trip.room().title}</b>
         <small>
           "{trip.meters().to_fixed(1)} m, {trip.scuffs.size.with_noun("scuff", "scuffs")}"
         </small>

@@ -25,7 +25,7 @@ test "a whole evening ends with a picture of every trip, scuff and diner, which 
   expect position(tab, css(".feast")).distance_to(played.table.middle()) < 0.1
   var move_count = 0, scuff_count = 0
   for i, trip in played.trips() {
-    expect tab.texts(css(".trips b"))[i] == trip.to.title
+    expect tab.texts(css(".trips b"))[i] == trip.room().title
     meters = (F64(trip.path.size) / 20.0).to_fixed(1)
     expect tab.texts(css(".trips small"))[i].starts_with("{meters} m, {trip.scuffs.size} scuff")
     fronts = swept_fronts(tab, i)

@@ -10,8 +10,8 @@ import ./leaving
 import ./words
 
 pub view Announcement() {
-  live room = game.evening.request.room.kind
-  live was_tried = game.evening.earlier_trips.any(trip => trip.to == @room)
+  live room = game.evening.trip.room()
+  live was_tried = game.evening.earlier_trips.any(trip => trip.room() == @room)
   live reason = if @was_tried { words.second_thoughts } else { words.reason_for(@room) }
 
   <section class="request paper" role="status">

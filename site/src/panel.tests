@@ -26,7 +26,7 @@ test "the tip explains Grandma's dots, and then the dashed line" {
 test "each doorbell names the two who are seated, and second thoughts are only for a room that's been tried" {
   set_time_limit(5m)
   played = dinner_at(1)
-  rooms = played.trips().map(trip => trip.to)
+  rooms = played.trips().map(trip => trip.room())
   expect 1 < Set.of(rooms).size < rooms.size
   tab = open_house(1)
   tab.set_frame_rate(10)

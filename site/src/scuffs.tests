@@ -74,7 +74,7 @@ test "a door frame and a plant that are met together get one scuff each" {
 test "Grandma's steering scuffs everything that it meets too" {
   set_time_limit(2m)
   played = dinner_at(14)
-  expect played.trips().map(carried => carried.to)
+  expect played.trips().map(carried => carried.room())
     == [:dining_room, :conservatory, :bathroom, :parlor, :kitchen, :dining_room, :conservatory]
   to_bathroom = played.trips()[2]
   expect to_bathroom.meters().is_near(13.3, 0.01) and to_bathroom.scuffs.size == 4

@@ -7,10 +7,10 @@ import ./house { Kind }
 
 // A checksum of each trip's way.
 fn ways_of(played: Evening) -> List<u32> {
-  played.trips().map(trip => crc.crc32(0, trip.way.map(direction => u8(direction))))
+  played.trips().map(trip => crc.crc32(0, trip.request.way.map(direction => u8(direction))))
 }
 
-fn rooms_of(played: Evening) -> List<Kind> { played.trips().map(trip => trip.to) }
+fn rooms_of(played: Evening) -> List<Kind> { played.trips().map(trip => trip.room()) }
 fn scuff_counts(played: Evening) -> List<Int> { played.trips().map(trip => trip.scuffs.size) }
 
 test "the first house always has the same rooms, ways and scuffs" {
@@ -31,7 +31,7 @@ test "a last way that takes the search a long time to find is always the same on
     (59, Kind.conservatory, 2417820492),
   )
   played = dinner_at(number)
-  expect played.table.leaves == 6 and played.request.room.kind == room and ways_of(played)[6] == way
+  expect played.table.leaves == 6 and played.trip.room() == room and ways_of(played)[6] == way
 }
 
 test "a second look takes house 14 past its five trips, which are as they were" {

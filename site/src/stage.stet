@@ -43,7 +43,7 @@ pub view Stage() {
 
 view Scene() {
   live table = game.evening.table
-  live room = game.evening.request.room
+  live room = game.evening.trip.request.room
   live is_carrying = game.evening.phase == :carrying
   live scuffs = game.evening.scuffs()
 

@@ -3,23 +3,28 @@ import json { Json }
 import ./dining_table { Table }
 import ./house { House, Kind }
 import ./obstacles { Scuff }
-import ./par { scuffs_once_down }
+import ./par { par_of, scuffs_once_down }
+import ./requests { Request }
 import ./scuffs { marked }
 import ./walking { Direction }
 
-// `way` is the one that was found for it, which leaves `par` scuffs. `steps` has each push that
-// moved the table, left a scuff or was Grandma's, and `path` has the table as it was after each
-// move.
+// `par` is how many scuffs the request's way leaves. `steps` has each push that moved the table,
+// left a scuff or was Grandma's, and `path` has the table as it was after each move.
 pub data Trip {
-  to: Kind,
-  start: Table,
-  way: List<Direction> = [],
-  par: Size = 0,
+  request: Request,
+  par: Size,
   steps: List<Direction> = [],
   path: List<Table> = [],
   scuffs: List<Scuff> = [],
   is_helped: Bool = false,
 }
+
+pub fn Trip.new(home: House, take request: Request) -> Trip {
+  par = par_of(home, request.start, request.room, request.way)
+  Trip { request, par }
+}
+
+pub fn Trip.room(self) -> Kind { @request.room.kind }
 
 // All that's needed to make a trip again, since the same steps have the same result.
 pub data Recipe {
@@ -36,7 +41,7 @@ pub Recipe is Json { steps as "steering" }
 
 pub fn Trip.recipe(self) -> Recipe {
   is_steered_alone = not @steps.is_empty() and not @is_helped
-  Recipe { to: @to, way: @way, steps: @steps, is_steered_alone }
+  Recipe { to: @room(), way: @request.way, steps: @steps, is_steered_alone }
 }
 
 // How a trip stands against Grandma's, which is final once the table is down.
@@ -71,9 +76,9 @@ pub spec fn Trip.arrived_at(self, bookmark: Bookmark, home: House) -> Bool {
   0 < bookmark.steps <= @steps.size
     and bookmark.moves <= @path.size
     and bookmark.scuffs <= @scuffs.size
-    and identical(@path[..bookmark.moves], path_of(home, @start, @steps[..bookmark.steps]))
-    and identical(@scuffs[..bookmark.scuffs], scuffs_of(home, @start, @steps[..bookmark.steps]))
-    and path_of(home, @start, @steps[..bookmark.steps - 1]).size < bookmark.moves
+    and identical(@path[..bookmark.moves], path_of(home, @request.start, @steps[..bookmark.steps]))
+    and identical(@scuffs[..bookmark.scuffs], scuffs_of(home, @request.start, @steps[..bookmark.steps]))
+    and path_of(home, @request.start, @steps[..bookmark.steps - 1]).size < bookmark.moves
 }
 
 // Whether this trip is the first part of another.
@@ -81,7 +86,7 @@ pub spec fn Trip.is_beginning_of(self, whole: Trip) -> Bool {
   @steps.size <= whole.steps.size
     and @path.size <= whole.path.size
     and @scuffs.size <= whole.scuffs.size
-    and identical(@start, whole.start)
+    and identical(@request.start, whole.request.start)
     and identical(@steps, whole.steps[..@steps.size])
     and identical(@path, whole.path[..@path.size])
     and identical(@scuffs, whole.scuffs[..@scuffs.size])
@@ -100,23 +105,21 @@ pub spec fn Trip.is_fresh(self) -> Bool {
 
 // Whether its par is what its way leaves, and it's only helped if a step has been taken.
 pub spec fn Trip.is_scored_fairly(self, home: House) -> Bool {
-  not (@is_helped and @steps.is_empty()) and any room in home.spaces {
-    home.has_room(room)
-      and room.kind == @to
-      and @par == scuffs_once_down(home, @start, room, @way, []).size
-  }
+  not (@is_helped and @steps.is_empty())
+    and home.has_room(@request.room)
+    and @par == scuffs_once_down(home, @request.start, @request.room, @request.way, []).size
 }
 
 pub proof fn a_recipe_settles_the_score(home: House, a: Trip, b: Trip) {
   require home.names_each_room_once() and a.is_scored_fairly(home) and b.is_scored_fairly(home)
-  require a.recipe() == b.recipe() and identical(a.start, b.start)
-  claim a.par == b.par and a.is_helped == b.is_helped
+  require a.recipe() == b.recipe() and identical(a.request.start, b.request.start)
+  claim identical(a.request, b.request) and a.par == b.par and a.is_helped == b.is_helped
 }
 
 // Whether the path and the scuffs are just those that the steps give.
 pub spec fn Trip.follows_its_steps(self, home: House) -> Bool {
-  identical(@path, path_of(home, @start, @steps))
-    and identical(@scuffs, scuffs_of(home, @start, @steps))
+  identical(@path, path_of(home, @request.start, @steps))
+    and identical(@scuffs, scuffs_of(home, @request.start, @steps))
 }
 
 pub spec fn path_of(home: House, start: Table, steps: [Direction]) -> [Table] {
@@ -146,4 +149,4 @@ pub spec fn scuffs_of(home: House, start: Table, steps: [Direction]) -> [Scuff] 
   marked(scuffs_of(home, start, earlier), places, home.walls)
 }
 
-pub fn Trip.end(self) -> Table { @path.last() else @start }
+pub fn Trip.end(self) -> Table { @path.last() else @request.start }

@@ -76,7 +76,7 @@ pub fn ending(evening: Evening) -> Text {
     "Nobody can see where a longer table would go"
   }
 
-  "{cause}, so all {evening.guests.size} of you sit down in the {evening.request.room.kind.title}."
+  "{cause}, so all {evening.guests.size} of you sit down in the {evening.trip.room().title}."
 }
 
 pub table verdict(scuffs: Size) -> Str {

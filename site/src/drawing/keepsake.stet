@@ -30,7 +30,7 @@ pub view Keepsake(evening: Evening, singled_out: Int?) {
       </g>
     }
     for room in @home.rooms() key room.kind {
-      if room.kind != evening.request.room.kind { <RoomName room={room}/> }
+      if room.kind != evening.trip.room() { <RoomName room={room}/> }
     }
     <Walls home={@home}/>
     <Feast table={evening.table} guests={evening.guests}/>

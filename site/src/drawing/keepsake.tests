@@ -17,7 +17,7 @@ test "the swept path is the table's whole top, at the start of each trip and aft
     // A line that's 74 cm wide, with round ends, has the shape of the top if it stops 37 cm short.
     swept = css("{sweep(i)} > [stroke-linecap='round'] > .swept")
     expect number_in(tab, swept, "stroke-width") == 74.0 and number_in(tab, swept, "opacity") >= 0.1
-    tables = [trip.start] + trip.path
+    tables = [trip.request.start] + trip.path
     expect_same_points(
       points_in(tab, swept),
       tables.flat_map(table => [

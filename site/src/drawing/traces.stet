@@ -25,7 +25,7 @@ pub view Scuffs(scuffs: [Scuff]) {
 
 // All the floor that the top passed over, and its outline at every sixth move.
 pub view Sweep(trip: Trip, color: Literal) {
-  live tops = ([trip.start] + trip.path).map(table => table.top())
+  live tops = ([trip.request.start] + trip.path).map(table => table.top())
 
   <g fill="none" stroke={color} stroke-linecap="round">
     <path

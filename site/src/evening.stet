@@ -7,8 +7,8 @@ import ./obstacles { Scuff }
 import ./par { scuffs_once_down }
 import ./requests { Request, has_somewhere_to_go, next_request }
 import ./route
-import ./scuffs { has_no_bump_twice, is_shown, mark, marked }
-import ./trip { Bookmark, Recipe, Trip, a_recipe_settles_the_score, path_of, scuffs_of }
+import ./scuffs { is_shown, mark, marked }
+import ./trip { Recipe, Trip, a_recipe_settles_the_score, path_of, scuffs_of }
 import ./walking { Direction }
 
 part evening/backing_up, evening/promises, evening/pushing, evening/replay
@@ -29,60 +29,53 @@ pub type Evening {
 }
   // There's a way to the room that's requested, for a table of just this length.
   claim route.leads_to(@home, @trip.request.start, @trip.request.room, @trip.request.way)
-  claim @trip.request.start.leaves == @table.leaves
-  // That room is in this house, and isn't the hall or a closet.
-  claim @home.has_room(@trip.request.room)
-  // Neither the table nor a carrier is ever in a wall.
-  claim @home.obstacles.allow(@table) and @home.obstacles.allow(@trip.request.start)
-  // The table's seats are given out in order, one each, until there are none left.
-  claim @guests.size == 4 + 2 * @table.leaves
-  claim every i, guest in @guests { guest.seat == seat_numbered(i) }
-  // The guests are the hosts, and then everyone who has come.
-  claim every i, guest in @guests { guest.relative == family.guest_numbered(@home.number, i) }
-  // Nobody is asked to eat with their chair in a wall, in the furniture or in the hall.
-  claim @phase == :carrying or @home.has_room_for_chairs(@table, @trip.request.room)
-  // No scuff is covered by an earlier one of its trip, even from the same push.
-  claim has_no_bump_twice(@trip.scuffs, @home.walls)
-  claim every trip in @earlier_trips { has_no_bump_twice(trip.scuffs, @home.walls) }
-  // A trip came before each leaf, and this one runs from the request to where the table is now.
-  claim @earlier_trips.size == @table.leaves
-  claim identical(@trip.end(), @table)
-  // The steps account for every move and scuff of each trip.
-  claim @trip.follows_its_steps(@home)
-  claim every trip in @earlier_trips { trip.follows_its_steps(@home) }
-  // Each trip's par is what Grandma's way leaves from its start.
-  claim @home.names_each_room_once()
-  claim @trip.is_scored_fairly(@home)
-  claim every trip in @earlier_trips { trip.is_scored_fairly(@home) }
-  // Each trip begins where the one before it ended, with one more leaf.
-  claim identical(some(@trip.request.start), start_after(@home, @earlier_trips))
-  claim every i, trip in @earlier_trips {
-    identical(some(trip.request.start), start_after(@home, @earlier_trips[..i]))
+  // Neither the table nor a carrier has been in a wall on this trip, and no leaf has come or gone.
+  claim @home.obstacles.allow(@table)
+  claim @home.obstacles.allow(@trip.request.start) and @trip.request.start.leaves == @table.leaves
+  claim every table in @trip.path {
+    @home.obstacles.allow(table) and table.leaves == @table.leaves
   }
+  // The table goes down at the first place where it fits, so nobody is asked to eat with their
+  // chair in a wall, in the furniture or in the hall.
+  claim if @phase == :carrying {
+    every table in @trip.path { not @home.has_room_for_chairs(table, @trip.request.room) }
+  } else {
+    @home.has_room_for_chairs(@table, @trip.request.room)
+  }
+  // The table's seats are given out in order, one each, to the hosts and then everyone who has
+  // come.
+  claim @guests.size == 4 + 2 * @table.leaves
+  claim every i, guest in @guests {
+    guest.seat == seat_numbered(i) and guest.relative == family.guest_numbered(@home.number, i)
+  }
+  // Each trip keeps the rules, and begins where the one before it ended, with one more leaf.
+  claim is_next_trip(@home, @trip, @earlier_trips)
+  claim every i, trip in @earlier_trips { is_next_trip(@home, trip, @earlier_trips[..i]) }
+  // A trip came before each leaf, and this one runs to where the table is now.
+  claim @earlier_trips.size == @table.leaves and identical(@trip.end(), @table)
+  // A kept trip only has its room's name, so that has to settle which room it is.
+  claim @home.names_each_room_once()
   // While the table is carried, it can go back to wherever it has been, and carry on from there.
   claim @bookmarks.size == if @phase == :carrying { @trip.path.size } else { 0 }
-  claim every i, bookmark in @bookmarks {
-    bookmark.moves == i + 1 and @trip.arrived_at(bookmark, @home)
-  }
-  claim every bookmark in @bookmarks { @trip.is_helped or not bookmark.is_helped }
-  claim every i, earlier in @bookmarks {
-    every j, later in @bookmarks {
-      if i < j {
-        earlier.steps < later.steps
-          and earlier.scuffs <= later.scuffs
-          and (later.is_helped or not earlier.is_helped)
-      }
-    }
-  }
-  claim every table in @trip.path {
-    @home.obstacles.allow(table)
-      and table.leaves == @table.leaves
-      and not (@phase == :carrying and @home.has_room_for_chairs(table, @trip.request.room))
-  }
+  claim follow_each_move(@bookmarks, @trip, @home)
+
+spec fn is_next_trip(home: House, trip: Trip, earlier: [Trip]) -> Bool {
+  trip.keeps_the_rules(home) and identical(some(trip.request.start), start_after(home, earlier))
+}
 
 spec fn start_after(home: House, trips: [Trip]) -> Table? {
   last = trips.last() else return Table { ..home.first_table, leaves: 0 }
   last.end().with_leaf()
+}
+
+// Nothing differs but the progress of the present trip.
+spec fn Evening.is_on_same_trip(self, before: Evening) -> Bool {
+  identical(@home, before.home)
+    and identical(@earlier_trips, before.earlier_trips)
+    and identical(@trip.request, before.trip.request)
+    and @trip.par == before.trip.par
+    and @table.leaves == before.table.leaves
+    and @guests == before.guests
 }
 
 // This is none if the table can't be got to any room of the house.

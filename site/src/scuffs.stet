@@ -11,6 +11,7 @@ const standoff = 30.0
 // Scuffs each of these places, unless a scuff covers it by then.
 pub fn mark(edit scuffs: List<Scuff>, places: [Scuff], walls: [Segment]) {
   claim identical(scuffs, marked(old scuffs, places, walls))
+  claim if has_no_bump_twice(old scuffs, walls) { has_no_bump_twice(scuffs, walls) }
   claim every place in places { is_shown(scuffs, place, walls) }
   claim every i, scuff in scuffs {
     i < old scuffs.size or any place in places { identical(place, scuff) }

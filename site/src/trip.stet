@@ -5,7 +5,7 @@ import ./house { House, Kind }
 import ./obstacles { Scuff }
 import ./par { par_of, scuffs_once_down }
 import ./requests { Request }
-import ./scuffs { marked }
+import ./scuffs { has_no_bump_twice, marked }
 import ./walking { Direction }
 
 // `par` is how many scuffs the request's way leaves. `steps` has each push that moved the table,
@@ -64,62 +64,29 @@ pub fn Trip.meters(self) -> F64 { F64(@path.size) * walking.move_length / 100.0 
 
 pub fn Trip.has_begun(self) -> Bool { not @steps.is_empty() }
 
-// How far a trip had got at some moment. A trip only grows, so that's enough to go back there.
-pub data Bookmark { steps: Size = 0, moves: Size = 0, scuffs: Size = 0, is_helped: Bool = false }
-
-pub fn Trip.bookmark(self) -> Bookmark {
-  Bookmark { steps: @steps.size, moves: @path.size, scuffs: @scuffs.size, is_helped: @is_helped }
-}
-
-// Whether the bookmark is from just after one of this trip's moves.
-pub spec fn Trip.arrived_at(self, bookmark: Bookmark, home: House) -> Bool {
-  0 < bookmark.steps <= @steps.size
-    and bookmark.moves <= @path.size
-    and bookmark.scuffs <= @scuffs.size
-    and identical(@path[..bookmark.moves], path_of(home, @request.start, @steps[..bookmark.steps]))
-    and identical(@scuffs[..bookmark.scuffs], scuffs_of(home, @request.start, @steps[..bookmark.steps]))
-    and path_of(home, @request.start, @steps[..bookmark.steps - 1]).size < bookmark.moves
-}
-
-// Whether this trip is the first part of another.
-pub spec fn Trip.is_beginning_of(self, whole: Trip) -> Bool {
-  @steps.size <= whole.steps.size
-    and @path.size <= whole.path.size
-    and @scuffs.size <= whole.scuffs.size
-    and identical(@request.start, whole.request.start)
-    and identical(@steps, whole.steps[..@steps.size])
-    and identical(@path, whole.path[..@path.size])
-    and identical(@scuffs, whole.scuffs[..@scuffs.size])
-}
-
-pub fn Trip.go_back_to(edit self, bookmark: Bookmark) {
-  @steps.truncate(bookmark.steps)
-  @path.truncate(bookmark.moves)
-  @scuffs.truncate(bookmark.scuffs)
-  @is_helped = bookmark.is_helped
-}
-
 pub spec fn Trip.is_fresh(self) -> Bool {
   @steps.is_empty() and @path.is_empty() and @scuffs.is_empty() and not @is_helped
 }
 
-// Whether its par is what its way leaves, and it's only helped if a step has been taken.
-pub spec fn Trip.is_scored_fairly(self, home: House) -> Bool {
-  not (@is_helped and @steps.is_empty())
-    and home.has_room(@request.room)
-    and @par == scuffs_once_down(home, @request.start, @request.room, @request.way, []).size
+pub spec fn Trip.keeps_the_rules(self, home: House) -> Bool {
+  Request { room, start, way } = @request
+
+  // Its room is in this house, and isn't the hall or a closet.
+  home.has_room(room)
+    // Its par is what Grandma's way leaves, and it's only helped if it has a step.
+    and @par == scuffs_once_down(home, start, room, way, []).size
+    and not (@is_helped and @steps.is_empty())
+    // Its steps account for every move and scuff.
+    and identical(@path, path_of(home, start, @steps))
+    and identical(@scuffs, scuffs_of(home, start, @steps))
+    // No scuff is covered by an earlier one, even from the same push.
+    and has_no_bump_twice(@scuffs, home.walls)
 }
 
 pub proof fn a_recipe_settles_the_score(home: House, a: Trip, b: Trip) {
-  require home.names_each_room_once() and a.is_scored_fairly(home) and b.is_scored_fairly(home)
+  require home.names_each_room_once() and a.keeps_the_rules(home) and b.keeps_the_rules(home)
   require a.recipe() == b.recipe() and identical(a.request.start, b.request.start)
   claim identical(a.request, b.request) and a.par == b.par and a.is_helped == b.is_helped
-}
-
-// Whether the path and the scuffs are just those that the steps give.
-pub spec fn Trip.follows_its_steps(self, home: House) -> Bool {
-  identical(@path, path_of(home, @request.start, @steps))
-    and identical(@scuffs, scuffs_of(home, @request.start, @steps))
 }
 
 pub spec fn path_of(home: House, start: Table, steps: [Direction]) -> [Table] {

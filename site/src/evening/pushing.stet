@@ -3,39 +3,26 @@ part of evening
 
 // The player or Grandma pushes, and the table is set down if that has brought it to its room.
 pub fn Evening.push(edit self, direction: Direction, is_grandmas: Bool = false) {
-  claim @table.leaves == old @table.leaves and @guests == old @guests
-  claim identical(@home, old @home) and identical(@trip.request, old @trip.request)
+  claim @is_on_same_trip(old self)
   claim if old @phase != :carrying { identical(self, old self) }
 
-  // A trip is helped from Grandma's first step on, and its par stays as it is.
+  // A trip is helped from Grandma's first step on.
   claim @trip.is_helped == (old @trip.is_helped or (is_grandmas and old @phase == :carrying))
-  claim @trip.par == old @trip.par
   claim if is_grandmas and old @phase == :carrying { @is_helped_by(old @trip.steps.size) }
   claim every step: Int {
     if old @is_helped_by(step) { @is_helped_by(step) }
   }
 
-  // The table only ever makes one move, in which the uncle follows by his rule.
-  claim identical(@table, old @table) or any taken: Direction {
-    identical(some(@table), walking.move(@home.obstacles, old @table, taken))
-  }
-
-  // It moves whenever there's room to go on or slide, and goes down as soon as its chairs fit.
+  // The table moves whenever there's room to go on or slide, and its path gains just that place. It
+  // goes down as soon as its chairs fit.
   spec moved = walking.move_or_slide(old @home.obstacles, old @table, direction)
   claim if old @phase == :carrying and moved is some(table) {
     identical(@table, table)
+      and identical(@trip.path, old @trip.path + [table])
       and @phase
         == if @home.has_room_for_chairs(table, @trip.request.room) { :set_down } else { :carrying }
   } else {
-    identical(@table, old @table) and @phase == old @phase
-  }
-
-  // The path gains the place that the table has moved to, and nothing else.
-  claim identical(@earlier_trips, old @earlier_trips)
-  claim if old @phase == :carrying and moved is not none {
-    identical(@trip.path, old @trip.path + [@table])
-  } else {
-    identical(@trip.path, old @trip.path)
+    identical(@table, old @table) and identical(@trip.path, old @trip.path) and @phase == old @phase
   }
 
   // Whoever steers by a way arrives: each push leaves the rest of it, until the table is down.
@@ -61,6 +48,8 @@ pub fn Evening.push(edit self, direction: Direction, is_grandmas: Bool = false) 
   }
 
   claim every i, scuff in old @trip.scuffs { identical(@trip.scuffs[i], scuff) }
+
+  // A place only goes without a scuff of its own if one covers it by then.
   claim if old @phase == :carrying {
     places = walking.scuffs_from_push(@home.obstacles, old @table, direction)
     identical(@trip.scuffs, marked(old @trip.scuffs, places, @home.walls))
@@ -81,6 +70,6 @@ pub fn Evening.push(edit self, direction: Direction, is_grandmas: Bool = false) 
     @phase = :set_down
     @bookmarks.clear()
   } else {
-    @bookmarks.push(@trip.bookmark())
+    @bookmarks.push(bookmark_of(@trip))
   }
 }

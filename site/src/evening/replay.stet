@@ -18,7 +18,7 @@ pub fn Evening.replay(take home: House, recipes: [Recipe], is_served: Bool) -> E
   var evening = try Evening.begin(home)
   for i, recipe in recipes {
     if i > 0 { evening.ring_doorbell(try evening.request_in(recipe)) }
-    evening.push_along(recipe.steps, not recipe.is_steered_alone)
+    evening.repeat_steps(recipe)
   }
 
   evening.restart_trip()
@@ -30,36 +30,13 @@ pub fn Evening.replay(take home: House, recipes: [Recipe], is_served: Bool) -> E
   if evening.recipes() == recipes { evening } else { none }
 }
 
-fn Evening.push_along(edit self, pushes: [Direction], is_grandmas: Bool) {
+fn Evening.repeat_steps(edit self, recipe: Recipe) {
   claim identical(@home, old @home) and (@phase == :dining) == (old @phase == :dining)
 
-  // Par can always be met. Grandma's pushes from a trip's start leave just that many scuffs, and a
-  // player who makes them alone gets a star.
-  spec is_her_way =
-    old @phase == :carrying and old @trip.is_fresh() and pushes == old @trip.request.way
-  claim if is_her_way and not pushes.is_empty() {
-    @phase == :set_down
-      and @trip.scuffs.size == old @trip.par
-      and @stars() == old @stars() + if is_grandmas { 0 } else { 1 }
-  }
+  for direction in recipe.steps {
+    invariant identical(@home, old @home) and (@phase == :dining) == (old @phase == :dining)
 
-  for at, direction in pushes {
-    invariant identical(@home, old @home) and identical(@trip.request, old @trip.request)
-    invariant (@phase == :dining) == (old @phase == :dining)
-    invariant identical(@earlier_trips, old @earlier_trips) and @trip.par == old @trip.par
-    invariant if is_her_way { @trip.is_helped == (is_grandmas and at > 0) }
-    invariant if is_her_way and not pushes.is_empty() {
-      if @phase == :carrying {
-        at < pushes.size
-          and route.is_way(@home, @table, @trip.request.room, pushes[at..])
-          and scuffs_once_down(@home, @table, @trip.request.room, pushes[at..], @trip.scuffs).size
-            == @trip.par
-      } else {
-        at > 0 and @phase == :set_down and @trip.scuffs.size == @trip.par
-      }
-    }
-
-    @push(direction, is_grandmas: is_grandmas)
+    @push(direction, is_grandmas: not recipe.is_steered_alone)
   }
 }
 

@@ -1,5 +1,5 @@
-import test_tabs { BrowserTab, css, open_tab, role, wait }
-import ./page_helpers { carry_to_room, figures, finish_trips, open_house, player }
+import test_tabs { css, open_tab, role, wait }
+import ./page_helpers { finish_trips, open_house }
 
 with test_tabs
 
@@ -14,14 +14,6 @@ test "an address that isn't on the street gives the first house" {
   for address in ["/", "/?house=0", "/?house=1000", "/?house=soup"] {
     expect open_tab(address).is_visible("21 Crooked Lane")
   }
-}
-
-test "the sound can be turned off and on" {
-  tab = open_tab("/")
-  tab.click("Mute")
-  expect not tab.is_visible("Mute")
-  tab.click("Unmute")
-  expect tab.is_visible("Mute")
 }
 
 test "pressing things at random breaks nothing" {

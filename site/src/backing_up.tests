@@ -1,10 +1,9 @@
-// Backing up a meter, as the page shows it.
+// Backing up a meter, as the page shows it. evening/backing_up.tests has its rules.
 import test_tabs { BrowserTab, becomes_true, css, wait }
-import ./geometry { Vector }
 import ./helpers { east, evening_at, keep_pushing }
 import ./page_helpers {
-  dine, expect_same_points, figures, go_right, hold_until_down, line, open_house,
-  open_on_touch_screen, places, player, points_in, position, score, tap_key, uncle,
+  dine, expect_same_points, figures, go_right, hold_until_down, line, open_house, places, player,
+  points_in, score, tap_key,
 }
 
 with test_tabs
@@ -172,7 +171,7 @@ test "after Backspace, the table waits for a new press of the key that's held" {
   expect go_right(tab, 1) != stopped
 }
 
-test "after Backspace, the table waits for a new press of the mouse too" {
+test "after Backspace, the table waits for a new press of the mouse" {
   tab = open_house(832)
   tab.point_at(css(".plan"), 900.0, player(tab).y)
   tab.pointer_down()
@@ -215,7 +214,7 @@ test "Backspace doesn't back up behind the book, or behind the question about le
   expect places(tab) != moved
 }
 
-test "Backspace still rubs out a digit in the book's field" {
+test "Backspace rubs out a digit in the book's field" {
   tab = open_house(14)
   moved = go_right(tab, 5)
   tab.click("Book of houses")

@@ -1,8 +1,8 @@
-import test_tabs { BrowserTab, becomes_true, css, open_blank_tab, open_tab, role, wait }
+import test_tabs { BrowserTab, becomes_true, css, open_tab, role, wait }
 import ./page_helpers {
   book_key, book_lines, carry_to_room, dine, evening_key, figures, finish_trips, go_to_house,
   hold_until_down, open_at_dinner, open_house, open_with_full_book, player, requested,
-  saved_picture, score, standing,
+  saved_picture, standing,
 }
 
 with test_tabs

@@ -1,7 +1,7 @@
-import test_tabs { BrowserTab, becomes_true, css, open_tab, wait }
+import test_tabs { BrowserTab, becomes_true, wait }
 import ./page_helpers {
-  carry_to_room, dine, evening_key, figures, finish_trips, go_to_house, hold_until_down,
-  open_at_dinner, open_house, standing,
+  carry_to_room, dine, evening_key, finish_trips, go_to_house, hold_until_down, open_at_dinner,
+  open_house, standing,
 }
 
 with test_tabs

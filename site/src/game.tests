@@ -1,14 +1,10 @@
-import test_tabs { css, open_tab, wait }
+import test_tabs { css, wait }
 import ./geometry { Vector }
-import ./page_helpers {
-  carry_to_room, figures, finish_trips, open_house, player, position, requested, uncle,
-}
+import ./page_helpers { carry_to_room, figures, open_house, player, position, uncle }
 
 test "every house on the street has a way to its dining room" {
   set_time_limit(10m)
-  for number in 1..=builder.house_count {
-    expect evening_at(number).trip.room() == :dining_room
-  }
+  for number in 1..=builder.house_count { expect evening_at(number).trip.room() == :dining_room }
 }
 
 test "the count of scuffs is the number that are on the walls" with test_tabs {

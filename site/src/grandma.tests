@@ -151,6 +151,18 @@ test "opening the book stops Grandma, whether she's thinking or steering, until 
   carry_to_room(tab)
 }
 
+test "Grandma doesn't make up for the time that the tab was hidden" {
+  tab = open_house(21)
+  tab.click("Grandma, steer")
+  wait(200ms)
+  tab.hide()
+  hidden_at = player(tab)
+  wait(10s)
+  tab.show()
+  wait(50ms)
+  expect 0.0 < player(tab).distance_to(hidden_at) < 70.0
+}
+
 test "a ghost of the table goes along Grandma's dots" {
   tab = open_house(13)
   tab.click("Show me how")

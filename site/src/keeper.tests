@@ -208,7 +208,7 @@ test "the browser asks once the kept evening is behind this one, or has been for
   expect asks_before_reload(tab)
 }
 
-test "a tab that slept while its evening was replaced asks too" {
+test "the browser asks before reloading a tab that slept while its evening was replaced" {
   set_time_limit(2m)
   tab = open_house(21)
   finish_trips(tab, 1)

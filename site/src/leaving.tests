@@ -35,7 +35,7 @@ test "once relatives have come, leaving has to be confirmed" {
   expect tab.is_visible("Just the four of us.") and tab.count(css(".leaf")) == 0
 }
 
-test "once relatives have come, a reload has to be confirmed too, unless the evening is kept" {
+test "once relatives have come, a reload has to be confirmed, unless the evening is kept" {
   tab = open_house(21)
   is_full = each(true, false)
   tab.set_storage_full(is_full)

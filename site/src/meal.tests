@@ -1,10 +1,7 @@
 import test_tabs { BrowserTab, css, open_tab, wait }
 import ./geometry { Vector }
 import ./helpers { dinner_at }
-import ./page_helpers {
-  carry_to_room, figures, finish_trips, go_to_house, open_at_dinner, open_house, point_in, position,
-  saved_picture,
-}
+import ./page_helpers { figures, finish_trips, open_at_dinner, point_in, position, saved_picture }
 
 with test_tabs
 
@@ -66,7 +63,7 @@ test "a whole evening ends with a picture of every trip, scuff and diner, which 
   expect figures(tab) == "0, 4, 1.14 m, 0"
 }
 
-test "the list of trips and the picture have the scuffs that were made while something else was met" {
+test "the list of trips and the picture have every scuff, even where two things were met at once" {
   set_time_limit(5m)
   tab = open_at_dinner(14)
   expect tab.texts(css(".trips b")) == [

@@ -1,8 +1,6 @@
-import test_tabs { BrowserTab, becomes_true, css, open_tab, wait }
+import test_tabs { becomes_true, css, wait }
 import ./helpers { dinner_at }
-import ./page_helpers {
-  carry_to_room, finish_trips, open_house, player, point_in, points_in, position, tip, uncle,
-}
+import ./page_helpers { carry_to_room, open_house, tip }
 
 with test_tabs
 

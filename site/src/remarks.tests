@@ -1,4 +1,4 @@
-import test_tabs { becomes_true, css, open_tab, wait }
+import test_tabs { becomes_true, css, wait }
 import ./builder
 import ./geometry { Vector }
 import ./page_helpers { carry_to_room, open_house, position, tap_key, uncle }

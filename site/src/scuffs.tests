@@ -71,7 +71,7 @@ test "a door frame and a plant that are met together get one scuff each" {
   expect has_one_at(played.trip, 869.0, 480.0) and has_one_at(played.trip, 784.0, 427.0)
 }
 
-test "Grandma's steering scuffs everything that it meets too" {
+test "Grandma's way scuffs everything that it meets" {
   set_time_limit(2m)
   played = dinner_at(14)
   expect played.trips().map(carried => carried.room())

@@ -34,7 +34,7 @@ test "a last way that takes the search a long time to find is always the same on
   expect played.table.leaves == 6 and played.trip.room() == room and ways_of(played)[6] == way
 }
 
-test "a second look takes house 14 past its five trips, which are as they were" {
+test "house 14 always has the same five trips, and the same two once a second look is needed" {
   set_time_limit(2m)
   played = dinner_at(14)
   expect rooms_of(played)[..5] == [:dining_room, :conservatory, :bathroom, :parlor, :kitchen]
@@ -43,7 +43,7 @@ test "a second look takes house 14 past its five trips, which are as they were" 
   expect ways_of(played)[5..] == [3189171606, 2143266750]
 }
 
-test "a second look finds a sixth leaf's way where the first look ends the evening early" {
+test "a second look finds a sixth leaf's way where the first look finds none" {
   set_time_limit(2m)
   (number, last_way) = each(
     (11, 668591562),
@@ -58,7 +58,7 @@ test "a second look finds a sixth leaf's way where the first look ends the eveni
   expect played.table.leaves == 6 and ways_of(played)[6] == last_way
 }
 
-test "dinner is still early if the second look finds nothing either" {
+test "dinner is early if neither look finds a way" {
   set_time_limit(2m)
   played = dinner_at(37)
   expect played.phase == :dining and played.table.leaves == 3

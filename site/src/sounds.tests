@@ -40,3 +40,11 @@ test "nothing is heard while the sound is off" {
     tab.click("Redo this trip")
   }
 }
+
+test "the sound can be turned off and on" {
+  tab = open_tab("/")
+  tab.click("Mute")
+  expect not tab.is_visible("Mute")
+  tab.click("Unmute")
+  expect tab.is_visible("Mute")
+}

@@ -52,13 +52,6 @@ test "a trip that's over par earns no star, and the next par depends on where it
   expect tab.texts(css(".caption"))[0].ends_with(" · 29 scuffs · 0 of 7 stars")
 }
 
-test "a trip that has gone over par says how to try again" {
-  tab = open_house(24)
-  tab.key_down("left")
-  wait(1s)
-  expect line(tab) == "Over par. Back up, or redo this trip, for a star."
-}
-
 test "being shown the way isn't help, and nor is a Grandma who's stopped before her first step" {
   tab = open_house(24)
   expect score(tab) == "0, 0, 0"

@@ -1,4 +1,4 @@
-import test_tabs { BrowserTab, becomes_true, css, open_tab, wait }
+import test_tabs { BrowserTab, becomes_true, css, wait }
 import ./page_helpers {
   carry_to_room, facing, finish_trips, line, open_house, open_on_touch_screen, player, position,
   score, tap_key, uncle,
@@ -202,18 +202,6 @@ test "a second finger neither steers nor lets go for the first, and a canceled t
   expect player(tab) == stopped
 }
 
-test "Grandma doesn't make up for the time that the tab was hidden" {
-  tab = open_house(21)
-  tab.click("Grandma, steer")
-  wait(200ms)
-  tab.hide()
-  hidden_at = player(tab)
-  wait(10s)
-  tab.show()
-  wait(50ms)
-  expect 0.0 < player(tab).distance_to(hidden_at) < 70.0
-}
-
 type Hold = key | mouse
 
 fn begin_holding(tab: BrowserTab, how: Hold) {
@@ -252,7 +240,7 @@ test "after a doorbell the table waits for a new press, whatever was held, and s
   expect_to_wait_for_new_press(tab, how)
 }
 
-test "after a button begins a trip, the table waits for a new press too" {
+test "after a button begins a trip, the table waits for a new press" {
   tab = open_house(13)
   begin_holding(tab, :key)
   wait(100ms)

@@ -1,4 +1,4 @@
-import ../helpers { east, evening_at, finish_trip, follow, keep_pushing, west }
+import ../helpers { east, evening_at, follow, keep_pushing, west }
 
 fn after_going_east(number: Int, times: Int) -> Evening {
   var evening = evening_at(number)

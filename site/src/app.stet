@@ -71,7 +71,7 @@ view Page() {
     if game.evening.phase == :dining {
       <Meal key={game.evening_number}/>
     } else {
-      <div class="stage"><Stage/></div>
+      <Stage/>
       <div class="panel"><Announcement/><Score/><Progress/><Help/></div>
     }
     if bookkeeper.is_open { <BookDialog/> }

@@ -64,11 +64,12 @@ action go_to(number: HouseNumber) {
 }
 
 view Bests(book: Book) {
+  // The style sheet gives these their widths.
   live columns = [
-    data_table.column("house", "House", sortable: false, width: 48),
-    data_table.column("best.stars", "Stars", sortable: false, width: 48),
-    data_table.column("best.leaves", "Leaves", sortable: false, width: 48),
-    data_table.column("best.scuffs", "Scuffs", sortable: false, width: 48),
+    data_table.column("house", "House", sortable: false),
+    data_table.column("best.stars", "Stars", sortable: false),
+    data_table.column("best.leaves", "Leaves", sortable: false),
+    data_table.column("best.scuffs", "Scuffs", sortable: false),
   ]
   live table = data_table.table(book.entries(), entry => "{entry.house}", @columns, is_paged: false)
 

@@ -3,7 +3,7 @@ import browser
 import icons { Icon }
 import ./bookkeeper
 import ./dinner
-import ./drawing/keepsake { Keepsake }
+import ./drawing/keepsake { Keepsake, picture_height, picture_width }
 import ./drawing/traces { trip_colors }
 import ./game
 import ./leaving
@@ -13,7 +13,9 @@ import ./words
 pub view Meal() {
   var singled_out: Int? = none
 
-  <div class="stage"><Keepsake evening={game.evening} singled_out={@singled_out}/></div>
+  <div class="stage" style.--shape="{picture_width} / {picture_height}">
+    <Keepsake evening={game.evening} singled_out={@singled_out}/>
+  </div>
   <div class="panel">
     <section class="paper" tabindex="-1" autofocus>
       <h2>"Dinner is served."</h2>

@@ -18,6 +18,10 @@ fn spot_under(event: PointerEvent) -> Vector {
 }
 
 pub view Stage() {
+  <div class="stage" style.--shape="{size.x} / {size.y}"><Plan/></div>
+}
+
+view Plan() {
   live table = game.evening.table
 
   <svg

@@ -6,17 +6,20 @@ import ./seating { Feast }
 import ./svg { ink }
 import ./traces { Scuffs, Sweep, trip_colors }
 
+pub const picture_width = 1960
+pub const picture_height = 1580
+
 // If a trip is `singled_out`, the others fade.
 pub view Keepsake(evening: Evening, singled_out: Int?) {
   live home = evening.home
 
   <svg
     id="keepsake"
-    viewBox="-120 -110 1960 1580"
+    viewBox="-120 -110 {picture_width} {picture_height}"
     role="img"
     aria-label="The table’s swept path, and every scuff on the walls"
   >
-    <rect x="-120" y="-110" width="1960" height="1580" rx="14" fill="#f3e6cb"/>
+    <rect x="-120" y="-110" width={picture_width} height={picture_height} rx="14" fill="#f3e6cb"/>
     <rect x="-94" y="-84" width="1908" height="1528" fill="none" stroke="#b89a68" stroke-width="3"/>
     <path d={svg.polygons(@home.spaces.flat_map(space => space.patches))} fill="#fffdf6"/>
     <g opacity="0.45"><Contents home={@home}/></g>

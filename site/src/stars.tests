@@ -14,6 +14,7 @@ const after_beating_line = "The last trip earned a star: you beat par."
 // Uncle Otto always speaks when the table goes down, and this is whatever follows.
 fn praise(tab: BrowserTab) -> List<Text> { tab.texts(css(".request .quote + .quote")) }
 
+// README.md walks a newcomer through this evening.
 test "beating Grandma earns a star, and each trip that she steers leaves its par and earns none" {
   set_time_limit(5m)
   tab = open_house(832)
@@ -25,6 +26,11 @@ test "beating Grandma earns a star, and each trip that she steers leaves its par
     wait(2s)
     expect score(tab) == "0, {par}, 1"
     expect line(tab) == if i == 0 { after_beating_line } else { after_help_line }
+    if i == 0 {
+      expect tab.has_text(css(".request"), "Aunt Mabel and Gus") and requested(tab) == "kitchen"
+      tab.click("Show me how")
+    }
+
     carry_to_room(tab)
     expect score(tab) == "{par}, {par}, 1" and line(tab) == "No star: Grandma helped."
     expect praise(tab).is_empty()
@@ -34,8 +40,7 @@ test "beating Grandma earns a star, and each trip that she steers leaves its par
   expect tab.texts(css(".trips .par")).join(", ")
     == "par 1, par 0, par 1, par 2, par 18, par 5, par 11"
   expect tab.texts(css(".trips .earned")) == ["star"] + List.filled(6, Text("helped"))
-  caption = tab.texts(css(".caption"))[0]
-  expect caption.starts_with("6 leaves · ") and caption.ends_with(" · 37 scuffs · 1 of 7 stars")
+  expect tab.texts(css(".caption")) == ["6 leaves · 103 meters walked · 37 scuffs · 1 of 7 stars"]
   expect tab.texts(css(".quote q")) == ["I was meaning to repaint anyway."]
 }
 

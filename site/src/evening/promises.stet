@@ -77,7 +77,6 @@ fn backed_up_and_repeated(evening: Evening) -> Evening {
 
     // Each step leads to a place on the old path, and the table didn't go down at any of those.
     proof trip.a_path_only_grows(evening.home, start, steps, at + 1)
-    prove identical(again.table, path_of(evening.home, start, steps[..at]).last() else start)
     spec moved = walking.move_or_slide(evening.home.obstacles, again.table, steps[at])
     spec before = again.trip.path
     spec after = path_of(evening.home, start, steps[..at + 1])

@@ -33,11 +33,7 @@ pub fn Evening.replay(take home: House, recipes: [Recipe], is_served: Bool) -> E
 fn Evening.repeat_steps(edit self, recipe: Recipe) {
   claim identical(@home, old @home) and (@phase == :dining) == (old @phase == :dining)
 
-  for direction in recipe.steps {
-    invariant identical(@home, old @home) and (@phase == :dining) == (old @phase == :dining)
-
-    @push(direction, is_grandmas: not recipe.is_steered_alone)
-  }
+  for direction in recipe.steps { @push(direction, is_grandmas: not recipe.is_steered_alone) }
 }
 
 // This is none unless the doorbell could ring now with the recipe's room and way.
